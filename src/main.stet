@@ -1,0 +1,38 @@
+// reading-relay --listen HOST:PORT
+//
+// A relay for remote readings of deeds. README.md describes its protocol. NOTARIES has the
+// notaries' names and tokens, and DATA names the folder where the readings are saved.
+import cli
+import net
+import system
+import tasks
+import server/config
+import server/listener
+import server/saved_state
+import ./state { database }
+import ./talk
+
+data Options is cli.Cli {
+  listen: net.Address,  // where notaries and callers connect
+}
+
+fn run_listener(options: Options, notaries: config.Tokens) {
+  has_listened = listener.serve(
+    options.listen.host,
+    options.listen.port,
+    talk.options,
+    port => Console.line("listening on {options.listen.line_with_port(port)}"),
+    connection => talk.handle_connection(edit connection, notaries),
+    talk.send_goodbye,
+  )
+  if not has_listened { tasks.quit(1) }
+}
+
+fn main() {
+  system.private_file_modes()  // so that this machine's other users can't read the deeds
+  options = cli.read<Options>("reading-relay")
+  notaries = config.tokens_from_env("NOTARIES")
+  with saved_state.Store = database.open() {
+    database.upkeep().run(() => run_listener(options, notaries))
+  }
+}

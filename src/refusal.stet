@@ -1,0 +1,7 @@
+// Why a request was refused. The client gets "ERR", the case's name and its explanation.
+pub table Refusal | explanation: Str {
+  unknown         | "there's no such command here"
+  bad             | "an argument is missing, malformed or too long"
+  denied          | "that token or code isn't valid"
+  full            | "that would go over one of the relay's limits"
+}

@@ -1,0 +1,16 @@
+// The names and texts that clients send. Their rules are part of their types, so they're checked
+// once, where they're read from a request or from the disk.
+
+pub const max_prose_size = 16_000
+const max_title_size = 200
+
+// Prose is a clause, a question or an answer. It's relayed to other people's screens, so it has no
+// character that could start a line of its own or reorder the words.
+pub type Prose = Text where is_prose(it)
+pub type Title = Text where is_prose(it) and it.size <= max_title_size
+
+fn is_prose(text: Str) -> Bool {
+  text.size <= max_prose_size
+    and not text.is_blank()
+    and not text.chars.any(c => c.is_unsafe_to_print())
+}
