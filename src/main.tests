@@ -19,8 +19,30 @@ fn send(connection: Str, request: Str) -> List<Text> {
   lines_of(write_bytes(connection, "{request}\n", 5s))
 }
 
-fn lines_of(reply: scenarios.Reply) -> List<Text> {
-  reply.bytes().utf8_lossy().lines().map(line => "{line}")
+fn receive(connection: Str) -> List<Text> { lines_of(write_bytes(connection, "", 200ms)) }
+
+fn lines_of(reply: scenarios.Reply) -> List<Text> { reply.bytes().utf8_lossy().lines().map(brief) }
+
+// Leaves out an entry's number and time, and a refusal's explanation.
+fn brief(line: Str) -> Text {
+  words = line.words().list()
+  match words {
+    ["ERR", word, ..] => "ERR {word}"
+    ["*", _, _, ..] => "* {words[3..].join(" ")}"
+    [_, at, ..] if at.ends_with("Z") => words[2..].join(" ")
+    else => line
+  }
+}
+
+// Takes the chair of Nora's first reading, and returns the lines that follow her sign-in.
+fn chair(connection: Str) -> List<Text> {
+  _ = send(connection, "NOTARY {nora_token}")
+  send(connection, "CHAIR 1")
+}
+
+fn new_reading() {
+  expect send("nora", "NOTARY {nora_token}\nNEW Sale") == ["OK nora", "OK 1"]
+  expect send("nora", "CHAIR 1") == ["OK notary Sale", "* joined notary"]
 }
 
 // ## Signing in
@@ -57,5 +79,25 @@ test "a shutdown doesn't wait for an idle client" {
     send_sigterm()
     expect since.exit_codes() == [0]
     expect checkpoint().at - since.at < 1000
+  })
+}
+
+// ## Coming and going
+
+test "a notary can't chair another's reading" {
+  with_server(() => {
+    new_reading()
+    expect send("olga", "NOTARY {olga_token}\nCHAIR 1\nRECORD")
+      == ["OK olga", "ERR no_reading", "ERR unknown"]
+  })
+}
+
+test "a second connection replaces the first, and the record shows it" {
+  with_server(() => {
+    new_reading()
+    expect chair("laptop") == ["OK notary Sale", "* joined notary"]
+    expect receive("nora") == ["* left notary replaced", "BYE replaced"]
+    expect send("laptop", "RECORD")
+      == ["OK 4", "created nora Sale", "joined notary", "left notary replaced", "joined notary"]
   })
 }

@@ -6,7 +6,10 @@ import ./words { Title }
 pub type Greeting = notary(token: Text)
 
 // What a notary may send before she takes the chair of a reading.
-pub type DeskRequest = new(title: Title) | list
+pub type DeskRequest = new(title: Title) | list | chair(number: Int)
+
+// What may be sent during a reading.
+pub type Request = ping | record
 
 pub fn parse_greeting(line: [u8]) -> Greeting {
   match split_verb(line) {
@@ -19,6 +22,15 @@ pub fn parse_desk_request(line: [u8]) -> DeskRequest {
   match split_verb(line) {
     ("NEW", title) => :new(Title.of(title) else fail Refusal.bad)
     ("LIST", "") => :list
+    ("CHAIR", number) => :chair(parse_number(number))
+    else => fail Refusal.unknown
+  }
+}
+
+pub fn parse_request(line: [u8]) -> Request {
+  match split_verb(line) {
+    ("PING", "") => :ping
+    ("RECORD", "") => :record
     else => fail Refusal.unknown
   }
 }
@@ -30,3 +42,5 @@ fn split_word(text: Str) -> (Str, Str) {
   (word, rest) = text.trim().cut(' ')
   (word, (rest else "").trim())
 }
+
+fn parse_number(text: Str) -> Int { text.parse_digits(10) else fail Refusal.bad }

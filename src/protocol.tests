@@ -7,4 +7,5 @@ test "a title is text that's safe to show" {
 test "no line makes a parser panic" (line: List<u8>) {
   _ = parse_greeting(line) catch _ {}
   _ = parse_desk_request(line) catch _ {}
+  _ = parse_request(line) catch _ {}
 }

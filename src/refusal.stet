@@ -4,4 +4,6 @@ pub table Refusal | explanation: Str {
   bad             | "an argument is missing, malformed or too long"
   denied          | "that token or code isn't valid"
   full            | "that would go over one of the relay's limits"
+  no_reading      | "you have no reading with that number"
+  gone            | "this connection no longer attends the reading"
 }

@@ -2,6 +2,7 @@
 import server/saved_state
 import server/store
 import ./reading { Reading }
+import ./record { Entry, Event }
 import ./refusal { Refusal }
 import ./words { Title }
 
@@ -10,24 +11,67 @@ const max_readings_per_notary = 10_000
 // A notary's name and a number. Each numbers her readings from 1, so she can't name another's.
 pub type ReadingId = (Text, Int)
 
-pub type State { readings: store.Table<ReadingId, Reading> = store.Table() }
+// A reading's id, and the entry's number in its record, which counts from 1.
+type EntryKey = (Text, Int, Int)
+
+pub type State {
+  readings: store.Table<ReadingId, Reading> = store.Table(),
+  entries: store.Table<EntryKey, Entry> = store.Table(),
+}
 
 pub State is store.Tables
 
 pub const database = saved_state.Database<State>.new()
 
 pub State is saved_state.Stored {
-  fn rules(_before: State, _after: State, edit _tx: saved_state.Tx) {}
+  // This runs after every change, and nothing is saved if a rule is broken.
+  fn rules(before: State, after: State, edit tx: saved_state.Tx) {
+    record_is_kept = after.entries.all_old_rows(before.entries, _ => false)
+    tx.guard_rule("an entry in a record is never changed or removed", record_is_kept)
+  }
 }
 
-pub fn State.add_reading(edit self, notary: Str, title: Title) -> ReadingId {
+// ## Readings
+
+pub fn State.add_reading(edit self, notary: Str, title: Title, now: Moment) -> ReadingId {
   count = @readings.count_under(notary)
   if count >= max_readings_per_notary { fail Refusal.full }
   id: ReadingId = (notary, count + 1)
   @readings.insert(id, Reading(title))
+  @record(id, now, :created(notary, title))
   id
+}
+
+pub fn State.reading(self, id: ReadingId) -> Reading {
+  @readings.get(id) else fail Refusal.no_reading
 }
 
 pub fn State.readings_of(self, notary: Str) -> store.Iter<ReadingId, Reading> {
   @readings.all().under(notary)
+}
+
+// The only way to change a reading. `act` lists what happened, and that goes in the record.
+pub fn State.update<T: Owned>(
+  edit self,
+  id: ReadingId,
+  now: Moment,
+  act: fn(edit Reading, edit List<Event>) -> T fails Refusal,
+) -> T {
+  var reading = @reading(id), events = List<Event>()
+  outcome = act(edit reading, edit events)
+  for event in take events { @record(id, now, event) }
+  @readings.put(id, reading)
+  outcome
+}
+
+// ## Records
+
+fn State.record(edit self, id: ReadingId, at: Moment, take event: Event) {
+  @entries.insert((id.0, id.1, @record_size(id) + 1), Entry { at, event })
+}
+
+pub fn State.record_size(self, id: ReadingId) -> Int { @entries.count_under(id) }
+
+pub fn State.entry(self, id: ReadingId, number: Int) -> Entry? {
+  @entries.get((id.0, id.1, number))
 }

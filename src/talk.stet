@@ -1,4 +1,4 @@
-// Handles one connection. A write gets its reply only once it's on disk.
+// Handles a connection from its greeting until it enters a reading.
 import error
 import net
 import server/auth_throttle
@@ -7,11 +7,11 @@ import server/listener { Connection }
 import server/rules
 import ./protocol
 import ./refusal { Refusal }
+import ./relay
 import ./state { database }
-import ./words
+import ./wire
 
 const max_greeting_size = 1_024
-const max_line_size = words.max_prose_size + 100
 
 pub const options: listener.Options = listener.Options {
   shutdown_timeout: 4s,
@@ -22,7 +22,7 @@ pub const options: listener.Options = listener.Options {
 pub fn handle_connection(edit connection: Connection, notaries: config.Tokens) {
   converse(edit connection, notaries) catch e {
     match e {
-      Refusal(refusal) => send_refusal(edit connection, refusal)
+      Refusal(refusal) => wire.send_refusal(edit connection, refusal)
       error.Error(failure) => {
         Log.line("can't save a change: {failure}")
         connection.send("ERR down the relay can't save, so that may or may not have been done\n")
@@ -48,31 +48,26 @@ fn converse(edit connection: Connection, notaries: config.Tokens) {
 fn serve_desk(edit connection: Connection, notary: Str) {
   loop {
     connection.mark_idle()
-    line = connection.read_line(max_line_size)
+    line = connection.read_line(wire.max_line_size)
     {
       match protocol.parse_desk_request(line) {
         :new(title) => {
-          id = database.change(rules.no_caller(), (state, _) => state.add_reading(notary, title))
-          connection.send("OK {id.1}\n")
+          (_, number) = database.change(
+            rules.no_caller(),
+            (state, tx) => state.add_reading(notary, title, tx.now),
+          )
+          connection.send("OK {number}\n")
         }
-        :list => send_listing(
+        :list => wire.send_listing(
           edit connection,
           database.state().readings_of(notary).map(row => "{row.key().1} {row.value().title}"),
         )
+        :chair(number) => return relay.attend(edit connection, (notary, number), :notary)
       }
     } catch Refusal(refusal) {
-      send_refusal(edit connection, refusal)
+      wire.send_refusal(edit connection, refusal)
     }
   }
-}
-
-fn send_listing(edit connection: Connection, lines: [Text]) {
-  connection.send("OK {lines.size}\n")
-  for line in lines { connection.send("{line}\n") }
-}
-
-fn send_refusal(edit connection: Connection, refusal: Refusal) {
-  connection.send("ERR {refusal.name} {refusal.explanation}\n")
 }
 
 // The listener calls this whenever a connection ends, unless handle_connection returned normally.

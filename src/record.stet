@@ -1,0 +1,23 @@
+// The attendance record's entries. The record is also the relay: each connection is sent the
+// entries that are added while it attends, so what people were told is what's on record.
+import ./reading { Attendee }
+import ./words { Title }
+
+pub type LeaveReason = replaced  // The same attendee joined on another connection.
+
+pub type Event =
+  | created(notary: Text, title: Title)
+  | joined(Attendee)
+  | left(Attendee, LeaveReason)
+
+pub data Entry { at: Moment, event: Event }
+
+pub fn Entry.line(self, number: Int) -> Text { "{number} {@at} {describe(@event)}" }
+
+fn describe(event: Event) -> Text {
+  match event {
+    :created(notary, title) => "created {notary} {title}"
+    :joined(attendee) => "joined {attendee.name}"
+    :left(attendee, reason) => "left {attendee.name} {reason.name}"
+  }
+}

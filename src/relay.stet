@@ -1,0 +1,69 @@
+// Serves a connection while it attends a reading. It answers requests, and between them it passes
+// on each new entry in the record. The record does the job of an outbox, so a slow client delays
+// nobody else, and nothing is relayed before it's on disk.
+import server/listener { Connection }
+import server/rules
+import ./attendance { Session }
+import ./protocol
+import ./reading { Attendee, ConnectionKey }
+import ./record { LeaveReason }
+import ./refusal { Refusal }
+import ./state { database, ReadingId }
+import ./wire
+
+pub fn attend(edit connection: Connection, id: ReadingId, attendee: Attendee) {
+  key = ConnectionKey(Random.below(Int.max_value()))
+  session = Session { reading: id, attendee, key }
+  var relayed = database.change(
+    rules.no_caller(),
+    (state, tx) => attendance.arrive(edit state, session, tx.now),
+  )
+
+  connection.send("OK {attendee.name} {database.state().reading(id).title}\n")
+  var line: List<u8>? = none
+  loop {
+    // This comes before each request, so that a connection that has been put out learns no more.
+    if relay_news(edit connection, session, edit relayed) is some(reason) {
+      return connection.send("BYE {reason.name}\n")
+    }
+
+    if line.take() is some(request) {
+      respond(edit connection, session, request) catch Refusal(refusal) {
+        wire.send_refusal(edit connection, refusal)
+      }
+    } else {
+      next = relayed + 1
+      news = database.watch(state => state.entry(id, next) is not none)
+      connection.mark_idle()
+      line = connection.read_line_or(wire.max_line_size, news.key, () => news.is_due())
+    }
+  }
+}
+
+// Sends the entries after the first `relayed`. If one of them ends this session, it stops there and
+// returns the reason.
+fn relay_news(edit connection: Connection, session: Session, edit relayed: Int) -> LeaveReason? {
+  loop {
+    entry = try database.state().entry(session.reading, relayed + 1)
+    relayed += 1
+    connection.send("* {entry.line(relayed)}\n")
+    if entry.event is :left(attendee, reason) and attendee == session.attendee { return reason }
+  }
+}
+
+fn respond(edit connection: Connection, session: Session, line: [u8]) {
+  match protocol.parse_request(line) {
+    :ping => connection.send("OK\n")
+    :record => send_record(edit connection, session.reading)
+  }
+}
+
+// A record can be large, so it's read an entry at a time, as the client takes it.
+fn send_record(edit connection: Connection, id: ReadingId) {
+  size = database.state().record_size(id)
+  connection.send("OK {size}\n")
+  for number in 1..=size {
+    entry = database.state().entry(id, number) else panic("a record has no gaps")
+    connection.send("{entry.line(number)}\n")
+  }
+}

@@ -1,0 +1,24 @@
+// These tests break each rule in `State.rules` on purpose, which the commands never do.
+
+const sale: ReadingId = ("nora", 1)
+
+fn state_with_sale() -> State {
+  var state = State {}
+  _ = state.add_reading("nora", "Sale", Moment.epoch())
+  state
+}
+
+fn is_allowed(before: State, make_edit: fn(edit State) fails Refusal) -> Bool {
+  var after = copy before, tx = saved_state.fake_tx("", Moment.epoch())
+  make_edit(edit after)
+  saved_state.run_rules(before, after, edit tx)
+  tx.broken_rule is none
+}
+
+test "a record can only grow" {
+  before = state_with_sale()
+  entry = Entry { at: Moment.epoch(), event: :joined(:notary) }
+  expect is_allowed(before, state => state.record(sale, entry.at, entry.event))
+  expect not is_allowed(before, state => state.entries.put(("nora", 1, 1), entry))
+  expect not is_allowed(before, state => state.entries.remove(("nora", 1, 1)))
+}
