@@ -1,4 +1,4 @@
-// reading-relay --listen HOST:PORT
+// reading-relay --listen HOST:PORT [--silence 60s]
 //
 // A relay for remote readings of deeds. README.md describes its protocol. NOTARIES has the
 // notaries' names and tokens, and DATA names the folder where the readings are saved.
@@ -9,21 +9,26 @@ import tasks
 import server/config
 import server/listener
 import server/saved_state
+import ./dropouts { Dropouts }
 import ./state { database }
 import ./talk
 
+type Silence = Duration where it >= 1s
+
 data Options is cli.Cli {
-  listen: net.Address,  // where notaries and callers connect
+  listen: net.Address,     // where notaries and callers connect
+  silence: Silence = 60s,  // how long a client may send nothing before it counts as a dropout
 }
 
 fn run_listener(options: Options, notaries: config.Tokens) {
   has_listened = listener.serve(
     options.listen.host,
     options.listen.port,
-    talk.options,
+    talk.options(options.silence),
     port => Console.line("listening on {options.listen.line_with_port(port)}"),
     connection => talk.handle_connection(edit connection, notaries),
     talk.send_goodbye,
+    background: dropouts.save_until_canceled,
   )
   if not has_listened { tasks.quit(1) }
 }
@@ -32,7 +37,8 @@ fn main() {
   system.private_file_modes()  // so that this machine's other users can't read the deeds
   options = cli.read<Options>("reading-relay")
   notaries = config.tokens_from_env("NOTARIES")
-  with saved_state.Store = database.open() {
+  with saved_state.Store = database.open(), Dropouts = dropouts.new() {
+    dropouts.note_restart()
     database.upkeep().run(() => run_listener(options, notaries))
   }
 }

@@ -1,5 +1,5 @@
 // These tests run the real main on a simulated network, disk and clock.
-import server/scenarios { checkpoint, power_loss, send_sigterm, start, write_bytes }
+import server/scenarios { checkpoint, close, power_loss, send_sigterm, start, wait, write_bytes }
 
 with scenarios
 
@@ -99,5 +99,25 @@ test "a second connection replaces the first, and the record shows it" {
     expect receive("nora") == ["* left notary replaced", "BYE replaced"]
     expect send("laptop", "RECORD")
       == ["OK 4", "created nora Sale", "joined notary", "left notary replaced", "joined notary"]
+  })
+}
+
+test "a dropout is on record, whether the connection closed, went silent or died with the relay" {
+  with_server(() => {
+    new_reading()
+    close("nora")
+    _ = chair("quiet")
+    wait(50s)
+    expect send("quiet", "PING") == ["OK"]
+    wait(50s)
+    expect receive("quiet") == []
+    wait(15s)
+    expect receive("quiet") == ["BYE silent"]
+    _ = chair("unlucky")
+    power_loss()
+    start([])
+    _ = chair("last")
+    expect send("last", "RECORD").filter(line => line.starts_with("left"))
+      == ["left notary disconnected", "left notary disconnected", "left notary restart"]
   })
 }

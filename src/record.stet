@@ -3,7 +3,10 @@
 import ./reading { Attendee }
 import ./words { Title }
 
-pub type LeaveReason = replaced  // The same attendee joined on another connection.
+pub type LeaveReason =
+  | disconnected  // The connection ended, or was silent for too long.
+  | replaced      // The same attendee joined on another connection.
+  | restart       // The relay stopped, at some time between the previous entry and this one.
 
 pub type Event =
   | created(notary: Text, title: Title)

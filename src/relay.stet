@@ -2,8 +2,8 @@
 // on each new entry in the record. The record does the job of an outbox, so a slow client delays
 // nobody else, and nothing is relayed before it's on disk.
 import server/listener { Connection }
-import server/rules
 import ./attendance { Session }
+import ./dropouts
 import ./protocol
 import ./reading { Attendee, ConnectionKey }
 import ./record { LeaveReason }
@@ -13,11 +13,11 @@ import ./wire
 
 pub fn attend(edit connection: Connection, id: ReadingId, attendee: Attendee) {
   key = ConnectionKey(Random.below(Int.max_value()))
-  session = Session { reading: id, attendee, key }
-  var relayed = database.change(
-    rules.no_caller(),
-    (state, tx) => attendance.arrive(edit state, session, tx.now),
-  )
+
+  // This comes first, because a change that fails or is stopped may still have been saved.
+  tracked = dropouts.track(Session { reading: id, attendee, key })
+  session = tracked.session
+  var relayed = dropouts.change(id, (state, now) => attendance.arrive(edit state, session, now))
 
   connection.send("OK {attendee.name} {database.state().reading(id).title}\n")
   var line: List<u8>? = none

@@ -1,7 +1,7 @@
 // The saved tables, and the rules that every change to them has to follow.
 import server/saved_state
 import server/store
-import ./reading { Reading }
+import ./reading { Attendee, ConnectionKey, Reading }
 import ./record { Entry, Event }
 import ./refusal { Refusal }
 import ./words { Title }
@@ -15,7 +15,7 @@ pub type ReadingId = (Text, Int)
 type EntryKey = (Text, Int, Int)
 
 pub type State {
-  readings: store.Table<ReadingId, Reading> = store.Table(),
+  pub readonly readings: store.Table<ReadingId, Reading> = store.Table(),
   entries: store.Table<EntryKey, Entry> = store.Table(),
 }
 
@@ -48,6 +48,10 @@ pub fn State.reading(self, id: ReadingId) -> Reading {
 
 pub fn State.readings_of(self, notary: Str) -> store.Iter<ReadingId, Reading> {
   @readings.all().under(notary)
+}
+
+pub fn State.is_attended_on(self, id: ReadingId, attendee: Attendee, key: ConnectionKey) -> Bool {
+  @readings.get(id) is some(reading) and reading.is_attended_on(attendee, key)
 }
 
 // The only way to change a reading. `act` lists what happened, and that goes in the record.

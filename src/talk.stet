@@ -13,10 +13,14 @@ import ./wire
 
 const max_greeting_size = 1_024
 
-pub const options: listener.Options = listener.Options {
-  shutdown_timeout: 4s,
-  files_per_connection: 0,
-  memory_per_connection: 128 << 10,
+pub fn options(silence: Duration) -> listener.Options {
+  listener.Options {
+    idle_timeout: silence,
+    write_timeout: silence,
+    shutdown_timeout: 4s,
+    files_per_connection: 0,
+    memory_per_connection: 128 << 10,
+  }
 }
 
 pub fn handle_connection(edit connection: Connection, notaries: config.Tokens) {
