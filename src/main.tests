@@ -121,3 +121,16 @@ test "a dropout is on record, whether the connection closed, went silent or died
       == ["left notary disconnected", "left notary disconnected", "left notary restart"]
   })
 }
+
+// ## Parties
+
+test "the notary lists the parties, each with its side and who may act for it" {
+  with_server(() => {
+    new_reading()
+    expect send("nora", "PARTY acme seller director or 2 deputy")
+      == ["OK", "* party acme seller 1 director or 2 deputy"]
+    expect send("nora", "PARTY acme buyer self") == ["ERR exists"]
+    expect send("nora", "PARTY bea lender self") == ["ERR bad"]
+    expect send("nora", "PARTY bea buyer") == ["ERR bad"]
+  })
+}

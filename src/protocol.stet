@@ -1,6 +1,8 @@
 // Parses a line from a client. README.md lists the commands.
+import ./attendance_rule { Rule }
+import ./party { Side }
 import ./refusal { Refusal }
-import ./words { Title }
+import ./words { Name, Title }
 
 // The first line of a connection.
 pub type Greeting = notary(token: Text)
@@ -9,7 +11,9 @@ pub type Greeting = notary(token: Text)
 pub type DeskRequest = new(title: Title) | list | chair(number: Int)
 
 // What may be sent during a reading.
-pub type Request = ping | record
+pub type Request = ping | record | notary(NotaryCommand)
+
+pub type NotaryCommand = party(name: Name, side: Side, rule: Rule)
 
 pub fn parse_greeting(line: [u8]) -> Greeting {
   match split_verb(line) {
@@ -31,8 +35,19 @@ pub fn parse_request(line: [u8]) -> Request {
   match split_verb(line) {
     ("PING", "") => :ping
     ("RECORD", "") => :record
+    ("PARTY", arguments) => :notary(parse_party(arguments))
     else => fail Refusal.unknown
   }
+}
+
+fn parse_party(arguments: Str) -> NotaryCommand {
+  (name, rest) = split_word(arguments)
+  (side, rule) = split_word(rest)
+  :party(
+    parse_name(name),
+    Side.from_name(side) else fail Refusal.bad,
+    attendance_rule.parse(rule) else fail Refusal.bad,
+  )
 }
 
 fn split_verb(line: [u8]) -> (Str, Str) { split_word(line.utf8() else fail Refusal.bad) }
@@ -44,3 +59,5 @@ fn split_word(text: Str) -> (Str, Str) {
 }
 
 fn parse_number(text: Str) -> Int { text.parse_digits(10) else fail Refusal.bad }
+
+fn parse_name(text: Str) -> Name { Name.of(text) else fail Refusal.bad }

@@ -1,7 +1,12 @@
 // One reading of one deed, and the rules for changing it. Other modules can't write its fields, and
 // each method makes its own checks.
 import server/store
-import ./words { Title }
+import ./attendance_rule { Rule }
+import ./party { Party, Side }
+import ./refusal { Refusal }
+import ./words { Name, Title }
+
+const max_parties = 50
 
 pub type Attendee = notary
 
@@ -12,12 +17,21 @@ pub data Presence { key: ConnectionKey }
 
 pub type Reading {
   pub readonly title: Title,
+  pub readonly parties: Map<Name, Party> = Map(),
   pub readonly present: Map<Attendee, Presence> = Map(),
 }
 
 pub Reading is store.Row
 
 pub fn Reading.new(title: Title) -> Reading { Reading { title } }
+
+// ## Parties
+
+pub fn Reading.add_party(edit self, name: Name, side: Side, rule: Rule) {
+  if @parties.has(name) { fail Refusal.exists }
+  if @parties.size >= max_parties { fail Refusal.full }
+  @parties[name] = Party { side, rule }
+}
 
 // ## Coming and going
 

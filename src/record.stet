@@ -1,7 +1,9 @@
 // The attendance record's entries. The record is also the relay: each connection is sent the
 // entries that are added while it attends, so what people were told is what's on record.
+import ./attendance_rule { Rule }
+import ./party { Side }
 import ./reading { Attendee }
-import ./words { Title }
+import ./words { Name, Title }
 
 pub type LeaveReason =
   | disconnected  // The connection ended, or was silent for too long.
@@ -10,6 +12,7 @@ pub type LeaveReason =
 
 pub type Event =
   | created(notary: Text, title: Title)
+  | party(name: Name, side: Side, rule: Rule)
   | joined(Attendee)
   | left(Attendee, LeaveReason)
 
@@ -20,6 +23,7 @@ pub fn Entry.line(self, number: Int) -> Text { "{number} {@at} {describe(@event)
 fn describe(event: Event) -> Text {
   match event {
     :created(notary, title) => "created {notary} {title}"
+    :party(name, side, rule) => "party {name} {side.name} {attendance_rule.describe(rule)}"
     :joined(attendee) => "joined {attendee.name}"
     :left(attendee, reason) => "left {attendee.name} {reason.name}"
   }

@@ -6,4 +6,5 @@ pub table Refusal | explanation: Str {
   full            | "that would go over one of the relay's limits"
   no_reading      | "you have no reading with that number"
   gone            | "this connection no longer attends the reading"
+  exists          | "a party already has that name"
 }

@@ -3,6 +3,7 @@
 // nobody else, and nothing is relayed before it's on disk.
 import server/listener { Connection }
 import ./attendance { Session }
+import ./commands
 import ./dropouts
 import ./protocol
 import ./reading { Attendee, ConnectionKey }
@@ -55,6 +56,13 @@ fn respond(edit connection: Connection, session: Session, line: [u8]) {
   match protocol.parse_request(line) {
     :ping => connection.send("OK\n")
     :record => send_record(edit connection, session.reading)
+    :notary(command) => {
+      reply = dropouts.change(
+        session.reading,
+        (state, now) => commands.run_for_notary(edit state, session, command, now),
+      )
+      connection.send("{reply}\n")
+    }
   }
 }
 

@@ -3,6 +3,21 @@
 
 pub const max_prose_size = 16_000
 const max_title_size = 200
+const max_name_size = 32
+
+// The name of a party, a role or a person. It has one spelling, so "Ann" can't pass for someone
+// other than "ann".
+pub type Name = Text where is_name(it)
+
+// These would make a rule or the record ambiguous.
+const reserved_words: List<Text> = ["and", "or", "notary"]
+
+fn is_name(text: Str) -> Bool {
+  text.get(0) is some('a'..='z')
+    and text.size <= max_name_size
+    and text.bytes.all(c => c is 'a'..='z' | '0'..='9' | '-')
+    and not reserved_words.has(text)
+}
 
 // Prose is a clause, a question or an answer. It's relayed to other people's screens, so it has no
 // character that could start a line of its own or reorder the words.
