@@ -1,17 +1,32 @@
 // Brings connections into a reading, and takes them out.
+import ./invitations { CodeHash }
 import ./reading { Attendee, ConnectionKey }
 import ./record { LeaveReason }
 import ./state { ReadingId, State }
+
+// What lets a connection in: the sign-in of the reading's notary, or an invitation code.
+pub type Pass = notary(ReadingId) | code(CodeHash)
 
 // One connection's attendance at one reading.
 pub data Session { reading: ReadingId, attendee: Attendee, key: ConnectionKey }
 
 pub data Departure { session: Session, reason: LeaveReason, at: Moment }
 
-// Returns how many entries came before the arrival's own. An earlier connection of the same
-// attendee gives way, since it may be a dead one that hasn't timed out yet.
-pub fn arrive(edit state: State, session: Session, now: Moment) -> Int {
-  Session { reading: id, attendee, key } = session
+pub fn session_for(state: State, pass: Pass, key: ConnectionKey) -> Session {
+  match pass {
+    :notary(reading) => Session { reading, attendee: :notary, key }
+    :code(hash) => {
+      invitation = state.invitation(hash)
+      Session { reading: invitation.reading, attendee: :person(invitation.person), key }
+    }
+  }
+}
+
+// Returns how many entries came before the arrival's own.
+pub fn arrive(edit state: State, pass: Pass, key: ConnectionKey, now: Moment) -> Int {
+  Session { reading: id, attendee, .. } = session_for(state, pass, key)
+
+  // An earlier connection gives way, since it may be a dead one that hasn't timed out yet.
   state.update(id, now, (reading, events) => {
     if reading.leave(attendee) { events.push(:left(attendee, :replaced)) }
   })

@@ -1,24 +1,41 @@
 // The commands that change a reading. Each edits a draft of the State, which is discarded if the
 // command is refused.
 import ./attendance { Session }
+import ./invitations
 import ./protocol { NotaryCommand }
 import ./refusal { Refusal }
-import ./state { State }
+import ./state { Invitation, ReadingId, State }
+import ./words { Name }
 
-// Returns the reply.
+// Returns the reply. `spare_code` is a new invitation code, in case the command needs one.
 pub fn run_for_notary(
   edit state: State,
   session: Session,
   command: NotaryCommand,
+  spare_code: Str,
   now: Moment,
 ) -> Text {
   id = session.reading
   if not state.is_attended_on(id, session.attendee, session.key) { fail Refusal.gone }
+  if session.attendee is not :notary { fail Refusal.forbidden }
   match command {
     :party(name, side, rule) => state.update(id, now, (reading, events) => {
       reading.add_party(name, side, rule)
       events.push(:party(name, side, rule))
       "OK"
     })
+    :invite(person, party, role) => {
+      state.update(id, now, (reading, events) => {
+        if reading.appoint(person, party, role) { events.push(:appointed(person, party, role)) }
+      })
+
+      offer_code(edit state, id, person, spare_code)
+    }
   }
+}
+
+// A person has one code for all of their seats, so the reply only has it the first time.
+fn offer_code(edit state: State, id: ReadingId, person: Name, code: Str) -> Text {
+  is_new = state.add_invitation(invitations.hash(code), Invitation { reading: id, person })
+  if is_new { "OK {code}" } else { "OK" }
 }

@@ -45,6 +45,14 @@ fn new_reading() {
   expect send("nora", "CHAIR 1") == ["OK notary Sale", "* joined notary"]
 }
 
+// Sends a command that has to succeed.
+fn order(connection: Str, command: Str) { expect send(connection, command).has("OK") }
+
+// Has Nora send a command that gives out an invitation code, and returns that.
+fn code_from(command: Str) -> Text {
+  send("nora", command).filter_map(line => line.strip_prefix("OK "))[0]
+}
+
 // ## Signing in
 
 test "each notary has readings of her own, which survive a power failure" {
@@ -64,7 +72,8 @@ test "each notary has readings of her own, which survive a power failure" {
 
 test "a wrong greeting closes the connection, and the lines after it aren't run" {
   with_server(() => {
-    (greeting, refusal) = each(("NOTARY guess", "ERR denied"), ("HELLO", "ERR unknown"))
+    (greeting, refusal) =
+      each(("NOTARY guess", "ERR denied"), ("JOIN guess", "ERR denied"), ("HELLO", "ERR unknown"))
     reply = write_bytes("stranger", "{greeting}\nNOTARY {nora_token}\nNEW Forgery\n", 1s)
     expect lines_of(reply) is [only] and only.starts_with(refusal)
     expect reply.is_closed()
@@ -132,5 +141,34 @@ test "the notary lists the parties, each with its side and who may act for it" {
     expect send("nora", "PARTY acme buyer self") == ["ERR exists"]
     expect send("nora", "PARTY bea lender self") == ["ERR bad"]
     expect send("nora", "PARTY bea buyer") == ["ERR bad"]
+  })
+}
+
+test "a caller joins with a code, and can't do the notary's work" {
+  with_server(() => {
+    new_reading()
+    order("nora", "PARTY bea buyer self")
+    code = code_from("INVITE bea bea self")
+    expect send("bea", "JOIN {code}") == ["OK bea Sale", "* joined bea"]
+    expect receive("nora") == ["* joined bea"]
+    expect send("bea", "INVITE mal bea self") == ["ERR forbidden"]
+    close("bea")
+    expect receive("nora") == ["* left bea disconnected"]
+  })
+}
+
+test "one person can stand for two buyers with one code, but not for a seller too" {
+  with_server(() => {
+    new_reading()
+    for party in ["bea buyer agent", "ben buyer agent", "sam seller agent"] {
+      order("nora", "PARTY {party}")
+    }
+
+    _ = code_from("INVITE al bea agent")
+    expect send("nora", "INVITE al ben agent") == ["OK", "* appointed al ben agent"]
+    expect send("nora", "INVITE al sam agent") == ["ERR both_sides"]
+    expect send("nora", "INVITE cy sam boss") == ["ERR no_role"]
+    expect send("nora", "INVITE cy zed agent") == ["ERR no_party"]
+    expect send("nora", "INVITE notary sam agent") == ["ERR bad"]
   })
 }

@@ -1,6 +1,11 @@
 // A buyer or a seller, who attends through representatives.
 import ./attendance_rule { Rule }
+import ./words { Name }
 
 pub type Side = buyer | seller
 
-pub data Party { side: Side, rule: Rule }
+// One person's mandate to act for one party.
+pub data Seat { role: Name }
+
+// Seats are kept by person, so each has one role here, and counts once toward the rule.
+pub data Party { side: Side, rule: Rule, seats: Map<Name, Seat> = Map() }

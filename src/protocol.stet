@@ -5,7 +5,7 @@ import ./refusal { Refusal }
 import ./words { Name, Title }
 
 // The first line of a connection.
-pub type Greeting = notary(token: Text)
+pub type Greeting = notary(token: Text) | join(code: Text)
 
 // What a notary may send before she takes the chair of a reading.
 pub type DeskRequest = new(title: Title) | list | chair(number: Int)
@@ -13,11 +13,14 @@ pub type DeskRequest = new(title: Title) | list | chair(number: Int)
 // What may be sent during a reading.
 pub type Request = ping | record | notary(NotaryCommand)
 
-pub type NotaryCommand = party(name: Name, side: Side, rule: Rule)
+pub type NotaryCommand =
+  | party(name: Name, side: Side, rule: Rule)
+  | invite(person: Name, party: Name, role: Name)
 
 pub fn parse_greeting(line: [u8]) -> Greeting {
   match split_verb(line) {
     ("NOTARY", token) => :notary(token)
+    ("JOIN", code) => :join(code)
     else => fail Refusal.unknown
   }
 }
@@ -36,6 +39,10 @@ pub fn parse_request(line: [u8]) -> Request {
     ("PING", "") => :ping
     ("RECORD", "") => :record
     ("PARTY", arguments) => :notary(parse_party(arguments))
+    ("INVITE", arguments) => {
+      [person, party, role] = parse_names(arguments) else fail Refusal.bad
+      :notary(:invite(person, party, role))
+    }
     else => fail Refusal.unknown
   }
 }
@@ -61,3 +68,5 @@ fn split_word(text: Str) -> (Str, Str) {
 fn parse_number(text: Str) -> Int { text.parse_digits(10) else fail Refusal.bad }
 
 fn parse_name(text: Str) -> Name { Name.of(text) else fail Refusal.bad }
+
+fn parse_names(text: Str) -> List<Name> { text.words().list().map(word => parse_name(word)) }

@@ -2,13 +2,22 @@
 // each method makes its own checks.
 import server/store
 import ./attendance_rule { Rule }
-import ./party { Party, Side }
+import ./party { Party, Seat, Side }
 import ./refusal { Refusal }
 import ./words { Name, Title }
 
 const max_parties = 50
+const max_seats = 100
+const max_people = 1_000
 
-pub type Attendee = notary
+pub type Attendee = notary | person(Name)
+
+pub fn Attendee.label(self) -> Text {
+  match self {
+    :notary => "notary"
+    :person(name) => name
+  }
+}
 
 // Tells one of an attendee's connections from the next.
 pub type ConnectionKey = distinct Int
@@ -18,8 +27,18 @@ pub data Presence { key: ConnectionKey }
 pub type Reading {
   pub readonly title: Title,
   pub readonly parties: Map<Name, Party> = Map(),
+  pub readonly sides: Map<Name, Side> = Map(),  // for everyone who has ever had a seat
   pub readonly present: Map<Attendee, Presence> = Map(),
 }
+  // **Nobody stands for both sides.** A person has one side, and sits only for parties on it.
+  claim every _, party in @parties {
+    every person, _ in party.seats { @sides.get(person) == party.side }
+  }
+
+  // Nor does anyone change sides, even after losing their seats.
+  claim every method {
+    every person, side in (old self).sides { @sides.get(person) == side }
+  }
 
 pub Reading is store.Row
 
@@ -32,6 +51,28 @@ pub fn Reading.add_party(edit self, name: Name, side: Side, rule: Rule) {
   if @parties.size >= max_parties { fail Refusal.full }
   @parties[name] = Party { side, rule }
 }
+
+pub fn Reading.has_seat(self, person: Name) -> Bool {
+  @parties.any((_, party) => party.seats.has(person))
+}
+
+// Gives a person a seat for a party, in place of any that they have there in another role. Returns
+// false if they already have this one.
+pub fn Reading.appoint(edit self, person: Name, party_name: Name, role: Name) -> Bool {
+  party = @parties.get(party_name) else fail Refusal.no_party
+  side = party.side
+  if not attendance_rule.mentions(party.rule, role) { fail Refusal.no_role }
+  if @sides.get(person) is some(earlier) and earlier != side { fail Refusal.both_sides }
+  if party.seats.get(person)?.role == role { return false }
+  if @sides.size >= max_people and not @sides.has(person) { fail Refusal.full }
+  if @seat_count() >= max_seats and not party.seats.has(person) { fail Refusal.full }
+
+  @sides[person] = side
+  @parties[party_name].seats[person] = Seat { role }
+  true
+}
+
+fn Reading.seat_count(self) -> Int { @parties.map((_, party) => party.seats.size).sum() }
 
 // ## Coming and going
 

@@ -13,6 +13,7 @@ pub type LeaveReason =
 pub type Event =
   | created(notary: Text, title: Title)
   | party(name: Name, side: Side, rule: Rule)
+  | appointed(person: Name, party: Name, role: Name)
   | joined(Attendee)
   | left(Attendee, LeaveReason)
 
@@ -24,7 +25,8 @@ fn describe(event: Event) -> Text {
   match event {
     :created(notary, title) => "created {notary} {title}"
     :party(name, side, rule) => "party {name} {side.name} {attendance_rule.describe(rule)}"
-    :joined(attendee) => "joined {attendee.name}"
-    :left(attendee, reason) => "left {attendee.name} {reason.name}"
+    :appointed(person, party, role) => "appointed {person} {party} {role}"
+    :joined(attendee) => "joined {attendee.label()}"
+    :left(attendee, reason) => "left {attendee.label()} {reason.name}"
   }
 }

@@ -7,4 +7,8 @@ pub table Refusal | explanation: Str {
   no_reading      | "you have no reading with that number"
   gone            | "this connection no longer attends the reading"
   exists          | "a party already has that name"
+  no_party        | "there's no party with that name"
+  no_role         | "the party's rule doesn't mention that role"
+  both_sides      | "that person stands, or has stood, for the other side"
+  forbidden       | "only the notary may do that"
 }

@@ -2,25 +2,27 @@
 // on each new entry in the record. The record does the job of an outbox, so a slow client delays
 // nobody else, and nothing is relayed before it's on disk.
 import server/listener { Connection }
-import ./attendance { Session }
+import ./attendance { Pass, Session }
 import ./commands
 import ./dropouts
+import ./invitations
 import ./protocol
-import ./reading { Attendee, ConnectionKey }
+import ./reading { ConnectionKey }
 import ./record { LeaveReason }
 import ./refusal { Refusal }
 import ./state { database, ReadingId }
 import ./wire
 
-pub fn attend(edit connection: Connection, id: ReadingId, attendee: Attendee) {
+pub fn attend(edit connection: Connection, pass: Pass) {
   key = ConnectionKey(Random.below(Int.max_value()))
 
   // This comes first, because a change that fails or is stopped may still have been saved.
-  tracked = dropouts.track(Session { reading: id, attendee, key })
+  tracked = dropouts.track(attendance.session_for(database.state(), pass, key))
   session = tracked.session
-  var relayed = dropouts.change(id, (state, now) => attendance.arrive(edit state, session, now))
+  id = session.reading
+  var relayed = dropouts.change(id, (state, now) => attendance.arrive(edit state, pass, key, now))
 
-  connection.send("OK {attendee.name} {database.state().reading(id).title}\n")
+  connection.send("OK {session.attendee.label()} {database.state().reading(id).title}\n")
   var line: List<u8>? = none
   loop {
     // This comes before each request, so that a connection that has been put out learns no more.
@@ -57,9 +59,10 @@ fn respond(edit connection: Connection, session: Session, line: [u8]) {
     :ping => connection.send("OK\n")
     :record => send_record(edit connection, session.reading)
     :notary(command) => {
+      spare_code = invitations.new_code()
       reply = dropouts.change(
         session.reading,
-        (state, now) => commands.run_for_notary(edit state, session, command, now),
+        (state, now) => commands.run_for_notary(edit state, session, command, spare_code, now),
       )
       connection.send("{reply}\n")
     }

@@ -1,10 +1,11 @@
 // The saved tables, and the rules that every change to them has to follow.
 import server/saved_state
 import server/store
+import ./invitations { CodeHash }
 import ./reading { Attendee, ConnectionKey, Reading }
 import ./record { Entry, Event }
 import ./refusal { Refusal }
-import ./words { Title }
+import ./words { Name, Title }
 
 const max_readings_per_notary = 10_000
 
@@ -14,9 +15,20 @@ pub type ReadingId = (Text, Int)
 // A reading's id, and the entry's number in its record, which counts from 1.
 type EntryKey = (Text, Int, Int)
 
+pub data Invitation { reading: ReadingId, person: Name }
+
+data InvitationIndexes { holder: store.Index<(Text, Int, Text)> }
+
+InvitationIndexes is store.Indexes<CodeHash, Invitation> {
+  fn add_keys(edit self, _hash: CodeHash, invitation: Invitation) {
+    @holder.add_unique((invitation.reading.0, invitation.reading.1, invitation.person))
+  }
+}
+
 pub type State {
   pub readonly readings: store.Table<ReadingId, Reading> = store.Table(),
   entries: store.Table<EntryKey, Entry> = store.Table(),
+  invitations: store.Table<CodeHash, Invitation, store.InMemory, InvitationIndexes> = store.Table(),
 }
 
 pub State is store.Tables
@@ -66,6 +78,19 @@ pub fn State.update<T: Owned>(
   for event in take events { @record(id, now, event) }
   @readings.put(id, reading)
   outcome
+}
+
+// ## Invitations
+
+pub fn State.invitation(self, code: CodeHash) -> Invitation {
+  @invitations.get(code) else fail Refusal.denied
+}
+
+// Returns false, and does nothing, if the person already has a code for that reading.
+pub fn State.add_invitation(edit self, code: CodeHash, take invitation: Invitation) -> Bool {
+  if @invitations.has_conflict(code, invitation) { return false }
+  @invitations.insert(code, invitation)
+  true
 }
 
 // ## Records

@@ -5,6 +5,7 @@ import server/auth_throttle
 import server/config
 import server/listener { Connection }
 import server/rules
+import ./invitations
 import ./protocol
 import ./refusal { Refusal }
 import ./relay
@@ -46,6 +47,8 @@ fn converse(edit connection: Connection, notaries: config.Tokens) {
       connection.send("OK {notary}\n")
       serve_desk(edit connection, notary)
     }
+    // A code has 128 random bits, so guesses needn't be throttled.
+    :join(code) => relay.attend(edit connection, :code(invitations.hash(code)))
   }
 }
 
@@ -66,7 +69,7 @@ fn serve_desk(edit connection: Connection, notary: Str) {
           edit connection,
           database.state().readings_of(notary).map(row => "{row.key().1} {row.value().title}"),
         )
-        :chair(number) => return relay.attend(edit connection, (notary, number), :notary)
+        :chair(number) => return relay.attend(edit connection, :notary((notary, number)))
       }
     } catch Refusal(refusal) {
       wire.send_refusal(edit connection, refusal)
