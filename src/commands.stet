@@ -31,6 +31,14 @@ pub fn run_for_notary(
 
       offer_code(edit state, id, person, spare_code)
     }
+    :clause(number, text) => {
+      state.add_clause(id, number, text, now)
+      "OK"
+    }
+    :amend(number, text) => {
+      state.amend(id, number, text, now)
+      "OK"
+    }
   }
 }
 

@@ -172,3 +172,21 @@ test "one person can stand for two buyers with one code, but not for a seller to
     expect send("nora", "INVITE notary sam agent") == ["ERR bad"]
   })
 }
+
+// ## Clauses
+
+test "the notary drafts and amends clauses, whose texts aren't relayed until they're read" {
+  with_server(() => {
+    new_reading()
+    expect send("nora", "CLAUSE 1 The price is 100.") == ["OK", "* drafted 1"]
+    expect send("nora", "CLAUSE 2 A tenth of [1] is due now.") == ["OK", "* drafted 2"]
+    expect send("nora", "AMEND 1 The price is 90.") == ["OK", "* amended 1 voids 1,2"]
+    expect send("nora", "SHOW 1") == ["OK 1 version 2 refers - The price is 90."]
+    expect send("nora", "SHOW 2") == ["OK 2 version 2 refers 1 A tenth of [1] is due now."]
+    expect send("nora", "SHOW 3") == ["ERR no_clause"]
+
+    order("nora", "PARTY bea buyer self")
+    _ = send("bea", "JOIN {code_from("INVITE bea bea self")}")
+    expect send("bea", "SHOW 1") == ["ERR forbidden"]
+  })
+}

@@ -1,8 +1,9 @@
 // Parses a line from a client. README.md lists the commands.
 import ./attendance_rule { Rule }
+import ./deed { ClauseNumber }
 import ./party { Side }
 import ./refusal { Refusal }
-import ./words { Name, Title }
+import ./words { Name, Prose, Title }
 
 // The first line of a connection.
 pub type Greeting = notary(token: Text) | join(code: Text)
@@ -11,11 +12,13 @@ pub type Greeting = notary(token: Text) | join(code: Text)
 pub type DeskRequest = new(title: Title) | list | chair(number: Int)
 
 // What may be sent during a reading.
-pub type Request = ping | record | notary(NotaryCommand)
+pub type Request = ping | record | show(ClauseNumber) | notary(NotaryCommand)
 
 pub type NotaryCommand =
   | party(name: Name, side: Side, rule: Rule)
   | invite(person: Name, party: Name, role: Name)
+  | clause(ClauseNumber, Prose)
+  | amend(ClauseNumber, Prose)
 
 pub fn parse_greeting(line: [u8]) -> Greeting {
   match split_verb(line) {
@@ -38,10 +41,19 @@ pub fn parse_request(line: [u8]) -> Request {
   match split_verb(line) {
     ("PING", "") => :ping
     ("RECORD", "") => :record
+    ("SHOW", number) => :show(parse_clause_number(number))
     ("PARTY", arguments) => :notary(parse_party(arguments))
     ("INVITE", arguments) => {
       [person, party, role] = parse_names(arguments) else fail Refusal.bad
       :notary(:invite(person, party, role))
+    }
+    ("CLAUSE", arguments) => {
+      (number, text) = split_word(arguments)
+      :notary(:clause(parse_clause_number(number), parse_prose(text)))
+    }
+    ("AMEND", arguments) => {
+      (number, text) = split_word(arguments)
+      :notary(:amend(parse_clause_number(number), parse_prose(text)))
     }
     else => fail Refusal.unknown
   }
@@ -70,3 +82,9 @@ fn parse_number(text: Str) -> Int { text.parse_digits(10) else fail Refusal.bad 
 fn parse_name(text: Str) -> Name { Name.of(text) else fail Refusal.bad }
 
 fn parse_names(text: Str) -> List<Name> { text.words().list().map(word => parse_name(word)) }
+
+fn parse_clause_number(text: Str) -> ClauseNumber {
+  ClauseNumber.of(parse_number(text)) else fail Refusal.bad
+}
+
+fn parse_prose(text: Str) -> Prose { Prose.of(text) else fail Refusal.bad }

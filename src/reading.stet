@@ -2,6 +2,7 @@
 // each method makes its own checks.
 import server/store
 import ./attendance_rule { Rule }
+import ./deed { ClauseNumber, Deed, References }
 import ./party { Party, Seat, Side }
 import ./refusal { Refusal }
 import ./words { Name, Title }
@@ -26,6 +27,7 @@ pub data Presence { key: ConnectionKey }
 
 pub type Reading {
   pub readonly title: Title,
+  pub readonly deed: Deed = Deed(),
   pub readonly parties: Map<Name, Party> = Map(),
   pub readonly sides: Map<Name, Side> = Map(),  // for everyone who has ever had a seat
   pub readonly present: Map<Attendee, Presence> = Map(),
@@ -73,6 +75,17 @@ pub fn Reading.appoint(edit self, person: Name, party_name: Name, role: Name) ->
 }
 
 fn Reading.seat_count(self) -> Int { @parties.map((_, party) => party.seats.size).sum() }
+
+// ## Clauses
+
+pub fn Reading.add_clause(edit self, number: ClauseNumber, refers_to: References) {
+  @deed.add(number, refers_to)
+}
+
+// Returns the clauses whose acknowledgments are now void.
+pub fn Reading.amend(edit self, number: ClauseNumber, refers_to: References) -> List<ClauseNumber> {
+  @deed.amend(number, refers_to)
+}
 
 // ## Coming and going
 

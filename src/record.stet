@@ -1,8 +1,10 @@
 // The attendance record's entries. The record is also the relay: each connection is sent the
 // entries that are added while it attends, so what people were told is what's on record.
 import ./attendance_rule { Rule }
+import ./deed { ClauseNumber }
 import ./party { Side }
 import ./reading { Attendee }
+import ./wire
 import ./words { Name, Title }
 
 pub type LeaveReason =
@@ -14,6 +16,8 @@ pub type Event =
   | created(notary: Text, title: Title)
   | party(name: Name, side: Side, rule: Rule)
   | appointed(person: Name, party: Name, role: Name)
+  | drafted(clause: ClauseNumber)
+  | amended(clause: ClauseNumber, voided: List<ClauseNumber>)
   | joined(Attendee)
   | left(Attendee, LeaveReason)
 
@@ -26,6 +30,8 @@ fn describe(event: Event) -> Text {
     :created(notary, title) => "created {notary} {title}"
     :party(name, side, rule) => "party {name} {side.name} {attendance_rule.describe(rule)}"
     :appointed(person, party, role) => "appointed {person} {party} {role}"
+    :drafted(clause) => "drafted {clause}"
+    :amended(clause, voided) => "amended {clause} voids {wire.number_list(voided)}"
     :joined(attendee) => "joined {attendee.label()}"
     :left(attendee, reason) => "left {attendee.label()} {reason.name}"
   }

@@ -11,4 +11,6 @@ pub table Refusal | explanation: Str {
   no_role         | "the party's rule doesn't mention that role"
   both_sides      | "that person stands, or has stood, for the other side"
   forbidden       | "only the notary may do that"
+  no_clause       | "there's no clause with that number"
+  not_next        | "a new clause has to have the next number"
 }

@@ -10,6 +10,7 @@ import ./protocol
 import ./reading { ConnectionKey }
 import ./record { LeaveReason }
 import ./refusal { Refusal }
+import ./reports
 import ./state { database, ReadingId }
 import ./wire
 
@@ -58,6 +59,11 @@ fn respond(edit connection: Connection, session: Session, line: [u8]) {
   match protocol.parse_request(line) {
     :ping => connection.send("OK\n")
     :record => send_record(edit connection, session.reading)
+    :show(number) => {
+      // Callers only get a text by hearing it read.
+      if session.attendee is not :notary { fail Refusal.forbidden }
+      connection.send("OK {reports.clause(database.state(), session.reading, number)}\n")
+    }
     :notary(command) => {
       spare_code = invitations.new_code()
       reply = dropouts.change(

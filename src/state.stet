@@ -1,11 +1,12 @@
 // The saved tables, and the rules that every change to them has to follow.
 import server/saved_state
 import server/store
+import ./deed { ClauseNumber }
 import ./invitations { CodeHash }
 import ./reading { Attendee, ConnectionKey, Reading }
 import ./record { Entry, Event }
 import ./refusal { Refusal }
-import ./words { Name, Title }
+import ./words { Name, Prose, Title }
 
 const max_readings_per_notary = 10_000
 
@@ -27,6 +28,8 @@ InvitationIndexes is store.Indexes<CodeHash, Invitation> {
 
 pub type State {
   pub readonly readings: store.Table<ReadingId, Reading> = store.Table(),
+  // each clause's current text
+  texts: store.Table<(Text, Int, ClauseNumber), Prose> = store.Table(),
   entries: store.Table<EntryKey, Entry> = store.Table(),
   invitations: store.Table<CodeHash, Invitation, store.InMemory, InvitationIndexes> = store.Table(),
 }
@@ -78,6 +81,31 @@ pub fn State.update<T: Owned>(
   for event in take events { @record(id, now, event) }
   @readings.put(id, reading)
   outcome
+}
+
+// ## Clauses
+// A text is only written here, along with the version and the references that go with it.
+
+pub fn State.add_clause(edit self, id: ReadingId, number: ClauseNumber, text: Prose, now: Moment) {
+  @update(id, now, (reading, events) => {
+    reading.add_clause(number, deed.references_in(text))
+    events.push(:drafted(number))
+  })
+
+  @texts.insert((id.0, id.1, number), text)
+}
+
+pub fn State.amend(edit self, id: ReadingId, number: ClauseNumber, text: Prose, now: Moment) {
+  @update(id, now, (reading, events) => {
+    voided = reading.amend(number, deed.references_in(text))
+    events.push(:amended(number, voided))
+  })
+
+  @texts.put((id.0, id.1, number), text)
+}
+
+pub fn State.text(self, id: ReadingId, number: ClauseNumber) -> Prose {
+  @texts.get((id.0, id.1, number)) else fail Refusal.no_clause
 }
 
 // ## Invitations

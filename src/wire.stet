@@ -1,5 +1,6 @@
 // The forms that lines take on a connection.
 import server/listener { Connection }
+import ./deed { ClauseNumber }
 import ./refusal { Refusal }
 import ./words
 
@@ -12,4 +13,13 @@ pub fn send_listing(edit connection: Connection, lines: [Text]) {
 
 pub fn send_refusal(edit connection: Connection, refusal: Refusal) {
   connection.send("ERR {refusal.name} {refusal.explanation}\n")
+}
+
+// A list is one word, such as "1,2,5", or "-" if it's empty.
+pub fn word_list(words: [Text]) -> Text {
+  if words.is_empty() { "-" } else { words.join(",") }
+}
+
+pub fn number_list(numbers: [ClauseNumber]) -> Text {
+  word_list(numbers.sorted().map(number => "{number}"))
 }

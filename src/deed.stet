@@ -1,0 +1,102 @@
+// A deed's clauses: which version each is at, and which others it refers to. Their texts are large
+// and seldom change, so they're saved apart.
+import server/store
+import ./refusal { Refusal }
+
+pub const max_clauses = 500
+const max_references = 100
+
+pub type ClauseNumber = Int where 1 <= it <= max_clauses
+
+// A clause gets a new version when it's amended, and also when one that it depends on is. So an
+// acknowledgment that was on its way during an amendment can't count for the new meaning.
+pub type Version = Int
+
+pub type References = Set<ClauseNumber> where it.size <= max_references
+
+pub data Clause { version: Version, refers_to: References }
+
+pub type Deed { pub readonly clauses: Map<ClauseNumber, Clause> = Map() }
+
+pub Deed is store.Row
+
+pub fn Deed.new() -> Deed { Deed {} }
+
+// A reference is a clause's number in square brackets, as in "subject to [3]". A number that no
+// clause could have, as in "[2019] UKSC 4", is just text.
+pub fn references_in(text: Str) -> References {
+  var found = Set<ClauseNumber>()
+  for piece in text.split('[').list()[1..] {
+    (inside, rest) = piece.cut(']')
+    if rest is not none
+        and inside.parse_digits(10) is some(digits)
+        and ClauseNumber.of(digits) is some(number) {
+      found.add(number)
+    }
+  }
+
+  References.of(found) else fail Refusal.full
+}
+
+pub fn Deed.version_of(self, number: ClauseNumber) -> Version? { @clauses.get(number)?.version }
+
+// The caller gives the number, so that a repeated request doesn't add the clause twice.
+pub fn Deed.add(edit self, number: ClauseNumber, refers_to: References) {
+  if @clauses.has(number) or number != @clauses.size + 1 { fail Refusal.not_next }
+  @clauses[number] = Clause { version: 1, refers_to }
+}
+
+// Returns the clauses that have a new version.
+pub fn Deed.amend(edit self, number: ClauseNumber, refers_to: References) -> List<ClauseNumber> {
+  claim succeeds == (old @clauses).has(number)
+  claim if succeeds { are_dependents(old self, number, result) }
+  claim if succeeds {
+    every each, clause in old @clauses {
+      @version_of(each) == clause.version + if result.has(each) { 1 } else { 0 }
+    }
+  }
+
+  if not @clauses.has(number) { fail Refusal.no_clause }
+  affected = @dependents(number)
+  @clauses[number].refers_to = refers_to
+  for each, edit clause in @clauses {
+    if affected.has(each) { clause.version += 1 }
+  }
+
+  affected
+}
+
+// Returns a clause and all that refer to it, directly or through others.
+fn Deed.dependents(self, number: ClauseNumber) -> List<ClauseNumber> {
+  claim are_dependents(self, number, result)
+
+  var found: List<ClauseNumber> = [number], done: Size = 0
+  while done < found.size {
+    target = found[done]
+    for each, clause in @clauses {
+      if clause.refers_to.has(target) { found.push_unique(each) }
+    }
+
+    done += 1
+  }
+
+  found
+}
+
+pub spec fn refers(deed: Deed, from: ClauseNumber, to: ClauseNumber) -> Bool {
+  deed.clauses.get(from) is some(clause) and clause.refers_to.has(to)
+}
+
+// The list begins with `number`, leaves out no clause that refers to one in it, and has no clause
+// without a chain of references back to `number`.
+pub spec fn are_dependents(deed: Deed, number: ClauseNumber, list: [ClauseNumber]) -> Bool {
+  list.first() == number
+    and (every from, _ in deed.clauses {
+      every to in list {
+        if refers(deed, from, to) { list.has(from) }
+      }
+    })
+    and (every i in 1..list.size {
+      any j in 0..i { refers(deed, list[i], list[j]) }
+    })
+}
