@@ -39,6 +39,19 @@ pub fn run_for_notary(
       state.amend(id, number, text, now)
       "OK"
     }
+    :start => state.update(id, now, (reading, events) => {
+      reading.start()
+      events.push(:started)
+      "OK"
+    })
+    :read_out(number) => {
+      text = state.text(id, number)
+      state.update(id, now, (reading, events) => {
+        version = reading.read_out(number)
+        events.push(:read_out(number, version, reading.people_present(), text))
+        "OK"
+      })
+    }
   }
 }
 

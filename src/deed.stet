@@ -40,6 +40,10 @@ pub fn references_in(text: Str) -> References {
 
 pub fn Deed.version_of(self, number: ClauseNumber) -> Version? { @clauses.get(number)?.version }
 
+pub fn Deed.has_dangling_reference(self) -> Bool {
+  @clauses.any((_, clause) => clause.refers_to.any(target => not @clauses.has(target)))
+}
+
 // The caller gives the number, so that a repeated request doesn't add the clause twice.
 pub fn Deed.add(edit self, number: ClauseNumber, refers_to: References) {
   if @clauses.has(number) or number != @clauses.size + 1 { fail Refusal.not_next }

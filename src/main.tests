@@ -53,6 +53,40 @@ fn code_from(command: Str) -> Text {
   send("nora", command).filter_map(line => line.strip_prefix("OK "))[0]
 }
 
+// Starts a sale by Acme to Bea, with nobody present but Nora. Di is Acme's director, and Dan and
+// Dee are its deputies. Clause 2 refers to clause 1. Returns each person's code.
+fn start_sale() -> Map<Text, Text> {
+  new_reading()
+  order("nora", "PARTY acme seller director or 2 deputy")
+  order("nora", "PARTY bea buyer self")
+  var codes = Map<Text, Text>()
+  for seat in ["bea bea self", "di acme director", "dan acme deputy", "dee acme deputy"] {
+    codes[seat.cut(' ').0] = code_from("INVITE {seat}")
+  }
+
+  for clause in ["1 The price is 100.", "2 A tenth of [1] is due now.", "3 No pets."] {
+    order("nora", "CLAUSE {clause}")
+  }
+
+  expect send("nora", "START") == ["OK", "* started", "* paused for acme,bea"]
+  codes
+}
+
+// Each person joins on a connection of their own name. Their notices so far are discarded.
+fn join(codes: Map<Text, Text>, people: [Str]) {
+  for person in people {
+    expect send(person, "JOIN {codes[person]}")[0] == "OK {person} Sale"
+  }
+
+  for person in people { _ = receive(person) }
+  _ = receive("nora")
+}
+
+// Sends a request, and returns its reply without the notices around it.
+fn reply_to(connection: Str, request: Str) -> List<Text> {
+  send(connection, request).filter(line => not line.starts_with("* "))
+}
+
 // ## Signing in
 
 test "each notary has readings of her own, which survive a power failure" {
@@ -188,5 +222,63 @@ test "the notary drafts and amends clauses, whose texts aren't relayed until the
     order("nora", "PARTY bea buyer self")
     _ = send("bea", "JOIN {code_from("INVITE bea bea self")}")
     expect send("bea", "SHOW 1") == ["ERR forbidden"]
+  })
+}
+
+// ## Reading
+
+test "a reading starts only with both sides and a whole deed, and then its parties are fixed" {
+  with_server(() => {
+    new_reading()
+    order("nora", "PARTY bea buyer self")
+    expect send("nora", "START") == ["ERR one_sided"]
+    order("nora", "PARTY sam seller self")
+    expect send("nora", "START") == ["ERR no_clauses"]
+    order("nora", "CLAUSE 1 See [2].")
+    expect send("nora", "START") == ["ERR dangling"]
+    order("nora", "CLAUSE 2 Sold.")
+    expect send("nora", "READ 1") == ["ERR not_started"]
+    order("nora", "START")
+    expect send("nora", "PARTY ben buyer self") == ["ERR started"]
+    expect send("nora", each("CLAUSE 3 See [4].", "AMEND 1 See [3].")) == ["ERR dangling"]
+  })
+}
+
+test "the reading pauses when the director drops out, until both deputies are there" {
+  with_server(() => {
+    codes = start_sale()
+    join(codes, ["bea", "di"])
+    expect send("nora", "READ 1") == ["OK", "* read 1 1 to bea,di The price is 100."]
+    expect receive("di") == ["* read 1 1 to bea,di The price is 100."]
+
+    close("di")
+    expect receive("nora") == ["* left di disconnected", "* paused for acme"]
+    join(codes, ["dan"])
+    expect send("nora", "READ 3") == ["ERR paused"]
+    expect send("dee", "JOIN {codes["dee"]}") == ["OK dee Sale", "* joined dee", "* resumed"]
+    order("nora", "READ 3")
+    expect receive("dee") == ["* read 3 1 to bea,dan,dee No pets."]
+  })
+}
+
+test "one deputy on two connections isn't two deputies" {
+  with_server(() => {
+    codes = start_sale()
+    join(codes, ["bea", "dan"])
+    _ = send("dan's phone", "JOIN {codes["dan"]}")
+    expect reply_to("nora", "READ 1") == ["ERR paused"]
+  })
+}
+
+test "a dropout that can't be saved at first still pauses the reading" {
+  with_server(() => {
+    join(start_sale(), ["bea", "di"])
+    scenarios.set_disk_fault(:full)
+    close("di")
+    wait(5s)
+    scenarios.set_disk_fault(:ok)
+    expect reply_to("nora", "READ 1") == ["ERR paused"]
+    wait(2s)
+    expect receive("bea") == ["* left di disconnected", "* paused for acme"]
   })
 }

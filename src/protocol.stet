@@ -19,6 +19,8 @@ pub type NotaryCommand =
   | invite(person: Name, party: Name, role: Name)
   | clause(ClauseNumber, Prose)
   | amend(ClauseNumber, Prose)
+  | start
+  | read_out(ClauseNumber)
 
 pub fn parse_greeting(line: [u8]) -> Greeting {
   match split_verb(line) {
@@ -47,6 +49,8 @@ pub fn parse_request(line: [u8]) -> Request {
       [person, party, role] = parse_names(arguments) else fail Refusal.bad
       :notary(:invite(person, party, role))
     }
+    ("START", "") => :notary(:start)
+    ("READ", number) => :notary(:read_out(parse_clause_number(number)))
     ("CLAUSE", arguments) => {
       (number, text) = split_word(arguments)
       :notary(:clause(parse_clause_number(number), parse_prose(text)))

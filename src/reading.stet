@@ -1,8 +1,10 @@
 // One reading of one deed, and the rules for changing it. Other modules can't write its fields, and
 // each method makes its own checks.
+part promises
+
 import server/store
 import ./attendance_rule { Rule }
-import ./deed { ClauseNumber, Deed, References }
+import ./deed { ClauseNumber, Deed, References, Version }
 import ./party { Party, Seat, Side }
 import ./refusal { Refusal }
 import ./words { Name, Title }
@@ -23,10 +25,14 @@ pub fn Attendee.label(self) -> Text {
 // Tells one of an attendee's connections from the next.
 pub type ConnectionKey = distinct Int
 
-pub data Presence { key: ConnectionKey }
+// What was read on a connection ends with it, since it may never have arrived.
+pub data Presence { key: ConnectionKey, heard: Map<ClauseNumber, Version> = Map() }
+
+pub type Stage = draft | open
 
 pub type Reading {
   pub readonly title: Title,
+  pub readonly stage: Stage = :draft,
   pub readonly deed: Deed = Deed(),
   pub readonly parties: Map<Name, Party> = Map(),
   pub readonly sides: Map<Name, Side> = Map(),  // for everyone who has ever had a seat
@@ -49,6 +55,7 @@ pub fn Reading.new(title: Title) -> Reading { Reading { title } }
 // ## Parties
 
 pub fn Reading.add_party(edit self, name: Name, side: Side, rule: Rule) {
+  if @stage is not :draft { fail Refusal.started }
   if @parties.has(name) { fail Refusal.exists }
   if @parties.size >= max_parties { fail Refusal.full }
   @parties[name] = Party { side, rule }
@@ -79,12 +86,21 @@ fn Reading.seat_count(self) -> Int { @parties.map((_, party) => party.seats.size
 // ## Clauses
 
 pub fn Reading.add_clause(edit self, number: ClauseNumber, refers_to: References) {
+  @check_references(number, refers_to)
   @deed.add(number, refers_to)
 }
 
 // Returns the clauses whose acknowledgments are now void.
 pub fn Reading.amend(edit self, number: ClauseNumber, refers_to: References) -> List<ClauseNumber> {
+  @check_references(number, refers_to)
   @deed.amend(number, refers_to)
+}
+
+// Only a draft may refer to a clause that's still to come. Later, adding that clause would change
+// the meaning of one that may have been acknowledged.
+fn Reading.check_references(self, number: ClauseNumber, refers_to: References) {
+  dangles = refers_to.any(target => target != number and not @deed.clauses.has(target))
+  if dangles and @stage is not :draft { fail Refusal.dangling }
 }
 
 // ## Coming and going
@@ -100,4 +116,69 @@ pub fn Reading.join(edit self, attendee: Attendee, key: ConnectionKey) {
 // Returns whether the attendee was present.
 pub fn Reading.leave(edit self, attendee: Attendee) -> Bool {
   @present.swap_remove(attendee) is not none
+}
+
+pub fn Reading.is_present(self, person: Name) -> Bool { @present.has(:person(person)) }
+
+pub fn Reading.is_represented(self, party: Party) -> Bool {
+  party.is_covered_by((person, _) => @is_present(person))
+}
+
+pub fn Reading.is_paused(self) -> Bool {
+  @stage is :open
+    and not (@present.has(:notary) and @parties.all((_, party) => @is_represented(party)))
+}
+
+// Names whoever the reading is waiting for: the notary, and each party that isn't represented.
+pub fn Reading.missing(self) -> List<Text> {
+  var names = List<Text>()
+  if not @present.has(:notary) { names.push(Attendee.notary.label()) }
+  for name, party in @parties {
+    if not @is_represented(party) { names.push(name) }
+  }
+
+  names
+}
+
+pub fn Reading.people_present(self) -> List<Text> {
+  @present.keys().filter(it => it is :person(_)).map(it => it.label()).sorted()
+}
+
+// ## The reading itself
+
+// From here on, the parties and their rules are fixed.
+pub fn Reading.start(edit self) {
+  if @stage is not :draft { fail Refusal.started }
+  if not (@has_party_on(:buyer) and @has_party_on(:seller)) { fail Refusal.one_sided }
+  if @deed.clauses.is_empty() { fail Refusal.no_clauses }
+  if @deed.has_dangling_reference() { fail Refusal.dangling }
+  @stage = :open
+}
+
+fn Reading.has_party_on(self, side: Side) -> Bool { @parties.any((_, party) => party.side == side) }
+
+pub fn Reading.check_in_session(self) {
+  claim succeeds == is_in_session(self)
+
+  if @stage is :draft { fail Refusal.not_started }
+  if @is_paused() { fail Refusal.paused }
+}
+
+// Reads a clause to everyone who is present, and returns its version.
+pub fn Reading.read_out(edit self, number: ClauseNumber) -> Version {
+  // **Attendance.** A clause can be read exactly when every party is represented.
+  claim succeeds == (is_in_session(old self) and @deed.clauses.has(number))
+  claim if succeeds { @deed.version_of(number) == result }
+
+  // Whatever the rules say, no party is read to with nobody there for it.
+  claim if succeeds {
+    every _, party in @parties {
+      any person, _ in party.seats { @present.get(:person(person))?.heard.get(number) == result }
+    }
+  }
+
+  @check_in_session()
+  version = @deed.version_of(number) else fail Refusal.no_clause
+  for _, edit presence in @present { presence.heard[number] = version }
+  version
 }

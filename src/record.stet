@@ -1,11 +1,11 @@
 // The attendance record's entries. The record is also the relay: each connection is sent the
 // entries that are added while it attends, so what people were told is what's on record.
 import ./attendance_rule { Rule }
-import ./deed { ClauseNumber }
+import ./deed { ClauseNumber, Version }
 import ./party { Side }
 import ./reading { Attendee }
 import ./wire
-import ./words { Name, Title }
+import ./words { Name, Prose, Title }
 
 pub type LeaveReason =
   | disconnected  // The connection ended, or was silent for too long.
@@ -20,6 +20,10 @@ pub type Event =
   | amended(clause: ClauseNumber, voided: List<ClauseNumber>)
   | joined(Attendee)
   | left(Attendee, LeaveReason)
+  | started
+  | paused(missing: List<Text>)
+  | resumed
+  | read_out(clause: ClauseNumber, version: Version, listeners: List<Text>, text: Prose)
 
 pub data Entry { at: Moment, event: Event }
 
@@ -34,5 +38,10 @@ fn describe(event: Event) -> Text {
     :amended(clause, voided) => "amended {clause} voids {wire.number_list(voided)}"
     :joined(attendee) => "joined {attendee.label()}"
     :left(attendee, reason) => "left {attendee.label()} {reason.name}"
+    :started => "started"
+    :paused(missing) => "paused for {wire.word_list(missing)}"
+    :resumed => "resumed"
+    :read_out(clause, version, listeners, text) =>
+      "read {clause} {version} to {wire.word_list(listeners)} {text}"
   }
 }

@@ -13,4 +13,10 @@ pub table Refusal | explanation: Str {
   forbidden       | "only the notary may do that"
   no_clause       | "there's no clause with that number"
   not_next        | "a new clause has to have the next number"
+  started         | "the reading has already started"
+  not_started     | "the reading hasn't started"
+  one_sided       | "a reading needs a buyer and a seller"
+  no_clauses      | "a reading needs a clause"
+  dangling        | "a clause would refer to one that doesn't exist"
+  paused          | "the reading is paused until every party is represented"
 }

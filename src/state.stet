@@ -43,6 +43,14 @@ pub State is saved_state.Stored {
   fn rules(before: State, after: State, edit tx: saved_state.Tx) {
     record_is_kept = after.entries.all_old_rows(before.entries, _ => false)
     tx.guard_rule("an entry in a record is never changed or removed", record_is_kept)
+
+    waits_for_everyone = after.entries.all_changes(
+      before.entries,
+      ((notary, number, _), _, entry) => {
+        entry?.event is not some(:read_out(_, _, _, _)) or after.is_in_session((notary, number))
+      },
+    )
+    tx.guard_rule("nothing is relayed unless every party is represented", waits_for_everyone)
   }
 }
 
@@ -69,6 +77,10 @@ pub fn State.is_attended_on(self, id: ReadingId, attendee: Attendee, key: Connec
   @readings.get(id) is some(reading) and reading.is_attended_on(attendee, key)
 }
 
+fn State.is_in_session(self, id: ReadingId) -> Bool {
+  @readings.get(id) is some(reading) and reading.stage is :open and not reading.is_paused()
+}
+
 // The only way to change a reading. `act` lists what happened, and that goes in the record.
 pub fn State.update<T: Owned>(
   edit self,
@@ -77,7 +89,12 @@ pub fn State.update<T: Owned>(
   act: fn(edit Reading, edit List<Event>) -> T fails Refusal,
 ) -> T {
   var reading = @reading(id), events = List<Event>()
+  was_paused = reading.is_paused()
   outcome = act(edit reading, edit events)
+  if reading.stage is :open and reading.is_paused() != was_paused {
+    events.push(if was_paused { :resumed } else { :paused(reading.missing()) })
+  }
+
   for event in take events { @record(id, now, event) }
   @readings.put(id, reading)
   outcome

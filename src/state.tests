@@ -22,3 +22,8 @@ test "a record can only grow" {
   expect not is_allowed(before, state => state.entries.put(("nora", 1, 1), entry))
   expect not is_allowed(before, state => state.entries.remove(("nora", 1, 1)))
 }
+
+test "a clause can't be relayed in a reading that isn't in session" {
+  event = Event.read_out(1, 1, [], "The price is 100.")
+  expect not is_allowed(state_with_sale(), state => state.record(sale, Moment.epoch(), event))
+}
