@@ -2,22 +2,51 @@
 // command is refused.
 import ./attendance { Session }
 import ./invitations
-import ./protocol { NotaryCommand }
+import ./protocol { CallerCommand, Command, NotaryCommand }
 import ./refusal { Refusal }
 import ./state { Invitation, ReadingId, State }
 import ./words { Name }
 
 // Returns the reply. `spare_code` is a new invitation code, in case the command needs one.
-pub fn run_for_notary(
+pub fn run(
   edit state: State,
   session: Session,
-  command: NotaryCommand,
+  command: Command,
   spare_code: Str,
   now: Moment,
 ) -> Text {
   id = session.reading
   if not state.is_attended_on(id, session.attendee, session.key) { fail Refusal.gone }
-  if session.attendee is not :notary { fail Refusal.forbidden }
+  match (session.attendee, command) {
+    (:notary, :notary(order)) => run_for_notary(edit state, id, order, spare_code, now)
+    (:person(person), :caller(request)) => run_for_caller(edit state, id, person, request, now)
+    (:notary, :caller(_)) | (:person(_), :notary(_)) => fail Refusal.forbidden
+  }
+}
+
+fn run_for_caller(
+  edit state: State,
+  id: ReadingId,
+  person: Name,
+  command: CallerCommand,
+  now: Moment,
+) -> Text {
+  state.update(id, now, (reading, events) => match command {
+    :acknowledge(number, version) => if reading.acknowledge(person, number, version) {
+      events.push(:acknowledged(person, number, version))
+    }
+  })
+
+  "OK"
+}
+
+fn run_for_notary(
+  edit state: State,
+  id: ReadingId,
+  command: NotaryCommand,
+  spare_code: Str,
+  now: Moment,
+) -> Text {
   match command {
     :party(name, side, rule) => state.update(id, now, (reading, events) => {
       reading.add_party(name, side, rule)

@@ -282,3 +282,46 @@ test "a dropout that can't be saved at first still pauses the reading" {
     expect receive("bea") == ["* left di disconnected", "* paused for acme"]
   })
 }
+
+// ## Acknowledging
+
+test "a caller can acknowledge only what was read to them, and a repeat adds nothing" {
+  with_server(() => {
+    codes = start_sale()
+    join(codes, ["bea", "di"])
+    expect reply_to("bea", "ACK 1 1") == ["ERR unheard"]
+    order("nora", "READ 1")
+    join(codes, ["dan", "dee"])
+    expect reply_to("dan", "ACK 1 1") == ["ERR unheard"]
+    expect reply_to("nora", "ACK 1 1") == ["ERR forbidden"]
+    _ = receive("bea")
+    expect send("bea", "ACK 1 1") == ["OK", "* acknowledged bea 1 1"]
+    expect send("bea", "ACK 1 1") == ["OK"]
+  })
+}
+
+test "whoever drops out before acknowledging hears the clause again, and the others needn't" {
+  with_server(() => {
+    codes = start_sale()
+    join(codes, ["bea", "di"])
+    order("nora", "READ 1")
+    close("di")
+    _ = receive("bea")
+    expect reply_to("bea", "ACK 1 1") == ["ERR paused"]
+    join(codes, ["di"])
+    expect reply_to("di", "ACK 1 1") == ["ERR unheard"]
+    expect reply_to("bea", "ACK 1 1") == ["OK"]
+  })
+}
+
+test "an acknowledgment that an amendment overtakes doesn't count, even after a rereading" {
+  with_server(() => {
+    join(start_sale(), ["bea", "di"])
+    order("nora", "READ 2")
+    order("nora", "AMEND 1 The price is 900.")
+    expect reply_to("bea", "ACK 2 2") == ["ERR unheard"]
+    order("nora", "READ 2")
+    expect reply_to("bea", "ACK 2 1") == ["ERR stale"]
+    expect reply_to("bea", "ACK 2 2") == ["OK"]
+  })
+}

@@ -1,11 +1,13 @@
 // A buyer or a seller, who attends through representatives.
 import ./attendance_rule { Rule }
+import ./deed { ClauseNumber, Version }
 import ./words { Name }
 
 pub type Side = buyer | seller
 
-// One person's mandate to act for one party.
-pub data Seat { role: Name }
+// One person's mandate to act for one party, with the latest version of each clause that they
+// have acknowledged under it.
+pub data Seat { role: Name, acknowledged: Map<ClauseNumber, Version> = Map() }
 
 // Seats are kept by person, so each has one role here, and counts once toward the rule.
 pub data Party { side: Side, rule: Rule, seats: Map<Name, Seat> = Map() }

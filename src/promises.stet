@@ -18,3 +18,33 @@ spec fn is_in_session(reading: Reading) -> Bool {
     and reading.present.has(:notary)
     and every _, party in reading.parties { has_enough_present(reading, party) }
 }
+
+spec fn has_heard(reading: Reading, person: Name, number: ClauseNumber, version: Version) -> Bool {
+  reading.present.get(:person(person)) is some(presence) and presence.heard.get(number) == version
+}
+
+spec fn hears_nothing_new(before: Reading, after: Reading) -> Bool {
+  every attendee, presence in after.present {
+    every number, version in presence.heard {
+      before.present.get(attendee) is some(earlier) and earlier.heard.get(number) == version
+    }
+  }
+}
+
+spec fn acknowledges_only_what_was_heard(before: Reading, after: Reading) -> Bool {
+  every name, party in after.parties {
+    every person, seat in party.seats {
+      every number, version in seat.acknowledged {
+        (before.parties.get(name) is some(same_party)
+            and same_party.seats.get(person) is some(same_seat)
+            and same_seat.acknowledged.get(number) == version)
+          or (is_in_session(before) and has_heard(before, person, number, version))
+      }
+    }
+  }
+}
+
+// The seat has an acknowledgment of the clause's current text.
+spec fn stands(deed: Deed, seat: Seat, number: ClauseNumber) -> Bool {
+  deed.clauses.get(number) is some(clause) and seat.acknowledged.get(number) == clause.version
+}

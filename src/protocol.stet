@@ -1,6 +1,6 @@
 // Parses a line from a client. README.md lists the commands.
 import ./attendance_rule { Rule }
-import ./deed { ClauseNumber }
+import ./deed { ClauseNumber, Version }
 import ./party { Side }
 import ./refusal { Refusal }
 import ./words { Name, Prose, Title }
@@ -12,7 +12,12 @@ pub type Greeting = notary(token: Text) | join(code: Text)
 pub type DeskRequest = new(title: Title) | list | chair(number: Int)
 
 // What may be sent during a reading.
-pub type Request = ping | record | show(ClauseNumber) | notary(NotaryCommand)
+pub type Request = ping | record | show(ClauseNumber) | command(Command)
+
+// A command changes the reading.
+pub type Command = notary(NotaryCommand) | caller(CallerCommand)
+
+pub type CallerCommand = acknowledge(ClauseNumber, Version)
 
 pub type NotaryCommand =
   | party(name: Name, side: Side, rule: Rule)
@@ -44,21 +49,31 @@ pub fn parse_request(line: [u8]) -> Request {
     ("PING", "") => :ping
     ("RECORD", "") => :record
     ("SHOW", number) => :show(parse_clause_number(number))
-    ("PARTY", arguments) => :notary(parse_party(arguments))
-    ("INVITE", arguments) => {
+    ("ACK", arguments) => {
+      (number, version) = split_word(arguments)
+      :command(:caller(:acknowledge(parse_clause_number(number), parse_number(version))))
+    }
+    (verb, arguments) => :command(:notary(parse_notary_command(verb, arguments)))
+  }
+}
+
+fn parse_notary_command(verb: Str, arguments: Str) -> NotaryCommand {
+  match (verb, arguments) {
+    ("PARTY", _) => parse_party(arguments)
+    ("INVITE", _) => {
       [person, party, role] = parse_names(arguments) else fail Refusal.bad
-      :notary(:invite(person, party, role))
+      :invite(person, party, role)
     }
-    ("START", "") => :notary(:start)
-    ("READ", number) => :notary(:read_out(parse_clause_number(number)))
-    ("CLAUSE", arguments) => {
+    ("CLAUSE", _) => {
       (number, text) = split_word(arguments)
-      :notary(:clause(parse_clause_number(number), parse_prose(text)))
+      :clause(parse_clause_number(number), parse_prose(text))
     }
-    ("AMEND", arguments) => {
+    ("AMEND", _) => {
       (number, text) = split_word(arguments)
-      :notary(:amend(parse_clause_number(number), parse_prose(text)))
+      :amend(parse_clause_number(number), parse_prose(text))
     }
+    ("START", "") => :start
+    ("READ", number) => :read_out(parse_clause_number(number))
     else => fail Refusal.unknown
   }
 }

@@ -48,6 +48,20 @@ pub type Reading {
     every person, side in (old self).sides { @sides.get(person) == side }
   }
 
+  // **Only what was heard.** An acknowledgment is only ever added while the reading is in session,
+  // and for a version that was read to that person on the connection that they still have.
+  claim every method { acknowledges_only_what_was_heard(old self, self) }
+  claim every method except [read_out] { hears_nothing_new(old self, self) }
+
+  // Nobody has acknowledged a version that's still to come, so a new version starts with nothing.
+  claim every _, party in @parties {
+    every _, seat in party.seats {
+      every number, version in seat.acknowledged {
+        @deed.clauses.get(number) is some(clause) and version <= clause.version
+      }
+    }
+  }
+
 pub Reading is store.Row
 
 pub fn Reading.new(title: Title) -> Reading { Reading { title } }
@@ -92,6 +106,19 @@ pub fn Reading.add_clause(edit self, number: ClauseNumber, refers_to: References
 
 // Returns the clauses whose acknowledgments are now void.
 pub fn Reading.amend(edit self, number: ClauseNumber, refers_to: References) -> List<ClauseNumber> {
+  // **Amendments.** They void the acknowledgments of the clause and its dependents, and no others.
+  claim if succeeds { deed.are_dependents(old @deed, number, result) }
+  claim identical(@parties, old @parties)
+  claim if succeeds {
+    every _, party in @parties {
+      every _, seat in party.seats {
+        every each, _ in old @deed.clauses {
+          stands(@deed, seat, each) == (stands(old @deed, seat, each) and not result.has(each))
+        }
+      }
+    }
+  }
+
   @check_references(number, refers_to)
   @deed.amend(number, refers_to)
 }
@@ -181,4 +208,47 @@ pub fn Reading.read_out(edit self, number: ClauseNumber) -> Version {
   version = @deed.version_of(number) else fail Refusal.no_clause
   for _, edit presence in @present { presence.heard[number] = version }
   version
+}
+
+// Acknowledges a clause for each party that the person sits for. Returns false if that was all done
+// already.
+pub fn Reading.acknowledge(
+  edit self,
+  person: Name,
+  number: ClauseNumber,
+  version: Version,
+) -> Bool {
+  claim succeeds
+    == (is_in_session(old self)
+      and @deed.version_of(number) == version
+      and has_heard(old self, person, number, version))
+  claim if succeeds {
+    every _, party in @parties {
+      if party.seats.get(person) is some(seat) { stands(@deed, seat, number) }
+    }
+  }
+
+  @check_in_session()
+  current = @deed.version_of(number) else fail Refusal.no_clause
+  if version != current { fail Refusal.stale }
+  if @heard_version(person, number) != version { fail Refusal.unheard }
+
+  var is_news = false
+  for _, edit party in @parties {
+    invariant every name, done in @parties {
+      if not _rest.has(name) and done.seats.get(person) is some(seat) {
+        seat.acknowledged.get(number) == version
+      }
+    }
+
+    edit seat = party.seats.get(person) else continue
+    if seat.acknowledged.get(number) != version { is_news = true }
+    seat.acknowledged[number] = version
+  }
+
+  is_news
+}
+
+pub fn Reading.heard_version(self, person: Name, number: ClauseNumber) -> Version? {
+  (try @present.get(:person(person))).heard.get(number)
 }

@@ -24,6 +24,7 @@ pub type Event =
   | paused(missing: List<Text>)
   | resumed
   | read_out(clause: ClauseNumber, version: Version, listeners: List<Text>, text: Prose)
+  | acknowledged(person: Name, clause: ClauseNumber, version: Version)
 
 pub data Entry { at: Moment, event: Event }
 
@@ -43,5 +44,6 @@ fn describe(event: Event) -> Text {
     :resumed => "resumed"
     :read_out(clause, version, listeners, text) =>
       "read {clause} {version} to {wire.word_list(listeners)} {text}"
+    :acknowledged(person, clause, version) => "acknowledged {person} {clause} {version}"
   }
 }

@@ -10,7 +10,7 @@ pub table Refusal | explanation: Str {
   no_party        | "there's no party with that name"
   no_role         | "the party's rule doesn't mention that role"
   both_sides      | "that person stands, or has stood, for the other side"
-  forbidden       | "only the notary may do that"
+  forbidden       | "that command isn't yours to give"
   no_clause       | "there's no clause with that number"
   not_next        | "a new clause has to have the next number"
   started         | "the reading has already started"
@@ -19,4 +19,6 @@ pub table Refusal | explanation: Str {
   no_clauses      | "a reading needs a clause"
   dangling        | "a clause would refer to one that doesn't exist"
   paused          | "the reading is paused until every party is represented"
+  stale           | "that isn't the clause's current version"
+  unheard         | "that version hasn't been read to you on this connection"
 }

@@ -64,11 +64,11 @@ fn respond(edit connection: Connection, session: Session, line: [u8]) {
       if session.attendee is not :notary { fail Refusal.forbidden }
       connection.send("OK {reports.clause(database.state(), session.reading, number)}\n")
     }
-    :notary(command) => {
+    :command(command) => {
       spare_code = invitations.new_code()
       reply = dropouts.change(
         session.reading,
-        (state, now) => commands.run_for_notary(edit state, session, command, spare_code, now),
+        (state, now) => commands.run(edit state, session, command, spare_code, now),
       )
       connection.send("{reply}\n")
     }
