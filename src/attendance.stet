@@ -26,6 +26,9 @@ pub fn session_for(state: State, pass: Pass, key: ConnectionKey) -> Session {
 pub fn arrive(edit state: State, pass: Pass, key: ConnectionKey, now: Moment) -> Int {
   Session { reading: id, attendee, .. } = session_for(state, pass, key)
 
+  // Once a reading has ended, one only comes to see its record.
+  if state.reading(id).has_ended() { return state.record_size(id) }
+
   // An earlier connection gives way, since it may be a dead one that hasn't timed out yet.
   state.update(id, now, (reading, events) => {
     if reading.leave(attendee) { events.push(:left(attendee, :replaced)) }

@@ -16,6 +16,7 @@ pub fn run(
   now: Moment,
 ) -> Text {
   id = session.reading
+  state.reading(id).check_not_ended()
   if not state.is_attended_on(id, session.attendee, session.key) { fail Refusal.gone }
   match (session.attendee, command) {
     (:notary, :notary(order)) => run_for_notary(edit state, id, order, spare_code, now)
@@ -81,6 +82,20 @@ fn run_for_notary(
         "OK"
       })
     }
+    :close => state.update(id, now, (reading, events) => {
+      reading.close()
+      for name, party in reading.parties {
+        events.push(:attested(name, party.acknowledgers(reading.deed)))
+      }
+
+      events.push(:closed)
+      "OK"
+    })
+    :cancel => state.update(id, now, (reading, events) => {
+      reading.cancel()
+      events.push(:canceled)
+      "OK"
+    })
   }
 }
 

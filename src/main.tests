@@ -87,6 +87,18 @@ fn reply_to(connection: Str, request: Str) -> List<Text> {
   send(connection, request).filter(line => not line.starts_with("* "))
 }
 
+// Has Nora read each clause, given as its number and version, and the people acknowledge it.
+fn go_through(clauses: [(Int, Int)], people: [Str]) {
+  for (number, version) in clauses {
+    order("nora", "READ {number}")
+    for person in people { order(person, "ACK {number} {version}") }
+  }
+
+  _ = receive("nora")
+}
+
+const whole_deed: List<(Int, Int)> = [(1, 1), (2, 1), (3, 1)]
+
 // ## Signing in
 
 test "each notary has readings of her own, which survive a power failure" {
@@ -100,7 +112,7 @@ test "each notary has readings of her own, which survive a power failure" {
     power_loss()
     start([])
     expect send("again", "NOTARY {nora_token}\nLIST")
-      == ["OK nora", "OK 2", "1 Sale of 12 Mill Lane", "2 Lease"]
+      == ["OK nora", "OK 2", "1 draft Sale of 12 Mill Lane", "2 draft Lease"]
   })
 }
 
@@ -323,5 +335,64 @@ test "an acknowledgment that an amendment overtakes doesn't count, even after a 
     order("nora", "READ 2")
     expect reply_to("bea", "ACK 2 1") == ["ERR stale"]
     expect reply_to("bea", "ACK 2 2") == ["OK"]
+  })
+}
+
+// ## Ending
+
+test "a reading closes once every party has acknowledged every clause, and is then only read" {
+  with_server(() => {
+    codes = start_sale()
+    join(codes, ["bea", "di"])
+    go_through(whole_deed, ["bea"])
+    go_through([(1, 1), (2, 1)], ["di"])
+    expect send("nora", "CLOSE") == ["ERR unfinished"]
+    go_through([(3, 1)], ["di"])
+    expect send("nora", "CLOSE")
+      == ["OK", "* attested acme through di", "* attested bea through bea", "* closed"]
+    expect send("nora", "AMEND 1 The price is 900.") == ["ERR ended"]
+
+    record = send("nora", "RECORD")
+    power_loss()
+    start([])
+    expect send("later", "JOIN {codes["dee"]}") == ["OK dee Sale"]
+    expect send("later", "RECORD") == record
+  })
+}
+
+test "an amendment holds up the closing until its clause and those that refer to it are reread" {
+  with_server(() => {
+    join(start_sale(), ["bea", "di"])
+    go_through(whole_deed, ["bea", "di"])
+    order("nora", "AMEND 1 The price is 90.")
+    go_through([(1, 2)], ["bea", "di"])
+    expect send("nora", "CLOSE") == ["ERR unfinished"]
+    go_through([(2, 2)], ["bea", "di"])
+    order("nora", "CLOSE")
+  })
+}
+
+test "deputies who take over from the director both acknowledge the whole deed" {
+  with_server(() => {
+    codes = start_sale()
+    join(codes, ["bea", "di"])
+    go_through([(1, 1), (2, 1)], ["bea", "di"])
+    close("di")
+    join(codes, ["dan", "dee"])
+    go_through([(3, 1)], ["bea", "dan", "dee"])
+    expect send("nora", "CLOSE") == ["ERR unfinished"]
+    go_through([(1, 1), (2, 1)], ["dan"])
+    expect send("nora", "CLOSE") == ["ERR unfinished"]
+    go_through([(1, 1), (2, 1)], ["dee"])
+    expect send("nora", "CLOSE").has("* attested acme through dan,dee")
+  })
+}
+
+test "a canceled reading can't go on" {
+  with_server(() => {
+    join(start_sale(), ["bea", "di"])
+    expect send("nora", "CANCEL") == ["OK", "* canceled"]
+    expect send("nora", each("READ 1", "CLOSE", "START")) == ["ERR ended"]
+    expect send("desk", "NOTARY {nora_token}\nLIST") == ["OK nora", "OK 1", "1 canceled Sale"]
   })
 }

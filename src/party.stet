@@ -1,6 +1,6 @@
 // A buyer or a seller, who attends through representatives.
 import ./attendance_rule { Rule }
-import ./deed { ClauseNumber, Version }
+import ./deed { ClauseNumber, Deed, Version }
 import ./words { Name }
 
 pub type Side = buyer | seller
@@ -18,4 +18,21 @@ pub fn Party.is_covered_by(self, counts: fn(Name, Seat) -> Bool) -> Bool {
     @seats.count((person, seat) => seat.role == need.role and counts(person, seat))
       >= need.headcount
   }))
+}
+
+pub fn Seat.has_acknowledged_all(self, deed: Deed) -> Bool {
+  deed.clauses.all((number, clause) => @acknowledged.get(number) == clause.version)
+}
+
+// One sufficient set of representatives has to acknowledge the whole deed (see NOTES.md).
+pub fn Party.has_acknowledged(self, deed: Deed) -> Bool {
+  @is_covered_by((_, seat) => seat.has_acknowledged_all(deed))
+}
+
+// Lists the representatives who have acknowledged the whole deed.
+pub fn Party.acknowledgers(self, deed: Deed) -> List<Text> {
+  @seats.keys()
+    .filter(person => @seats[person].has_acknowledged_all(deed))
+    .map(it => "{it}")
+    .sorted()
 }

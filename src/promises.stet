@@ -48,3 +48,32 @@ spec fn acknowledges_only_what_was_heard(before: Reading, after: Reading) -> Boo
 spec fn stands(deed: Deed, seat: Seat, number: ClauseNumber) -> Bool {
   deed.clauses.get(number) is some(clause) and seat.acknowledged.get(number) == clause.version
 }
+
+spec fn stands_for_every_clause(deed: Deed, seat: Seat) -> Bool {
+  every number, _ in deed.clauses { stands(deed, seat, number) }
+}
+
+// For each party, some alternative of its rule has enough different people in each of its roles who
+// have each acknowledged the current text of every clause.
+spec fn is_acknowledged_by_all(reading: Reading) -> Bool {
+  every _, party in reading.parties {
+    any alternative in party.rule {
+      every need in alternative {
+        need.headcount <= party.seats.count(
+          (_, seat) => seat.role == need.role and stands_for_every_clause(reading.deed, seat)
+        )
+      }
+    }
+  }
+}
+
+spec fn has_party_on_side(reading: Reading, side: Side) -> Bool {
+  any _, party in reading.parties { party.side == side }
+}
+
+spec fn keeps_parties_and_clauses(before: Reading, after: Reading) -> Bool {
+  (every number, _ in before.deed.clauses { after.deed.clauses.has(number) })
+    and every name, party in before.parties {
+      after.parties.get(name) is some(same) and same.side == party.side and same.rule == party.rule
+    }
+}

@@ -26,6 +26,8 @@ pub type NotaryCommand =
   | amend(ClauseNumber, Prose)
   | start
   | read_out(ClauseNumber)
+  | close
+  | cancel
 
 pub fn parse_greeting(line: [u8]) -> Greeting {
   match split_verb(line) {
@@ -72,6 +74,8 @@ fn parse_notary_command(verb: Str, arguments: Str) -> NotaryCommand {
       (number, text) = split_word(arguments)
       :amend(parse_clause_number(number), parse_prose(text))
     }
+    ("CLOSE", "") => :close
+    ("CANCEL", "") => :cancel
     ("START", "") => :start
     ("READ", number) => :read_out(parse_clause_number(number))
     else => fail Refusal.unknown

@@ -28,7 +28,7 @@ pub type ConnectionKey = distinct Int
 // What was read on a connection ends with it, since it may never have arrived.
 pub data Presence { key: ConnectionKey, heard: Map<ClauseNumber, Version> = Map() }
 
-pub type Stage = draft | open
+pub type Stage = draft | open | closed | canceled
 
 pub type Reading {
   pub readonly title: Title,
@@ -38,6 +38,30 @@ pub type Reading {
   pub readonly sides: Map<Name, Side> = Map(),  // for everyone who has ever had a seat
   pub readonly present: Map<Attendee, Presence> = Map(),
 }
+  // **Closing.** A reading only closes once it's open, and every party has acknowledged the current
+  // text of every clause.
+  claim every method {
+    if @stage is :closed and (old self).stage is not :closed {
+      (old self).stage is :open and is_acknowledged_by_all(self)
+    }
+  }
+
+  // That can't hold just because there's nobody to ask, or nothing to acknowledge.
+  claim every method {
+    if @stage is :open and (old self).stage is not :open {
+      has_party_on_side(self, :buyer)
+        and has_party_on_side(self, :seller)
+        and not @deed.clauses.is_empty()
+    }
+  }
+
+  claim every method { keeps_parties_and_clauses(old self, self) }
+
+  // A reading that has ended stays as it ended.
+  claim every method {
+    if (old self).stage is :closed | :canceled { identical(self, old self) }
+  }
+
   // **Nobody stands for both sides.** A person has one side, and sits only for parties on it.
   claim every _, party in @parties {
     every person, _ in party.seats { @sides.get(person) == party.side }
@@ -66,6 +90,12 @@ pub Reading is store.Row
 
 pub fn Reading.new(title: Title) -> Reading { Reading { title } }
 
+pub fn Reading.has_ended(self) -> Bool { @stage is :closed | :canceled }
+
+pub fn Reading.check_not_ended(self) {
+  if @has_ended() { fail Refusal.ended }
+}
+
 // ## Parties
 
 pub fn Reading.add_party(edit self, name: Name, side: Side, rule: Rule) {
@@ -82,6 +112,7 @@ pub fn Reading.has_seat(self, person: Name) -> Bool {
 // Gives a person a seat for a party, in place of any that they have there in another role. Returns
 // false if they already have this one.
 pub fn Reading.appoint(edit self, person: Name, party_name: Name, role: Name) -> Bool {
+  @check_not_ended()
   party = @parties.get(party_name) else fail Refusal.no_party
   side = party.side
   if not attendance_rule.mentions(party.rule, role) { fail Refusal.no_role }
@@ -100,6 +131,7 @@ fn Reading.seat_count(self) -> Int { @parties.map((_, party) => party.seats.size
 // ## Clauses
 
 pub fn Reading.add_clause(edit self, number: ClauseNumber, refers_to: References) {
+  @check_not_ended()
   @check_references(number, refers_to)
   @deed.add(number, refers_to)
 }
@@ -119,6 +151,7 @@ pub fn Reading.amend(edit self, number: ClauseNumber, refers_to: References) -> 
     }
   }
 
+  @check_not_ended()
   @check_references(number, refers_to)
   @deed.amend(number, refers_to)
 }
@@ -137,12 +170,13 @@ pub fn Reading.is_attended_on(self, attendee: Attendee, key: ConnectionKey) -> B
 }
 
 pub fn Reading.join(edit self, attendee: Attendee, key: ConnectionKey) {
+  @check_not_ended()
   @present[attendee] = Presence { key }
 }
 
 // Returns whether the attendee was present.
 pub fn Reading.leave(edit self, attendee: Attendee) -> Bool {
-  @present.swap_remove(attendee) is not none
+  not @has_ended() and @present.swap_remove(attendee) is not none
 }
 
 pub fn Reading.is_present(self, person: Name) -> Bool { @present.has(:person(person)) }
@@ -187,6 +221,7 @@ fn Reading.has_party_on(self, side: Side) -> Bool { @parties.any((_, party) => p
 pub fn Reading.check_in_session(self) {
   claim succeeds == is_in_session(self)
 
+  @check_not_ended()
   if @stage is :draft { fail Refusal.not_started }
   if @is_paused() { fail Refusal.paused }
 }
@@ -207,6 +242,8 @@ pub fn Reading.read_out(edit self, number: ClauseNumber) -> Version {
   @check_in_session()
   version = @deed.version_of(number) else fail Refusal.no_clause
   for _, edit presence in @present { presence.heard[number] = version }
+  prove every _, presence in @present { presence.heard.get(number) == version }
+  prove every _, party in @parties { has_enough_present(old self, party) }
   version
 }
 
@@ -251,4 +288,32 @@ pub fn Reading.acknowledge(
 
 pub fn Reading.heard_version(self, person: Name, number: ClauseNumber) -> Version? {
   (try @present.get(:person(person))).heard.get(number)
+}
+
+// ## Ending
+
+pub fn Reading.close(edit self) {
+  claim succeeds == (old @stage is :open and is_acknowledged_by_all(old self))
+  claim if succeeds { @stage is :closed }
+
+  // Whatever the rules say, no party is bound to a clause that nobody acknowledged for it.
+  claim if succeeds {
+    every _, party in @parties {
+      every number, _ in @deed.clauses {
+        any _, seat in party.seats { stands(@deed, seat, number) }
+      }
+    }
+  }
+
+  @check_not_ended()
+  if @stage is :draft { fail Refusal.not_started }
+  if not @parties.all((_, party) => party.has_acknowledged(@deed)) { fail Refusal.unfinished }
+  @present.clear()
+  @stage = :closed
+}
+
+pub fn Reading.cancel(edit self) {
+  @check_not_ended()
+  @present.clear()
+  @stage = :canceled
 }

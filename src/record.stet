@@ -25,6 +25,9 @@ pub type Event =
   | resumed
   | read_out(clause: ClauseNumber, version: Version, listeners: List<Text>, text: Prose)
   | acknowledged(person: Name, clause: ClauseNumber, version: Version)
+  | attested(party: Name, through: List<Text>)
+  | closed
+  | canceled
 
 pub data Entry { at: Moment, event: Event }
 
@@ -45,5 +48,8 @@ fn describe(event: Event) -> Text {
     :read_out(clause, version, listeners, text) =>
       "read {clause} {version} to {wire.word_list(listeners)} {text}"
     :acknowledged(person, clause, version) => "acknowledged {person} {clause} {version}"
+    :attested(party, through) => "attested {party} through {wire.word_list(through)}"
+    :closed => "closed"
+    :canceled => "canceled"
   }
 }

@@ -21,4 +21,6 @@ pub table Refusal | explanation: Str {
   paused          | "the reading is paused until every party is represented"
   stale           | "that isn't the clause's current version"
   unheard         | "that version hasn't been read to you on this connection"
+  unfinished      | "a party has yet to acknowledge the whole deed"
+  ended           | "the reading has ended"
 }

@@ -51,6 +51,12 @@ pub State is saved_state.Stored {
       },
     )
     tx.guard_rule("nothing is relayed unless every party is represented", waits_for_everyone)
+
+    ending_is_final = after.entries.all_changes(before.entries, ((notary, number, _), _, _) => {
+      before.readings.get((notary, number))?.has_ended() != true
+    })
+
+    tx.guard_rule("nothing is added to the record of a reading that has ended", ending_is_final)
   }
 }
 

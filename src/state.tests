@@ -27,3 +27,9 @@ test "a clause can't be relayed in a reading that isn't in session" {
   event = Event.read_out(1, 1, [], "The price is 100.")
   expect not is_allowed(state_with_sale(), state => state.record(sale, Moment.epoch(), event))
 }
+
+test "the record of a reading that has ended is sealed" {
+  var before = state_with_sale()
+  before.update(sale, Moment.epoch(), (reading, _) => reading.cancel())
+  expect not is_allowed(before, state => state.record(sale, Moment.epoch(), :resumed))
+}

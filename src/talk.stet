@@ -9,6 +9,7 @@ import ./invitations
 import ./protocol
 import ./refusal { Refusal }
 import ./relay
+import ./reports
 import ./state { database }
 import ./wire
 
@@ -65,10 +66,7 @@ fn serve_desk(edit connection: Connection, notary: Str) {
           )
           connection.send("OK {number}\n")
         }
-        :list => wire.send_listing(
-          edit connection,
-          database.state().readings_of(notary).map(row => "{row.key().1} {row.value().title}"),
-        )
+        :list => wire.send_listing(edit connection, reports.readings(database.state(), notary))
         :chair(number) => return relay.attend(edit connection, :notary((notary, number)))
       }
     } catch Refusal(refusal) {
