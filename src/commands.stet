@@ -55,11 +55,16 @@ fn run_for_notary(
       "OK"
     })
     :invite(person, party, role) => {
-      state.update(id, now, (reading, events) => {
-        if reading.appoint(person, party, role) { events.push(:appointed(person, party, role)) }
-      })
-
+      appoint(edit state, id, person, [(party, role)], now)
       offer_code(edit state, id, person, spare_code)
+    }
+    :dismiss(person) => {
+      dismiss(edit state, id, person, now)
+      "OK"
+    }
+    :substitute(leaver, newcomer) => {
+      substitute(edit state, id, leaver, newcomer, now)
+      offer_code(edit state, id, newcomer, spare_code)
     }
     :clause(number, text) => {
       state.add_clause(id, number, text, now)
@@ -97,6 +102,36 @@ fn run_for_notary(
       "OK"
     })
   }
+}
+
+// Each seat is a party and a role.
+fn appoint(edit state: State, id: ReadingId, person: Name, seats: [(Name, Name)], now: Moment) {
+  state.update(id, now, (reading, events) => {
+    for (party, role) in seats {
+      if reading.appoint(person, party, role) { events.push(:appointed(person, party, role)) }
+    }
+  })
+}
+
+fn dismiss(edit state: State, id: ReadingId, person: Name, now: Moment) {
+  state.update(id, now, (reading, events) => {
+    reading.dismiss(person)
+    events.push(:dismissed(person))
+    if reading.leave(:person(person)) { events.push(:left(:person(person), :dismissed)) }
+  })
+
+  state.revoke_invitation(id, person)
+}
+
+fn substitute(edit state: State, id: ReadingId, leaver: Name, newcomer: Name, now: Moment) {
+  reading = state.reading(id)
+  seats = reading.seats_of(leaver)
+
+  // Otherwise the newcomer would quietly lose the seat that they have, and a party one of its
+  // people.
+  if seats.any(((party, _)) => reading.parties[party].seats.has(newcomer)) { fail Refusal.seated }
+  dismiss(edit state, id, leaver, now)
+  appoint(edit state, id, newcomer, seats, now)
 }
 
 // A person has one code for all of their seats, so the reply only has it the first time.

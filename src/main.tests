@@ -396,3 +396,54 @@ test "a canceled reading can't go on" {
     expect send("desk", "NOTARY {nora_token}\nLIST") == ["OK nora", "OK 1", "1 canceled Sale"]
   })
 }
+
+// ## Substitutions
+
+test "a substitute takes the seat, but none of its acknowledgments" {
+  with_server(() => {
+    var codes = start_sale()
+    join(codes, ["bea", "di"])
+    go_through(whole_deed, ["bea", "di"])
+    codes["sue"] = code_from("SUBSTITUTE di sue")
+    expect receive("di") == ["* dismissed di", "* left di dismissed", "BYE dismissed"]
+    expect send("di again", "JOIN {codes["di"]}") == ["ERR denied"]
+
+    join(codes, ["sue"])
+    expect send("nora", "CLOSE") == ["ERR unfinished"]
+    go_through(whole_deed, ["sue"])
+    expect send("nora", "CLOSE").has("* attested acme through sue")
+  })
+}
+
+test "a substitution that's refused leaves the seat as it was" {
+  with_server(() => {
+    join(start_sale(), ["bea", "di"])
+    expect send("nora", "SUBSTITUTE di bea") == ["ERR both_sides"]
+    expect send("nora", "SUBSTITUTE di dan") == ["ERR seated"]
+    expect send("nora", "SUBSTITUTE di di") == ["ERR seated"]
+    expect send("nora", "SUBSTITUTE zed sue") == ["ERR no_person"]
+    go_through([(1, 1)], ["di"])
+  })
+}
+
+test "someone who was dismissed can come back with a new code, but not for the other side" {
+  with_server(() => {
+    codes = start_sale()
+    expect send("nora", "DISMISS dan") == ["OK", "* dismissed dan"]
+    expect send("nora", "INVITE dan bea self") == ["ERR both_sides"]
+    new_code = code_from("INVITE dan acme deputy")
+    expect send("thief", "JOIN {codes["dan"]}") == ["ERR denied"]
+    expect reply_to("dan", "JOIN {new_code}") == ["OK dan Sale"]
+  })
+}
+
+test "what was acknowledged in one role doesn't count for another" {
+  with_server(() => {
+    join(start_sale(), ["bea", "dan", "dee"])
+    go_through(whole_deed, ["bea", "dan"])
+    order("nora", "INVITE dan acme director")
+    expect send("nora", "CLOSE") == ["ERR unfinished"]
+    go_through(whole_deed, ["dan"])
+    order("nora", "CLOSE")
+  })
+}

@@ -22,6 +22,8 @@ pub type CallerCommand = acknowledge(ClauseNumber, Version)
 pub type NotaryCommand =
   | party(name: Name, side: Side, rule: Rule)
   | invite(person: Name, party: Name, role: Name)
+  | dismiss(person: Name)
+  | substitute(leaver: Name, newcomer: Name)
   | clause(ClauseNumber, Prose)
   | amend(ClauseNumber, Prose)
   | start
@@ -65,6 +67,11 @@ fn parse_notary_command(verb: Str, arguments: Str) -> NotaryCommand {
     ("INVITE", _) => {
       [person, party, role] = parse_names(arguments) else fail Refusal.bad
       :invite(person, party, role)
+    }
+    ("DISMISS", person) => :dismiss(parse_name(person))
+    ("SUBSTITUTE", _) => {
+      [leaver, newcomer] = parse_names(arguments) else fail Refusal.bad
+      :substitute(leaver, newcomer)
     }
     ("CLAUSE", _) => {
       (number, text) = split_word(arguments)

@@ -105,8 +105,9 @@ pub fn Reading.add_party(edit self, name: Name, side: Side, rule: Rule) {
   @parties[name] = Party { side, rule }
 }
 
-pub fn Reading.has_seat(self, person: Name) -> Bool {
-  @parties.any((_, party) => party.seats.has(person))
+// Lists the parties that a person sits for, each with their role there.
+pub fn Reading.seats_of(self, person: Name) -> List<(Name, Name)> {
+  @parties.filter_map((name, party) => (name, (try party.seats.get(person)).role))
 }
 
 // Gives a person a seat for a party, in place of any that they have there in another role. Returns
@@ -124,6 +125,17 @@ pub fn Reading.appoint(edit self, person: Name, party_name: Name, role: Name) ->
   @sides[person] = side
   @parties[party_name].seats[person] = Seat { role }
   true
+}
+
+// Ends all of a person's mandates, and with them their acknowledgments.
+pub fn Reading.dismiss(edit self, person: Name) {
+  claim if succeeds {
+    every _, party in @parties { not party.seats.has(person) }
+  }
+
+  @check_not_ended()
+  if @seats_of(person).is_empty() { fail Refusal.no_person }
+  for _, edit party in @parties { party.seats.swap_remove(person) }
 }
 
 fn Reading.seat_count(self) -> Int { @parties.map((_, party) => party.seats.size).sum() }

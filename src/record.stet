@@ -10,12 +10,14 @@ import ./words { Name, Prose, Title }
 pub type LeaveReason =
   | disconnected  // The connection ended, or was silent for too long.
   | replaced      // The same attendee joined on another connection.
+  | dismissed     // The notary ended this person's mandates.
   | restart       // The relay stopped, at some time between the previous entry and this one.
 
 pub type Event =
   | created(notary: Text, title: Title)
   | party(name: Name, side: Side, rule: Rule)
   | appointed(person: Name, party: Name, role: Name)
+  | dismissed(person: Name)
   | drafted(clause: ClauseNumber)
   | amended(clause: ClauseNumber, voided: List<ClauseNumber>)
   | joined(Attendee)
@@ -38,6 +40,7 @@ fn describe(event: Event) -> Text {
     :created(notary, title) => "created {notary} {title}"
     :party(name, side, rule) => "party {name} {side.name} {attendance_rule.describe(rule)}"
     :appointed(person, party, role) => "appointed {person} {party} {role}"
+    :dismissed(person) => "dismissed {person}"
     :drafted(clause) => "drafted {clause}"
     :amended(clause, voided) => "amended {clause} voids {wire.number_list(voided)}"
     :joined(attendee) => "joined {attendee.label()}"

@@ -23,4 +23,6 @@ pub table Refusal | explanation: Str {
   unheard         | "that version hasn't been read to you on this connection"
   unfinished      | "a party has yet to acknowledge the whole deed"
   ended           | "the reading has ended"
+  no_person       | "nobody with that name has a seat"
+  seated          | "the substitute already has a seat for one of those parties"
 }

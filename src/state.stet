@@ -144,6 +144,12 @@ pub fn State.add_invitation(edit self, code: CodeHash, take invitation: Invitati
   true
 }
 
+pub fn State.revoke_invitation(edit self, id: ReadingId, person: Name) {
+  (code, _) = @invitations.find(it => it.holder, (id.0, id.1, person))
+    else panic("everyone who has a seat has a code")
+  @invitations.remove(code)
+}
+
 // ## Records
 
 fn State.record(edit self, id: ReadingId, at: Moment, take event: Event) {
