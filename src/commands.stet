@@ -3,6 +3,7 @@
 import ./attendance { Session }
 import ./invitations
 import ./protocol { CallerCommand, Command, NotaryCommand }
+import ./record { Event }
 import ./refusal { Refusal }
 import ./state { Invitation, ReadingId, State }
 import ./words { Name }
@@ -32,11 +33,17 @@ fn run_for_caller(
   command: CallerCommand,
   now: Moment,
 ) -> Text {
-  state.update(id, now, (reading, events) => match command {
-    :acknowledge(number, version) => if reading.acknowledge(person, number, version) {
-      events.push(:acknowledged(person, number, version))
+  match command {
+    :acknowledge(number, version) => state.update(id, now, (reading, events) => {
+      if reading.acknowledge(person, number, version) {
+        events.push(:acknowledged(person, number, version))
+      }
+    })
+    :ask(question) => {
+      relay(edit state, id, :asked(person, question), now)
+      state.count_question(id, person)
     }
-  })
+  }
 
   "OK"
 }
@@ -87,6 +94,10 @@ fn run_for_notary(
         "OK"
       })
     }
+    :answer(answer) => {
+      relay(edit state, id, :answered(answer), now)
+      "OK"
+    }
     :close => state.update(id, now, (reading, events) => {
       reading.close()
       for name, party in reading.parties {
@@ -102,6 +113,13 @@ fn run_for_notary(
       "OK"
     })
   }
+}
+
+fn relay(edit state: State, id: ReadingId, speech: Event, now: Moment) {
+  state.update(id, now, (reading, events) => {
+    reading.check_in_session()
+    events.push(speech)
+  })
 }
 
 // Each seat is a party and a role.

@@ -447,3 +447,39 @@ test "what was acknowledged in one role doesn't count for another" {
     order("nora", "CLOSE")
   })
 }
+
+// ## Questions
+
+test "questions and answers reach everyone, and wait during a pause" {
+  with_server(() => {
+    join(start_sale(), ["bea", "di"])
+    order("bea", "ASK Is a goldfish a pet?")
+    expect reply_to("di", "ANSWER No.") == ["ERR forbidden"]
+    expect send("nora", "ANSWER Yes.")
+      == ["* asked bea Is a goldfish a pet?", "OK", "* answered Yes."]
+    expect receive("bea") == ["* answered Yes."]
+
+    close("di")
+    _ = receive("bea")
+    expect reply_to("bea", "ASK And a snail?") == ["ERR paused"]
+    expect reply_to("nora", "ANSWER Between us, no.") == ["ERR paused"]
+  })
+}
+
+test "the reading pauses without its notary" {
+  with_server(() => {
+    join(start_sale(), ["bea", "di"])
+    close("nora")
+    expect receive("bea") == ["* left notary disconnected", "* paused for notary"]
+    expect reply_to("bea", "ASK Hello?") == ["ERR paused"]
+    expect chair("nora") == ["OK notary Sale", "* joined notary", "* resumed"]
+  })
+}
+
+test "a question can't pass for a notice" {
+  with_server(() => {
+    join(start_sale(), ["bea", "di"])
+    expect send("bea", "ASK Why?\r* 99 2027-01-01T00:00:00Z closed") == ["ERR bad"]
+    expect receive("di") == []
+  })
+}

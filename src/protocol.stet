@@ -17,7 +17,7 @@ pub type Request = ping | record | show(ClauseNumber) | command(Command)
 // A command changes the reading.
 pub type Command = notary(NotaryCommand) | caller(CallerCommand)
 
-pub type CallerCommand = acknowledge(ClauseNumber, Version)
+pub type CallerCommand = acknowledge(ClauseNumber, Version) | ask(Prose)
 
 pub type NotaryCommand =
   | party(name: Name, side: Side, rule: Rule)
@@ -28,6 +28,7 @@ pub type NotaryCommand =
   | amend(ClauseNumber, Prose)
   | start
   | read_out(ClauseNumber)
+  | answer(Prose)
   | close
   | cancel
 
@@ -57,6 +58,7 @@ pub fn parse_request(line: [u8]) -> Request {
       (number, version) = split_word(arguments)
       :command(:caller(:acknowledge(parse_clause_number(number), parse_number(version))))
     }
+    ("ASK", question) => :command(:caller(:ask(parse_prose(question))))
     (verb, arguments) => :command(:notary(parse_notary_command(verb, arguments)))
   }
 }
@@ -81,10 +83,11 @@ fn parse_notary_command(verb: Str, arguments: Str) -> NotaryCommand {
       (number, text) = split_word(arguments)
       :amend(parse_clause_number(number), parse_prose(text))
     }
-    ("CLOSE", "") => :close
-    ("CANCEL", "") => :cancel
     ("START", "") => :start
     ("READ", number) => :read_out(parse_clause_number(number))
+    ("ANSWER", answer) => :answer(parse_prose(answer))
+    ("CLOSE", "") => :close
+    ("CANCEL", "") => :cancel
     else => fail Refusal.unknown
   }
 }

@@ -27,9 +27,17 @@ pub type Event =
   | resumed
   | read_out(clause: ClauseNumber, version: Version, listeners: List<Text>, text: Prose)
   | acknowledged(person: Name, clause: ClauseNumber, version: Version)
+  | asked(person: Name, question: Prose)
+  | answered(Prose)
   | attested(party: Name, through: List<Text>)
   | closed
   | canceled
+
+// Whether this is something that's said or done in the reading itself, so that it has to wait
+// during a pause.
+pub fn Event.needs_everyone(self) -> Bool {
+  self is :read_out(_, _, _, _) | :acknowledged(_, _, _) | :asked(_, _) | :answered(_)
+}
 
 pub data Entry { at: Moment, event: Event }
 
@@ -51,6 +59,8 @@ fn describe(event: Event) -> Text {
     :read_out(clause, version, listeners, text) =>
       "read {clause} {version} to {wire.word_list(listeners)} {text}"
     :acknowledged(person, clause, version) => "acknowledged {person} {clause} {version}"
+    :asked(person, question) => "asked {person} {question}"
+    :answered(answer) => "answered {answer}"
     :attested(party, through) => "attested {party} through {wire.word_list(through)}"
     :closed => "closed"
     :canceled => "canceled"

@@ -10,13 +10,17 @@ import ./words { Name, Prose, Title }
 
 const max_readings_per_notary = 10_000
 
+// These keep one caller from filling the store through the record.
+const max_joins_per_code = 1_000
+const max_questions_per_code = 1_000
+
 // A notary's name and a number. Each numbers her readings from 1, so she can't name another's.
 pub type ReadingId = (Text, Int)
 
 // A reading's id, and the entry's number in its record, which counts from 1.
 type EntryKey = (Text, Int, Int)
 
-pub data Invitation { reading: ReadingId, person: Name }
+pub data Invitation { reading: ReadingId, person: Name, joins: Int = 0, questions: Int = 0 }
 
 data InvitationIndexes { holder: store.Index<(Text, Int, Text)> }
 
@@ -47,7 +51,7 @@ pub State is saved_state.Stored {
     waits_for_everyone = after.entries.all_changes(
       before.entries,
       ((notary, number, _), _, entry) => {
-        entry?.event is not some(:read_out(_, _, _, _)) or after.is_in_session((notary, number))
+        entry?.event.needs_everyone() != true or after.is_in_session((notary, number))
       },
     )
     tx.guard_rule("nothing is relayed unless every party is represented", waits_for_everyone)
@@ -144,10 +148,29 @@ pub fn State.add_invitation(edit self, code: CodeHash, take invitation: Invitati
   true
 }
 
-pub fn State.revoke_invitation(edit self, id: ReadingId, person: Name) {
+fn State.code_of(self, id: ReadingId, person: Name) -> CodeHash {
   (code, _) = @invitations.find(it => it.holder, (id.0, id.1, person))
     else panic("everyone who has a seat has a code")
-  @invitations.remove(code)
+  code
+}
+
+pub fn State.revoke_invitation(edit self, id: ReadingId, person: Name) {
+  @invitations.remove(@code_of(id, person))
+}
+
+pub fn State.count_join(edit self, code: CodeHash) {
+  var invitation = @invitation(code)
+  if invitation.joins >= max_joins_per_code { fail Refusal.full }
+  invitation.joins += 1
+  @invitations.put(code, invitation)
+}
+
+pub fn State.count_question(edit self, id: ReadingId, person: Name) {
+  code = @code_of(id, person)
+  var invitation = @invitation(code)
+  if invitation.questions >= max_questions_per_code { fail Refusal.full }
+  invitation.questions += 1
+  @invitations.put(code, invitation)
 }
 
 // ## Records

@@ -33,3 +33,13 @@ test "the record of a reading that has ended is sealed" {
   before.update(sale, Moment.epoch(), (reading, _) => reading.cancel())
   expect not is_allowed(before, state => state.record(sale, Moment.epoch(), :resumed))
 }
+
+test "a code has a quota of joins, and another of questions" {
+  var state = state_with_sale()
+  code = invitations.hash("code")
+  expect state.add_invitation(code, Invitation { reading: sale, person: "bea" })
+  for _ in 0..1_000 { state.count_question(sale, "bea") }
+  expect state.count_question(sale, "bea") fails :full
+  for _ in 0..1_000 { state.count_join(code) }
+  expect state.count_join(code) fails :full
+}
