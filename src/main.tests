@@ -483,3 +483,67 @@ test "a question can't pass for a notice" {
     expect receive("di") == []
   })
 }
+
+// ## Who must hear what
+
+test "the status shows who is there" {
+  with_server(() => {
+    join(start_sale(), ["bea", "dan"])
+    expect send("bea", "STATUS") == [
+      "OK 9",
+      "stage paused",
+      "clauses 3",
+      "notary present",
+      "party acme seller absent 1 director or 2 deputy",
+      "seat acme di director absent",
+      "seat acme dan deputy present",
+      "seat acme dee deputy absent",
+      "party bea buyer present 1 self",
+      "seat bea bea self present",
+    ]
+  })
+}
+
+// Returns the plan's lines.
+fn plan() -> List<Text> { copy reply_to("nora", "PLAN")[1..] }
+
+test "the plan follows a dropout, a return and an amendment" {
+  with_server(() => {
+    codes = start_sale()
+    join(codes, ["bea", "di"])
+    go_through([(1, 1), (2, 1)], ["bea", "di"])
+    go_through([(3, 1)], ["bea"])
+    expect plan() == ["read -", "owes acme di present hear - ack 3", "done bea"]
+
+    close("di")
+    _ = receive("nora")
+    expect plan() == ["read 3", "owes acme di absent hear 3 ack -", "done bea"]
+
+    join(codes, ["dan", "dee"])
+    expect plan() == [
+      "read 1,2,3",
+      "owes acme dan present hear 1,2,3 ack -",
+      "owes acme dee present hear 1,2,3 ack -",
+      "done bea",
+    ]
+
+    join(codes, ["di"])
+    go_through([(3, 1)], ["di"])
+    expect plan() == ["read -", "done acme", "done bea"]
+
+    order("nora", "AMEND 1 The price is 90.")
+    expect plan()
+      == ["read 1,2", "owes acme di present hear 1,2 ack -", "owes bea bea present hear 1,2 ack -"]
+  })
+}
+
+test "the plan follows a substitution, and says when a party has too few seats" {
+  with_server(() => {
+    join(start_sale(), ["bea", "di"])
+    go_through(whole_deed, ["bea", "di"])
+    _ = code_from("SUBSTITUTE bea al")
+    expect plan() == ["read 1,2,3", "done acme", "owes bea al absent hear 1,2,3 ack -"]
+    for person in ["di", "dan"] { order("nora", "DISMISS {person}") }
+    expect plan()[1] == "short acme"
+  })
+}

@@ -12,7 +12,7 @@ pub type Greeting = notary(token: Text) | join(code: Text)
 pub type DeskRequest = new(title: Title) | list | chair(number: Int)
 
 // What may be sent during a reading.
-pub type Request = ping | record | show(ClauseNumber) | command(Command)
+pub type Request = ping | status | plan | record | show(ClauseNumber) | command(Command)
 
 // A command changes the reading.
 pub type Command = notary(NotaryCommand) | caller(CallerCommand)
@@ -52,6 +52,8 @@ pub fn parse_desk_request(line: [u8]) -> DeskRequest {
 pub fn parse_request(line: [u8]) -> Request {
   match split_verb(line) {
     ("PING", "") => :ping
+    ("STATUS", "") => :status
+    ("PLAN", "") => :plan
     ("RECORD", "") => :record
     ("SHOW", number) => :show(parse_clause_number(number))
     ("ACK", arguments) => {

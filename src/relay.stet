@@ -58,6 +58,10 @@ fn relay_news(edit connection: Connection, session: Session, edit relayed: Int) 
 fn respond(edit connection: Connection, session: Session, line: [u8]) {
   match protocol.parse_request(line) {
     :ping => connection.send("OK\n")
+    :status =>
+      wire.send_listing(edit connection, reports.status(database.state().reading(session.reading)))
+    :plan =>
+      wire.send_listing(edit connection, reports.plan(database.state().reading(session.reading)))
     :record => send_record(edit connection, session.reading)
     :show(number) => {
       // Callers only get a text by hearing it read.

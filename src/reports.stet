@@ -1,5 +1,8 @@
 // The replies to requests that change nothing.
+import ./attendance_rule
 import ./deed { ClauseNumber }
+import ./reading { Reading }
+import ./rereading
 import ./state { ReadingId, State }
 import ./wire
 
@@ -12,4 +15,50 @@ pub fn clause(state: State, id: ReadingId, number: ClauseNumber) -> Text {
   text = state.text(id, number)
   found = state.reading(id).deed.clauses[number]
   "{number} version {found.version} refers {wire.number_list(found.refers_to.keys())} {text}"
+}
+
+// The stage, and then each party with its seats.
+pub fn status(reading: Reading) -> List<Text> {
+  stage = if reading.is_paused() { "paused" } else { reading.stage.name }
+  var lines: List<Text> = [
+    "stage {stage}",
+    "clauses {reading.deed.clauses.size}",
+    "notary {presence(reading.present.has(:notary))}",
+  ]
+  for name, party in reading.parties {
+    rule = attendance_rule.describe(party.rule)
+    lines.push("party {name} {party.side.name} {presence(reading.is_represented(party))} {rule}")
+    for person, seat in party.seats {
+      lines.push("seat {name} {person} {seat.role} {presence(reading.is_present(person))}")
+    }
+  }
+
+  lines
+}
+
+// The clauses that the notary has to read, and then what each party still owes.
+pub fn plan(reading: Reading) -> List<Text> {
+  var to_read = Set<ClauseNumber>(), lines = List<Text>()
+  for name, party in reading.parties {
+    team = rereading.plan(reading, party) else {
+      lines.push("short {name}")
+      continue
+    }
+
+    if team.is_empty() { lines.push("done {name}") }
+    for arrears in team {
+      to_read.extend(arrears.to_hear)
+      (hear, ack) = (wire.number_list(arrears.to_hear), wire.number_list(arrears.to_acknowledge))
+      lines.push(
+        "owes {name} {arrears.person} {presence(arrears.is_present)} hear {hear} ack {ack}"
+      )
+    }
+  }
+
+  lines.insert(0, "read {wire.number_list(to_read.keys())}")
+  lines
+}
+
+fn presence(is_present: Bool) -> Str {
+  if is_present { "present" } else { "absent" }
 }
