@@ -1,4 +1,5 @@
 // These tests run the real main on a simulated network, disk and clock.
+import tasks
 import server/scenarios { checkpoint, close, power_loss, send_sigterm, start, wait, write_bytes }
 
 with scenarios
@@ -545,5 +546,121 @@ test "the plan follows a substitution, and says when a party has too few seats" 
     expect plan() == ["read 1,2,3", "done acme", "owes bea al absent hear 1,2,3 ack -"]
     for person in ["di", "dan"] { order("nora", "DISMISS {person}") }
     expect plan()[1] == "short acme"
+  })
+}
+
+// ## Races and faults
+
+// Reconnects as Nora, since a fault may have ended her connection, and returns the record.
+fn record_afterward() -> List<Text> {
+  _ = chair("afterward")
+  reply_to("afterward", "RECORD")
+}
+
+test "when an amendment, the last acknowledgment and the closing race, no changed deed is closed" {
+  with_server(() => {
+    join(start_sale(), ["bea", "di"])
+    go_through(whole_deed, ["bea"])
+    go_through([(1, 1), (3, 1)], ["di"])
+    is_amended_first = each(true, false)
+    (acknowledgment, _) = simulate(
+      only: [],
+      () => tasks.all(
+        () => reply_to("di", "ACK 2 1"),
+        () => send(
+          "nora",
+          if is_amended_first { "AMEND 1 Free.\nCLOSE" } else { "CLOSE\nAMEND 1 Free." },
+        ),
+      ),
+    )
+
+    record = record_afterward()
+    expect record.has("closed") != record.has("amended 1 voids 1,2")
+    expect record.has("acknowledged di 2 1") == (acknowledgment == ["OK"])
+    expect not record.has("closed") or acknowledgment == ["OK"]
+  })
+}
+
+test "a join that races with a dismissal doesn't leave the person in the reading" {
+  with_server(() => {
+    codes = start_sale()
+    (arrival, _) = simulate(
+      only: [],
+      () => tasks.all(() => send("di", "JOIN {codes["di"]}"), () => order("nora", "DISMISS di")),
+    )
+
+    expect arrival == ["ERR denied"] or (arrival + receive("di")).last() == "BYE dismissed"
+    record = record_afterward()
+    expect record.has("joined di") == record.has("left di dismissed")
+  })
+}
+
+test "when two connections use one code at once, one is left" {
+  with_server(() => {
+    codes = start_sale()
+    heard = simulate(only: [], () => tasks.map_index(2, i => {
+      send("dan-{i}", "JOIN {codes["dan"]}") + receive("dan-{i}")
+    }))
+
+    expect heard.count(lines => lines.has("BYE replaced")) == 1
+    expect reply_to("nora", "STATUS").has("seat acme dan deputy present")
+  })
+}
+
+test "callers who speak at once are heard by everyone in the same order" {
+  with_server(() => {
+    people = ["bea", "dan", "dee"]
+    join(start_sale(), people)
+    heard = simulate(only: [], () => tasks.map(people, person => {
+      (send(person, "ASK Why?") + receive(person)).filter(line => line != "OK")
+    }))
+
+    order_for_nora = receive("nora")
+    expect order_for_nora.sorted() == people.map(person => "* asked {person} Why?")
+    expect heard.all(lines => lines == order_for_nora)
+  })
+}
+
+// These run many times, each with a crash, a power loss or a bad disk at a different moment.
+
+test "whatever fails, a confirmed acknowledgment is kept, and it counts only if it's on record" {
+  with_server(() => {
+    join(start_sale(), ["bea", "di"])
+    go_through(whole_deed, ["bea"])
+    go_through([(1, 1), (2, 1)], ["di"])
+    reply = simulate(() => reply_to("di", "ACK 3 1"))
+
+    is_on_record = record_afterward().has("acknowledged di 3 1")
+    expect is_on_record or reply != ["OK"]
+    expect reply_to("afterward", "CLOSE") == [if is_on_record { "OK" } else { "ERR unfinished" }]
+  })
+}
+
+test "whatever fails, a clause's text changes only if its acknowledgments are voided" {
+  with_server(() => {
+    join(start_sale(), ["bea", "di"])
+    go_through(whole_deed, ["bea", "di"])
+    reply = simulate(() => reply_to("nora", "AMEND 3 No cats."))
+
+    _ = chair("afterward")
+    outcome = reply_to("afterward", "SHOW 3\nCLOSE")
+    was_saved = outcome == ["OK 3 version 2 refers - No cats.", "ERR unfinished"]
+    was_dropped = outcome == ["OK 3 version 1 refers - No pets.", "OK"]
+    expect was_saved or (was_dropped and reply != ["OK"])
+  })
+}
+
+test "whatever fails, a caller whose connection has ended isn't left present" {
+  with_server(() => {
+    codes = start_sale()
+    simulate(() => {
+      _ = send("di", "JOIN {codes["di"]}")
+      close("di")
+      wait(1s)
+    })
+
+    wait(3s)
+    _ = chair("afterward")
+    expect reply_to("afterward", "STATUS").has("seat acme di director absent")
   })
 }
