@@ -549,6 +549,19 @@ test "the plan follows a substitution, and says when a party has too few seats" 
   })
 }
 
+test "the plan doesn't replace someone who left after acknowledging everything" {
+  with_server(() => {
+    var codes = start_sale()
+    codes["dot"] = code_from("INVITE dot acme deputy")
+    join(codes, ["bea", "dan", "dee", "dot"])
+    go_through(whole_deed, ["bea", "dan"])
+    go_through([(1, 1)], ["dee"])
+    close("dan")
+    _ = receive("nora")
+    expect plan() == ["read -", "owes acme dee present hear - ack 2,3", "done bea"]
+  })
+}
+
 // ## Races and faults
 
 // Reconnects as Nora, since a fault may have ended her connection, and returns the record.
