@@ -244,6 +244,14 @@ pub fn Reading.read_out(edit self, number: ClauseNumber) -> Version {
   claim succeeds == (is_in_session(old self) and @deed.clauses.has(number))
   claim if succeeds { @deed.version_of(number) == result }
 
+  // Nobody hears anything but this version of this clause.
+  claim every attendee, presence in @present {
+    every each, heard in presence.heard {
+      (succeeds and each == number and @deed.version_of(number) == heard)
+        or (old @present).get(attendee)?.heard.get(each) == heard
+    }
+  }
+
   // Whatever the rules say, no party is read to with nobody there for it.
   claim if succeeds {
     every _, party in @parties {
