@@ -93,7 +93,8 @@ fn State.is_in_session(self, id: ReadingId) -> Bool {
   @readings.get(id) is some(reading) and reading.stage is :open and not reading.is_paused()
 }
 
-// The only way to change a reading. `act` lists what happened, and that goes in the record.
+// The only way to change a reading. `act` lists what happened, and that goes in the record. If
+// nothing did, nothing is saved, so a caller can't keep the disk busy by repeating a request.
 pub fn State.update<T: Owned>(
   edit self,
   id: ReadingId,
@@ -107,6 +108,7 @@ pub fn State.update<T: Owned>(
     events.push(if was_paused { :resumed } else { :paused(reading.missing()) })
   }
 
+  if events.is_empty() { return outcome }
   for event in take events { @record(id, now, event) }
   @readings.put(id, reading)
   outcome

@@ -1,4 +1,4 @@
-// These tests break each rule in `State.rules` on purpose, which the commands never do.
+// Most of these tests break each rule in `State.rules` on purpose, which the commands never do.
 
 const sale: ReadingId = ("nora", 1)
 
@@ -30,7 +30,11 @@ test "a clause can't be relayed in a reading that isn't in session" {
 
 test "the record of a reading that has ended is sealed" {
   var before = state_with_sale()
-  before.update(sale, Moment.epoch(), (reading, _) => reading.cancel())
+  before.update(sale, Moment.epoch(), (reading, events) => {
+    reading.cancel()
+    events.push(:canceled)
+  })
+
   expect not is_allowed(before, state => state.record(sale, Moment.epoch(), :resumed))
 }
 
@@ -42,4 +46,10 @@ test "a code has a quota of joins, and another of questions" {
   expect state.count_question(sale, "bea") fails :full
   for _ in 0..1_000 { state.count_join(code) }
   expect state.count_join(code) fails :full
+}
+
+test "a reading is saved only with an entry that says what happened" {
+  var state = state_with_sale()
+  state.update(sale, Moment.epoch(), (reading, _) => reading.cancel())
+  expect not state.reading(sale).has_ended()
 }
