@@ -2,7 +2,7 @@
 //
 // A dropout can't be refused, but saving it can fail, as when the disk is full. So it's first noted
 // in memory. A background task saves it, and until that works, every change to its reading begins
-// by applying it. No decision is made as if the attendee were still there.
+// by applying it. So a request that comes after a dropout is never judged as if it hadn't happened.
 import tasks
 import server/rules
 import ./attendance { Departure, Session }

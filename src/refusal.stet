@@ -18,7 +18,7 @@ pub table Refusal | explanation: Str {
   one_sided       | "a reading needs a buyer and a seller"
   no_clauses      | "a reading needs a clause"
   dangling        | "a clause would refer to one that doesn't exist"
-  paused          | "the reading is paused until every party is represented"
+  paused          | "the reading is paused until the notary and every party are there"
   stale           | "that isn't the clause's current version"
   unheard         | "that version hasn't been read to you on this connection"
   unfinished      | "a party has yet to acknowledge the whole deed"

@@ -64,7 +64,7 @@ fn respond(edit connection: Connection, session: Session, line: [u8]) {
       wire.send_listing(edit connection, reports.plan(database.state().reading(session.reading)))
     :record => send_record(edit connection, session.reading)
     :show(number) => {
-      // Callers only get a text by hearing it read.
+      // Callers see no text before it has been read.
       if session.attendee is not :notary { fail Refusal.forbidden }
       connection.send("OK {reports.clause(database.state(), session.reading, number)}\n")
     }
