@@ -182,6 +182,9 @@ pub fn Reading.is_attended_on(self, attendee: Attendee, key: ConnectionKey) -> B
 }
 
 pub fn Reading.join(edit self, attendee: Attendee, key: ConnectionKey) {
+  // What was heard on an earlier connection doesn't carry over.
+  claim if succeeds { @present[attendee].heard.is_empty() }
+
   @check_not_ended()
   @present[attendee] = Presence { key }
 }
