@@ -15,3 +15,17 @@ Where the spec can be read two ways, the program takes the reading that never cl
 5. Nobody stands for both sides.
 6. Only the notary and the people she has invited get into a reading, and only she conducts it.
 7. The attendance record never loses or changes anything that was confirmed, and a reading that has ended stays as it ended.
+
+## Other rules
+- Closing needs the acknowledgments, but not everyone's presence, so a reading can close during a pause. An unanswered question doesn't hold it up.
+- The reading also pauses while the notary is away. She can invite, dismiss, add clauses and amend during a pause.
+- Whoever drops out has to hear again what they had heard but not acknowledged. Those who stayed don't. A restart of the relay is a dropout for everyone.
+- A second connection with the same code, or a second `CHAIR`, replaces the first, and that counts as a dropout too.
+- A person may sit for several parties on one side, with one role for each. An `ACK` counts for the seats that they have at the time, and a new seat or a new role starts with no acknowledgments.
+- A substitute can't already sit for one of the leaver's parties. To promote a deputy, `INVITE` them in the new role.
+- Codes can't be shown again. For a lost or leaked one, dismiss the person and invite them again.
+- An amendment voids acknowledgments even if the text is the same. A clause can't be removed, only amended, and nor can a party.
+- Only before `START` may a clause refer to one that doesn't exist yet. A number in brackets that's over 500, such as a year, isn't a reference.
+- The plan picks, for each party by itself, the sufficient set with the fewest people to call back, then the fewest hearings, and then the fewest bare acknowledgments. It doesn't list those who are only needed to make up attendance.
+- Anyone who holds a code can fetch the whole record, including what was read and asked in their absence. That doesn't count as hearing it.
+- A text can't have control characters, tabs included, or marks that change the direction of text.

@@ -1,3 +1,100 @@
 # Everyone Present for the Reading
 
-A relay for remote readings of deeds, which speaks lines of text over TCP. SPEC.md says what it's for, and NOTES.md has its rules.
+A relay for remote readings of deeds. A notary lists the parties and who may act for each, and invites those people by code. The relay carries her clauses and their questions, and pauses whenever a party isn't represented. It tracks who has acknowledged which version of each clause, works out who must hear what again, and keeps an attendance record.
+
+It speaks lines of UTF-8 over TCP, so `nc` will do for a client. It doesn't encrypt them: on a real network, put a TLS tunnel in front. NOTES.md has its rules, and the open questions about the spec.
+
+## Running it
+
+    stet build
+    NOTARIES=nora:change-me-0123456789 tmp/main --listen 127.0.0.1:7400 --silence 1h
+
+`NOTARIES` is a list of `name:token` pairs, with commas between. Readings are saved in the folder that `DATA` names, or else in `data`. A client that sends nothing for `--silence` (60s by default) has dropped out, so a client program should send `PING` more often than that.
+
+Connect with `nc 127.0.0.1 7400`, and send these lines. Each `INVITE` replies with a code.
+
+    NOTARY change-me-0123456789
+    NEW Sale of 12 Mill Lane
+    CHAIR 1
+    PARTY acme seller director or 2 deputy
+    PARTY bea buyer self
+    INVITE di acme director
+    INVITE bea bea self
+    CLAUSE 1 The price is 300,000 euros.
+    CLAUSE 2 A tenth of the price in [1] is due today.
+    START
+
+From two more terminals, connect and send `JOIN` with each code. Send `READ 1` and `READ 2` as the notary, and `ACK 1 1` and `ACK 2 1` as each caller. `CLOSE` would now work. But send `AMEND 1 The price is 290,000 euros.`, and `PLAN` says:
+
+    OK 3
+    read 1,2
+    owes acme di present hear 1,2 ack -
+    owes bea bea present hear 1,2 ack -
+
+## The protocol
+
+Each request gets one reply, in order: `OK …`, or `ERR word explanation`, which changed nothing. A listing is `OK n` and then n lines. `ERR down` means that saving failed and the request may or may not have been done, and it ends the connection. So does a refused first line. When the relay ends a connection for another reason, it tries to say `BYE reason`.
+
+| Who | Request | What it does |
+|-|-|-|
+| First line | `NOTARY token` | Signs a notary in. |
+| | `JOIN code` | Enters a reading. The reply has the caller's name and the title. |
+| Notary, outside a reading | `NEW title` | Creates a reading, and replies with its number. |
+| | `LIST` | Lists her readings. |
+| | `CHAIR number` | Enters one, for the rest of the connection. |
+| Notary, in a reading | `PARTY name side rule` | Adds a `buyer` or a `seller`. A rule is like `director or 2 deputy and secretary`, where `and` binds tighter. |
+| | `INVITE person party role` | Gives a person a seat. The reply has a code, unless they already hold one. |
+| | `DISMISS person` | Takes away their seats, their acknowledgments and their code. |
+| | `SUBSTITUTE leaver newcomer` | Dismisses one person, and invites the other to the same seats. |
+| | `CLAUSE n text` | Adds the next clause. **Only `[3]` is a reference to clause 3**, and not "clause 3" or `[3, 4]`. |
+| | `AMEND n text` | Gives a new version to the clause, and to all that refer to it, directly or not. |
+| | `SHOW n` | Shows a clause, with its version and the references that were found in it. |
+| | `START` | Fixes the parties, and begins. It needs a buyer, a seller and a clause. |
+| | `READ n` | Reads a clause to everyone present. |
+| | `ANSWER text` | Speaks to everyone. |
+| | `CLOSE` | Ends the reading, if every party has acknowledged the whole deed. |
+| | `CANCEL` | Ends it without that. |
+| Caller | `ACK n version` | Acknowledges a version that was read to them on this connection. |
+| | `ASK text` | Puts a question, which everyone hears. |
+| Anyone in a reading | `STATUS` | Lists the stage, the parties and their seats, and who is present. |
+| | `PLAN` | Lists the clauses to read, and for each party `done`, `short` (of seats), or who `owes` what. |
+| | `RECORD` | Lists the attendance record. This still works after the reading has ended. |
+| | `PING` | Does nothing. |
+
+`READ`, `ANSWER`, `ACK` and `ASK` are refused during a pause. Names have lower-case letters, digits and hyphens, begin with a letter, and can't be `and`, `or` or `notary`.
+
+An entry in the record is `number time event`. Everyone present is sent each new one between replies, with `* ` before it. These are the events, where a list is like `a,b`, or `-` if it's empty:
+
+    created NOTARY TITLE       party NAME SIDE RULE       appointed PERSON PARTY ROLE     dismissed PERSON
+    joined WHO                 left WHO REASON            drafted N                       amended N voids CLAUSES
+    started                    paused for MISSING         resumed                         read N VERSION to PEOPLE TEXT
+    asked PERSON TEXT          answered TEXT              acknowledged PERSON N VERSION
+    closed                     canceled                   attested PARTY through PEOPLE
+
+A `REASON` is `disconnected`, `replaced` (by another connection), `dismissed` or `restart`. For `restart`, the time is when the relay came back.
+
+### Limits
+
+A reading may have 500 clauses with 100 references each, 50 parties, 100 seats at once and 1,000 people in all. A rule may have 8 alternatives of 8 roles. A text may take 16,000 bytes, a title 200 and a name 32. A code is good for 1,000 joins and 1,000 questions, and a notary for 10,000 readings. Readings are never removed, and all of them have to fit in memory. In the largest reading, an acknowledgment takes about 6 ms, and the relay about 300 MB.
+
+## What's proved
+
+These are proved of src/reading.stet, the only module that can change a reading:
+
+- A clause can be read exactly when the reading is open, the notary is present, and every party's rule is met by people who are present.
+- An acknowledgment is only added while that's so, and for a version that was read to that person since they last joined. One of the current version is then always accepted.
+- An open reading can close exactly when each party has a sufficient set of representatives who have each acknowledged the current version of every clause. No party, rule or clause can be dropped to get there.
+- An amendment voids the acknowledgments of its clause and of every clause with a chain of references to it, and no others.
+- Nobody has seats on both sides, or ever changes sides. That goes by name, so it's for the notary to see that one person doesn't have two.
+- A reading that has ended never changes.
+
+**Checked on every change,** which isn't saved otherwise: no entry in a record is altered or removed, none is added after the end, and no clause, question, answer or acknowledgment is relayed during a pause.
+
+**Only tested:** parsing, including rules and finding a text's references; that the text which is relayed is the one that goes with its version; that each command calls the right function, and only for those who may give it; tokens and codes; noticing dropouts, and so who counts as present; that the plan is enough to close and has the least to do; what the record says; and that confirmed requests survive crashes and bad disks. The tests include a plain model (src/commands.tests), simulated races and faults (src/main.tests), and the largest deed over real sockets (test/largest.py).
+
+## How it's built
+
+- **talk** greets a connection, and **relay** serves it during a reading. **protocol** parses its lines, and **wire** and **reports** format the replies.
+- **commands** and **attendance** carry out changes, and **dropouts** sees that ended connections are saved.
+- **reading** has the rules, over **deed**, **party** and **attendance_rule**. **rereading** makes the plan.
+- **state** has the saved tables, and **record** the entries.
