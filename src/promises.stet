@@ -44,6 +44,37 @@ spec fn acknowledges_only_what_was_heard(before: Reading, after: Reading) -> Boo
   }
 }
 
+spec fn seat_of(reading: Reading, party: Name, person: Name) -> Seat? {
+  reading.parties.get(party)?.seats.get(person)
+}
+
+// The version of a clause that a person last acknowledged for a party.
+spec fn acknowledgment(
+  reading: Reading,
+  party: Name,
+  person: Name,
+  number: ClauseNumber,
+) -> Version? {
+  seat_of(reading, party, person)?.acknowledged.get(number)
+}
+
+// Everyone has the seats that they had, with the same roles and acknowledgments.
+spec fn has_same_seats(before: Reading, after: Reading) -> Bool {
+  every party: Name {
+    every person: Name {
+      identical(seat_of(after, party, person), seat_of(before, party, person))
+    }
+  }
+}
+
+spec fn has_same_seats_except(before: Reading, after: Reading, person: Name) -> Bool {
+  every party: Name {
+    every other: Name {
+      other == person or identical(seat_of(after, party, other), seat_of(before, party, other))
+    }
+  }
+}
+
 // The seat has an acknowledgment of the clause's current text.
 spec fn stands(deed: Deed, seat: Seat, number: ClauseNumber) -> Bool {
   deed.clauses.get(number) is some(clause) and seat.acknowledged.get(number) == clause.version

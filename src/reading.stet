@@ -77,6 +77,10 @@ pub type Reading {
   claim every method { acknowledges_only_what_was_heard(old self, self) }
   claim every method except [read_out] { hears_nothing_new(old self, self) }
 
+  // **Acknowledgments are one's own, and they last.** Only these three methods touch a seat, and
+  // each says which. So a dropout, a join or a new clause neither adds one nor loses one.
+  claim every method except [appoint, dismiss, acknowledge] { has_same_seats(old self, self) }
+
   // Nobody has acknowledged a version that's still to come, so a new version starts with nothing.
   claim every _, party in @parties {
     every _, seat in party.seats {
@@ -113,6 +117,26 @@ pub fn Reading.seats_of(self, person: Name) -> List<(Name, Name)> {
 // Gives a person a seat for a party, in place of any that they have there in another role. Returns
 // false if they already have this one.
 pub fn Reading.appoint(edit self, person: Name, party_name: Name, role: Name) -> Bool {
+  claim if succeeds {
+    result == (seat_of(old self, party_name, person)?.role != role)
+  }
+
+  // A new seat or a new role starts with no acknowledgments, and no other seat changes.
+  claim if succeeds and result {
+    seat_of(self, party_name, person) is some(seat)
+      and seat.role == role
+      and seat.acknowledged.is_empty()
+  } else {
+    identical(self, old self)
+  }
+
+  claim every name: Name {
+    every other: Name {
+      (name == party_name and other == person)
+        or identical(seat_of(self, name, other), seat_of(old self, name, other))
+    }
+  }
+
   @check_not_ended()
   party = @parties.get(party_name) else fail Refusal.no_party
   side = party.side
@@ -132,6 +156,8 @@ pub fn Reading.dismiss(edit self, person: Name) {
   claim if succeeds {
     every _, party in @parties { not party.seats.has(person) }
   }
+
+  claim has_same_seats_except(old self, self, person)
 
   @check_not_ended()
   if @seats_of(person).is_empty() { fail Refusal.no_person }
@@ -286,6 +312,17 @@ pub fn Reading.acknowledge(
     every _, party in @parties {
       if party.seats.get(person) is some(seat) { stands(@deed, seat, number) }
     }
+  }
+
+  // It counts for nobody else, and for no other clause.
+  claim has_same_seats_except(old self, self, person)
+  claim every name: Name {
+    seat_of(self, name, person)?.role == seat_of(old self, name, person)?.role
+      and every other: ClauseNumber {
+        (succeeds and other == number)
+          or acknowledgment(self, name, person, other)
+            == acknowledgment(old self, name, person, other)
+      }
   }
 
   @check_in_session()
