@@ -46,6 +46,13 @@ pub fn Deed.has_dangling_reference(self) -> Bool {
 
 // The caller gives the number, so that a repeated request doesn't add the clause twice.
 pub fn Deed.add(edit self, number: ClauseNumber, refers_to: References) {
+  claim succeeds == (not (old @clauses).has(number) and number == (old @clauses).size + 1)
+  claim if succeeds {
+    has_added(old self, self, number, refers_to)
+  } else {
+    identical(self, old self)
+  }
+
   if @clauses.has(number) or number != @clauses.size + 1 { fail Refusal.not_next }
   @clauses[number] = Clause { version: 1, refers_to }
 }
@@ -58,6 +65,12 @@ pub fn Deed.amend(edit self, number: ClauseNumber, refers_to: References) -> Lis
     every each, clause in old @clauses {
       @version_of(each) == clause.version + if result.has(each) { 1 } else { 0 }
     }
+  }
+
+  claim if succeeds {
+    has_changed_references(old self, self, number, refers_to)
+  } else {
+    identical(self, old self)
   }
 
   if not @clauses.has(number) { fail Refusal.no_clause }
@@ -85,6 +98,37 @@ fn Deed.dependents(self, number: ClauseNumber) -> List<ClauseNumber> {
   }
 
   found
+}
+
+// The deed has one more clause, with the given references, and the others are as they were.
+pub spec fn has_added(
+  before: Deed,
+  after: Deed,
+  number: ClauseNumber,
+  refers_to: References,
+) -> Bool {
+  not before.clauses.has(number)
+    and after.clauses.get(number) is some(clause)
+    and identical(clause.refers_to, refers_to)
+    and every other: ClauseNumber {
+      other == number or identical(after.clauses.get(other), before.clauses.get(other))
+    }
+}
+
+// The deed has the same clauses. One now has the given references, and the others keep theirs.
+pub spec fn has_changed_references(
+  before: Deed,
+  after: Deed,
+  number: ClauseNumber,
+  refers_to: References,
+) -> Bool {
+  before.clauses.has(number)
+    and after.clauses.get(number) is some(clause)
+    and identical(clause.refers_to, refers_to)
+    and every other: ClauseNumber {
+      other == number
+        or identical(after.clauses.get(other)?.refers_to, before.clauses.get(other)?.refers_to)
+    }
 }
 
 pub spec fn refers(deed: Deed, from: ClauseNumber, to: ClauseNumber) -> Bool {

@@ -12,6 +12,30 @@ test "a reference is a clause's number in brackets" {
   expect references_in("").is_empty()
 }
 
+type Token = open | close | space | letter | number(ClauseNumber) | reference(ClauseNumber)
+
+test "a text refers to just the clauses whose numbers it has in brackets" (tokens: List<Token>) {
+  text = tokens.first_items(100)
+    .map(token => match token {
+      :open => "["
+      :close => "]"
+      :space => " "
+      :letter => "é"
+      :number(number) => "{number}"
+      :reference(number) => "[{number}]"
+    })
+    .join("")
+
+  found = references_in(text)
+  for number in 1..=max_clauses { expect found.has(number) == text.contains("[{number}]") }
+}
+
+test "a text with too many references is refused, and none is dropped to make it fit" {
+  text = List.filled_by(100, at => "[{at + 1}]").join(" ")
+  expect references_in("{text} [100]").size == 100
+  expect references_in("{text} [101]") fails :full
+}
+
 test "an amendment reaches along references, and not against them" {
   var deed = deed_of(["Terms.", "See [1].", "See [4].", "See [2].", "Alone."])
   expect deed.amend(2, references_in("See [1] again.")) == [2, 4, 3]

@@ -98,6 +98,12 @@ spec fn is_acknowledged_by_all(reading: Reading) -> Bool {
   }
 }
 
+spec fn is_self_contained(deed: Deed) -> Bool {
+  every _, clause in deed.clauses {
+    every target in clause.refers_to { deed.clauses.has(target) }
+  }
+}
+
 spec fn has_party_on_side(reading: Reading, side: Side) -> Bool {
   any _, party in reading.parties { party.side == side }
 }

@@ -57,6 +57,17 @@ pub type Reading {
 
   claim every method { keeps_parties_and_clauses(old self, self) }
 
+  // Only these two methods touch a version or a reference.
+  claim every method except [add_clause, amend] { identical(@deed, old @deed) }
+
+  // Past the draft, every reference has its clause. So a new clause can't change the meaning of one
+  // that has been acknowledged.
+  claim every method {
+    if @stage is :open and ((old self).stage is not :open or is_self_contained(old @deed)) {
+      is_self_contained(@deed)
+    }
+  }
+
   // A reading that has ended stays as it ended.
   claim every method {
     if (old self).stage is :closed | :canceled { identical(self, old self) }
@@ -169,6 +180,8 @@ fn Reading.seat_count(self) -> Int { @parties.map((_, party) => party.seats.size
 // ## Clauses
 
 pub fn Reading.add_clause(edit self, number: ClauseNumber, refers_to: References) {
+  claim if succeeds { deed.has_added(old @deed, @deed, number, refers_to) }
+
   @check_not_ended()
   @check_references(number, refers_to)
   @deed.add(number, refers_to)
@@ -178,6 +191,10 @@ pub fn Reading.add_clause(edit self, number: ClauseNumber, refers_to: References
 pub fn Reading.amend(edit self, number: ClauseNumber, refers_to: References) -> List<ClauseNumber> {
   // **Amendments.** They void the acknowledgments of the clause and its dependents, and no others.
   claim if succeeds { deed.are_dependents(old @deed, number, result) }
+  claim if succeeds {
+    deed.has_changed_references(old @deed, @deed, number, refers_to)
+  }
+
   claim identical(@parties, old @parties)
   claim if succeeds {
     every _, party in @parties {
