@@ -133,9 +133,9 @@ fn appoint(edit state: State, id: ReadingId, person: Name, seats: [(Name, Name)]
 
 fn dismiss(edit state: State, id: ReadingId, person: Name, now: Moment) {
   state.update(id, now, (reading, events) => {
-    reading.dismiss(person)
+    was_present = reading.dismiss(person)
     events.push(:dismissed(person))
-    if reading.leave(:person(person)) { events.push(:left(:person(person), :dismissed)) }
+    if was_present { events.push(:left(:person(person), :dismissed)) }
   })
 
   state.revoke_invitation(id, person)

@@ -315,3 +315,15 @@ test "a connection that has been replaced can do nothing, even before it hears o
 
   expect not relay.state.reading(sale).is_paused()
 }
+
+test "a code that outlived its holder's seats wouldn't let them in" {
+  var (relay, _) = start_sale()
+  code = invitations.hash("stray")
+  expect relay.state.add_invitation(code, Invitation { reading: sale, person: "eve" })
+  expect attendance.arrive(
+    edit relay.state,
+    :code(code),
+    ConnectionKey(7),
+    Moment.epoch(),
+  ) fails :denied
+}

@@ -23,6 +23,20 @@ spec fn has_heard(reading: Reading, person: Name, number: ClauseNumber, version:
   reading.present.get(:person(person)) is some(presence) and presence.heard.get(number) == version
 }
 
+spec fn is_invited(reading: Reading, attendee: Attendee) -> Bool {
+  match attendee {
+    :notary => true
+    :person(person) => any _, party in reading.parties { party.seats.has(person) }
+  }
+}
+
+// Everyone else is present or absent as they were, and has heard what they had.
+spec fn has_same_presence_except(before: Reading, after: Reading, attendee: Attendee) -> Bool {
+  every other: Attendee {
+    other == attendee or identical(after.present.get(other), before.present.get(other))
+  }
+}
+
 spec fn hears_nothing_new(before: Reading, after: Reading) -> Bool {
   every attendee, presence in after.present {
     every number, version in presence.heard {

@@ -83,6 +83,19 @@ pub type Reading {
     every person, side in (old self).sides { @sides.get(person) == side }
   }
 
+  // **Only those who were invited.** Everyone who is present, but for the notary, has a seat.
+  // allow(slow-guard): a reading has at most 100 seats and 50 parties.
+  claim every attendee, _ in @present {
+    if attendee is :person(person) {
+      any _, party in @parties { party.seats.has(person) }
+    }
+  }
+
+  // Only these methods change who is present or what they've heard, and each says how.
+  claim every method except [join, leave, dismiss, read_out, close, cancel] {
+    identical(@present, old @present)
+  }
+
   // **Only what was heard.** An acknowledgment is only ever added while the reading is in session,
   // and for a version that was read to that person on the connection that they still have.
   claim every method { acknowledges_only_what_was_heard(old self, self) }
@@ -162,17 +175,26 @@ pub fn Reading.appoint(edit self, person: Name, party_name: Name, role: Name) ->
   true
 }
 
-// Ends all of a person's mandates, and with them their acknowledgments.
-pub fn Reading.dismiss(edit self, person: Name) {
+// Ends all of a person's mandates, and with them their acknowledgments and their attendance.
+// Returns whether they were present.
+pub fn Reading.dismiss(edit self, person: Name) -> Bool {
+  claim if succeeds { result == (old @present).has(:person(person)) }
   claim if succeeds {
     every _, party in @parties { not party.seats.has(person) }
   }
 
   claim has_same_seats_except(old self, self, person)
+  claim has_same_presence_except(old self, self, :person(person))
 
   @check_not_ended()
-  if @seats_of(person).is_empty() { fail Refusal.no_person }
+  if not @has_seat(person) { fail Refusal.no_person }
+  was_present = @leave(:person(person))
   for _, edit party in @parties { party.seats.swap_remove(person) }
+  was_present
+}
+
+fn Reading.has_seat(self, person: Name) -> Bool {
+  @parties.any((_, party) => party.seats.has(person))
 }
 
 fn Reading.seat_count(self) -> Int { @parties.map((_, party) => party.seats.size).sum() }
@@ -225,15 +247,27 @@ pub fn Reading.is_attended_on(self, attendee: Attendee, key: ConnectionKey) -> B
 }
 
 pub fn Reading.join(edit self, attendee: Attendee, key: ConnectionKey) {
+  claim succeeds == (old @stage is :draft | :open and is_invited(old self, attendee))
+  claim has_same_presence_except(old self, self, attendee)
+
   // What was heard on an earlier connection doesn't carry over.
-  claim if succeeds { @present[attendee].heard.is_empty() }
+  claim if succeeds {
+    @present[attendee].key == key and @present[attendee].heard.is_empty()
+  }
 
   @check_not_ended()
+  if attendee is :person(person) and not @has_seat(person) { fail Refusal.denied }
   @present[attendee] = Presence { key }
 }
 
 // Returns whether the attendee was present.
 pub fn Reading.leave(edit self, attendee: Attendee) -> Bool {
+  claim result == (@stage is :draft | :open and (old @present).has(attendee))
+  claim if result { not @present.has(attendee) } else { identical(self, old self) }
+
+  // Those who stay don't have to hear anything again.
+  claim has_same_presence_except(old self, self, attendee)
+
   not @has_ended() and @present.swap_remove(attendee) is not none
 }
 
@@ -289,6 +323,15 @@ pub fn Reading.read_out(edit self, number: ClauseNumber) -> Version {
   // **Attendance.** A clause can be read exactly when every party is represented.
   claim succeeds == (is_in_session(old self) and @deed.clauses.has(number))
   claim if succeeds { @deed.version_of(number) == result }
+
+  // Nobody comes or goes, and everyone who is there hears it.
+  claim every attendee: Attendee {
+    @present.get(attendee)?.key == (old @present).get(attendee)?.key
+  }
+
+  claim if succeeds {
+    every _, presence in @present { presence.heard.get(number) == result }
+  }
 
   // Nobody hears anything but this version of this clause.
   claim every attendee, presence in @present {
