@@ -1,12 +1,15 @@
 // The commands that change a reading. Each edits a draft of the State, which is discarded if the
 // command is refused.
+import ./account
 import ./attendance { Session }
+import ./deed { ClauseNumber, Version }
 import ./invitations
 import ./protocol { CallerCommand, Command, NotaryCommand }
+import ./reading { Reading, seat_of }
 import ./record { Event }
 import ./refusal { Refusal }
 import ./state { Invitation, ReadingId, State }
-import ./words { Name }
+import ./words { Name, Prose }
 
 // Returns the reply. `spare_code` is a new invitation code, in case the command needs one.
 pub fn run(
@@ -35,9 +38,7 @@ fn run_for_caller(
 ) -> Text {
   match command {
     :acknowledge(number, version) => state.update(id, now, (reading, events) => {
-      if reading.acknowledge(person, number, version) {
-        events.push(:acknowledged(person, number, version))
-      }
+      events = acknowledge(edit reading, person, number, version)
     })
     :ask(question) => {
       relay(edit state, id, :asked(person, question), now)
@@ -89,8 +90,7 @@ fn run_for_notary(
     :read_out(number) => {
       text = state.text(id, number)
       state.update(id, now, (reading, events) => {
-        version = reading.read_out(number)
-        events.push(:read_out(number, version, reading.people_present(), text))
+        events = [read_out(edit reading, number, text)]
         "OK"
       })
     }
@@ -99,12 +99,7 @@ fn run_for_notary(
       "OK"
     }
     :close => state.update(id, now, (reading, events) => {
-      reading.close()
-      for name, party in reading.parties {
-        events.push(:attested(name, party.acknowledgers(reading.deed)))
-      }
-
-      events.push(:closed)
+      events = close(edit reading)
       "OK"
     })
     :cancel => state.update(id, now, (reading, events) => {
@@ -115,7 +110,68 @@ fn run_for_notary(
   }
 }
 
+fn read_out(edit reading: Reading, number: ClauseNumber, text: Prose) -> Event {
+  claim if succeeds { account.is_true(old reading, reading, [result]) }
+
+  spec before = reading
+  version = reading.read_out(number)
+  event = Event.read_out(number, version, reading.people_present(), text)
+  prove account.has_happened(event, before, reading)
+  prove every person: Name {
+    if reading.present.has(:person(person)) {
+      account.is_reading_to([event][0], person, number, version)
+    }
+  }
+
+  event
+}
+
+fn acknowledge(
+  edit reading: Reading,
+  person: Name,
+  number: ClauseNumber,
+  version: Version,
+) -> List<Event> {
+  claim if succeeds { account.is_true(old reading, reading, result) }
+
+  spec before = reading
+  if not reading.acknowledge(person, number, version) { return [] }
+  events: List<Event> = [:acknowledged(person, number, version)]
+  prove every name: Name { account.supersedes(events[0], name, person, number) }
+  prove every name, party in reading.parties {
+    every who, seat in party.seats { identical(seat_of(reading, name, who), some(seat)) }
+  }
+
+  prove every name, party in before.parties {
+    every who, seat in party.seats { identical(seat_of(before, name, who), some(seat)) }
+  }
+
+  events
+}
+
+fn close(edit reading: Reading) -> List<Event> {
+  claim if succeeds { account.is_true(old reading, reading, result) }
+
+  reading.close()
+  attestations(reading) + [:closed]
+}
+
+// Says through whom each party has acknowledged the deed.
+fn attestations(closed: Reading) -> List<Event> {
+  claim every event in result {
+    event is :attested(name, through) and reading.are_acknowledgers(closed, name, through)
+  }
+
+  claim every name, _ in closed.parties {
+    any event in result { event is :attested(party, _) and party == name }
+  }
+
+  closed.parties.map((name, _) => :attested(name, closed.acknowledgers(name)))
+}
+
 fn relay(edit state: State, id: ReadingId, speech: Event, now: Moment) {
+  proved require speech is :asked(_, _) | :answered(_)
+
   state.update(id, now, (reading, events) => {
     reading.check_in_session()
     events.push(speech)
@@ -125,7 +181,10 @@ fn relay(edit state: State, id: ReadingId, speech: Event, now: Moment) {
 // Each seat is a party and a role.
 fn appoint(edit state: State, id: ReadingId, person: Name, seats: [(Name, Name)], now: Moment) {
   state.update(id, now, (reading, events) => {
+    spec before = reading
     for (party, role) in seats {
+      invariant account.lists_appointments(before, reading, events)
+
       if reading.appoint(person, party, role) { events.push(:appointed(person, party, role)) }
     }
   })

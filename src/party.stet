@@ -31,6 +31,11 @@ pub fn Party.has_acknowledged(self, deed: Deed) -> Bool {
 
 // Lists the representatives who have acknowledged the whole deed.
 pub fn Party.acknowledgers(self, deed: Deed) -> List<Text> {
+  claim every person, seat in @seats { result.has(person) == seat.has_acknowledged_all(deed) }
+  claim every listed in result {
+    any person, _ in @seats { person == listed }
+  }
+
   @seats.keys()
     .filter(person => @seats[person].has_acknowledged_all(deed))
     .map(it => "{it}")

@@ -13,13 +13,18 @@ spec fn has_enough_present(reading: Reading, party: Party) -> Bool {
   }
 }
 
-spec fn is_in_session(reading: Reading) -> Bool {
+pub spec fn is_in_session(reading: Reading) -> Bool {
   reading.stage is :open
     and reading.present.has(:notary)
     and every _, party in reading.parties { has_enough_present(reading, party) }
 }
 
-spec fn has_heard(reading: Reading, person: Name, number: ClauseNumber, version: Version) -> Bool {
+pub spec fn has_heard(
+  reading: Reading,
+  person: Name,
+  number: ClauseNumber,
+  version: Version,
+) -> Bool {
   reading.present.get(:person(person)) is some(presence) and presence.heard.get(number) == version
 }
 
@@ -58,12 +63,12 @@ spec fn acknowledges_only_what_was_heard(before: Reading, after: Reading) -> Boo
   }
 }
 
-spec fn seat_of(reading: Reading, party: Name, person: Name) -> Seat? {
+pub spec fn seat_of(reading: Reading, party: Name, person: Name) -> Seat? {
   reading.parties.get(party)?.seats.get(person)
 }
 
 // The version of a clause that a person last acknowledged for a party.
-spec fn acknowledgment(
+pub spec fn acknowledgment(
   reading: Reading,
   party: Name,
   person: Name,
@@ -89,6 +94,23 @@ spec fn has_same_seats_except(before: Reading, after: Reading, person: Name) -> 
   }
 }
 
+// A person has the seats that they had, with the same roles and other acknowledgments.
+pub spec fn has_same_seats_but_for_clause(
+  before: Reading,
+  after: Reading,
+  person: Name,
+  number: ClauseNumber,
+) -> Bool {
+  every name: Name {
+    seat_of(after, name, person)?.role == seat_of(before, name, person)?.role
+      and every other: ClauseNumber {
+        other == number
+          or acknowledgment(after, name, person, other)
+            == acknowledgment(before, name, person, other)
+      }
+  }
+}
+
 // The seat has an acknowledgment of the clause's current text.
 spec fn stands(deed: Deed, seat: Seat, number: ClauseNumber) -> Bool {
   deed.clauses.get(number) is some(clause) and seat.acknowledged.get(number) == clause.version
@@ -100,7 +122,7 @@ spec fn stands_for_every_clause(deed: Deed, seat: Seat) -> Bool {
 
 // For each party, some alternative of its rule has enough different people in each of its roles who
 // have each acknowledged the current text of every clause.
-spec fn is_acknowledged_by_all(reading: Reading) -> Bool {
+pub spec fn is_acknowledged_by_all(reading: Reading) -> Bool {
   every _, party in reading.parties {
     any alternative in party.rule {
       every need in alternative {
@@ -110,6 +132,18 @@ spec fn is_acknowledged_by_all(reading: Reading) -> Bool {
       }
     }
   }
+}
+
+// The list has just those of the party's representatives who have acknowledged the whole deed.
+pub spec fn are_acknowledgers(reading: Reading, name: Name, people: [Text]) -> Bool {
+  opaque
+  reading.parties.get(name) is some(party)
+    and (every person, seat in party.seats {
+      people.has(person) == stands_for_every_clause(reading.deed, seat)
+    })
+    and every listed in people {
+      any person, _ in party.seats { person == listed }
+    }
 }
 
 spec fn is_self_contained(deed: Deed) -> Bool {

@@ -278,6 +278,8 @@ pub fn Reading.is_represented(self, party: Party) -> Bool {
 }
 
 pub fn Reading.is_paused(self) -> Bool {
+  claim result == (@stage is :open and not is_in_session(self))
+
   @stage is :open
     and not (@present.has(:notary) and @parties.all((_, party) => @is_represented(party)))
 }
@@ -294,6 +296,14 @@ pub fn Reading.missing(self) -> List<Text> {
 }
 
 pub fn Reading.people_present(self) -> List<Text> {
+  claim every attendee, _ in @present {
+    if attendee is :person(person) { result.has(person) }
+  }
+
+  claim every listed in result {
+    any attendee, _ in @present { attendee is :person(person) and person == listed }
+  }
+
   @present.keys().filter(it => it is :person(_)).map(it => it.label()).sorted()
 }
 
@@ -374,23 +384,23 @@ pub fn Reading.acknowledge(
     }
   }
 
+  claim (succeeds and result) or identical(self, old self)
+
   // It counts for nobody else, and for no other clause.
   claim has_same_seats_except(old self, self, person)
-  claim every name: Name {
-    seat_of(self, name, person)?.role == seat_of(old self, name, person)?.role
-      and every other: ClauseNumber {
-        (succeeds and other == number)
-          or acknowledgment(self, name, person, other)
-            == acknowledgment(old self, name, person, other)
-      }
-  }
+  claim has_same_seats_but_for_clause(old self, self, person, number)
 
   @check_in_session()
   current = @deed.version_of(number) else fail Refusal.no_clause
   if version != current { fail Refusal.stale }
   if @heard_version(person, number) != version { fail Refusal.unheard }
 
-  var is_news = false
+  is_news = @parties.any((_, party) => {
+    party.seats.get(person) is some(seat) and seat.acknowledged.get(number) != version
+  })
+
+  if not is_news { return false }
+
   for _, edit party in @parties {
     invariant every name, done in @parties {
       if not _rest.has(name) and done.seats.get(person) is some(seat) {
@@ -399,11 +409,10 @@ pub fn Reading.acknowledge(
     }
 
     edit seat = party.seats.get(person) else continue
-    if seat.acknowledged.get(number) != version { is_news = true }
     seat.acknowledged[number] = version
   }
 
-  is_news
+  true
 }
 
 pub fn Reading.heard_version(self, person: Name, number: ClauseNumber) -> Version? {
@@ -414,7 +423,8 @@ pub fn Reading.heard_version(self, person: Name, number: ClauseNumber) -> Versio
 
 pub fn Reading.close(edit self) {
   claim succeeds == (old @stage is :open and is_acknowledged_by_all(old self))
-  claim if succeeds { @stage is :closed }
+  claim if succeeds { @stage is :closed and @present.is_empty() }
+  claim identical(@parties, old @parties)
 
   // Whatever the rules say, no party is bound to a clause that nobody acknowledged for it.
   claim if succeeds {
@@ -430,6 +440,19 @@ pub fn Reading.close(edit self) {
   if not @parties.all((_, party) => party.has_acknowledged(@deed)) { fail Refusal.unfinished }
   @present.clear()
   @stage = :closed
+}
+
+// Lists the party's representatives who have acknowledged the whole deed.
+pub fn Reading.acknowledgers(self, name: Name) -> List<Text> {
+  require @parties.has(name)
+  claim are_acknowledgers(self, name, result)
+
+  party = @parties[name]
+  prove every _, seat in party.seats {
+    seat.has_acknowledged_all(@deed) == stands_for_every_clause(@deed, seat)
+  }
+
+  party.acknowledgers(@deed)
 }
 
 pub fn Reading.cancel(edit self) {

@@ -1,6 +1,7 @@
 // The saved tables, and the rules that every change to them has to follow.
 import server/saved_state
 import server/store
+import ./account
 import ./deed { ClauseNumber }
 import ./invitations { CodeHash }
 import ./reading { Attendee, ConnectionKey, Reading }
@@ -102,16 +103,30 @@ pub fn State.update<T: Owned>(
   act: fn(edit Reading, edit List<Event>) -> T fails Refusal,
 ) -> T {
   var reading = @reading(id), events = List<Event>()
-  was_paused = reading.is_paused()
   outcome = act(edit reading, edit events)
+  @save(id, now, reading, events)
+  outcome
+}
+
+// Every change comes through here, so each has to prove that its events are the whole truth. That
+// includes listing none only if the reading is as it was.
+fn State.save(
+  edit self,
+  id: ReadingId,
+  now: Moment,
+  take reading: Reading,
+  take events: List<Event>,
+) {
+  proved require @readings.row(id) is some(before) and account.is_true(before, reading, events)
+
+  if events.is_empty() { return }
+  was_paused = @readings.read(id, it => it.is_paused()) == true
   if reading.stage is :open and reading.is_paused() != was_paused {
     events.push(if was_paused { :resumed } else { :paused(reading.missing()) })
   }
 
-  if events.is_empty() { return outcome }
   for event in take events { @record(id, now, event) }
   @readings.put(id, reading)
-  outcome
 }
 
 // ## Clauses
