@@ -8,6 +8,8 @@ import ./words { Name }
 pub spec fn is_true(before: Reading, after: Reading, events: [Event]) -> Bool {
   (every event in events { has_happened(event, before, after) })
     and leaves_nothing_out(before, after, events)
+    and reading.may_become(before, after)
+    and (events.is_empty() or before.stage is :draft | :open)
 }
 
 pub spec fn has_happened(event: Event, before: Reading, after: Reading) -> Bool {
@@ -143,6 +145,8 @@ spec fn lists_the_closing(before: Reading, after: Reading, events: [Event]) -> B
 pub spec fn lists_appointments(before: Reading, after: Reading, events: [Event]) -> Bool {
   (if events.is_empty() { identical(before, after) })
     and identical(after.present, before.present)
+    and reading.may_become(before, after)
+    and (events.is_empty() or before.stage is :draft | :open)
     and after.stage == before.stage
     and (every event in events {
       event is :appointed(person, party, _) and seat_of(after, party, person) is not none

@@ -24,6 +24,8 @@ pub fn session_for(state: State, pass: Pass, key: ConnectionKey) -> Session {
 
 // Returns how many entries came before the arrival's own.
 pub fn arrive(edit state: State, pass: Pass, key: ConnectionKey, now: Moment) -> Int {
+  claim if succeeds { state.follows(old state) }
+
   Session { reading: id, attendee, .. } = session_for(state, pass, key)
 
   // Once a reading has ended, one only comes to see its record.
@@ -46,6 +48,8 @@ pub fn arrive(edit state: State, pass: Pass, key: ConnectionKey, now: Moment) ->
 
 // This does nothing if the session has already left, or never got in.
 pub fn depart(edit state: State, departure: Departure) {
+  claim state.follows(old state)
+
   Session { reading: id, attendee, key } = departure.session
   if not state.is_attended_on(id, attendee, key) { return }
   state.update(id, departure.at, (reading, events) => {

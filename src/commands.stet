@@ -19,6 +19,8 @@ pub fn run(
   spare_code: Str,
   now: Moment,
 ) -> Text {
+  claim if succeeds { state.follows(old state) }
+
   id = session.reading
   state.reading(id).check_not_ended()
   if not state.is_attended_on(id, session.attendee, session.key) { fail Refusal.gone }
@@ -36,6 +38,8 @@ fn run_for_caller(
   command: CallerCommand,
   now: Moment,
 ) -> Text {
+  claim if succeeds { state.follows(old state) }
+
   match command {
     :acknowledge(number, version) => state.update(id, now, (reading, events) => {
       events = acknowledge(edit reading, person, number, version)
@@ -56,6 +60,8 @@ fn run_for_notary(
   spare_code: Str,
   now: Moment,
 ) -> Text {
+  claim if succeeds { state.follows(old state) }
+
   match command {
     :party(name, side, rule) => state.update(id, now, (reading, events) => {
       reading.add_party(name, side, rule)
@@ -180,6 +186,8 @@ fn relay(edit state: State, id: ReadingId, speech: Event, now: Moment) {
 
 // Each seat is a party and a role.
 fn appoint(edit state: State, id: ReadingId, person: Name, seats: [(Name, Name)], now: Moment) {
+  claim if succeeds { state.follows(old state) }
+
   state.update(id, now, (reading, events) => {
     spec before = reading
     for (party, role) in seats {
@@ -191,6 +199,8 @@ fn appoint(edit state: State, id: ReadingId, person: Name, seats: [(Name, Name)]
 }
 
 fn dismiss(edit state: State, id: ReadingId, person: Name, now: Moment) {
+  claim if succeeds { state.follows(old state) }
+
   state.update(id, now, (reading, events) => {
     was_present = reading.dismiss(person)
     events.push(:dismissed(person))
@@ -201,6 +211,8 @@ fn dismiss(edit state: State, id: ReadingId, person: Name, now: Moment) {
 }
 
 fn substitute(edit state: State, id: ReadingId, leaver: Name, newcomer: Name, now: Moment) {
+  claim if succeeds { state.follows(old state) }
+
   reading = state.reading(id)
   seats = reading.seats_of(leaver)
 

@@ -65,6 +65,8 @@ pub fn change<T: Copy + Owned>(
 }
 
 fn apply(edit state: State, departures: [Departure]) {
+  claim state.follows(old state)
+
   for departure in departures.sorted_by(it => it.at) { attendance.depart(edit state, departure) }
 }
 

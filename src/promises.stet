@@ -162,3 +162,14 @@ spec fn keeps_parties_and_clauses(before: Reading, after: Reading) -> Bool {
       after.parties.get(name) is some(same) and same.side == party.side and same.rule == party.rule
     }
 }
+
+// What no number of changes can undo.
+pub spec fn may_become(before: Reading, after: Reading) -> Bool {
+  opaque
+  (if before.stage is :closed | :canceled { identical(after, before) })
+    and keeps_parties_and_clauses(before, after)
+    and (every person, side in before.sides { after.sides.get(person) == side })
+    and every number, clause in before.deed.clauses {
+      after.deed.clauses.get(number) is some(later) and later.version >= clause.version
+    }
+}

@@ -68,6 +68,8 @@ pub type Reading {
     }
   }
 
+  claim every method { may_become(old self, self) }
+
   // A reading that has ended stays as it ended.
   claim every method {
     if (old self).stage is :closed | :canceled { identical(self, old self) }
@@ -178,6 +180,7 @@ pub fn Reading.appoint(edit self, person: Name, party_name: Name, role: Name) ->
 // Ends all of a person's mandates, and with them their acknowledgments and their attendance.
 // Returns whether they were present.
 pub fn Reading.dismiss(edit self, person: Name) -> Bool {
+  claim succeeds == (old @stage is :draft | :open and is_invited(old self, :person(person)))
   claim if succeeds { result == (old @present).has(:person(person)) }
   claim if succeeds {
     every _, party in @parties { not party.seats.has(person) }

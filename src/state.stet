@@ -1,4 +1,6 @@
 // The saved tables, and the rules that every change to them has to follow.
+part state_promises
+
 import server/saved_state
 import server/store
 import ./account
@@ -64,12 +66,19 @@ pub State is saved_state.Stored {
     })
 
     tx.guard_rule("nothing is added to the record of a reading that has ended", ending_is_final)
+
+    // This is proved of every change, so it costs nothing here.
+    if not tx.skips_proof {
+      proved require after.follows(before)
+    }
   }
 }
 
 // ## Readings
 
 pub fn State.add_reading(edit self, notary: Str, title: Title, now: Moment) -> ReadingId {
+  claim if succeeds { @follows(old self) }
+
   count = @readings.count_under(notary)
   if count >= max_readings_per_notary { fail Refusal.full }
   id: ReadingId = (notary, count + 1)
@@ -110,22 +119,23 @@ pub fn State.update<T: Owned>(
 
 // Every change comes through here, so each has to prove that its events are the whole truth. That
 // includes listing none only if the reading is as it was.
-fn State.save(
-  edit self,
-  id: ReadingId,
-  now: Moment,
-  take reading: Reading,
-  take events: List<Event>,
-) {
+fn State.save(edit self, id: ReadingId, now: Moment, take reading: Reading, events: [Event]) {
   proved require @readings.row(id) is some(before) and account.is_true(before, reading, events)
+  claim has_saved(old self, self, id, reading, events)
+  claim @follows(old self)
 
   if events.is_empty() { return }
   was_paused = @readings.read(id, it => it.is_paused()) == true
-  if reading.stage is :open and reading.is_paused() != was_paused {
-    events.push(if was_paused { :resumed } else { :paused(reading.missing()) })
+  for done, event in events {
+    invariant has_recorded(old self, self, id, events[..done])
+
+    @record(id, now, event)
   }
 
-  for event in take events { @record(id, now, event) }
+  if reading.stage is :open and reading.is_paused() != was_paused {
+    @record(id, now, if was_paused { :resumed } else { :paused(reading.missing()) })
+  }
+
   @readings.put(id, reading)
 }
 
@@ -133,6 +143,8 @@ fn State.save(
 // A text is only written here, along with the version and the references that go with it.
 
 pub fn State.add_clause(edit self, id: ReadingId, number: ClauseNumber, text: Prose, now: Moment) {
+  claim if succeeds { @follows(old self) }
+
   @update(id, now, (reading, events) => {
     reading.add_clause(number, deed.references_in(text))
     events.push(:drafted(number))
@@ -142,6 +154,8 @@ pub fn State.add_clause(edit self, id: ReadingId, number: ClauseNumber, text: Pr
 }
 
 pub fn State.amend(edit self, id: ReadingId, number: ClauseNumber, text: Prose, now: Moment) {
+  claim if succeeds { @follows(old self) }
+
   @update(id, now, (reading, events) => {
     voided = reading.amend(number, deed.references_in(text))
     events.push(:amended(number, voided))
