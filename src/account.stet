@@ -145,6 +145,7 @@ spec fn lists_the_closing(before: Reading, after: Reading, events: [Event]) -> B
 pub spec fn lists_appointments(before: Reading, after: Reading, events: [Event]) -> Bool {
   (if events.is_empty() { identical(before, after) })
     and identical(after.present, before.present)
+    and identical(after.deed, before.deed)
     and reading.may_become(before, after)
     and (events.is_empty() or before.stage is :draft | :open)
     and after.stage == before.stage

@@ -9,7 +9,7 @@ import ./reading { Reading, seat_of }
 import ./record { Event }
 import ./refusal { Refusal }
 import ./state { Invitation, ReadingId, State }
-import ./words { Name, Prose }
+import ./words { Name }
 
 // Returns the reply. `spare_code` is a new invitation code, in case the command needs one.
 pub fn run(
@@ -45,7 +45,11 @@ fn run_for_caller(
       events = acknowledge(edit reading, person, number, version)
     })
     :ask(question) => {
-      relay(edit state, id, :asked(person, question), now)
+      state.update(id, now, (reading, events) => {
+        reading.check_in_session()
+        events.push(:asked(person, question))
+      })
+
       state.count_question(id, person)
     }
   }
@@ -94,16 +98,14 @@ fn run_for_notary(
       "OK"
     })
     :read_out(number) => {
-      text = state.text(id, number)
-      state.update(id, now, (reading, events) => {
-        events = [read_out(edit reading, number, text)]
-        "OK"
-      })
-    }
-    :answer(answer) => {
-      relay(edit state, id, :answered(answer), now)
+      state.read_out(id, number, now)
       "OK"
     }
+    :answer(answer) => state.update(id, now, (reading, events) => {
+      reading.check_in_session()
+      events.push(:answered(answer))
+      "OK"
+    })
     :close => state.update(id, now, (reading, events) => {
       events = close(edit reading)
       "OK"
@@ -116,22 +118,6 @@ fn run_for_notary(
   }
 }
 
-fn read_out(edit reading: Reading, number: ClauseNumber, text: Prose) -> Event {
-  claim if succeeds { account.is_true(old reading, reading, [result]) }
-
-  spec before = reading
-  version = reading.read_out(number)
-  event = Event.read_out(number, version, reading.people_present(), text)
-  prove account.has_happened(event, before, reading)
-  prove every person: Name {
-    if reading.present.has(:person(person)) {
-      account.is_reading_to([event][0], person, number, version)
-    }
-  }
-
-  event
-}
-
 fn acknowledge(
   edit reading: Reading,
   person: Name,
@@ -139,6 +125,7 @@ fn acknowledge(
   version: Version,
 ) -> List<Event> {
   claim if succeeds { account.is_true(old reading, reading, result) }
+  claim identical(reading.deed, old reading.deed)
 
   spec before = reading
   if not reading.acknowledge(person, number, version) { return [] }
@@ -157,6 +144,7 @@ fn acknowledge(
 
 fn close(edit reading: Reading) -> List<Event> {
   claim if succeeds { account.is_true(old reading, reading, result) }
+  claim identical(reading.deed, old reading.deed)
 
   reading.close()
   attestations(reading) + [:closed]
@@ -173,15 +161,6 @@ fn attestations(closed: Reading) -> List<Event> {
   }
 
   closed.parties.map((name, _) => :attested(name, closed.acknowledgers(name)))
-}
-
-fn relay(edit state: State, id: ReadingId, speech: Event, now: Moment) {
-  proved require speech is :asked(_, _) | :answered(_)
-
-  state.update(id, now, (reading, events) => {
-    reading.check_in_session()
-    events.push(speech)
-  })
 }
 
 // Each seat is a party and a role.

@@ -25,8 +25,15 @@ pub fn Deed.new() -> Deed { Deed {} }
 // A reference is a clause's number in square brackets, as in "subject to [3]". A number that no
 // clause could have, as in "[2019] UKSC 4", is just text.
 pub fn references_in(text: Str) -> References {
+  claim if succeeds { are_references_in(text, result) }
+
   var found = Set<ClauseNumber>()
-  for piece in text.split('[').list()[1..] {
+  pieces = text.split('[').list()[1..]
+  for done, piece in pieces {
+    invariant every number: ClauseNumber {
+      found.has(number) == any at in 0..done { begins_with_reference(pieces[at], number) }
+    }
+
     (inside, rest) = piece.cut(']')
     if rest is not none
         and inside.parse_digits(10) is some(digits)
@@ -147,4 +154,17 @@ pub spec fn are_dependents(deed: Deed, number: ClauseNumber, list: [ClauseNumber
     and (every i in 1..list.size {
       any j in 0..i { refers(deed, list[i], list[j]) }
     })
+}
+
+// The set has just the numbers that stand between a `[` and the next `]` in the text.
+pub spec fn are_references_in(text: [u8], references: References) -> Bool {
+  opaque
+  every number: ClauseNumber {
+    references.has(number)
+      == any piece in text.parts('[')[1..] { begins_with_reference(piece, number) }
+  }
+}
+
+spec fn begins_with_reference(piece: [u8], number: ClauseNumber) -> Bool {
+  piece.cut(']') is (inside, some(_)) and inside.parse_digits(10) == number
 }

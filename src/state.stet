@@ -4,7 +4,7 @@ part state_promises
 import server/saved_state
 import server/store
 import ./account
-import ./deed { ClauseNumber }
+import ./deed { Clause, ClauseNumber }
 import ./invitations { CodeHash }
 import ./reading { Attendee, ConnectionKey, Reading }
 import ./record { Entry, Event }
@@ -50,6 +50,11 @@ pub const database = saved_state.Database<State>.new()
 pub State is saved_state.Stored {
   // This runs after every change, and nothing is saved if a rule is broken.
   fn rules(before: State, after: State, edit tx: saved_state.Tx) {
+    // This is proved of every change, so it costs nothing here.
+    if not tx.skips_proof {
+      proved require after.follows(before)
+    }
+
     record_is_kept = after.entries.all_old_rows(before.entries, _ => false)
     tx.guard_rule("an entry in a record is never changed or removed", record_is_kept)
 
@@ -66,11 +71,6 @@ pub State is saved_state.Stored {
     })
 
     tx.guard_rule("nothing is added to the record of a reading that has ended", ending_is_final)
-
-    // This is proved of every change, so it costs nothing here.
-    if not tx.skips_proof {
-      proved require after.follows(before)
-    }
   }
 }
 
@@ -103,7 +103,7 @@ fn State.is_in_session(self, id: ReadingId) -> Bool {
   @readings.get(id) is some(reading) and reading.stage is :open and not reading.is_paused()
 }
 
-// The only way to change a reading. `act` lists what happened, and that goes in the record. If
+// Changes a reading, but not its deed. `act` lists what happened, and that goes in the record. If
 // nothing did, nothing is saved, so a caller can't keep the disk busy by repeating a request.
 pub fn State.update<T: Owned>(
   edit self,
@@ -111,6 +111,8 @@ pub fn State.update<T: Owned>(
   now: Moment,
   act: fn(edit Reading, edit List<Event>) -> T fails Refusal,
 ) -> T {
+  claim if succeeds { @follows(old self) }
+
   var reading = @reading(id), events = List<Event>()
   outcome = act(edit reading, edit events)
   @save(id, now, reading, events)
@@ -121,8 +123,18 @@ pub fn State.update<T: Owned>(
 // includes listing none only if the reading is as it was.
 fn State.save(edit self, id: ReadingId, now: Moment, take reading: Reading, events: [Event]) {
   proved require @readings.row(id) is some(before) and account.is_true(before, reading, events)
+  proved require every event in events {
+    if event is :read_out(number, _, _, text) { @text_of(id, number) == text }
+  }
+
   claim has_saved(old self, self, id, reading, events)
-  claim @follows(old self)
+  claim keeps_entries(old self, self) and keeps_readings(old self, self)
+  claim identical(@texts, old @texts)
+
+  // A change to the deed isn't whole until its text is saved too.
+  claim if (old @readings).row(id) is some(before) and identical(reading.deed, before.deed) {
+    @follows(old self)
+  }
 
   if events.is_empty() { return }
   was_paused = @readings.read(id, it => it.is_paused()) == true
@@ -140,28 +152,62 @@ fn State.save(edit self, id: ReadingId, now: Moment, take reading: Reading, even
 }
 
 // ## Clauses
-// A text is only written here, along with the version and the references that go with it.
+// A text is only written or read out here, along with the version and the references that go with
+// it.
 
 pub fn State.add_clause(edit self, id: ReadingId, number: ClauseNumber, text: Prose, now: Moment) {
-  claim if succeeds { @follows(old self) }
+  claim if succeeds { @follows(old self) and @text_of(id, number) == text }
 
-  @update(id, now, (reading, events) => {
-    reading.add_clause(number, deed.references_in(text))
-    events.push(:drafted(number))
-  })
-
+  var reading = @reading(id)
+  reading.add_clause(number, deed.references_in(text))
+  @save(id, now, reading, [:drafted(number)])
   @texts.insert((id.0, id.1, number), text)
 }
 
 pub fn State.amend(edit self, id: ReadingId, number: ClauseNumber, text: Prose, now: Moment) {
-  claim if succeeds { @follows(old self) }
+  claim if succeeds { @follows(old self) and @text_of(id, number) == text }
 
-  @update(id, now, (reading, events) => {
-    voided = reading.amend(number, deed.references_in(text))
-    events.push(:amended(number, voided))
-  })
+  spec before = self
+  var reading = @reading(id)
+  voided = reading.amend(number, deed.references_in(text))
+  @save(id, now, reading, [:amended(number, voided)])
+  prove before.clause_of(id, number) is some(was)
+    and @clause_of(id, number) is some(clause)
+    and clause.version > was.version
+  prove every key: EntryKey {
+    if @entries.row(key)?.event is some(:read_out(_, _, _, _)) {
+      identical(@entries.row(key), before.entries.row(key))
+    }
+  }
+
+  prove every other: ReadingId {
+    every each: ClauseNumber {
+      if before.clause_of(other, each) is some(was) {
+        @clause_of(other, each) is some(clause) and clause.version >= was.version
+      }
+    }
+  }
 
   @texts.put((id.0, id.1, number), text)
+  prove if before.versions_match_texts() { @versions_match_texts() }
+}
+
+pub fn State.read_out(edit self, id: ReadingId, number: ClauseNumber, now: Moment) {
+  claim if succeeds { @follows(old self) }
+
+  text = @text(id, number)
+  var reading = @reading(id)
+  spec before = reading
+  version = reading.read_out(number)
+  events: List<Event> = [:read_out(number, version, reading.people_present(), text)]
+  prove account.has_happened(events[0], before, reading)
+  prove every person: Name {
+    if reading.present.has(:person(person)) {
+      account.is_reading_to(events[0], person, number, version)
+    }
+  }
+
+  @save(id, now, reading, events)
 }
 
 pub fn State.text(self, id: ReadingId, number: ClauseNumber) -> Prose {
