@@ -116,7 +116,7 @@ spec fn stands(deed: Deed, seat: Seat, number: ClauseNumber) -> Bool {
   deed.clauses.get(number) is some(clause) and seat.acknowledged.get(number) == clause.version
 }
 
-spec fn stands_for_every_clause(deed: Deed, seat: Seat) -> Bool {
+pub spec fn stands_for_every_clause(deed: Deed, seat: Seat) -> Bool {
   every number, _ in deed.clauses { stands(deed, seat, number) }
 }
 

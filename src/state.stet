@@ -4,8 +4,9 @@ part state_promises
 import server/saved_state
 import server/store
 import ./account
-import ./deed { Clause, ClauseNumber }
+import ./deed { Clause, ClauseNumber, Version }
 import ./invitations { CodeHash }
+import ./party { Party }
 import ./reading { Attendee, ConnectionKey, Reading }
 import ./record { Entry, Event }
 import ./refusal { Refusal }
@@ -84,6 +85,10 @@ pub fn State.add_reading(edit self, notary: Str, title: Title, now: Moment) -> R
   id: ReadingId = (notary, count + 1)
   @readings.insert(id, Reading(title))
   @record(id, now, :created(notary, title))
+  prove if (old self).has_true_records() { @has_true_records() } by {
+    longer_records_show_as_much(old self, self)
+  }
+
   id
 }
 
@@ -130,6 +135,11 @@ fn State.save(edit self, id: ReadingId, now: Moment, take reading: Reading, even
   claim has_saved(old self, self, id, reading, events)
   claim keeps_entries(old self, self) and keeps_readings(old self, self)
   claim identical(@texts, old @texts)
+  claim if (old self).has_true_records() { @has_true_records() } by {
+    if (old @readings).row(id) is some(before) {
+      saving_keeps_records_true(old self, self, id, before, reading, events)
+    }
+  }
 
   // A change to the deed isn't whole until its text is saved too.
   claim if (old @readings).row(id) is some(before) and identical(reading.deed, before.deed) {

@@ -7,10 +7,69 @@ pub spec fn State.follows(self, before: State) -> Bool {
   keeps_entries(before, self)
     and keeps_readings(before, self)
     and (if before.has_true_texts() { @has_true_texts() })
+    and (if before.has_true_records() { @has_true_records() })
 }
 
 // So what a change keeps true is true of every state that the relay has saved.
-pub proof fn new_state_is_valid() { claim State {}.has_true_texts() }
+pub proof fn new_state_is_valid() {
+  claim State {}.has_true_texts() and State {}.has_true_records()
+}
+
+// **The closing rule, in SPEC.md's words.** In a reading that has closed, each party has a
+// sufficient set of representatives who were each read the current text of every clause, and
+// acknowledged it.
+pub proof fn closed_deed_was_heard_and_acknowledged(state: State, id: ReadingId) {
+  require state.has_true_texts(), state.has_true_records()
+  claim if state.readings.row(id) is some(closed) and closed.stage is :closed {
+    every _, party in closed.parties {
+      any alternative in party.rule {
+        every need in alternative {
+          need.headcount <= party.seats.count(
+            (person, seat) => seat.role == need.role and state.has_accepted_deed(id, person)
+          )
+        }
+      }
+    }
+  }
+
+  if state.readings.row(id) is some(closed) {
+    prove every _, party in closed.parties {
+      every person, seat in party.seats {
+        if reading.stands_for_every_clause(closed.deed, seat) {
+          state.has_accepted_deed(id, person)
+        }
+      }
+    } by {
+      standing_seat_has_accepted(state, id, closed, party)
+    }
+  }
+}
+
+proof fn standing_seat_has_accepted(state: State, id: ReadingId, saved: Reading, party: Party) {
+  require state.has_true_texts(),
+    state.has_true_records(),
+    identical(state.readings.row(id), some(saved))
+  require any _, each in saved.parties { identical(each, party) }
+  claim every person, seat in party.seats {
+    if reading.stands_for_every_clause(saved.deed, seat) { state.has_accepted_deed(id, person) }
+  }
+}
+
+// For each clause, the record shows that its current text was read to the person, and that they
+// acknowledged that version.
+spec fn State.has_accepted_deed(self, id: ReadingId, person: Name) -> Bool {
+  opaque
+  every number: ClauseNumber {
+    if @clause_of(id, number) is some(clause) {
+      @shows_acknowledgment(id, person, number, clause.version) and any at: Int {
+        @event_at(id, at) is some(event)
+          and account.is_reading_to(event, person, number, clause.version)
+          and event is :read_out(_, _, _, text)
+          and @text_of(id, number) == text
+      }
+    }
+  }
+}
 
 proof fn changes_add_up(first: State, second: State, third: State) {
   about second.follows(first), third.follows(second)
@@ -79,6 +138,111 @@ spec fn State.versions_match_texts(self) -> Bool {
         and (version < clause.version or @text_of((key.0, key.1), number) == text)
     }
   }
+}
+
+// ## Records
+
+spec fn State.has_true_records(self) -> Bool {
+  opaque
+  @records_show_readings() and @readings_bear_out_endings()
+}
+
+spec fn State.records_show_readings(self) -> Bool {
+  every id: ReadingId {
+    if @readings.row(id) is some(saved) { @record_shows(id, saved) }
+  }
+}
+
+// Each hearing, each acknowledgment and the closing has its entry.
+spec fn State.record_shows(self, id: ReadingId, saved: Reading) -> Bool {
+  opaque
+  (every attendee, presence in saved.present {
+    every number, version in presence.heard {
+      if attendee is :person(person) { @shows_hearing(id, person, number, version) }
+    }
+  })
+    and (every _, party in saved.parties {
+      every person, seat in party.seats {
+        every number, version in seat.acknowledged {
+          @shows_hearing(id, person, number, version)
+            and @shows_acknowledgment(id, person, number, version)
+        }
+      }
+    })
+    and (if saved.stage is :closed {
+      reading.is_acknowledged_by_all(saved) and any at: Int { @event_at(id, at) is some(:closed) }
+    })
+}
+
+spec fn State.shows_hearing(
+  self,
+  id: ReadingId,
+  person: Name,
+  number: ClauseNumber,
+  version: Version,
+) -> Bool {
+  any at: Int {
+    @event_at(id, at) is some(event) and account.is_reading_to(event, person, number, version)
+  }
+}
+
+spec fn State.shows_acknowledgment(
+  self,
+  id: ReadingId,
+  person: Name,
+  number: ClauseNumber,
+  version: Version,
+) -> Bool {
+  any at: Int {
+    @event_at(id, at) == Event.acknowledged(person, number, version)
+  }
+}
+
+// What a record says of the closing stays true of its reading.
+spec fn State.readings_bear_out_endings(self) -> Bool {
+  every key: EntryKey {
+    if @entries.row(key)?.event is some(event) and event is :closed | :attested(_, _) {
+      @readings.row((key.0, key.1)) is some(saved)
+        and saved.stage is :closed
+        and (if event is :attested(name, through) {
+          reading.are_acknowledgers(saved, name, through)
+        })
+    }
+  }
+}
+
+proof fn longer_records_show_as_much(before: State, after: State) {
+  require keeps_entries(before, after), before.has_true_records()
+  claim every id: ReadingId {
+    if before.readings.row(id) is some(saved) { after.record_shows(id, saved) }
+  }
+
+  prove every id: ReadingId {
+    every at: Int {
+      if before.event_at(id, at) is not none {
+        identical(after.event_at(id, at), before.event_at(id, at))
+      }
+    }
+  }
+}
+
+proof fn saving_keeps_records_true(
+  before: State,
+  after: State,
+  id: ReadingId,
+  was: Reading,
+  now: Reading,
+  events: [Event],
+) {
+  require identical(before.readings.row(id), some(was)), account.is_true(was, now, events)
+  require has_saved(before, after, id, now, events), before.has_true_records()
+  claim after.has_true_records()
+
+  longer_records_show_as_much(before, after)
+  prove after.record_shows(id, was)
+  prove after.record_shows(id, now)
+  prove after.records_show_readings()
+  prove after.readings_bear_out_endings()
 }
 
 // ## What `State.save` does
