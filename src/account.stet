@@ -6,6 +6,7 @@ import ./record { Event }
 import ./words { Name }
 
 pub spec fn is_true(before: Reading, after: Reading, events: [Event]) -> Bool {
+  opaque
   (every event in events { has_happened(event, before, after) })
     and leaves_nothing_out(before, after, events)
     and reading.may_become(before, after)
@@ -66,6 +67,7 @@ spec fn leaves_nothing_out(before: Reading, after: Reading, events: [Event]) -> 
     and explains_lost_acknowledgments(before, after, events)
     and lists_attendance(before, after, events)
     and lists_the_closing(before, after, events)
+    and lists_the_notarys_work(before, after, events)
 }
 
 spec fn lists_hearings(before: Reading, after: Reading, events: [Event]) -> Bool {
@@ -141,11 +143,29 @@ spec fn lists_the_closing(before: Reading, after: Reading, events: [Event]) -> B
   }
 }
 
+spec fn lists_the_notarys_work(before: Reading, after: Reading, events: [Event]) -> Bool {
+  (after.stage == before.stage or any event in events { event is :started | :closed | :canceled })
+    and (identical(after.deed, before.deed)
+      or any event in events { event is :drafted(_) | :amended(_, _) })
+    and (every name, _ in after.parties {
+      before.parties.has(name) or any event in events { event is :party(_, _, _) }
+    })
+    and every party: Name {
+      every person: Name {
+        seat_of(after, party, person)?.role == seat_of(before, party, person)?.role
+          or any event in events {
+            event is :appointed(who, _, _) | :dismissed(who) and who == person
+          }
+      }
+    }
+}
+
 // Nothing has changed but some seats, which are new and are listed.
 pub spec fn lists_appointments(before: Reading, after: Reading, events: [Event]) -> Bool {
   (if events.is_empty() { identical(before, after) })
     and identical(after.present, before.present)
     and identical(after.deed, before.deed)
+    and (every name, _ in after.parties { before.parties.has(name) })
     and reading.may_become(before, after)
     and (events.is_empty() or before.stage is :draft | :open)
     and after.stage == before.stage

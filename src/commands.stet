@@ -4,6 +4,7 @@ import ./account
 import ./attendance { Session }
 import ./deed { ClauseNumber, Version }
 import ./invitations
+import ./mandate
 import ./protocol { CallerCommand, Command, NotaryCommand }
 import ./reading { Reading, seat_of }
 import ./record { Event }
@@ -20,6 +21,16 @@ pub fn run(
   now: Moment,
 ) -> Text {
   claim if succeeds { state.follows(old state) }
+
+  // **Only she conducts it.** A command changes only its sender's reading, and only as it asks.
+  claim before State.save(_, changed, _, _, events) {
+    changed == session.reading
+      and every event in events { mandate.covers(session.attendee, command, event) }
+  }
+
+  claim if succeeds {
+    (old state).is_attended_on(session.reading, session.attendee, session.key)
+  }
 
   id = session.reading
   state.reading(id).check_not_ended()
@@ -145,6 +156,9 @@ fn acknowledge(
 fn close(edit reading: Reading) -> List<Event> {
   claim if succeeds { account.is_true(old reading, reading, result) }
   claim identical(reading.deed, old reading.deed)
+  claim if succeeds {
+    every event in result { event is :attested(_, _) | :closed }
+  }
 
   reading.close()
   attestations(reading) + [:closed]
@@ -167,26 +181,46 @@ fn attestations(closed: Reading) -> List<Event> {
 fn appoint(edit state: State, id: ReadingId, person: Name, seats: [(Name, Name)], now: Moment) {
   claim if succeeds { state.follows(old state) }
 
-  state.update(id, now, (reading, events) => {
-    spec before = reading
-    for (party, role) in seats {
-      invariant account.lists_appointments(before, reading, events)
+  state.update(id, now, (reading, events) => { events = give_seats(edit reading, person, seats) })
+}
 
-      if reading.appoint(person, party, role) { events.push(:appointed(person, party, role)) }
+fn give_seats(edit reading: Reading, person: Name, seats: [(Name, Name)]) -> List<Event> {
+  claim if succeeds { account.is_true(old reading, reading, result) }
+  claim identical(reading.deed, old reading.deed)
+  claim if succeeds {
+    every event in result {
+      event is :appointed(who, party, role) and who == person and seats.has((party, role))
     }
-  })
+  }
+
+  var events = List<Event>()
+  for (party, role) in seats {
+    invariant account.lists_appointments(old reading, reading, events)
+
+    if reading.appoint(person, party, role) { events.push(:appointed(person, party, role)) }
+  }
+
+  events
 }
 
 fn dismiss(edit state: State, id: ReadingId, person: Name, now: Moment) {
   claim if succeeds { state.follows(old state) }
 
-  state.update(id, now, (reading, events) => {
-    was_present = reading.dismiss(person)
-    events.push(:dismissed(person))
-    if was_present { events.push(:left(:person(person), :dismissed)) }
-  })
-
+  state.update(id, now, (reading, events) => { events = unseat(edit reading, person) })
   state.revoke_invitation(id, person)
+}
+
+fn unseat(edit reading: Reading, person: Name) -> List<Event> {
+  claim if succeeds { account.is_true(old reading, reading, result) }
+  claim identical(reading.deed, old reading.deed)
+  claim if succeeds {
+    every event in result { mandate.is_dismissal(event, person) }
+  }
+
+  was_present = reading.dismiss(person)
+  var events: List<Event> = [:dismissed(person)]
+  if was_present { events.push(:left(:person(person), :dismissed)) }
+  events
 }
 
 fn substitute(edit state: State, id: ReadingId, leaver: Name, newcomer: Name, now: Moment) {
