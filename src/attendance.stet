@@ -12,7 +12,22 @@ pub data Session { reading: ReadingId, attendee: Attendee, key: ConnectionKey }
 
 pub data Departure { session: Session, reason: LeaveReason, at: Moment }
 
+// A sign-in only admits the notary, and a code only its holder, to the reading that it's for.
+spec fn admits(state: State, pass: Pass, id: ReadingId, attendee: Attendee) -> Bool {
+  match pass {
+    :notary(chaired) => id == chaired and attendee is :notary
+    :code(hash) => state.invitation_of(hash) is some(invitation)
+      and id == invitation.reading
+      and attendee == :person(invitation.person)
+  }
+}
+
 pub fn session_for(state: State, pass: Pass, key: ConnectionKey) -> Session {
+  claim succeeds == (pass is not :code(hash) or state.invitation_of(hash) is not none)
+  claim if succeeds {
+    admits(state, pass, result.reading, result.attendee) and result.key == key
+  }
+
   match pass {
     :notary(reading) => Session { reading, attendee: :notary, key }
     :code(hash) => {
@@ -25,6 +40,11 @@ pub fn session_for(state: State, pass: Pass, key: ConnectionKey) -> Session {
 // Returns how many entries came before the arrival's own.
 pub fn arrive(edit state: State, pass: Pass, key: ConnectionKey, now: Moment) -> Int {
   claim if succeeds { state.follows(old state) }
+  claim before State.save(_, changed, _, _, events) {
+    every event in events {
+      event is :joined(who) | :left(who, :replaced) and admits(old state, pass, changed, who)
+    }
+  }
 
   Session { reading: id, attendee, .. } = session_for(state, pass, key)
 
@@ -49,6 +69,15 @@ pub fn arrive(edit state: State, pass: Pass, key: ConnectionKey, now: Moment) ->
 // This does nothing if the session has already left, or never got in.
 pub fn depart(edit state: State, departure: Departure) {
   claim state.follows(old state)
+  claim before State.save(_, changed, _, _, events) {
+    changed == departure.session.reading
+      and every event in events { event == :left(departure.session.attendee, departure.reason) }
+  }
+
+  // A dropout always takes effect, unless the reading has ended.
+  claim if state.readings.row(departure.session.reading) is some(saved) and not saved.has_ended() {
+    saved.present.get(departure.session.attendee)?.key != departure.session.key
+  }
 
   Session { reading: id, attendee, key } = departure.session
   if not state.is_attended_on(id, attendee, key) { return }

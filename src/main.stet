@@ -9,9 +9,24 @@ import tasks
 import server/config
 import server/listener
 import server/saved_state
+import ./attendance
+import ./commands
+import ./reading
+import ./relay
 import ./dropouts { Dropouts }
 import ./state { database }
 import ./talk
+
+// **Only the notary and those she has invited get in.** These are the only ways to the functions
+// that decide it, each of which has claims about what it passes on.
+claim never uses relay.attend except [talk.handle_connection]
+claim never uses attendance.arrive except [relay.attend]
+claim never uses commands.run except [relay.respond]
+claim never uses relay.respond except [relay.attend]
+claim never uses state.State.add_reading except [talk.handle_connection]
+claim never uses state.State.add_invitation except [commands.run]
+claim never uses reading.Reading.join except [attendance.arrive]
+claim never uses state.State.save except [commands.run, attendance.arrive, attendance.depart]
 
 type Silence = Duration where it >= 1s
 

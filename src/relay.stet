@@ -15,6 +15,9 @@ import ./state { database, ReadingId }
 import ./wire
 
 pub fn attend(edit connection: Connection, pass: Pass) {
+  claim before attendance.arrive(_, shown, _, _) { shown == pass }
+  claim before respond(_, session, _) { is_session_of(pass, session) }
+
   key = ConnectionKey(Random.below(Int.max_value()))
 
   // This comes first, because a change that fails or is stopped may still have been saved.
@@ -44,6 +47,10 @@ pub fn attend(edit connection: Connection, pass: Pass) {
   }
 }
 
+spec fn is_session_of(pass: Pass, session: Session) -> Bool {
+  any attendance.session_for(_, shown, _) returned found { shown == pass and found == session }
+}
+
 // Sends the entries after the first `relayed`. If one of them ends this session, it stops there and
 // returns the reason.
 fn relay_news(edit connection: Connection, session: Session, edit relayed: Int) -> LeaveReason? {
@@ -56,6 +63,12 @@ fn relay_news(edit connection: Connection, session: Session, edit relayed: Int) 
 }
 
 fn respond(edit connection: Connection, session: Session, line: [u8]) {
+  claim before commands.run(_, sender, command, _, _) {
+    sender == session and any protocol.parse_request(parsed) returned :command(sent) {
+      parsed == line and sent == command
+    }
+  }
+
   match protocol.parse_request(line) {
     :ping => connection.send("OK\n")
     :status =>

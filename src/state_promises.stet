@@ -88,6 +88,8 @@ spec fn State.clause_of(self, id: ReadingId, number: ClauseNumber) -> Clause? {
   @readings.row(id)?.deed.clauses.get(number)
 }
 
+pub spec fn State.invitation_of(self, code: CodeHash) -> Invitation? { @invitations.row(code) }
+
 // ## History
 
 // No entry is altered or removed, and none is added once its reading has ended.

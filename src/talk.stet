@@ -26,6 +26,18 @@ pub fn options(silence: Duration) -> listener.Options {
 }
 
 pub fn handle_connection(edit connection: Connection, notaries: config.Tokens) {
+  claim before relay.attend(_, pass) {
+    match pass {
+      :notary((notary, _)) => has_signed_in(notary)
+      :code(hash) => any protocol.parse_greeting(_) returned :join(code) {
+        invitations.hash(code) == hash
+      }
+    }
+  }
+
+  claim before state.State.add_reading(_, notary, _, _) { has_signed_in(notary) }
+  claim before reports.readings(_, notary) { has_signed_in(notary) }
+
   converse(edit connection, notaries) catch e {
     match e {
       Refusal(refusal) => wire.send_refusal(edit connection, refusal)
@@ -36,6 +48,10 @@ pub fn handle_connection(edit connection: Connection, notaries: config.Tokens) {
       listener.EndReason(reason) => fail reason
     }
   }
+}
+
+spec fn has_signed_in(notary: Str) -> Bool {
+  any auth_throttle.verify_token_text(_, _, _) returned :valid(name) { name == notary }
 }
 
 // A refusal that reaches this far ends the connection.
