@@ -16,14 +16,12 @@ pub data Departure { session: Session, reason: LeaveReason, at: Moment }
 spec fn admits(state: State, pass: Pass, id: ReadingId, attendee: Attendee) -> Bool {
   match pass {
     :notary(chaired) => id == chaired and attendee is :notary
-    :code(hash) => state.invitation_of(hash) is some(invitation)
-      and id == invitation.reading
-      and attendee == :person(invitation.person)
+    :code(hash) => attendee is :person(person) and state.holder_of(hash) == (id, person)
   }
 }
 
 pub fn session_for(state: State, pass: Pass, key: ConnectionKey) -> Session {
-  claim succeeds == (pass is not :code(hash) or state.invitation_of(hash) is not none)
+  claim succeeds == (pass is not :code(hash) or state.holder_of(hash) is not none)
   claim if succeeds {
     admits(state, pass, result.reading, result.attendee) and result.key == key
   }

@@ -32,6 +32,19 @@ pub fn run(
     (old state).is_attended_on(session.reading, session.attendee, session.key)
   }
 
+  // Only she hands out a code, and it's for her reading and the person that she names.
+  claim before State.add_invitation(_, hash, invitation) {
+    hash == invitations.hash(spare_code)
+      and invitation.reading == session.reading
+      and session.attendee is :notary
+      and mandate.invites(command, invitation.person)
+  }
+
+  // Someone who is dismissed or replaced loses their code.
+  claim if succeeds and command is :notary(:dismiss(leaver) | :substitute(leaver, _)) {
+    State.revoke_invitation(id: session.reading, person: leaver) returned _
+  }
+
   id = session.reading
   state.reading(id).check_not_ended()
   if not state.is_attended_on(id, session.attendee, session.key) { fail Refusal.gone }

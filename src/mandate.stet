@@ -41,3 +41,7 @@ spec fn notary_asked_for(command: NotaryCommand, event: Event) -> Bool {
 pub spec fn is_dismissal(event: Event, person: Name) -> Bool {
   event == :dismissed(person) or event == :left(:person(person), :dismissed)
 }
+
+pub spec fn invites(command: Command, person: Name) -> Bool {
+  command is :notary(:invite(invited, _, _) | :substitute(_, invited)) and invited == person
+}

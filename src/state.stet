@@ -232,6 +232,14 @@ pub fn State.invitation(self, code: CodeHash) -> Invitation {
 
 // Returns false, and does nothing, if the person already has a code for that reading.
 pub fn State.add_invitation(edit self, code: CodeHash, take invitation: Invitation) -> Bool {
+  claim every each: CodeHash {
+    if result and each == code {
+      @holder_of(each) == (invitation.reading, invitation.person)
+    } else {
+      @holder_of(each) == (old self).holder_of(each)
+    }
+  }
+
   if @invitations.has_conflict(code, invitation) { return false }
   @invitations.insert(code, invitation)
   true
@@ -244,10 +252,21 @@ fn State.code_of(self, id: ReadingId, person: Name) -> CodeHash {
 }
 
 pub fn State.revoke_invitation(edit self, id: ReadingId, person: Name) {
+  // The person is left with no code, and everyone else keeps theirs.
+  claim every code: CodeHash {
+    if (old self).holder_of(code) == (id, person) {
+      @holder_of(code) is none
+    } else {
+      @holder_of(code) == (old self).holder_of(code)
+    }
+  }
+
   @invitations.remove(@code_of(id, person))
 }
 
 pub fn State.count_join(edit self, code: CodeHash) {
+  claim every each: CodeHash { @holder_of(each) == (old self).holder_of(each) }
+
   var invitation = @invitation(code)
   if invitation.joins >= max_joins_per_code { fail Refusal.full }
   invitation.joins += 1
@@ -255,6 +274,8 @@ pub fn State.count_join(edit self, code: CodeHash) {
 }
 
 pub fn State.count_question(edit self, id: ReadingId, person: Name) {
+  claim every each: CodeHash { @holder_of(each) == (old self).holder_of(each) }
+
   code = @code_of(id, person)
   var invitation = @invitation(code)
   if invitation.questions >= max_questions_per_code { fail Refusal.full }

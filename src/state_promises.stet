@@ -88,7 +88,14 @@ spec fn State.clause_of(self, id: ReadingId, number: ClauseNumber) -> Clause? {
   @readings.row(id)?.deed.clauses.get(number)
 }
 
-pub spec fn State.invitation_of(self, code: CodeHash) -> Invitation? { @invitations.row(code) }
+// The reading that a code opens, and the person that it admits.
+pub spec fn State.holder_of(self, code: CodeHash) -> (ReadingId, Name)? {
+  if @invitations.row(code) is some(invitation) {
+    (invitation.reading, invitation.person)
+  } else {
+    none
+  }
+}
 
 // ## History
 
