@@ -40,6 +40,11 @@ pub fn run(
       and mandate.invites(command, invitation.person)
   }
 
+  // The reply has nothing but a new code, and only she gets that.
+  claim if succeeds {
+    result == "OK" or (result == "OK {spare_code}" and session.attendee is :notary)
+  }
+
   // Someone who is dismissed or replaced loses their code.
   claim if succeeds and command is :notary(:dismiss(leaver) | :substitute(leaver, _)) {
     State.revoke_invitation(id: session.reading, person: leaver) returned _

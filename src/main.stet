@@ -11,6 +11,8 @@ import server/listener
 import server/saved_state
 import ./attendance
 import ./commands
+import ./privacy
+import ./reports
 import ./reading
 import ./relay
 import ./dropouts { Dropouts }
@@ -27,6 +29,10 @@ claim never uses state.State.add_reading except [talk.handle_connection]
 claim never uses state.State.add_invitation except [commands.run]
 claim never uses reading.Reading.join except [attendance.arrive]
 claim never uses state.State.save except [commands.run, attendance.arrive, attendance.depart]
+
+// Nothing else looks at the text of a clause, or at an entry.
+claim never uses state.State.text except [reports.answer, state.State.read_out]
+claim never uses state.State.entry except [relay.attend]
 
 type Silence = Duration where it >= 1s
 

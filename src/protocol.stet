@@ -12,7 +12,10 @@ pub type Greeting = notary(token: Text) | join(code: Text)
 pub type DeskRequest = new(title: Title) | list | chair(number: Int)
 
 // What may be sent during a reading.
-pub type Request = ping | status | plan | record | show(ClauseNumber) | command(Command)
+pub type Request = ping | record | query(Query) | command(Command)
+
+// A query asks how the reading stands.
+pub type Query = status | plan | show(ClauseNumber)
 
 // A command changes the reading.
 pub type Command = notary(NotaryCommand) | caller(CallerCommand)
@@ -52,10 +55,10 @@ pub fn parse_desk_request(line: [u8]) -> DeskRequest {
 pub fn parse_request(line: [u8]) -> Request {
   match split_verb(line) {
     ("PING", "") => :ping
-    ("STATUS", "") => :status
-    ("PLAN", "") => :plan
+    ("STATUS", "") => :query(:status)
+    ("PLAN", "") => :query(:plan)
     ("RECORD", "") => :record
-    ("SHOW", number) => :show(parse_clause_number(number))
+    ("SHOW", number) => :query(:show(parse_clause_number(number)))
     ("ACK", arguments) => {
       (number, version) = split_word(arguments)
       :command(:caller(:acknowledge(parse_clause_number(number), parse_number(version))))

@@ -11,12 +11,13 @@ import ./reading { ConnectionKey }
 import ./record { LeaveReason }
 import ./refusal { Refusal }
 import ./reports
-import ./state { database, ReadingId }
+import ./state { database, ReadingId, State }
 import ./wire
 
 pub fn attend(edit connection: Connection, pass: Pass) {
   claim before attendance.arrive(_, shown, _, _) { shown == pass }
   claim before respond(_, session, _) { is_session_of(pass, session) }
+  claim before relay_news(_, session, _) { is_session_of(pass, session) }
 
   key = ConnectionKey(Random.below(Int.max_value()))
 
@@ -54,6 +55,8 @@ spec fn is_session_of(pass: Pass, session: Session) -> Bool {
 // Sends the entries after the first `relayed`. If one of them ends this session, it stops there and
 // returns the reason.
 fn relay_news(edit connection: Connection, session: Session, edit relayed: Int) -> LeaveReason? {
+  claim before State.entry(_, id, _) { id == session.reading }
+
   loop {
     entry = try database.state().entry(session.reading, relayed + 1)
     relayed += 1
@@ -69,18 +72,15 @@ fn respond(edit connection: Connection, session: Session, line: [u8]) {
     }
   }
 
+  // It's told only of its own reading.
+  claim before reports.answer(_, viewer, _) { viewer == session }
+  claim before send_record(_, id) { id == session.reading }
+
   match protocol.parse_request(line) {
     :ping => connection.send("OK\n")
-    :status =>
-      wire.send_listing(edit connection, reports.status(database.state().reading(session.reading)))
-    :plan =>
-      wire.send_listing(edit connection, reports.plan(database.state().reading(session.reading)))
     :record => send_record(edit connection, session.reading)
-    :show(number) => {
-      // Callers see no text before it has been read.
-      if session.attendee is not :notary { fail Refusal.forbidden }
-      connection.send("OK {reports.clause(database.state(), session.reading, number)}\n")
-    }
+    :query(query) =>
+      wire.send_lines(edit connection, reports.answer(database.state(), session, query))
     :command(command) => {
       spare_code = invitations.new_code()
       reply = dropouts.change(
@@ -94,6 +94,8 @@ fn respond(edit connection: Connection, session: Session, line: [u8]) {
 
 // A record can be large, so it's read an entry at a time, as the client takes it.
 fn send_record(edit connection: Connection, id: ReadingId) {
+  claim before State.entry(_, read, _) { read == id }
+
   size = database.state().record_size(id)
   connection.send("OK {size}\n")
   for number in 1..=size {

@@ -1,24 +1,48 @@
 // The replies to requests that change nothing.
 import ./attendance_rule
 import ./deed { ClauseNumber }
+import ./attendance { Session }
+import ./protocol { Query }
+import ./refusal { Refusal }
 import ./reading { Reading }
 import ./rereading
-import ./state { ReadingId, State }
+import ./state { State }
 import ./wire
 
 pub fn readings(state: State, notary: Str) -> List<Text> {
+  // Each line is about one of her own.
+  claim every line in result {
+    any number: Int {
+      state.readings.row((notary, number)) is some(own)
+        and line == "{number} {own.stage.name} {own.title}"
+    }
+  }
+
   state.readings_of(notary).map(row => "{row.key().1} {row.value().stage.name} {row.value().title}")
 }
 
+// Returns the lines of the reply. privacy.stet proves that they give no secret away.
+pub fn answer(state: State, session: Session, query: Query) -> List<Text> {
+  reading = state.reading(session.reading)
+  match query {
+    :status => wire.listing(status(reading))
+    :plan => wire.listing(plan(reading))
+    :show(number) => {
+      // Callers see no text before it has been read.
+      if session.attendee is not :notary { fail Refusal.forbidden }
+      ["OK {clause(reading, number, state.text(session.reading, number))}"]
+    }
+  }
+}
+
 // A clause as it stands, with the references that were found in it.
-pub fn clause(state: State, id: ReadingId, number: ClauseNumber) -> Text {
-  text = state.text(id, number)
-  found = state.reading(id).deed.clauses[number]
+fn clause(reading: Reading, number: ClauseNumber, text: Str) -> Text {
+  found = reading.deed.clauses[number]
   "{number} version {found.version} refers {wire.number_list(found.refers_to.keys())} {text}"
 }
 
 // The stage, and then each party with its seats.
-pub fn status(reading: Reading) -> List<Text> {
+fn status(reading: Reading) -> List<Text> {
   stage = if reading.is_paused() { "paused" } else { reading.stage.name }
   var lines: List<Text> = [
     "stage {stage}",
@@ -37,7 +61,7 @@ pub fn status(reading: Reading) -> List<Text> {
 }
 
 // The clauses that the notary has to read, and then what each party still owes.
-pub fn plan(reading: Reading) -> List<Text> {
+fn plan(reading: Reading) -> List<Text> {
   var to_read = Set<ClauseNumber>(), lines = List<Text>()
   for name, party in reading.parties {
     team = rereading.plan(reading, party) else {

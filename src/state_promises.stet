@@ -254,6 +254,15 @@ proof fn saving_keeps_records_true(
   prove after.readings_bear_out_endings()
 }
 
+// ## Privacy
+
+// The two have the same row for one reading, and for its notary, the same texts.
+pub spec fn State.looks_the_same(self, other: State, id: ReadingId, viewer: Attendee) -> Bool {
+  identical(@readings.row(id), other.readings.row(id))
+    and (viewer is not :notary
+      or every number: ClauseNumber { @text_of(id, number) == other.text_of(id, number) })
+}
+
 // ## What `State.save` does
 
 spec fn has_saved(

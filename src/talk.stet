@@ -82,7 +82,8 @@ fn serve_desk(edit connection: Connection, notary: Str) {
           )
           connection.send("OK {number}\n")
         }
-        :list => wire.send_listing(edit connection, reports.readings(database.state(), notary))
+        :list =>
+          wire.send_lines(edit connection, wire.listing(reports.readings(database.state(), notary)))
         :chair(number) => return relay.attend(edit connection, :notary((notary, number)))
       }
     } catch Refusal(refusal) {

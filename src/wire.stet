@@ -6,8 +6,12 @@ import ./words
 
 pub const max_line_size = words.max_prose_size + 100
 
-pub fn send_listing(edit connection: Connection, lines: [Text]) {
-  connection.send("OK {lines.size}\n")
+pub fn listing(take lines: List<Text>) -> List<Text> {
+  lines.insert(0, "OK {lines.size}")
+  lines
+}
+
+pub fn send_lines(edit connection: Connection, lines: [Text]) {
   for line in lines { connection.send("{line}\n") }
 }
 
