@@ -40,6 +40,9 @@ pub fn run(
       and mandate.invites(command, invitation.person)
   }
 
+  // It looks up no other reading.
+  claim before State.reading(_, found) { found == session.reading }
+
   // The reply has nothing but a new code, and only she gets that.
   claim if succeeds {
     result == "OK" or (result == "OK {spare_code}" and session.attendee is :notary)

@@ -263,6 +263,10 @@ pub spec fn State.looks_the_same(self, other: State, id: ReadingId, viewer: Atte
       or every number: ClauseNumber { @text_of(id, number) == other.text_of(id, number) })
 }
 
+pub spec fn State.has_same_invitations(self, other: State) -> Bool {
+  identical(@invitations, other.invitations)
+}
+
 // ## What `State.save` does
 
 spec fn has_saved(
