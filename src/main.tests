@@ -810,3 +810,32 @@ test "whatever fails, a caller whose connection has ended isn't left present" {
     expect reply_to("afterward", "STATUS").has("seat acme di director absent")
   })
 }
+
+test "whatever fails, a reading is closed with all of its attestations, or not at all" {
+  with_server(() => {
+    join(start_sale(), ["bea", "di"])
+    go_through(whole_deed, ["bea", "di"])
+    reply = simulate(() => reply_to("nora", "CLOSE"))
+
+    ending = record_afterward().filter(line => line.starts_with("attested") or line == "closed")
+    is_closed = reply_to("afterward", "STATUS").has("stage closed")
+    expect is_closed or reply != ["OK"]
+    if is_closed {
+      expect ending == ["attested acme through di", "attested bea through bea", "closed"]
+    } else {
+      expect ending == []
+    }
+  })
+}
+
+test "whatever fails, a code stops working exactly when its holder's dismissal is on record" {
+  with_server(() => {
+    codes = start_sale()
+    reply = simulate(() => reply_to("nora", "DISMISS di"))
+
+    is_on_record = record_afterward().has("dismissed di")
+    expect is_on_record or reply != ["OK"]
+    expect reply_to("di", "JOIN {codes["di"]}")
+      == [if is_on_record { "ERR denied" } else { "OK di Sale" }]
+  })
+}
