@@ -39,6 +39,9 @@ pub spec fn has_happened(event: Event, before: Reading, after: Reading) -> Bool 
     :dismissed(person) => every _, party in after.parties { not party.seats.has(person) }
     :drafted(number) => not before.deed.clauses.has(number) and after.deed.clauses.has(number)
     :amended(number, voided) => deed.are_dependents(before.deed, number, voided)
+      and every each, clause in before.deed.clauses {
+        voided.has(each) == (after.deed.clauses.get(each)?.version != clause.version)
+      }
     :created(_, _) | :paused(_) | :resumed => false  // State adds these itself.
   }
 }

@@ -28,8 +28,12 @@ pub fn run(
       and every event in events { mandate.covers(session.attendee, command, event) }
   }
 
+  claim before State.add_clause(_, _, number, text, _) { command == :notary(:clause(number, text)) }
+  claim before State.amend(_, _, number, text, _) { command == :notary(:amend(number, text)) }
+
+  // A connection that has been replaced or put out can do nothing.
   claim if succeeds {
-    (old state).is_attended_on(session.reading, session.attendee, session.key)
+    (old state).readings.row(session.reading)?.present.get(session.attendee)?.key == session.key
   }
 
   // Only she hands out a code, and it's for her reading and the person that she names.

@@ -11,11 +11,11 @@ import server/listener
 import server/saved_state
 import ./attendance
 import ./commands
+import ./dropouts { Dropouts }
 import ./privacy
-import ./reports
 import ./reading
 import ./relay
-import ./dropouts { Dropouts }
+import ./reports
 import ./state { database }
 import ./talk
 
@@ -29,6 +29,9 @@ claim never uses state.State.add_reading except [talk.handle_connection]
 claim never uses state.State.add_invitation except [commands.run]
 claim never uses reading.Reading.join except [attendance.arrive]
 claim never uses state.State.save except [commands.run, attendance.arrive, attendance.depart]
+
+// Every entry but a record's first has to be part of a true account.
+claim never uses state.State.record except [state.State.save, state.State.add_reading]
 
 // Nothing else looks at the text of a clause, or at an entry.
 claim never uses state.State.text except [reports.answer, state.State.read_out]

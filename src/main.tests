@@ -688,10 +688,16 @@ test "neither a notary nor her callers can tell that another notary has a readin
       "CLAUSE 1 A gift.",
       "START",
     ])
-    [invited, ..] = send("olga", "INVITE di acme director") else panic("there was no reply")
-    lines += transcript("guest", ["JOIN {invited.trim_prefix("OK ")}"] + caller_requests)
-    expect lines.has("OK di Gift")
-    lines + transcript("olga", ["DISMISS bea", "SHOW 2", "CLOSE", "STATUS", "PLAN", "RECORD"])
+    for (guest, seat) in [("buyer", "di acme director"), ("seller", "bea bea self")] {
+      code = reply_to("olga", "INVITE {seat}")[0].trim_prefix("OK ")
+      lines += transcript(guest, ["JOIN {code}"])
+    }
+
+    lines += transcript("olga", ["READ 1", "SHOW 2", "AMEND 2 No.", "CLOSE"])
+    for guest in ["buyer", "seller"] { lines += transcript(guest, caller_requests) }
+    lines += transcript("olga", ["ANSWER Because.", "STATUS", "PLAN", "CLOSE", "RECORD"])
+    expect lines.last() is some(last) and last.ends_with("closed")
+    lines
   })
 }
 

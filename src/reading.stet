@@ -220,6 +220,12 @@ pub fn Reading.amend(edit self, number: ClauseNumber, refers_to: References) -> 
     deed.has_changed_references(old @deed, @deed, number, refers_to)
   }
 
+  claim if succeeds {
+    every each, clause in old @deed.clauses {
+      result.has(each) == (@deed.clauses.get(each)?.version != clause.version)
+    }
+  }
+
   claim identical(@parties, old @parties)
   claim if succeeds {
     every _, party in @parties {

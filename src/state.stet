@@ -177,29 +177,13 @@ pub fn State.add_clause(edit self, id: ReadingId, number: ClauseNumber, text: Pr
 pub fn State.amend(edit self, id: ReadingId, number: ClauseNumber, text: Prose, now: Moment) {
   claim if succeeds { @follows(old self) and @text_of(id, number) == text }
 
-  spec before = self
   var reading = @reading(id)
   voided = reading.amend(number, deed.references_in(text))
   @save(id, now, reading, [:amended(number, voided)])
-  prove before.clause_of(id, number) is some(was)
-    and @clause_of(id, number) is some(clause)
-    and clause.version > was.version
-  prove every key: EntryKey {
-    if @entries.row(key)?.event is some(:read_out(_, _, _, _)) {
-      identical(@entries.row(key), before.entries.row(key))
-    }
-  }
-
-  prove every other: ReadingId {
-    every each: ClauseNumber {
-      if before.clause_of(other, each) is some(was) {
-        @clause_of(other, each) is some(clause) and clause.version >= was.version
-      }
-    }
-  }
-
   @texts.put((id.0, id.1, number), text)
-  prove if before.versions_match_texts() { @versions_match_texts() }
+  proof versions_still_match_texts(old self, self)
+  prove if (old self).references_match_texts() { @references_match_texts() }
+  prove keeps_entries(old self, self) and keeps_readings(old self, self)
 }
 
 pub fn State.read_out(edit self, id: ReadingId, number: ClauseNumber, now: Moment) {

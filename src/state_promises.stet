@@ -6,6 +6,7 @@ pub spec fn State.follows(self, before: State) -> Bool {
   opaque
   keeps_entries(before, self)
     and keeps_readings(before, self)
+    and keeps_texts(before, self)
     and (if before.has_true_texts() { @has_true_texts() })
     and (if before.has_true_records() { @has_true_records() })
 }
@@ -120,6 +121,20 @@ spec fn keeps_readings(before: State, after: State) -> Bool {
   }
 }
 
+// A text only changes along with its clause's version.
+spec fn keeps_texts(before: State, after: State) -> Bool {
+  opaque
+  every id: ReadingId {
+    every number: ClauseNumber {
+      if before.clause_of(id, number) is some(was) {
+        after.clause_of(id, number) is some(now)
+          and now.version >= was.version
+          and (now.version > was.version or after.text_of(id, number) == before.text_of(id, number))
+      }
+    }
+  }
+}
+
 // ## Texts
 
 spec fn State.has_true_texts(self) -> Bool {
@@ -147,6 +162,18 @@ spec fn State.versions_match_texts(self) -> Bool {
         and (version < clause.version or @text_of((key.0, key.1), number) == text)
     }
   }
+}
+
+// What was read out before a change is still true of the versions that are still current.
+proof fn versions_still_match_texts(before: State, after: State) {
+  require keeps_texts(before, after)
+  require every key: EntryKey {
+    if after.entries.row(key)?.event is some(:read_out(_, _, _, _)) {
+      identical(after.entries.row(key), before.entries.row(key))
+    }
+  }
+
+  claim if before.versions_match_texts() { after.versions_match_texts() }
 }
 
 // ## Records
