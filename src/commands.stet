@@ -52,7 +52,13 @@ pub fn run(
     result == "OK" or (result == "OK {spare_code}" and session.attendee is :notary)
   }
 
-  // Someone who is dismissed or replaced loses their code.
+  // Someone who is dismissed or replaced loses their code, and nobody else does.
+  claim before State.revoke_invitation(_, revoked, person) {
+    revoked == session.reading
+      and command is :notary(:dismiss(leaver) | :substitute(leaver, _))
+      and leaver == person
+  }
+
   claim if succeeds and command is :notary(:dismiss(leaver) | :substitute(leaver, _)) {
     State.revoke_invitation(id: session.reading, person: leaver) returned _
   }
