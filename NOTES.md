@@ -15,6 +15,7 @@ Where the spec can be read two ways, the program takes the reading that never cl
 5. Nobody stands for both sides.
 6. Only the notary and the people she has invited get into a reading, and only she conducts it.
 7. The attendance record never loses or changes anything that was confirmed, and a reading that has ended stays as it ended.
+8. A code is only shown to the notary who hands it out, nobody learns anything of another notary's readings, and a caller doesn't see a clause's text until it's read out.
 
 ## Other rules
 - Closing needs the acknowledgments, but not everyone's presence, so a reading can close during a pause. An unanswered question doesn't hold it up.
@@ -28,4 +29,5 @@ Where the spec can be read two ways, the program takes the reading that never cl
 - Only before `START` may a clause refer to one that doesn't exist yet. A number in brackets that's over 500, such as a year, isn't a reference.
 - The plan picks, for each party by itself, the sufficient set with the fewest people to call back, then the fewest hearings, and then the fewest bare acknowledgments. It doesn't list those who are only needed to make up attendance.
 - Anyone who holds a code can fetch the whole record, including what was read and asked in their absence. That doesn't count as hearing it.
+- Callers can tell which clauses refer to an amended one before any is read, since the `amended` entry lists what it voids.
 - A text can't have control characters, tabs included, or marks that change the direction of text.

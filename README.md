@@ -79,18 +79,52 @@ A reading may have 500 clauses with 100 references each, 50 parties, 100 seats a
 
 ## What's proved
 
-These are proved of src/reading.stet, the only module that can change a reading:
+**Of one reading** (src/reading.stet, in the terms of src/promises.stet):
 
 - A clause can be read exactly when the reading is open, the notary is present, and every party's rule is met by people who are present.
-- An acknowledgment is only added while that's so, and for a version that was read to that person since they last joined. One of the current version is then always accepted.
+- An acknowledgment is only added while that's so, and for a version that was read to that person since they last joined. One of the current version is then always accepted. It counts for nobody else, and for no other clause.
+- Acknowledgments outlast a dropout, a join, a new clause, and anyone else's appointment or dismissal. A new seat or a new role starts with none. One person's coming or going doesn't change what the others have heard.
 - An open reading can close exactly when each party has a sufficient set of representatives who have each acknowledged the current version of every clause. No party, rule or clause can be dropped to get there.
-- An amendment voids the acknowledgments of its clause and of every clause with a chain of references to it, and no others.
+- An amendment voids the acknowledgments of its clause and of every clause with a chain of references to it, and no others. In an open reading, no reference is to a clause that doesn't exist.
 - Nobody has seats on both sides, or ever changes sides. That goes by name, so it's for the notary to see that one person doesn't have two.
-- A reading that has ended never changes.
+- Everyone who is present, but for the notary, has a seat.
 
-**Checked on every change,** which isn't saved otherwise: no entry in a record is altered or removed, none is added after the end, and no clause, question, answer or acknowledgment is relayed during a pause.
+**Of what's saved,** for every change that the relay can make (src/state_promises.stet and src/account.stet):
 
-**Only tested:** parsing, including rules and finding a text's references; that the text which is relayed is the one that goes with its version; that each command calls the right function, and only for those who may give it; tokens and codes; noticing dropouts, and so who counts as present; that the plan is enough to close and has the least to do; what the record says; and that confirmed requests survive crashes and bad disks. The tests include a plain model (src/commands.tests), simulated races and faults (src/main.tests), and the largest deed over real sockets (test/largest.py).
+- In a closed reading, each party has a sufficient set of representatives for whom the record shows, for every clause, that its current text was read to them and that they acknowledged that version.
+- A clause's references are just those in its saved text, its text changes only with its version, and a `read` entry has the text and version that were current.
+- The record's `read`, `acknowledged`, `attested` and `closed` entries agree with the reading. Each new hearing, each acknowledgment and the closing has its entry. A change that has no entry changes nothing in the reading, so none is discarded.
+- No clause, question, answer or acknowledgment goes on record during a pause.
+- No entry is altered or removed. A reading that has ended never changes, and nor do its texts or its record.
+
+**Of who may do what** (src/main.stet lists the ways in, and src/mandate.stet what each command may save):
+
+- A connection creates, lists or chairs readings only under the name that its token was verified for. A code admits only its holder, and only to its reading.
+- A command changes only its sender's reading, and puts on record only what it asks for, along with any pause that follows. So a caller can only acknowledge or ask, in their own name, and an acknowledgment takes that person's own `ACK` of that clause and version.
+- Only the notary hands out a code, and only she is sent it. A dismissal or a substitution revokes the leaver's. A connection that has been replaced or put out can give no command.
+
+**Of who may know what** (src/privacy.stet):
+
+- The reply to `STATUS`, `PLAN` or `SHOW`, refusals included, doesn't depend on any code or on any other reading. For a caller, it doesn't depend on any clause's text, beyond the references in it.
+- The reply to `ACK` or `ASK` doesn't depend on those texts, or on another reading, as long as the invitations are the same.
+- `RECORD` and the notices come from the connection's own reading, and `LIST` has only the notary's own. No command puts its new code on record, and only `READ` puts a clause's text there.
+
+**Where the proofs stop.** They start from a parsed request and a verified token, and end at the saved rows and the lines of a reply. They take the store's word for its tables. The claims about who may do what follow calls of `State`'s methods, so a new method that went straight to a table would only be held to the claims about what's saved. "Present" and "heard" mean what's saved, so a clause counts as heard once it's on record for someone who is present, whether or not it has reached their screen. What's proved of texts and entries holds for data that starts empty, and isn't checked of data that an earlier build saved. Nothing is proved about timing or panics.
+
+**Also checked on every change,** which isn't saved otherwise: no entry in a record is altered or removed, none is added after the end, and no clause, question, answer or acknowledgment is relayed during a pause.
+
+**Only tested:**
+
+- Parsing, including attendance rules, and the wording of replies and entries.
+- That a valid request gets through to the reading, and that a substitute gets the leaver's seats.
+- Checking a token, and that a wrong or partial token or code is refused.
+- Noticing dropouts, and so who counts as present. That a dismissed or replaced connection is sent no more.
+- The order and times of entries, and the `paused` and `resumed` ones.
+- That the replies to a notary's own commands tell her nothing of another notary's readings, and that those to `ACK` and `ASK` tell nothing of the invitations.
+- That the plan is enough to close, and has the least to do.
+- That confirmed requests survive crashes and bad disks.
+
+The tests include a plain model (src/commands.tests), simulated races and faults, scenes that are played on two relays which differ in a secret (src/main.tests), and the largest deed over real sockets (test/largest.py).
 
 ## How it's built
 
@@ -98,3 +132,4 @@ These are proved of src/reading.stet, the only module that can change a reading:
 - **commands** and **attendance** carry out changes, and **dropouts** sees that ended connections are saved.
 - **reading** has the rules, over **deed**, **party** and **attendance_rule**. **rereading** makes the plan.
 - **state** has the saved tables, and **record** the entries.
+- **promises**, **state_promises**, **account**, **mandate** and **privacy** are only for proofs, and never run.
