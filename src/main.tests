@@ -398,6 +398,20 @@ test "a canceled reading can't go on" {
   })
 }
 
+test "a second connection replaces the first after the end too, but that isn't on record" {
+  with_server(() => {
+    codes = start_sale()
+    order("nora", "CANCEL")
+    record = send("nora", "RECORD")
+    for connection in ["first", "second"] {
+      expect send(connection, "JOIN {codes["di"]}") == ["OK di Sale"]
+    }
+
+    expect receive("first") == ["BYE replaced"]
+    expect send("second", "RECORD") == record
+  })
+}
+
 // ## Substitutions
 
 test "a substitute takes the seat, but none of its acknowledgments" {
