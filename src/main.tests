@@ -773,6 +773,59 @@ test "when two connections use one code at once, one is left" {
   })
 }
 
+type Guest = nora | bea | di
+
+// A connection that stalls asks for the record, and doesn't read it.
+type Visit { guest: Guest, stalls: Bool }
+type Visits = List<Visit> where it.size <= 4
+
+test "nobody holds more than their newest connection" (during: Visits, afterward: Visits) {
+  set_time_limit(120s)
+  with_server(() => {
+    codes = start_sale()
+    join(codes, ["bea", "di"])
+
+    // The record is more than a socket holds.
+    for _ in 0..6 { order("nora", "ANSWER {"x".repeat(16_000)}") }
+    order("nora", "ANSWER Done.")
+
+    var newest = Map.of(Guest.all, guest => (guest, "{guest.name}")), replaced = List<Text>()
+    var stalled = List<Text>()
+    for at, visit in during + afterward {
+      if at == during.size {
+        _ = chair("closer")
+        order("closer", "CANCEL")
+        replaced.push(replace(edit newest[:nora], "closer"))
+      }
+
+      name = "visit {at}"
+      _ = if visit.guest is :nora {
+        chair(name)
+      } else {
+        send(name, "JOIN {codes[visit.guest.name]}")
+      }
+
+      replaced.push(replace(edit newest[visit.guest], name))
+      if visit.stalls {
+        _ = write_bytes(name, "RECORD\n", 0s)
+        wait(100ms)
+        stalled.push(name)
+      }
+    }
+
+    wait(5s)
+    for name in replaced {
+      rest = write_bytes(name, "", 1s)
+      expect rest.is_closed()
+
+      // It was closed before we began to read.
+      if stalled.has(name) { expect not lines_of(rest).has("answered Done.") }
+    }
+
+    for _, name in newest { order(name, "PING") }
+  })
+}
+
 test "callers who speak at once are heard by everyone in the same order" {
   with_server(() => {
     people = ["bea", "dan", "dee"]
