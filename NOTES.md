@@ -21,7 +21,7 @@ Where the spec can be read two ways, the program takes the reading that never cl
 - Closing needs the acknowledgments, but not everyone's presence, so a reading can close during a pause. An unanswered question doesn't hold it up.
 - The reading also pauses while the notary is away. She can invite, dismiss, add clauses and amend during a pause.
 - Whoever drops out has to hear again what they had heard but not acknowledged. Those who stayed don't. A restart of the relay is a dropout for everyone.
-- A second connection with the same code, or a second `CHAIR`, replaces the first, and that counts as a dropout too.
+- A second connection with the same code, or a second `CHAIR`, replaces the first, and that counts as a dropout too. The first has two seconds to take what it's still being sent. After a reading's end it's still replaced, but nothing goes on record.
 - A person may sit for several parties on one side, with one role for each. An `ACK` counts for the seats that they have at the time, and a new seat or a new role starts with no acknowledgments.
 - A substitute can't already sit for one of the leaver's parties. To promote a deputy, `INVITE` them in the new role.
 - Codes can't be shown again. For a lost or leaked one, dismiss the person and invite them again.

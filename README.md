@@ -129,7 +129,7 @@ The tests include a plain model (src/commands.tests), simulated races and faults
 ## How it's built
 
 - **talk** greets a connection, and **relay** serves it during a reading. **protocol** parses its lines, and **wire** and **reports** format the replies.
-- **commands** and **attendance** carry out changes, and **dropouts** sees that ended connections are saved.
+- **commands** and **attendance** carry out changes, **dropouts** sees that ended connections are saved, and **replacements** knows each person's newest.
 - **reading** has the rules, over **deed**, **party** and **attendance_rule**. **rereading** makes the plan.
 - **state** has the saved tables, and **record** the entries.
 - **promises**, **state_promises**, **account**, **mandate** and **privacy** are only for proofs, and never run.

@@ -15,6 +15,7 @@ import ./dropouts { Dropouts }
 import ./privacy
 import ./reading
 import ./relay
+import ./replacements { Replacements }
 import ./reports
 import ./state { database }
 import ./talk
@@ -61,7 +62,9 @@ fn main() {
   system.private_file_modes()  // so that this machine's other users can't read the deeds
   options = cli.read<Options>("reading-relay")
   notaries = config.tokens_from_env("NOTARIES")
-  with saved_state.Store = database.open(), Dropouts = dropouts.new() {
+  with saved_state.Store = database.open(),
+      Dropouts = dropouts.new(),
+      Replacements = replacements.new() {
     dropouts.note_restart()
     database.upkeep().run(() => run_listener(options, notaries))
   }

@@ -1,6 +1,7 @@
 // Serves a connection while it attends a reading. It answers requests, and between them it passes
 // on each new entry in the record. The record does the job of an outbox, so a slow client delays
 // nobody else, and nothing is relayed before it's on disk.
+import tasks
 import server/listener { Connection }
 import ./attendance { Pass, Session }
 import ./commands
@@ -10,9 +11,13 @@ import ./protocol
 import ./reading { ConnectionKey }
 import ./record { LeaveReason }
 import ./refusal { Refusal }
+import ./replacements { Replacements }
 import ./reports
 import ./state { database, ReadingId, State }
 import ./wire
+
+// How long a connection that has been replaced has to take its last lines.
+const time_to_leave = 2s
 
 pub fn attend(edit connection: Connection, pass: Pass) {
   claim before attendance.arrive(_, shown, _, _) { shown == pass }
@@ -25,10 +30,25 @@ pub fn attend(edit connection: Connection, pass: Pass) {
   tracked = dropouts.track(attendance.session_for(database.state(), pass, key))
   session = tracked.session
   id = session.reading
-  var relayed = dropouts.change(id, (state, now) => attendance.arrive(edit state, pass, key, now))
+  entries_before =
+    dropouts.change(id, (state, now) => attendance.arrive(edit state, pass, key, now))
+  Replacements.note_arrival(session, entries_before)
 
+  // A client that has stopped reading would never get to its goodbye, and would keep its slot.
+  tasks.cancel_when(
+    () => serve(edit connection, session, entries_before),
+    () => {
+      if replacements.signal(session).wait_until(forever, () => Replacements.is_replaced(session)) {
+        _ = tasks.sleep(time_to_leave)
+      }
+    },
+  )
+}
+
+fn serve(edit connection: Connection, session: Session, entries_before: Int) {
+  id = session.reading
   connection.send("OK {session.attendee.label()} {database.state().reading(id).title}\n")
-  var line: List<u8>? = none
+  var relayed = entries_before, line: List<u8>? = none
   loop {
     // This comes before each request, so that a connection that has been put out learns no more.
     if relay_news(edit connection, session, edit relayed) is some(reason) {
@@ -40,29 +60,41 @@ pub fn attend(edit connection: Connection, pass: Pass) {
         wire.send_refusal(edit connection, refusal)
       }
     } else {
-      next = relayed + 1
-      news = database.watch(state => state.entry(id, next) is not none)
-      connection.mark_idle()
-      line = connection.read_line_or(wire.max_line_size, news.key, () => news.is_due())
+      line = wait_for_line(edit connection, session, relayed + 1)
     }
   }
+}
+
+// Returns none if there's news first: entry `next`, or once the record is complete, a replacement.
+fn wait_for_line(edit connection: Connection, session: Session, next: Int) -> List<u8>? {
+  id = session.reading
+  news = database.watch(state => state.entry(id, next) is not none)
+  signal = if database.state().has_ended(id) { replacements.signal(session) } else { news.key }
+  connection.mark_idle()
+  connection.read_line_or(
+    wire.max_line_size,
+    signal,
+    () => news.is_due() or Replacements.is_replaced(session),
+  )
 }
 
 spec fn is_session_of(pass: Pass, session: Session) -> Bool {
   any attendance.session_for(_, shown, _) returned found { shown == pass and found == session }
 }
 
-// Sends the entries after the first `relayed`. If one of them ends this session, it stops there and
+// Sends the entries after the first `relayed`. If this session has ended, it stops there and
 // returns the reason.
 fn relay_news(edit connection: Connection, session: Session, edit relayed: Int) -> LeaveReason? {
   claim before State.entry(_, id, _) { id == session.reading }
 
-  loop {
-    entry = try database.state().entry(session.reading, relayed + 1)
+  while database.state().entry(session.reading, relayed + 1) is some(entry) {
     relayed += 1
     connection.send("* {entry.line(relayed)}\n")
     if entry.event is :left(attendee, reason) and attendee == session.attendee { return reason }
   }
+
+  // After a reading's end, there's no entry for this.
+  if Replacements.is_replaced(session) { :replaced } else { none }
 }
 
 fn respond(edit connection: Connection, session: Session, line: [u8]) {

@@ -104,6 +104,10 @@ pub fn State.is_attended_on(self, id: ReadingId, attendee: Attendee, key: Connec
   @readings.get(id) is some(reading) and reading.is_attended_on(attendee, key)
 }
 
+pub fn State.has_ended(self, id: ReadingId) -> Bool {
+  @readings.read(id, it => it.has_ended()) == true
+}
+
 fn State.is_in_session(self, id: ReadingId) -> Bool {
   @readings.get(id) is some(reading) and reading.stage is :open and not reading.is_paused()
 }

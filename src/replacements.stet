@@ -1,0 +1,33 @@
+// Tracks each attendee's newest connection, so that nobody can hold more than one. The store can't
+// do that, since it saves nothing about a reading that has ended.
+import tasks
+import ./attendance { Session }
+import ./reading { Attendee, ConnectionKey }
+import ./state { ReadingId }
+
+const arrival_noted = tasks.Notify.new()
+
+pub shared port Replacements = Newest { note_arrival, is_replaced }
+
+type Arrival { key: ConnectionKey, entries_before: Int }
+
+pub type Newest { arrivals: Map<(ReadingId, Attendee), Arrival> = Map() }
+
+pub fn new() -> Newest { Newest {} }
+
+// This is woken when the session may have been replaced.
+pub fn signal(session: Session) -> tasks.Notify {
+  arrival_noted.derive_from_text("{session.reading} {session.attendee.label()}")
+}
+
+// Two arrivals may be noted in another order than they were saved in, and then the record decides.
+pub fn Newest.note_arrival(edit self, session: Session, entries_before: Int) {
+  who = (session.reading, session.attendee)
+  if @arrivals.get(who) is some(other) and other.entries_before > entries_before { return }
+  @arrivals[who] = Arrival { key: session.key, entries_before }
+  signal(session).wake_all()
+}
+
+pub fn Newest.is_replaced(self, session: Session) -> Bool {
+  @arrivals.get((session.reading, session.attendee))?.key != session.key
+}
