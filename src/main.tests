@@ -339,6 +339,15 @@ test "an acknowledgment that an amendment overtakes doesn't count, even after a 
   })
 }
 
+test "an acknowledgment doesn't count while its clause is still being saved" {
+  with_server(() => {
+    join(start_sale(), ["bea", "di"])
+    scenarios.set_disk_fault(:slow(1s))
+    _ = write_bytes("nora", "READ 1\n", 200ms)
+    expect reply_to("di", "ACK 1 1") == ["ERR unheard"]
+  })
+}
+
 // ## Ending
 
 test "a reading closes once every party has acknowledged every clause, and is then only read" {
