@@ -782,6 +782,46 @@ test "when two connections use one code at once, one is left" {
   })
 }
 
+type OneOrTwo = Int where 1 <= it <= 2
+type Move = read_out(OneOrTwo) | amend(OneOrTwo) | acknowledge(OneOrTwo, version: OneOrTwo)
+type Moves = List<Move> where it.size <= 8
+
+// Nobody waits for a reply, and a save takes as long as several moves.
+test "a caller is sent each text before their acknowledgment of it is accepted" (moves: Moves) {
+  set_time_limit(120s)
+  with_server(() => {
+    join(start_sale(), ["bea", "di"])
+    scenarios.set_disk_fault(:slow(500ms), optional: true)
+    var unanswered = List<(Int, Int)>(), lines = List<Text>()
+    for move in moves {
+      (connection, request) = match move {
+        :read_out(number) => ("nora", "READ {number}")
+        :amend(number) => ("nora", "AMEND {number} Changed.")
+        :acknowledge(number, version) => {
+          unanswered.push((number, version))
+          ("di", "ACK {number} {version}")
+        }
+      }
+
+      arrived = lines_of(write_bytes(connection, "{request}\n", 0s))
+      if connection == "di" { lines += arrived }
+      wait(200ms)
+    }
+
+    wait(10s)
+    lines += receive("di")
+    for at, line in lines {
+      if line.starts_with("* ") { continue }
+      (number, version) = unanswered.remove(0)
+      if line == "OK" {
+        expect lines[..at].any(it => it.starts_with("* read {number} {version} "))
+      }
+    }
+
+    expect unanswered.is_empty()
+  })
+}
+
 type Guest = nora | bea | di
 
 // A connection that stalls asks for the record, and doesn't read it.
