@@ -5,6 +5,7 @@ import tasks
 import server/listener { Connection }
 import ./attendance { Pass, Session }
 import ./commands
+import ./deed { ClauseNumber, Version }
 import ./dropouts
 import ./invitations
 import ./protocol
@@ -19,9 +20,13 @@ import ./wire
 // How long a connection that has been replaced has to take its last lines.
 const time_to_leave = 2s
 
+// How far into the record a connection has got, and the last version of each clause that it was
+// sent.
+type Relayed { entries: Int, clauses: Map<ClauseNumber, Version> = Map() }
+
 pub fn attend(edit connection: Connection, pass: Pass) {
   claim before attendance.arrive(_, shown, _, _) { shown == pass }
-  claim before respond(_, session, _) { is_session_of(pass, session) }
+  claim before respond(_, session, _, _) { is_session_of(pass, session) }
   claim before relay_news(_, session, _) { is_session_of(pass, session) }
 
   key = ConnectionKey(Random.below(Int.max_value()))
@@ -48,7 +53,7 @@ pub fn attend(edit connection: Connection, pass: Pass) {
 fn serve(edit connection: Connection, session: Session, entries_before: Int) {
   id = session.reading
   connection.send("OK {session.attendee.label()} {database.state().reading(id).title}\n")
-  var relayed = entries_before, line: List<u8>? = none
+  var relayed = Relayed { entries: entries_before }, line: List<u8>? = none
   loop {
     // This comes before each request, so that a connection that has been put out learns no more.
     if relay_news(edit connection, session, edit relayed) is some(reason) {
@@ -56,11 +61,11 @@ fn serve(edit connection: Connection, session: Session, entries_before: Int) {
     }
 
     if line.take() is some(request) {
-      respond(edit connection, session, request) catch Refusal(refusal) {
+      respond(edit connection, session, relayed, request) catch Refusal(refusal) {
         wire.send_refusal(edit connection, refusal)
       }
     } else {
-      line = wait_for_line(edit connection, session, relayed + 1)
+      line = wait_for_line(edit connection, session, relayed.entries + 1)
     }
   }
 }
@@ -82,22 +87,32 @@ spec fn is_session_of(pass: Pass, session: Session) -> Bool {
   any attendance.session_for(_, shown, _) returned found { shown == pass and found == session }
 }
 
-// Sends the entries after the first `relayed`. If this session has ended, it stops there and
-// returns the reason.
-fn relay_news(edit connection: Connection, session: Session, edit relayed: Int) -> LeaveReason? {
+// Sends the entries that are new to it. If this session has ended, it stops there and returns why.
+fn relay_news(
+  edit connection: Connection,
+  session: Session,
+  edit relayed: Relayed,
+) -> LeaveReason? {
   claim before State.entry(_, id, _) { id == session.reading }
 
-  while database.state().entry(session.reading, relayed + 1) is some(entry) {
-    relayed += 1
-    connection.send("* {entry.line(relayed)}\n")
-    if entry.event is :left(attendee, reason) and attendee == session.attendee { return reason }
+  while database.state().entry(session.reading, relayed.entries + 1) is some(entry) {
+    relayed.entries += 1
+    connection.send("* {entry.line(relayed.entries)}\n")
+    match entry.event {
+      :left(attendee, reason) if attendee == session.attendee => return reason
+      :read_out(number, version, _, _) => {
+        connection.flush()  // `send` holds lines back while requests are waiting.
+        relayed.clauses[number] = version
+      }
+      else => {}
+    }
   }
 
   // After a reading's end, there's no entry for this.
   if Replacements.is_replaced(session) { :replaced } else { none }
 }
 
-fn respond(edit connection: Connection, session: Session, line: [u8]) {
+fn respond(edit connection: Connection, session: Session, relayed: Relayed, line: [u8]) {
   claim before commands.run(_, sender, command, _, _) {
     sender == session and any protocol.parse_request(parsed) returned :command(sent) {
       parsed == line and sent == command
@@ -115,10 +130,17 @@ fn respond(edit connection: Connection, session: Session, line: [u8]) {
       wire.send_lines(edit connection, reports.answer(database.state(), session, query))
     :command(command) => {
       spare_code = invitations.new_code()
-      reply = dropouts.change(
-        session.reading,
-        (state, now) => commands.run(edit state, session, command, spare_code, now),
-      )
+      is_early =
+        command is :caller(:acknowledge(number, version)) and relayed.clauses.get(number) != version
+      reply = dropouts.change(session.reading, (state, now) => {
+        outcome = commands.run(edit state, session, command, spare_code, now)
+
+        // A change sees a `READ` that's still being saved, and so hasn't been sent to anyone. This
+        // comes last, since any other refusal says more.
+        if is_early { fail Refusal.unheard }
+        outcome
+      })
+
       connection.send("{reply}\n")
     }
   }
