@@ -178,6 +178,15 @@ test "a dropout is on record, whether the connection closed, went silent or died
   })
 }
 
+test "a shutdown is on record as a restart" {
+  with_server(() => {
+    join(start_sale(), ["di"])
+    send_sigterm()
+    start([])
+    expect record_afterward().has("left di restart")
+  })
+}
+
 // ## Parties
 
 test "the notary lists the parties, each with its side and who may act for it" {
