@@ -187,6 +187,35 @@ test "a shutdown is on record as a restart" {
   })
 }
 
+type Stop = shutdown | kill | power_loss
+type Activity = idle | typing | not_reading | gone
+
+test "however the relay stops, the record only blames it for those who were still there" {
+  set_time_limit(120s)
+  with_server(() => {
+    join(start_sale(), ["bea", "di"])
+    activity = each(Activity.all)
+    match activity {
+      :idle => {}
+      :typing => _ = write_bytes("di", "ASK Wh", 0s)
+      :not_reading => for _ in 0..6 { order("nora", "ANSWER {"x".repeat(16_000)}") }
+      :gone => close("di")
+    }
+
+    wait(1s)
+    match each(Stop.all) {
+      :shutdown => send_sigterm()
+      :kill => scenarios.kill()
+      :power_loss => power_loss()
+    }
+
+    start([])
+    reason = if activity is :gone { "disconnected" } else { "restart" }
+    expect record_afterward().filter(line => line.starts_with("left")).sorted()
+      == ["left bea restart", "left di {reason}", "left notary restart"]
+  })
+}
+
 // ## Parties
 
 test "the notary lists the parties, each with its side and who may act for it" {
