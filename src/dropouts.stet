@@ -4,6 +4,7 @@
 // in memory. A background task saves it, and until that works, every change to its reading begins
 // by applying it. So a request that comes after a dropout is never judged as if it hadn't happened.
 import tasks
+import server/listener
 import server/rules
 import ./attendance { Departure, Session }
 import ./reading { ConnectionKey }
@@ -39,9 +40,13 @@ pub fn Unsaved.of_reading(self, id: ReadingId) -> List<Departure> {
 pub fn Unsaved.is_empty(self) -> Bool { @departures.is_empty() }
 
 // However a connection ends, even in a panic, its Tracked is dropped, and that notes the dropout.
-pub unique type Tracked { pub readonly session: Session } cleanup note(session, :disconnected)
+pub unique type Tracked { pub readonly session: Session } cleanup note_end(session)
 
 pub fn track(take session: Session) -> Tracked { Tracked { session } }
+
+fn note_end(session: Session) {
+  note(session, if listener.is_draining() { :restart } else { :disconnected })
+}
 
 fn note(session: Session, reason: LeaveReason) {
   Dropouts.add(Departure { session, reason, at: Clock.now() })
