@@ -1,5 +1,6 @@
 // These tests run the real main on a simulated network, disk and clock.
 import tasks
+import time
 import server/scenarios { checkpoint, close, power_loss, send_sigterm, start, wait, write_bytes }
 
 with scenarios
@@ -213,6 +214,21 @@ test "however the relay stops, the record only blames it for those who were stil
     reason = if activity is :gone { "disconnected" } else { "restart" }
     expect record_afterward().filter(line => line.starts_with("left")).sorted()
       == ["left bea restart", "left di {reason}", "left notary restart"]
+  })
+}
+
+fn times_on_record(connection: Str) -> List<Moment> {
+  _ = receive(connection)
+  record = write_bytes(connection, "RECORD\n", 5s).bytes().utf8_lossy()
+  record.lines()[1..].map(line => time.parse(line.words().list()[1]) else panic("it has no time"))
+}
+
+test "a dropout isn't dated before its join when the clock is set back a little" {
+  with_server(() => {
+    join(start_sale(), ["di"])
+    scenarios.move_clock(-10s)
+    close("di")
+    expect times_on_record("nora").is_sorted()
   })
 }
 
