@@ -232,6 +232,32 @@ test "a dropout isn't dated before its join when the clock is set back a little"
   })
 }
 
+type Happening = di_joins | di_leaves | nora_amends | time_passes | clock_slips | disk_slows
+type Happenings = List<Happening> where it.size <= 12
+
+// Nobody waits for a reply. The store follows a clock that slips by over a minute, as README.md
+// says.
+test "the record's times never run backward" (happenings: Happenings) {
+  set_time_limit(120s)
+  with_server(() => {
+    codes = start_sale()
+    join(codes, ["di"])
+    for happening in happenings {
+      match happening {
+        :di_joins => _ = write_bytes("di", "JOIN {codes["di"]}\n", 0s)
+        :di_leaves => close("di")
+        :nora_amends => _ = write_bytes("nora", "AMEND 3 No cats.\n", 0s)
+        :time_passes => wait(700ms)
+        :clock_slips => scenarios.move_clock(-3s)
+        :disk_slows => scenarios.set_disk_fault(:slow(500ms), optional: true)
+      }
+    }
+
+    wait(15s)
+    expect times_on_record("nora").is_sorted()
+  })
+}
+
 // ## Parties
 
 test "the notary lists the parties, each with its side and who may act for it" {
