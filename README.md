@@ -71,7 +71,7 @@ An entry in the record is `number time event`. Everyone present is sent each new
     asked PERSON TEXT          answered TEXT              acknowledged PERSON N VERSION
     closed                     canceled                   attested PARTY through PEOPLE
 
-A `REASON` is `disconnected`, `replaced` (by another connection), `dismissed` or `restart`. For `restart`, the time is when the relay was stopped, or after a crash, when it came back.
+A `REASON` is `disconnected`, `replaced` (by another connection), `dismissed` or `restart`. For `restart`, the time is when the relay was stopped, or after a crash, when it came back. Times never run backward, unless the machine's clock is set back by over a minute, or while the relay is down.
 
 ### Limits
 

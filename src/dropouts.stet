@@ -64,15 +64,26 @@ pub fn change<T: Copy + Owned>(
 ) -> T {
   departures = Dropouts.of_reading(id)
   database.change(rules.no_caller(), (state, tx) => {
-    apply(edit state, departures)
+    apply(edit state, departures, tx.now)
     act(edit state, tx.now)
   })
 }
 
-fn apply(edit state: State, departures: [Departure]) {
+fn apply(edit state: State, departures: [Departure], now: Moment) {
   claim state.follows(old state)
 
-  for departure in departures.sorted_by(it => it.at) { attendance.depart(edit state, departure) }
+  for departure in departures.sorted_by(it => it.at) {
+    at = time_for_record(state, departure, now)
+    attendance.depart(edit state, Departure { ..departure, at })
+  }
+}
+
+// A departure's time is read outside any change, so it has to be fitted among the other entries',
+// which are in order and in whole milliseconds.
+fn time_for_record(state: State, departure: Departure, now: Moment) -> Moment {
+  noted = Moment.from_ms(departure.at.ms())
+  earliest = state.time_of_last_entry(departure.session.reading) else noted
+  min(max(noted, earliest), now)
 }
 
 pub fn save_until_canceled() {
@@ -89,7 +100,7 @@ fn save() {
   for _, departures in Dropouts.all().group_by(it => it.session.reading) {
     database.change(rules.no_caller(), (state, tx) => {
       tx.allow_when_full()
-      apply(edit state, departures)
+      apply(edit state, departures, tx.now)
     })
 
     Dropouts.forget(departures)

@@ -36,7 +36,7 @@ claim never uses state.State.record except [state.State.save, state.State.add_re
 
 // Nothing else looks at the text of a clause, or at an entry.
 claim never uses state.State.text except [reports.answer, state.State.read_out]
-claim never uses state.State.entry except [relay.attend]
+claim never uses state.State.entry except [relay.attend, state.State.time_of_last_entry]
 
 type Silence = Duration where it >= 1s
 

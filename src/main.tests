@@ -245,7 +245,10 @@ test "the record's times never run backward" (happenings: Happenings) {
     for happening in happenings {
       match happening {
         :di_joins => _ = write_bytes("di", "JOIN {codes["di"]}\n", 0s)
-        :di_leaves => close("di")
+        :di_leaves => {
+          _ = write_bytes("di", "", 0s)  // A scene can only close a connection that's open.
+          close("di")
+        }
         :nora_amends => _ = write_bytes("nora", "AMEND 3 No cats.\n", 0s)
         :time_passes => wait(700ms)
         :clock_slips => scenarios.move_clock(-3s)

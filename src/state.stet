@@ -282,3 +282,5 @@ pub fn State.record_size(self, id: ReadingId) -> Int { @entries.count_under(id) 
 pub fn State.entry(self, id: ReadingId, number: Int) -> Entry? {
   @entries.get((id.0, id.1, number))
 }
+
+pub fn State.time_of_last_entry(self, id: ReadingId) -> Moment? { @entry(id, @record_size(id))?.at }
