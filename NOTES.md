@@ -1,11 +1,13 @@
 # Notes
 
 ## Open questions about the spec
-Where the spec can be read two ways, the program takes the reading that never closes a deed too early.
+On the first three, the program takes the reading that's slower to close a deed, and on the last two it doesn't. REVIEWS.md has more for the owner to decide.
 
 1. **Must one set of representatives acknowledge the whole deed?** We say yes. If the director acknowledges clauses 1 to 3 and two deputies then take over, the deputies hear 1 to 3 as well. The looser reading would let each clause have a set of its own.
 2. **Does an amendment reach through a chain of references?** We say yes. If clause 3 refers to 2, and 2 refers to 1, amending 1 voids all three, since the meaning of all three may have changed.
 3. **Do the acknowledgments of someone who was replaced still count?** We say no: they end with that person's mandate. A mere dropout keeps them.
+4. **Must "two deputies together" acknowledge together?** We say no. While the director makes up attendance, each deputy may acknowledge without the other there.
+5. **What counts as referring to a clause?** Only `[3]`. A clause that says `[3.1]`, `[3, 4]` or "clause 3" is accepted, and stays acknowledged when 3 is amended.
 
 ## Rules that must always hold
 1. Nothing is read, asked or acknowledged while a party isn't represented.
@@ -24,10 +26,11 @@ Where the spec can be read two ways, the program takes the reading that never cl
 - A second connection with the same code, or a second `CHAIR`, replaces the first, and that counts as a dropout too. The first has two seconds to take what it's still being sent. After a reading's end it's still replaced, but nothing goes on record.
 - A person may sit for several parties on one side, with one role for each. An `ACK` counts for the seats that they have at the time, and a new seat or a new role starts with no acknowledgments.
 - A substitute can't already sit for one of the leaver's parties. To promote a deputy, `INVITE` them in the new role.
-- Codes can't be shown again. For a lost or leaked one, dismiss the person and invite them again.
+- Codes can't be shown again. For a lost or leaked one, dismiss the person and invite them again. Once a reading has ended, its codes can't be revoked.
 - An amendment voids acknowledgments even if the text is the same. A clause can't be removed, only amended, and nor can a party.
 - Only before `START` may a clause refer to one that doesn't exist yet. A number in brackets that's over 500, such as a year, isn't a reference.
 - The plan picks, for each party by itself, the sufficient set with the fewest people to call back, then the fewest hearings, and then the fewest bare acknowledgments. It doesn't list those who are only needed to make up attendance.
 - Anyone who holds a code can fetch the whole record, including what was read and asked in their absence. That doesn't count as hearing it.
 - Callers can tell which clauses refer to an amended one before any is read, since the `amended` entry lists what it voids.
 - A text can't have control characters, tabs included, or marks that change the direction of text.
+- A line of over 16,100 bytes ends its connection with `BYE too_long`.

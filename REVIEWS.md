@@ -6,6 +6,8 @@ I read the spec, the code, the claims and the guards, and then tried the built r
 
 ### Bugs, worst first
 
+All four have since been fixed.
+
 1. **One code can lock everyone out of the relay.** After `CLOSE` or `CANCEL`, send `JOIN code` on 704 connections (all the slots, with 1,024 file descriptors). Each should replace the one before, as NOTES.md says. All stayed open, and another notary got `BYE full`. The code can't be revoked by then. During a reading, the same works if each connection asks for `RECORD` many times and reads nothing, and `DISMISS` doesn't free the slots.
 2. **An acknowledgment counts before its text has been sent.** The notary sends `READ 3`, and a caller sends `ACK 3 2` while that's being saved. By rule 3 of NOTES.md, the answer is `ERR unheard`. In 200 tries of 200, the caller got `OK`, and only then the text.
 3. **The record blames callers for the relay's own stop.** Send the relay SIGTERM during a reading. The record should say `left di restart`, as it does after a kill. It said `left di disconnected`, as if Di had hung up.
