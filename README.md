@@ -82,7 +82,7 @@ A reading may have 500 clauses with 100 references each, 50 parties, 100 seats a
 **Of one reading** (src/reading.stet, in the terms of src/promises.stet):
 
 - A clause can be read exactly when the reading is open, the notary is present, and every party's rule is met by people who are present.
-- An acknowledgment is only added while that's so, and for a version that was read to that person since they last joined. One of the current version is then always accepted. It counts for nobody else, and for no other clause.
+- An acknowledgment is only added while that's so, and for a version that was read to that person since they last joined. It counts for nobody else, and for no other clause. The reading accepts every such acknowledgment of a current version.
 - Acknowledgments outlast a dropout, a join, a new clause, and anyone else's appointment or dismissal. A new seat or a new role starts with none. One person's coming or going doesn't change what the others have heard.
 - An open reading can close exactly when each party has a sufficient set of representatives who have each acknowledged the current version of every clause. No party, rule or clause can be dropped to get there.
 - An amendment voids the acknowledgments of its clause and of every clause with a chain of references to it, and no others. In an open reading, no reference is to a clause that doesn't exist.
@@ -93,15 +93,15 @@ A reading may have 500 clauses with 100 references each, 50 parties, 100 seats a
 
 - In a closed reading, each party has a sufficient set of representatives for whom the record shows, for every clause, that its current text was read to them and that they acknowledged that version.
 - A clause's references are just those in its saved text, its text changes only with its version, and a `read` entry has the text and version that were current.
-- The record's `read`, `acknowledged`, `attested` and `closed` entries agree with the reading. Each new hearing, each acknowledgment and the closing has its entry. A change that has no entry changes nothing in the reading, so none is discarded.
+- The record's `read`, `acknowledged`, `attested` and `closed` entries agree with the reading. Each new hearing, each acknowledgment and the closing has its entry. A reading never changes without an entry.
 - No clause, question, answer or acknowledgment goes on record during a pause.
 - No entry is altered or removed. A reading that has ended never changes, and nor do its texts or its record.
 
 **Of who may do what** (src/main.stet lists the ways in, and src/mandate.stet what each command may save):
 
-- A connection creates, lists or chairs readings only under the name that its token was verified for. A code admits only its holder, and only to its reading.
+- A connection creates, lists or chairs readings only under the name that its token was verified for. Whoever sends a code is admitted only as the person that it was made for, and only to its reading.
 - A command changes only its sender's reading, and puts on record only what it asks for, along with any pause that follows. So a caller can only acknowledge or ask, in their own name, and an acknowledgment takes that person's own `ACK` of that clause and version.
-- Only the notary hands out a code, and only she is sent it. A dismissal or a substitution revokes the leaver's. A connection that has been replaced or put out can give no command.
+- Only the notary hands out a code, and only she is sent it. A dismissal or a substitution revokes the leaver's. A connection that has been replaced or put out can give no command, though telling a person's old connection from their new one is only tested.
 
 **Of who may know what** (src/privacy.stet):
 
@@ -109,7 +109,12 @@ A reading may have 500 clauses with 100 references each, 50 parties, 100 seats a
 - The reply to `ACK` or `ASK` doesn't depend on those texts, or on another reading, as long as the invitations are the same.
 - `RECORD` and the notices come from the connection's own reading, and `LIST` has only the notary's own. No command puts its new code on record, and only `READ` puts a clause's text there.
 
-**Where the proofs stop.** They start from a parsed request and a verified token, and end at the saved rows and the lines of a reply. They take the store's word for its tables. The claims about who may do what follow calls of `State`'s methods, so a new method that went straight to a table would only be held to the claims about what's saved. "Present" and "heard" mean what's saved, so a clause counts as heard once it's on record for someone who is present, whether or not it has reached their screen. What's proved of texts and entries holds for data that starts empty, and isn't checked of data that an earlier build saved. Nothing is proved about timing or panics.
+**Where the proofs stop:**
+
+- They start from a parsed request and a verified token, and end at the saved rows and the lines of a reply. They trust the store, and say nothing of timing or panics.
+- In them, "present" and "heard" mean what's saved. That the relay has sent a text before it accepts an `ACK` of it is only tested, and nothing shows that the text reached a screen.
+- What's proved of texts and entries holds for data that starts empty. It isn't checked of data that an earlier build saved.
+- Who may do what is proved of the ways to save that `State` has now. A new one would only be held to the claims about what's saved.
 
 **Also checked on every change,** which isn't saved otherwise: no entry in a record is altered or removed, none is added after the end, and no clause, question, answer or acknowledgment is relayed during a pause.
 
@@ -118,8 +123,8 @@ A reading may have 500 clauses with 100 references each, 50 parties, 100 seats a
 - Parsing, including attendance rules, and the wording of replies and entries.
 - That a valid request gets through to the reading, and that a substitute gets the leaver's seats.
 - Checking a token, and that a wrong or partial token or code is refused.
-- Noticing dropouts, and so who counts as present. That a dismissed or replaced connection is sent no more.
-- The order and times of entries, and the `paused` and `resumed` ones.
+- Noticing dropouts, and so who counts as present. That a dismissed or replaced connection is sent no later entry, and that each person keeps only their newest connection.
+- The order of entries and of their times, a dropout's reason, and the `paused` and `resumed` entries.
 - That the replies to a notary's own commands tell her nothing of another notary's readings, and that those to `ACK` and `ASK` tell nothing of the invitations.
 - That the plan is enough to close, and has the least to do.
 - That confirmed requests survive crashes and bad disks.
