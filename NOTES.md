@@ -1,13 +1,7 @@
 # Notes
 
 ## Open questions about the spec
-On the first three, the program takes the reading that's slower to close a deed, and on the last two it doesn't. REVIEWS.md has more for the owner to decide.
-
-1. **Must one set of representatives acknowledge the whole deed?** We say yes. If the director acknowledges clauses 1 to 3 and two deputies then take over, the deputies hear 1 to 3 as well. The looser reading would let each clause have a set of its own.
-2. **Does an amendment reach through a chain of references?** We say yes. If clause 3 refers to 2, and 2 refers to 1, amending 1 voids all three, since the meaning of all three may have changed.
-3. **Do the acknowledgments of someone who was replaced still count?** We say no: they end with that person's mandate. A mere dropout keeps them.
-4. **Must "two deputies together" acknowledge together?** We say no. While the director makes up attendance, each deputy may acknowledge without the other there.
-5. **What counts as referring to a clause?** Only `[3]`. A clause that says `[3.1]`, `[3, 4]` or "clause 3" is accepted, and stays acknowledged when 3 is amended.
+None.
 
 ## Rules that must always hold
 1. Nothing is read, asked or acknowledged while a party isn't represented.
@@ -18,15 +12,24 @@ On the first three, the program takes the reading that's slower to close a deed,
 6. Only the notary and the people she has invited get into a reading, and only she conducts it.
 7. The attendance record never loses or changes anything that was confirmed, and a reading that has ended stays as it ended.
 8. A code is only shown to the notary who hands it out, nobody learns anything of another notary's readings, and a caller doesn't see a clause's text until it's read out.
+9. A revoked code never gets in again, and everyone else's still does.
+10. Revoking changes nothing in the reading or its record.
 
 ## Other rules
+- One set of representatives acknowledges the whole deed. If the director acknowledges clauses 1 to 3 and two deputies then take over, the deputies hear 1 to 3 as well.
+- An amendment voids along chains. If clause 3 refers to 2, and 2 refers to 1, amending 1 voids all three.
+- The acknowledgments of someone who is replaced end with their mandate. A mere dropout keeps them.
+- "Together" governs attendance, so two deputies may acknowledge at different times.
+- An `ACK` needn't quote its notice.
+- Notaries share the relay's memory, and none has a part of her own.
 - Closing needs the acknowledgments, but not everyone's presence, so a reading can close during a pause. An unanswered question doesn't hold it up.
 - The reading also pauses while the notary is away. She can invite, dismiss, add clauses and amend during a pause.
 - Whoever drops out has to hear again what they had heard but not acknowledged. Those who stayed don't. A restart of the relay is a dropout for everyone.
 - A second connection with the same code, or a second `CHAIR`, replaces the first, and that counts as a dropout too. The first has two seconds to take what it's still being sent. After a reading's end it's still replaced, but nothing goes on record.
 - A person may sit for several parties on one side, with one role for each. An `ACK` counts for the seats that they have at the time, and a new seat or a new role starts with no acknowledgments.
 - A substitute can't already sit for one of the leaver's parties. To promote a deputy, `INVITE` them in the new role.
-- Codes can't be shown again. For a lost or leaked one, dismiss the person and invite them again. Once a reading has ended, its codes can't be revoked.
+- Codes can't be shown again. For a lost or leaked one, dismiss the person and invite them again. Once a reading has ended, `REVOKE` the code. Its holder keeps their seat, and can't be given another code.
+- A connection whose code is revoked has two seconds to take what it's still being sent, such as a record that it asked for earlier, and is then cut.
 - An amendment voids acknowledgments even if the text is the same. A clause can't be removed, only amended, and nor can a party.
 - Only before `START` may a clause refer to one that doesn't exist yet. A number in brackets that's over 500, such as a year, isn't a reference.
 - The plan picks, for each party by itself, the sufficient set with the fewest people to call back, then the fewest hearings, and then the fewest bare acknowledgments. It doesn't list those who are only needed to make up attendance.
