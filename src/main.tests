@@ -321,6 +321,48 @@ test "the notary drafts and amends clauses, whose texts aren't relayed until the
   })
 }
 
+const unclear_texts: List<Text> = [
+  "See [1.2].",
+  "See [1(a)].",
+  "See [1, 2].",
+  "See [ 1 ].",
+  "Pay [300,000].",
+  "As in clause 1.",
+  "CLAUSES 1 and 2 apply.",
+  "See subclause 2.",
+  "Clause\u{a0}1",
+  "[1\u{200d}]",
+]
+
+test "a clause or an amendment with an unclear reference is refused, and changes nothing" {
+  with_server(() => {
+    new_reading()
+    var codes = Map<Text, Text>()
+    for (person, side) in [("bea", "buyer"), ("sam", "seller")] {
+      order("nora", "PARTY {person} {side} self")
+      codes[person] = code_from("INVITE {person} {person} self")
+    }
+
+    order("nora", "CLAUSE 1 The price is 100.")
+    order("nora", "CLAUSE 2 No pets.")
+    record = send("nora", "RECORD")
+    for text in unclear_texts { expect send("nora", "CLAUSE 3 {text}") == ["ERR unclear"] }
+    expect send("nora", "STATUS").has("clauses 2")
+    expect send("nora", "RECORD") == record
+
+    clear = "Under clause [1](a), clause no. 2 of the lease [sic] and [2019] UKSC 4."
+    order("nora", "CLAUSE 3 {clear}")
+    expect send("nora", "SHOW 3") == ["OK 3 version 1 refers 1 {clear}"]
+
+    order("nora", "START")
+    join(codes, ["bea", "sam"])
+    go_through(whole_deed, ["bea", "sam"])
+    expect send("nora", "AMEND 2 As in [1.2].") == ["ERR unclear"]
+    expect send("nora", "SHOW 2") == ["OK 2 version 1 refers - No pets."]
+    order("nora", "CLOSE")
+  })
+}
+
 // ## Reading
 
 test "a reading starts only with both sides and a whole deed, and then its parties are fixed" {
