@@ -2,6 +2,7 @@
 // and seldom change, so they're saved apart.
 import server/store
 import ./refusal { Refusal }
+import ./words { Prose }
 
 pub const max_clauses = 500
 const max_references = 100
@@ -44,6 +45,30 @@ pub fn references_in(text: Str) -> References {
 
   References.of(found) else fail Refusal.full
 }
+
+// The text of a new clause or an amendment. It has nothing that `references_in` would pass over
+// though it looks like a reference. A saved text may, so it's only Prose.
+pub type ClauseText = Prose where not has_unclear_brackets(it) and not has_bare_clause_number(it)
+
+// As in "[1(a)]" or "[1, 2]".
+fn has_unclear_brackets(text: Str) -> Bool {
+  text.split('[').list()[1..].any(piece => {
+    piece.bytes.cut(']') is (inside, some(_))
+      and inside.any(c => c.is_digit())
+      and inside.any(c => not c.is_digit())
+  })
+}
+
+// As in "clause 1" or "Subclauses 2 and 3".
+fn has_bare_clause_number(text: Str) -> Bool {
+  text.lower_ascii().split_text("clause")[1..].any(piece => {
+    rest = piece.trim_prefix("s").char_list()
+    rest.find_where(c => not is_word_space(c)) is some(at) and at > 0 and rest[at].is_digit()
+  })
+}
+
+// A plain space, or one of Unicode's three no-break spaces.
+fn is_word_space(c: Char) -> Bool { c is ' ' | '\u{a0}' | '\u{2007}' | '\u{202f}' }
 
 pub fn Deed.version_of(self, number: ClauseNumber) -> Version? { @clauses.get(number)?.version }
 

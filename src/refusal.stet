@@ -18,6 +18,7 @@ pub table Refusal | explanation: Str {
   one_sided       | "a reading needs a buyer and a seller"
   no_clauses      | "a reading needs a clause"
   dangling        | "a clause would refer to one that doesn't exist"
+  unclear         | "write a reference as [1], [1](a) or clause [1], or to another document as clause no. 4"
   paused          | "the reading is paused until the notary and every party are there"
   stale           | "that isn't the clause's current version"
   unheard         | "that version hasn't been read to you on this connection"

@@ -4,7 +4,7 @@ part state_promises
 import server/saved_state
 import server/store
 import ./account
-import ./deed { Clause, ClauseNumber, Version }
+import ./deed { Clause, ClauseNumber, ClauseText, Version }
 import ./invitations { CodeHash }
 import ./party { Party }
 import ./reading { Attendee, ConnectionKey, Reading }
@@ -169,7 +169,7 @@ fn State.save(edit self, id: ReadingId, now: Moment, take reading: Reading, even
 // A text is only written or read out here, along with the version and the references that go with
 // it.
 
-pub fn State.add_clause(edit self, id: ReadingId, number: ClauseNumber, text: Prose, now: Moment) {
+pub fn State.add_clause(edit self, id: ReadingId, number: ClauseNumber, text: ClauseText, now: Moment) {
   claim if succeeds { @follows(old self) and @text_of(id, number) == text }
 
   var reading = @reading(id)
@@ -178,7 +178,7 @@ pub fn State.add_clause(edit self, id: ReadingId, number: ClauseNumber, text: Pr
   @texts.insert((id.0, id.1, number), text)
 }
 
-pub fn State.amend(edit self, id: ReadingId, number: ClauseNumber, text: Prose, now: Moment) {
+pub fn State.amend(edit self, id: ReadingId, number: ClauseNumber, text: ClauseText, now: Moment) {
   claim if succeeds { @follows(old self) and @text_of(id, number) == text }
 
   var reading = @reading(id)
