@@ -1,7 +1,7 @@
 # Notes
 
 ## Open questions about the spec
-None.
+1. **Which spaces are "no-break" in an unclear reference?** We count all three that Unicode has: U+00A0, the figure space U+2007 and the narrow U+202F.
 
 ## Rules that must always hold
 1. Nothing is read, asked or acknowledged while a party isn't represented.
@@ -14,6 +14,7 @@ None.
 8. A code is only shown to the notary who hands it out, nobody learns anything of another notary's readings, and a caller doesn't see a clause's text until it's read out.
 9. A revoked code never gets in again, and everyone else's still does.
 10. Revoking changes nothing in the reading or its record.
+11. No clause that I add or amend is accepted with an unclear reference, as README.md defines it.
 
 ## Other rules
 - One set of representatives acknowledges the whole deed. If the director acknowledges clauses 1 to 3 and two deputies then take over, the deputies hear 1 to 3 as well.

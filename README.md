@@ -46,7 +46,7 @@ Each request gets one reply, in order: `OK …`, or `ERR word explanation`, whic
 | | `INVITE person party role` | Gives a person a seat. The reply has a code, unless they already hold one. |
 | | `DISMISS person` | Takes away their seats, their acknowledgments and their code. |
 | | `SUBSTITUTE leaver newcomer` | Dismisses one person, and invites the other to the same seats. |
-| | `CLAUSE n text` | Adds the next clause. **Only `[3]` is a reference to clause 3**, and not "clause 3" or `[3, 4]`. |
+| | `CLAUSE n text` | Adds the next clause. **Only `[3]` is a reference to clause 3** (see References). |
 | | `AMEND n text` | Gives a new version to the clause, and to all that refer to it, directly or not. |
 | | `SHOW n` | Shows a clause, with its version and the references that were found in it. |
 | | `START` | Fixes the parties, and begins. It needs a buyer, a seller and a clause. |
@@ -72,6 +72,22 @@ An entry in the record is `number time event`. Everyone present is sent each new
     closed                     canceled                   attested PARTY through PEOPLE
 
 A `REASON` is `disconnected`, `replaced` (by another connection), `dismissed` or `restart`. For `restart`, the time is when the relay was stopped, or after a crash, when it came back. Times never run backward, unless the machine's clock is set back by over a minute, or while the relay is down.
+
+### References
+
+A reference is a clause's number alone in square brackets. `CLAUSE` and `AMEND` reply `ERR unclear` to a text that has either:
+
+- a `[` and a later `]`, with no other square bracket between, around both a digit (0 to 9) and any other character;
+- the letters `clause` or `clauses`, in any case, then one or more spaces (plain or no-break), then a digit.
+
+| In place of | Write |
+|-|-|
+| `[1(a)]` | `[1](a)` |
+| `[1, 2]` | `[1], [2]` |
+| `clause 1` | `clause [1]` |
+| `clause 4` of another document | `clause no. 4` |
+
+**Nothing else is noticed.** A clause that says "section 3" or "the clause above" is accepted, and stays acknowledged when that one is amended. `[1] to [4]` refers only to its ends. `SHOW` tells you which references were found.
 
 ### Limits
 

@@ -1,6 +1,6 @@
 // Parses a line from a client. README.md lists the commands.
 import ./attendance_rule { Rule }
-import ./deed { ClauseNumber, Version }
+import ./deed { ClauseNumber, ClauseText, Version }
 import ./party { Side }
 import ./refusal { Refusal }
 import ./words { Name, Prose, Title }
@@ -27,8 +27,8 @@ pub type NotaryCommand =
   | invite(person: Name, party: Name, role: Name)
   | dismiss(person: Name)
   | substitute(leaver: Name, newcomer: Name)
-  | clause(ClauseNumber, Prose)
-  | amend(ClauseNumber, Prose)
+  | clause(ClauseNumber, ClauseText)
+  | amend(ClauseNumber, ClauseText)
   | start
   | read_out(ClauseNumber)
   | answer(Prose)
@@ -82,11 +82,11 @@ fn parse_notary_command(verb: Str, arguments: Str) -> NotaryCommand {
     }
     ("CLAUSE", _) => {
       (number, text) = split_word(arguments)
-      :clause(parse_clause_number(number), parse_prose(text))
+      :clause(parse_clause_number(number), parse_clause_text(text))
     }
     ("AMEND", _) => {
       (number, text) = split_word(arguments)
-      :amend(parse_clause_number(number), parse_prose(text))
+      :amend(parse_clause_number(number), parse_clause_text(text))
     }
     ("START", "") => :start
     ("READ", number) => :read_out(parse_clause_number(number))
@@ -126,3 +126,7 @@ fn parse_clause_number(text: Str) -> ClauseNumber {
 }
 
 fn parse_prose(text: Str) -> Prose { Prose.of(text) else fail Refusal.bad }
+
+fn parse_clause_text(text: Str) -> ClauseText {
+  ClauseText.of(parse_prose(text)) else fail Refusal.unclear
+}

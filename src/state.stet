@@ -169,7 +169,13 @@ fn State.save(edit self, id: ReadingId, now: Moment, take reading: Reading, even
 // A text is only written or read out here, along with the version and the references that go with
 // it.
 
-pub fn State.add_clause(edit self, id: ReadingId, number: ClauseNumber, text: ClauseText, now: Moment) {
+pub fn State.add_clause(
+  edit self,
+  id: ReadingId,
+  number: ClauseNumber,
+  text: ClauseText,
+  now: Moment,
+) {
   claim if succeeds { @follows(old self) and @text_of(id, number) == text }
 
   var reading = @reading(id)
