@@ -8,10 +8,13 @@ with scenarios
 const nora_token = "nora-0123456789abcdef"
 const olga_token = "olga-0123456789abcdef"
 
-fn with_server(scenario: fn()) {
+// `saved` has the name and the bytes of each file that's already in the relay's folder.
+fn with_server(saved: [(Str, [u8])] = [], scenario: fn()) {
+  paths = saved.map(((name, _)) => "data/{name}")
   scenarios.run(
     main,
     settings: ["--listen", "127.0.0.1:8090", "NOTARIES=nora:{nora_token},olga:{olga_token}"],
+    files: List.filled_by(saved.size, at => (paths[at][..], saved[at].1)),
     scenario,
   )
 }
@@ -846,6 +849,44 @@ test "neither a notary nor her callers can tell that another notary has a readin
     lines += transcript("olga", ["ANSWER Because.", "STATUS", "PLAN", "CLOSE", "RECORD"])
     expect lines.last() is some(last) and last.ends_with("closed")
     lines
+  })
+}
+
+// ## Old data
+
+// This was saved by a relay that still accepted unclear references and hidden characters.
+const old_sale = embed "old_sale/"
+
+test "texts that would now be refused can still be read, acknowledged and closed" {
+  with_server(old_sale, () => {
+    expect chair("nora") == ["OK notary Sa\u{200b}le", "* joined notary"]
+    expect send("nora", "RECORD") == [
+      "OK 12",
+      "created nora Sa\u{200b}le",
+      "joined notary",
+      "party bea buyer 1 self",
+      "party sam seller 1 self",
+      "appointed bea bea self",
+      "appointed sam sam self",
+      "drafted 1",
+      "drafted 2",
+      "started",
+      "paused for bea,sam",
+      "left notary restart",
+      "joined notary",
+    ]
+
+    _ = send("bea", "JOIN 8736e8335821c68abf1c119a58a85041")
+    _ = send("sam", "JOIN d91ca192b156795ee2812221f74cf450")
+    for (number, text) in [(1, "The price\u{200b} is 100."), (2, "See [1.2].")] {
+      order("nora", "READ {number}")
+      for person in ["bea", "sam"] {
+        expect receive(person).has("* read {number} 1 to bea,sam {text}")
+        order(person, "ACK {number} 1")
+      }
+    }
+
+    order("nora", "CLOSE")
   })
 }
 
