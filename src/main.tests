@@ -636,6 +636,26 @@ test "a question can't pass for a notice" {
   })
 }
 
+test "no new text may have a hidden character, though it may have a joiner" {
+  with_server(() => {
+    join(start_sale(), ["bea", "di"])
+    _ = send("desk", "NOTARY {nora_token}")
+    (connection, request, success) = each(
+      ("nora", "CLAUSE 4", "OK"),
+      ("nora", "AMEND 3", "OK"),
+      ("bea", "ASK", "OK"),
+      ("nora", "ANSWER", "OK"),
+      ("desk", "NEW", "OK 2"),
+    )
+
+    for hidden in ["\u{200b}", "\u{e0041}"] {
+      expect send(connection, "{request} No{hidden} cats") == ["ERR bad"]
+    }
+
+    expect reply_to(connection, "{request} No\u{200c} cats") == [success]
+  })
+}
+
 // ## Who must hear what
 
 test "the status shows who is there" {
