@@ -2,7 +2,7 @@
 // and seldom change, so they're saved apart.
 import server/store
 import ./refusal { Refusal }
-import ./words { Prose }
+import ./words { NewProse }
 
 pub const max_clauses = 500
 const max_references = 100
@@ -48,7 +48,7 @@ pub fn references_in(text: Str) -> References {
 
 // The text of a new clause or an amendment. It has nothing that `references_in` would pass over
 // though it looks like a reference. A saved text may, so it's only Prose.
-pub type ClauseText = Prose where not has_unclear_brackets(it) and not has_bare_clause_number(it)
+pub type ClauseText = NewProse where not has_unclear_brackets(it) and not has_bare_clause_number(it)
 
 // As in "[1(a)]" or "[1, 2]".
 fn has_unclear_brackets(text: Str) -> Bool {

@@ -3,7 +3,7 @@ import ./attendance_rule { Rule }
 import ./deed { ClauseNumber, ClauseText, Version }
 import ./party { Side }
 import ./refusal { Refusal }
-import ./words { Name, Prose, Title }
+import ./words { Name, NewProse, Prose, Title }
 
 // The first line of a connection.
 pub type Greeting = notary(token: Text) | join(code: Text)
@@ -20,7 +20,7 @@ pub type Query = status | plan | show(ClauseNumber)
 // A command changes the reading.
 pub type Command = notary(NotaryCommand) | caller(CallerCommand)
 
-pub type CallerCommand = acknowledge(ClauseNumber, Version) | ask(Prose)
+pub type CallerCommand = acknowledge(ClauseNumber, Version) | ask(NewProse)
 
 pub type NotaryCommand =
   | party(name: Name, side: Side, rule: Rule)
@@ -31,7 +31,7 @@ pub type NotaryCommand =
   | amend(ClauseNumber, ClauseText)
   | start
   | read_out(ClauseNumber)
-  | answer(Prose)
+  | answer(NewProse)
   | close
   | cancel
 

@@ -10,6 +10,16 @@ test "no line makes a parser panic" (line: List<u8>) {
   _ = parse_request(line) catch _ {}
 }
 
+fn refusal_of(line: Str) -> Refusal? {
+  {
+    if line.starts_with("NEW") { _ = parse_desk_request(line) } else { _ = parse_request(line) }
+  } catch refusal {
+    return refusal
+  }
+
+  none
+}
+
 // ## Unclear references
 
 // Follows README.md's words, and tries every stretch of the text.
@@ -45,11 +55,6 @@ fn expect_refused_only_if_unclear(text: Str) {
   refusal: Refusal? = if is_unclear(text) { :unclear } else { none }
   for verb in ["CLAUSE 1", "AMEND 1"] { expect refusal_of("{verb} {text}") == refusal }
   for verb in ["ASK", "ANSWER"] { expect refusal_of("{verb} {text}") is none }
-}
-
-fn refusal_of(line: Str) -> Refusal? {
-  _ = parse_request(line) catch refusal { return refusal }
-  none
 }
 
 test "of all short texts, just those with an unclear reference are refused" {
@@ -91,4 +96,38 @@ test "a clause or an amendment is refused just if it has an unclear reference" (
 
 test "only plain and no-break spaces join the word clause to a number" {
   expect_refused_only_if_unclear("Clause{each(Piece.all).text}{each(Piece.all).text}0")
+}
+
+// ## Hidden characters
+
+// The ranges that README.md lists.
+const hidden_ranges: List<(Int, Int)> = [
+  (0x200b, 0x200b),
+  (0x2060, 0x2064),
+  (0xfeff, 0xfeff),
+  (0xe0000, 0xe007f),
+]
+
+fn refusal_for(c: Char) -> Refusal? {
+  is_hidden = hidden_ranges.any(((first, last)) => first <= Int(c) <= last)
+  if is_hidden or c.is_unsafe_to_print() { :bad } else { none }
+}
+
+test "of all characters, just the hidden and the unsafe ones are refused" {
+  set_time_limit(120s)
+  for point in 0..=0x10ffff {
+    c = Char.of(u32(point)) else continue
+    expect refusal_of("CLAUSE 1 a{c}b") == refusal_for(c)
+  }
+}
+
+test "a hidden character is refused anywhere in any kind of text, and its neighbors aren't" {
+  verb = each("NEW", "CLAUSE 1", "AMEND 1", "ASK", "ANSWER")
+  (before, after) = each(("", "é"), ("é", "é"), ("é", ""))
+  for (first, last) in hidden_ranges {
+    for point in first - 2..=last + 2 {
+      c = Char.of(u32(point)) else panic("it's no surrogate")
+      expect refusal_of("{verb} {before}{c}{after}") == refusal_for(c)
+    }
+  }
 }

@@ -10,7 +10,7 @@ import ./party { Party }
 import ./reading { Attendee, ConnectionKey, Reading }
 import ./record { Entry, Event }
 import ./refusal { Refusal }
-import ./words { Name, Prose, Title }
+import ./words { Name, NewTitle, Prose }
 
 const max_readings_per_notary = 10_000
 
@@ -77,7 +77,7 @@ pub State is saved_state.Stored {
 
 // ## Readings
 
-pub fn State.add_reading(edit self, notary: Str, title: Title, now: Moment) -> ReadingId {
+pub fn State.add_reading(edit self, notary: Str, title: NewTitle, now: Moment) -> ReadingId {
   claim if succeeds { @follows(old self) }
 
   count = @readings.count_under(notary)

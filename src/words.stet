@@ -29,3 +29,15 @@ fn is_prose(text: Str) -> Bool {
     and not text.is_blank()
     and not text.chars.any(c => c.is_unsafe_to_print())
 }
+
+// A new text also has none of the characters that can hide words. A saved one may, so the saved
+// types can't have this rule.
+pub type NewProse = Prose where hides_nothing(it)
+pub type NewTitle = Title where hides_nothing(it)
+
+fn hides_nothing(text: Str) -> Bool { not text.chars.any(c => is_hidden(c)) }
+
+// This leaves out the joiners U+200C and U+200D, which some scripts need.
+fn is_hidden(c: Char) -> Bool {
+  c is '\u{200b}' | '\u{2060}'..='\u{2064}' | '\u{feff}' | '\u{e0000}'..='\u{e007f}'
+}
