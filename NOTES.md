@@ -14,7 +14,7 @@
 8. A code is only shown to the notary who hands it out, nobody learns anything of another notary's readings, and a caller doesn't see a clause's text until it's read out.
 9. A revoked code never gets in again, and everyone else's still does.
 10. Revoking changes nothing in the reading or its record.
-11. No clause that I add or amend is accepted with an unclear reference, as README.md defines it.
+11. No clause that I add or amend is accepted with an unclear reference or a hidden character, as README.md defines them.
 
 ## Other rules
 - One set of representatives acknowledges the whole deed. If the director acknowledges clauses 1 to 3 and two deputies then take over, the deputies hear 1 to 3 as well.

@@ -89,6 +89,12 @@ A reference is a clause's number alone in square brackets. `CLAUSE` and `AMEND` 
 
 **Nothing else is noticed.** A clause that says "section 3" or "the clause above" is accepted, and stays acknowledged when that one is amended. `[1] to [4]` refers only to its ends. `SHOW` tells you which references were found.
 
+### Hidden characters
+
+A new clause, amendment, question, answer or title gets `ERR bad` if it has U+200B, U+2060 to U+2064, U+FEFF or U+E0000 to U+E007F. The joiners U+200C and U+200D are allowed, and **other invisible characters may still get through.**
+
+A text that an earlier build saved may have those characters, or an unclear reference. It stays as it is, and can still be read, acknowledged and closed.
+
 ### Limits
 
 A reading may have 500 clauses with 100 references each, 50 parties, 100 seats at once and 1,000 people in all. A rule may have 8 alternatives of 8 roles. A text may take 16,000 bytes, a title 200 and a name 32. A code is good for 1,000 joins and 1,000 questions, and a notary for 10,000 readings. Readings are never removed, and all of them have to fit in memory. In the largest reading, an acknowledgment takes about 6 ms, and the relay about 300 MB.

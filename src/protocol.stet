@@ -3,13 +3,13 @@ import ./attendance_rule { Rule }
 import ./deed { ClauseNumber, ClauseText, Version }
 import ./party { Side }
 import ./refusal { Refusal }
-import ./words { Name, NewProse, Prose, Title }
+import ./words { Name, NewProse, NewTitle }
 
 // The first line of a connection.
 pub type Greeting = notary(token: Text) | join(code: Text)
 
 // What a notary may send before she takes the chair of a reading.
-pub type DeskRequest = new(title: Title) | list | chair(number: Int)
+pub type DeskRequest = new(title: NewTitle) | list | chair(number: Int)
 
 // What may be sent during a reading.
 pub type Request = ping | record | query(Query) | command(Command)
@@ -45,7 +45,7 @@ pub fn parse_greeting(line: [u8]) -> Greeting {
 
 pub fn parse_desk_request(line: [u8]) -> DeskRequest {
   match split_verb(line) {
-    ("NEW", title) => :new(Title.of(title) else fail Refusal.bad)
+    ("NEW", title) => :new(NewTitle.of(title) else fail Refusal.bad)
     ("LIST", "") => :list
     ("CHAIR", number) => :chair(parse_number(number))
     else => fail Refusal.unknown
@@ -125,7 +125,7 @@ fn parse_clause_number(text: Str) -> ClauseNumber {
   ClauseNumber.of(parse_number(text)) else fail Refusal.bad
 }
 
-fn parse_prose(text: Str) -> Prose { Prose.of(text) else fail Refusal.bad }
+fn parse_prose(text: Str) -> NewProse { NewProse.of(text) else fail Refusal.bad }
 
 fn parse_clause_text(text: Str) -> ClauseText {
   ClauseText.of(parse_prose(text)) else fail Refusal.unclear
