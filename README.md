@@ -54,6 +54,7 @@ Each request gets one reply, in order: `OK …`, or `ERR word explanation`, whic
 | | `ANSWER text` | Speaks to everyone. |
 | | `CLOSE` | Ends the reading, if every party has acknowledged the whole deed. |
 | | `CANCEL` | Ends it without that. |
+| | `REVOKE person` | After the end, takes away their code for good. It may be repeated, and nothing goes on record. Its refusals, in order, are `forbidden`, `not_ended` (use `DISMISS`) and `no_person`. |
 | Caller | `ACK n version` | Acknowledges a version that was read to them on this connection. |
 | | `ASK text` | Puts a question, which everyone hears. |
 | Anyone in a reading | `STATUS` | Lists the stage, the parties and their seats, and who is present. |

@@ -1,9 +1,9 @@
-// The commands that change a reading. Each edits a draft of the State, which is discarded if the
-// command is refused.
+// The commands that change a reading or its codes. Each edits a draft of the State, which is
+// discarded if the command is refused.
 import ./account
 import ./attendance { Session }
 import ./deed { ClauseNumber, Version }
-import ./invitations
+import ./invitations { CodeHash }
 import ./mandate
 import ./protocol { CallerCommand, Command, NotaryCommand }
 import ./reading { Reading, seat_of }
@@ -42,6 +42,11 @@ pub fn run(
       and invitation.reading == session.reading
       and session.attendee is :notary
       and mandate.invites(command, invitation.person)
+  }
+
+  // No code is added after the end, so a revocation is final.
+  claim before State.add_invitation(_, _, invitation) {
+    (old state).readings.row(invitation.reading)?.stage is some(:draft | :open)
   }
 
   // It looks up no other reading.
@@ -271,4 +276,35 @@ fn substitute(edit state: State, id: ReadingId, leaver: Name, newcomer: Name, no
 fn offer_code(edit state: State, id: ReadingId, person: Name, code: Str) -> Text {
   is_new = state.add_invitation(invitations.hash(code), Invitation { reading: id, person })
   if is_new { "OK {code}" } else { "OK" }
+}
+
+// Takes a person's code away after the end, when `run` accepts nothing more.
+pub fn revoke(edit state: State, session: Session, person: Name) {
+  claim state.follows(old state)
+
+  // Only the notary can, and she always can, for anyone with a seat in a reading that has ended.
+  claim succeeds
+    == (session.attendee is :notary
+      and (old state).readings.row(session.reading) is some(saved)
+      and saved.stage is :closed | :canceled
+      and any _, party in saved.parties { party.seats.has(person) })
+
+  // **That person's code ends, and nobody else's.**
+  claim every code: CodeHash {
+    if succeeds and (old state).holder_of(code) == (session.reading, person) {
+      state.holder_of(code) is none
+    } else {
+      state.holder_of(code) == (old state).holder_of(code)
+    }
+  }
+
+  // **Revoking changes nothing in the reading or its record.**
+  claim state.differs_only_in_invitations(old state)
+
+  id = session.reading
+  if session.attendee is not :notary { fail Refusal.forbidden }
+  reading = state.reading(id)
+  if not reading.has_ended() { fail Refusal.not_ended }
+  if not reading.has_seat(person) { fail Refusal.no_person }
+  if not state.is_revoked(id, :person(person)) { state.revoke_invitation(id, person) }
 }

@@ -25,9 +25,11 @@ import ./talk
 claim never uses relay.attend except [talk.handle_connection]
 claim never uses attendance.arrive except [relay.attend]
 claim never uses commands.run except [relay.respond]
+claim never uses commands.revoke except [relay.respond]
 claim never uses relay.respond except [relay.attend]
 claim never uses state.State.add_reading except [talk.handle_connection]
 claim never uses state.State.add_invitation except [commands.run]
+claim never uses state.State.revoke_invitation except [commands.run, commands.revoke]
 claim never uses reading.Reading.join except [attendance.arrive]
 claim never uses state.State.save except [commands.run, attendance.arrive, attendance.depart]
 

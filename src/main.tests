@@ -549,6 +549,71 @@ test "a second connection replaces the first after the end too, but that isn't o
   })
 }
 
+// ## Revoking
+
+// Takes the sale to its end by CLOSE or CANCEL, with Bea and Di connected. Returns the codes.
+fn end_sale(ending: Str) -> Map<Text, Text> {
+  codes = start_sale()
+  join(codes, ["bea", "di"])
+  if ending == "CLOSE" { go_through(whole_deed, ["bea", "di"]) }
+  order("nora", ending)
+  for person in ["bea", "di"] { _ = receive(person) }
+  codes
+}
+
+test "only the notary can revoke a code, after the end, and for someone with a seat" {
+  with_server(() => {
+    join(start_sale(), ["bea", "di"])
+    order("nora", "DISMISS dan")
+    go_through(whole_deed, ["bea", "di"])
+    for person in ["bea", "zed"] {
+      expect send("nora", "REVOKE {person}") == ["ERR not_ended"]
+      expect reply_to("di", "REVOKE {person}") == ["ERR forbidden"]
+    }
+
+    order("nora", "CLOSE")
+    for person in ["bea", "di", "zed"] {
+      expect reply_to("di", "REVOKE {person}") == ["ERR forbidden"]
+    }
+
+    for person in ["zed", "dan"] { expect send("nora", "REVOKE {person}") == ["ERR no_person"] }
+    expect send("nora", "REVOKE") == ["ERR bad"]
+    order("bea", "PING")
+  })
+}
+
+test "a revoked code never gets in again, the others do, and nothing else changes" {
+  with_server(() => {
+    codes = end_sale(each("CLOSE", "CANCEL"))
+    queries = "RECORD\nSTATUS\nPLAN\n"
+    at_the_end = write_bytes("nora", queries, 5s).bytes()
+    for _ in 0..2 { expect send("nora", "REVOKE bea") == ["OK"] }
+    expect send("thief", "JOIN {codes["bea"]}\nRECORD") == ["ERR denied"]
+    expect write_bytes("di", queries, 5s).bytes() == at_the_end
+
+    scenarios.kill()
+    start([])
+    expect send("thief again", "JOIN {codes["bea"]}\nRECORD") == ["ERR denied"]
+    expect send("di again", "JOIN {codes["di"]}") == ["OK di Sale"]
+    _ = chair("afterward")
+    expect send("afterward", "REVOKE bea") == ["OK"]
+    expect send("afterward", "INVITE bea bea self") == ["ERR ended"]
+    expect write_bytes("afterward", queries, 5s).bytes() == at_the_end
+  })
+}
+
+test "a revocation leaves the same name's code for another reading alone" {
+  with_server(() => {
+    codes = end_sale("CANCEL")
+    (token, number) = each((nora_token, 2), (olga_token, 1))
+    _ = send("other", "NOTARY {token}\nNEW Gift\nCHAIR {number}\nPARTY bea buyer self")
+    _ = send("other", "INVITE bea bea self\nCANCEL")
+    expect send("other", "REVOKE bea") == ["OK"]
+    expect send("bea", "PING") == ["OK"]
+    expect send("bea again", "JOIN {codes["bea"]}") == ["OK bea Sale"]
+  })
+}
+
 // ## Substitutions
 
 test "a substitute takes the seat, but none of its acknowledgments" {
@@ -748,6 +813,7 @@ const notary_commands: List<Text> = [
   "SHOW 1",
   "CLOSE",
   "CANCEL",
+  "REVOKE di",
 ]
 
 test "nobody but a reading's notary can give any of her commands" {

@@ -11,8 +11,8 @@ pub type Greeting = notary(token: Text) | join(code: Text)
 // What a notary may send before she takes the chair of a reading.
 pub type DeskRequest = new(title: NewTitle) | list | chair(number: Int)
 
-// What may be sent during a reading.
-pub type Request = ping | record | query(Query) | command(Command)
+// What may be sent during a reading, or after its end.
+pub type Request = ping | record | query(Query) | command(Command) | revoke(person: Name)
 
 // A query asks how the reading stands.
 pub type Query = status | plan | show(ClauseNumber)
@@ -64,6 +64,7 @@ pub fn parse_request(line: [u8]) -> Request {
       :command(:caller(:acknowledge(parse_clause_number(number), parse_number(version))))
     }
     ("ASK", question) => :command(:caller(:ask(parse_prose(question))))
+    ("REVOKE", person) => :revoke(parse_name(person))
     (verb, arguments) => :command(:notary(parse_notary_command(verb, arguments)))
   }
 }

@@ -196,7 +196,7 @@ pub fn Reading.dismiss(edit self, person: Name) -> Bool {
   was_present
 }
 
-fn Reading.has_seat(self, person: Name) -> Bool {
+pub fn Reading.has_seat(self, person: Name) -> Bool {
   @parties.any((_, party) => party.seats.has(person))
 }
 

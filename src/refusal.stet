@@ -24,6 +24,7 @@ pub table Refusal | explanation: Str {
   unheard         | "that version hasn't been read to you on this connection"
   unfinished      | "a party has yet to acknowledge the whole deed"
   ended           | "the reading has ended"
+  not_ended       | "the reading hasn't ended, so use DISMISS"
   no_person       | "nobody with that name has a seat"
   seated          | "the substitute already has a seat for one of those parties"
 }

@@ -119,6 +119,12 @@ fn respond(edit connection: Connection, session: Session, relayed: Relayed, line
     }
   }
 
+  claim before commands.revoke(_, sender, person) {
+    sender == session and any protocol.parse_request(parsed) returned :revoke(named) {
+      parsed == line and named == person
+    }
+  }
+
   // It's told only of its own reading.
   claim before reports.answer(_, viewer, _) { viewer == session }
   claim before send_record(_, id) { id == session.reading }
@@ -142,6 +148,10 @@ fn respond(edit connection: Connection, session: Session, relayed: Relayed, line
       })
 
       connection.send("{reply}\n")
+    }
+    :revoke(person) => {
+      dropouts.change(session.reading, (state, _) => commands.revoke(edit state, session, person))
+      connection.send("OK\n")
     }
   }
 }

@@ -245,6 +245,13 @@ fn State.code_of(self, id: ReadingId, person: Name) -> CodeHash {
   code
 }
 
+// A revocation is all that leaves someone with a seat and no code.
+pub fn State.is_revoked(self, id: ReadingId, attendee: Attendee) -> Bool {
+  attendee is :person(person)
+    and @invitations.find(it => it.holder, (id.0, id.1, person)) is none
+    and @readings.read(id, it => it.has_seat(person)) == true
+}
+
 pub fn State.revoke_invitation(edit self, id: ReadingId, person: Name) {
   // The person is left with no code, and everyone else keeps theirs.
   claim every code: CodeHash {

@@ -98,6 +98,10 @@ pub spec fn State.holder_of(self, code: CodeHash) -> (ReadingId, Name)? {
   }
 }
 
+pub spec fn State.differs_only_in_invitations(self, other: State) -> Bool {
+  identical(self, State { ..other, invitations: @invitations })
+}
+
 // ## History
 
 // No entry is altered or removed, and none is added once its reading has ended.
