@@ -33,7 +33,7 @@ From two more terminals, connect and send `JOIN` with each code. Send `READ 1` a
 
 ## The protocol
 
-Each request gets one reply, in order: `OK …`, or `ERR word explanation`, which changed nothing. A listing is `OK n` and then n lines. `ERR down` means that saving failed and the request may or may not have been done, and it ends the connection. So does a refused first line. When the relay ends a connection for another reason, it tries to say `BYE reason`.
+Each request gets one reply, in order: `OK …`, or `ERR word explanation`, which changed nothing. A listing is `OK n` and then n lines. `ERR down` means that saving failed and the request may or may not have been done, and it ends the connection. So does a refused first line. When the relay ends a connection for another reason, it tries to say `BYE reason`. One that's using a code when it's revoked gets `BYE revoked`, and no answer to a later request.
 
 | Who | Request | What it does |
 |-|-|-|

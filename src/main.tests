@@ -588,6 +588,8 @@ test "a revoked code never gets in again, the others do, and nothing else change
     queries = "RECORD\nSTATUS\nPLAN\n"
     at_the_end = write_bytes("nora", queries, 5s).bytes()
     for _ in 0..2 { expect send("nora", "REVOKE bea") == ["OK"] }
+    goodbye = write_bytes("bea", "", 200ms)
+    expect lines_of(goodbye) == ["BYE revoked"] and goodbye.is_closed()
     expect send("thief", "JOIN {codes["bea"]}\nRECORD") == ["ERR denied"]
     expect write_bytes("di", queries, 5s).bytes() == at_the_end
 
@@ -611,6 +613,83 @@ test "a revocation leaves the same name's code for another reading alone" {
     expect send("other", "REVOKE bea") == ["OK"]
     expect send("bea", "PING") == ["OK"]
     expect send("bea again", "JOIN {codes["bea"]}") == ["OK bea Sale"]
+  })
+}
+
+test "someone who joined after the end gets no answer once their code is revoked" {
+  with_server(() => {
+    codes = end_sale("CANCEL")
+    (sent_before, sent_after) = each(("", ""), ("", "RECORD\n"), ("REC", "ORD\n"))
+    expect lines_of(write_bytes("thief", "JOIN {codes["dan"]}\n{sent_before}", 1s))
+      == ["OK dan Sale"]
+    order("nora", "REVOKE dan")
+    rest = write_bytes("thief", sent_after, 200ms)
+    expect lines_of(rest) == ["BYE revoked"] and rest.is_closed()
+  })
+}
+
+test "a revoked connection that has stopped reading gets no more answers, and is soon cut" {
+  with_server(() => {
+    codes = start_sale()
+    join(codes, ["bea", "di"])
+
+    // The record is more than a socket and its buffer hold.
+    for _ in 0..12 { order("nora", "ANSWER {"x".repeat(16_000)}") }
+    order("nora", "CANCEL")
+    _ = send("thief", "JOIN {codes["dan"]}")
+    _ = write_bytes("thief", "RECORD\nPING\n", 0s)
+    wait(100ms)
+    order("nora", "REVOKE dan")
+
+    is_late = each(false, true)
+    if is_late { wait(3s) }
+    rest = write_bytes("thief", "", 1s)
+    expect rest.is_closed()
+    if is_late {
+      expect not lines_of(rest).has("canceled")
+    } else {
+      expect lines_of(rest).last_items(2) == ["canceled", "BYE revoked"]
+    }
+  })
+}
+
+type Holder = bea | di | dan
+type Aftermath = join(Holder) | revoke(Holder) | restart
+type Aftermaths = List<Aftermath> where it.size <= 8
+
+test "after the end, a code works just until it's revoked" (steps: Aftermaths) {
+  set_time_limit(120s)
+  with_server(() => {
+    codes = end_sale("CANCEL")
+    record = send("nora", "RECORD")
+    var revoked = Set<Holder>()
+    var connections = Map.of([Holder.bea, :di], holder => (holder, "{holder.name}"))
+    for at, step in steps {
+      name = "step {at}"
+      match step {
+        :join(holder) => {
+          reply = send(name, "JOIN {codes[holder.name]}")
+          expect reply == [if revoked.has(holder) { "ERR denied" } else { "OK {holder.name} Sale" }]
+          if not revoked.has(holder) { connections[holder] = name }
+        }
+        :revoke(holder) => {
+          _ = chair(name)
+          expect send(name, "REVOKE {holder.name}") == ["OK"]
+          revoked.add(holder)
+          if connections.swap_remove(holder) is some(theirs) {
+            expect receive(theirs) == ["BYE revoked"]
+          }
+        }
+        :restart => {
+          power_loss()
+          start([])
+          connections.clear()
+        }
+      }
+    }
+
+    wait(3s)
+    for _, name in connections { expect send(name, "RECORD") == record }
   })
 }
 
@@ -1022,6 +1101,18 @@ test "a join that races with a dismissal doesn't leave the person in the reading
   })
 }
 
+test "a join that races with a revocation is refused or put out" {
+  with_server(() => {
+    codes = end_sale("CANCEL")
+    (arrival, _) = simulate(
+      only: [],
+      () => tasks.all(() => send("dan", "JOIN {codes["dan"]}"), () => order("nora", "REVOKE dan")),
+    )
+
+    expect arrival == ["ERR denied"] or arrival + receive("dan") == ["OK dan Sale", "BYE revoked"]
+  })
+}
+
 test "when two connections use one code at once, one is left" {
   with_server(() => {
     codes = start_sale()
@@ -1211,5 +1302,20 @@ test "whatever fails, a code stops working exactly when its holder's dismissal i
     expect is_on_record or reply != ["OK"]
     expect reply_to("di", "JOIN {codes["di"]}")
       == [if is_on_record { "ERR denied" } else { "OK di Sale" }]
+  })
+}
+
+test "whatever fails, a confirmed revocation is kept, and no connection outlasts its code" {
+  with_server(() => {
+    codes = end_sale("CANCEL")
+    record = send("nora", "RECORD")
+    reply = simulate(() => reply_to("nora", "REVOKE bea"))
+
+    is_connected = send("bea", "PING") == ["OK"]
+    arrival = send("thief", "JOIN {codes["bea"]}")
+    was_saved = arrival == ["ERR denied"] and not is_connected
+    expect was_saved or (arrival == ["OK bea Sale"] and reply != ["OK"])
+    expect send("dan", "JOIN {codes["dan"]}") == ["OK dan Sale"]
+    expect record_afterward() == record
   })
 }

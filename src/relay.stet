@@ -17,8 +17,18 @@ import ./reports
 import ./state { database, ReadingId, State }
 import ./wire
 
-// How long a connection that has been replaced has to take its last lines.
+// How long a connection has to take its last lines, once it's replaced or its code is revoked.
 const time_to_leave = 2s
+
+// Why a connection is put out. A revocation is never on record, so it isn't a LeaveReason.
+type Goodbye = left(LeaveReason) | revoked
+
+fn Goodbye.line(self) -> Text {
+  match self {
+    :left(reason) => "BYE {reason.name}\n"
+    :revoked => "BYE revoked\n"
+  }
+}
 
 // How far into the record a connection has got, and the last version of each clause that it was
 // sent.
@@ -43,11 +53,35 @@ pub fn attend(edit connection: Connection, pass: Pass) {
   tasks.cancel_when(
     () => serve(edit connection, session, entries_before),
     () => {
-      if replacements.signal(session).wait_until(forever, () => Replacements.is_replaced(session)) {
-        _ = tasks.sleep(time_to_leave)
-      }
+      _ = tasks.race(
+        () => replacements.signal(session)
+          .wait_until(forever, () => Replacements.is_replaced(session)),
+        () => wait_for_revocation(session),
+      )
+      _ = tasks.sleep(time_to_leave)
     },
   )
+}
+
+// This goes by the store, since the notary's connection may end while her REVOKE is being saved.
+fn wait_for_revocation(session: Session) {
+  Session { reading: id, attendee, .. } = session
+  while not database.state().is_revoked(id, attendee) {
+    news = database.watch(state => state.is_revoked(id, attendee)) catch e {
+      panic("the tables are in memory, but can't be watched: {e}")
+    }
+
+    if not news.key.wait_until(forever, () => news.is_due()) { return }
+  }
+
+  // This is all that `wait_for_line` waits on after the end.
+  replacements.signal(session).wake_all()
+}
+
+// After a reading's end, there's no entry for either of these.
+fn unrecorded_goodbye(session: Session) -> Goodbye? {
+  if database.state().is_revoked(session.reading, session.attendee) { return :revoked }
+  if Replacements.is_replaced(session) { :left(:replaced) } else { none }
 }
 
 fn serve(edit connection: Connection, session: Session, entries_before: Int) {
@@ -56,8 +90,8 @@ fn serve(edit connection: Connection, session: Session, entries_before: Int) {
   var relayed = Relayed { entries: entries_before }, line: List<u8>? = none
   loop {
     // This comes before each request, so that a connection that has been put out learns no more.
-    if relay_news(edit connection, session, edit relayed) is some(reason) {
-      return connection.send("BYE {reason.name}\n")
+    if relay_news(edit connection, session, edit relayed) is some(goodbye) {
+      return connection.send(goodbye.line())
     }
 
     if line.take() is some(request) {
@@ -70,7 +104,7 @@ fn serve(edit connection: Connection, session: Session, entries_before: Int) {
   }
 }
 
-// Returns none if there's news first: entry `next`, or once the record is complete, a replacement.
+// Returns none if there's news first: entry `next`, or once the record is complete, a goodbye.
 fn wait_for_line(edit connection: Connection, session: Session, next: Int) -> List<u8>? {
   id = session.reading
   news = database.watch(state => state.entry(id, next) is not none)
@@ -79,7 +113,7 @@ fn wait_for_line(edit connection: Connection, session: Session, next: Int) -> Li
   connection.read_line_or(
     wire.max_line_size,
     signal,
-    () => news.is_due() or Replacements.is_replaced(session),
+    () => news.is_due() or unrecorded_goodbye(session) is not none,
   )
 }
 
@@ -88,18 +122,14 @@ spec fn is_session_of(pass: Pass, session: Session) -> Bool {
 }
 
 // Sends the entries that are new to it. If this session has ended, it stops there and returns why.
-fn relay_news(
-  edit connection: Connection,
-  session: Session,
-  edit relayed: Relayed,
-) -> LeaveReason? {
+fn relay_news(edit connection: Connection, session: Session, edit relayed: Relayed) -> Goodbye? {
   claim before State.entry(_, id, _) { id == session.reading }
 
   while database.state().entry(session.reading, relayed.entries + 1) is some(entry) {
     relayed.entries += 1
     connection.send("* {entry.line(relayed.entries)}\n")
     match entry.event {
-      :left(attendee, reason) if attendee == session.attendee => return reason
+      :left(attendee, reason) if attendee == session.attendee => return :left(reason)
       :read_out(number, version, _, _) => {
         connection.flush()  // `send` holds lines back while requests are waiting.
         relayed.clauses[number] = version
@@ -108,8 +138,7 @@ fn relay_news(
     }
   }
 
-  // After a reading's end, there's no entry for this.
-  if Replacements.is_replaced(session) { :replaced } else { none }
+  unrecorded_goodbye(session)
 }
 
 fn respond(edit connection: Connection, session: Session, relayed: Relayed, line: [u8]) {

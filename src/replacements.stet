@@ -15,7 +15,7 @@ pub type Newest { arrivals: Map<(ReadingId, Attendee), Arrival> = Map() }
 
 pub fn new() -> Newest { Newest {} }
 
-// This is woken when the session may have been replaced.
+// This is woken when the session may have been replaced, or its code revoked.
 pub fn signal(session: Session) -> tasks.Notify {
   arrival_noted.derive_from_text("{session.reading} {session.attendee.label()}")
 }
