@@ -64,13 +64,15 @@ pub fn change<T: Copy + Owned>(
 ) -> T {
   departures = Dropouts.of_reading(id)
   database.change(rules.no_caller(), (state, tx) => {
-    apply(edit state, departures, tx.now)
+    apply(edit state, id, departures, tx.now)
     act(edit state, tx.now)
   })
 }
 
-fn apply(edit state: State, departures: [Departure], now: Moment) {
+fn apply(edit state: State, id: ReadingId, departures: [Departure], now: Moment) {
+  require departures.all(it => it.session.reading == id)
   claim state.follows(old state)
+  claim before State.entry(_, read, _) { read == id }
 
   for departure in departures.sorted_by(it => it.at) {
     at = time_for_record(state, departure, now)
@@ -97,10 +99,10 @@ pub fn save_until_canceled() {
 
 // Each reading has a change of its own, so that a restart doesn't need one huge change.
 fn save() {
-  for _, departures in Dropouts.all().group_by(it => it.session.reading) {
+  for id, departures in Dropouts.all().group_by(it => it.session.reading) {
     database.change(rules.no_caller(), (state, tx) => {
       tx.allow_when_full()
-      apply(edit state, departures, tx.now)
+      apply(edit state, id, departures, tx.now)
     })
 
     Dropouts.forget(departures)

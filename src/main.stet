@@ -23,6 +23,7 @@ import ./talk
 // **Only the notary and those she has invited get in.** These are the only ways to the functions
 // that decide it, each of which has claims about what it passes on.
 claim never uses relay.attend except [talk.handle_connection]
+claim never uses relay.serve except [relay.attend]
 claim never uses attendance.arrive except [relay.attend]
 claim never uses commands.run except [relay.respond]
 claim never uses commands.revoke except [relay.respond]
@@ -38,7 +39,18 @@ claim never uses state.State.record except [state.State.save, state.State.add_re
 
 // Nothing else looks at the text of a clause, or at an entry.
 claim never uses state.State.text except [reports.answer, state.State.read_out]
-claim never uses state.State.entry except [relay.attend, state.State.time_of_last_entry]
+claim never uses state.State.entry except [relay.serve, dropouts.time_for_record]
+
+// An entry's time is only used to date a dropout, by a function that returns nothing.
+claim never uses dropouts.time_for_record except [dropouts.apply]
+
+// Nothing else counts a record's entries.
+claim never uses state.State.record_size except [
+  relay.send_record,
+  attendance.arrive,
+  state.State.record,
+  dropouts.time_for_record,
+]
 
 type Silence = Duration where it >= 1s
 

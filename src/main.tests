@@ -1017,6 +1017,14 @@ test "neither a notary nor her callers can tell that another notary has a readin
   })
 }
 
+test "PING gets a bare OK in each of two notaries' readings" {
+  with_server(() => {
+    new_reading()
+    expect send("olga", "NOTARY {olga_token}\nNEW Gift\nCHAIR 1").has("OK notary Gift")
+    expect write_bytes(each("nora", "olga"), "PING\n", 5s).bytes() == "OK\n"
+  })
+}
+
 // ## Old data
 
 // This was saved by a relay that still accepted unclear references and hidden characters.

@@ -36,6 +36,7 @@ type Relayed { entries: Int, clauses: Map<ClauseNumber, Version> = Map() }
 
 pub fn attend(edit connection: Connection, pass: Pass) {
   claim before attendance.arrive(_, shown, _, _) { shown == pass }
+  claim before serve(_, session, _) { is_session_of(pass, session) }
   claim before respond(_, session, _, _) { is_session_of(pass, session) }
   claim before relay_news(_, session, _) { is_session_of(pass, session) }
 
@@ -85,6 +86,10 @@ fn unrecorded_goodbye(session: Session) -> Goodbye? {
 }
 
 fn serve(edit connection: Connection, session: Session, entries_before: Int) {
+  // Whatever it's asked, it looks at no other reading's entries or revocations.
+  claim before State.entry(_, read, _) { read == session.reading }
+  claim before State.is_revoked(_, read, _) { read == session.reading }
+
   id = session.reading
   connection.send("OK {session.attendee.label()} {database.state().reading(id).title}\n")
   var relayed = Relayed { entries: entries_before }, line: List<u8>? = none
@@ -157,6 +162,9 @@ fn respond(edit connection: Connection, session: Session, relayed: Relayed, line
   // It's told only of its own reading.
   claim before reports.answer(_, viewer, _) { viewer == session }
   claim before send_record(_, id) { id == session.reading }
+  claim before Connection.send(_, reply) {
+    if protocol.parse_request returned :ping { reply == "OK\n" }
+  }
 
   match protocol.parse_request(line) {
     :ping => connection.send("OK\n")
@@ -188,6 +196,7 @@ fn respond(edit connection: Connection, session: Session, relayed: Relayed, line
 // A record can be large, so it's read an entry at a time, as the client takes it.
 fn send_record(edit connection: Connection, id: ReadingId) {
   claim before State.entry(_, read, _) { read == id }
+  claim before State.record_size(_, read) { read == id }
 
   size = database.state().record_size(id)
   connection.send("OK {size}\n")
