@@ -84,6 +84,10 @@ async def draft(nora):
     await nora.refused("INVITE extra p0 director", "full")
     await nora.refused("CLAUSE 501 Extra.", "bad")
     await nora.refused(f"AMEND 1 {clause_text(1)}x", "bad")
+    await nora.refused(f"AMEND 1 {clause_text(1)[:-3]}\u200b", "bad")
+    for start in ["[" * 15_990, "clause " * 2_284, "clause" + " " * 15_984]:
+        await nora.refused(f"AMEND 1 {start}clause 1", "unclear")
+
     return codes
 
 
@@ -132,6 +136,15 @@ async def main(relays):
     assert kinds.count("acknowledged") == CLAUSES * PEOPLE
     assert kinds.count("left") == PEOPLE + 1 and kinds[-1] == "closed"
     done("closed, and fetched the record")
+
+    callers = [await Client.connect(f"JOIN {code}") for code in codes.values()]
+    for person, caller in zip(codes, callers):
+        await caller.ok("PING")
+        await nora.ok(f"REVOKE {person}")
+        assert await caller.next_reply() == "BYE revoked"
+
+    assert len(await nora.listing("RECORD")) == len(kinds)
+    done("revoked every code")
 
     relays[-1].terminate()
     assert await nora.next_reply() == "BYE stopping"
