@@ -98,7 +98,7 @@ A text that an earlier build saved may have those characters, or an unclear refe
 
 ### Limits
 
-A reading may have 500 clauses with 100 references each, 50 parties, 100 seats at once and 1,000 people in all. A rule may have 8 alternatives of 8 roles. A text may take 16,000 bytes, a title 200 and a name 32. A code is good for 1,000 joins and 1,000 questions, and a notary for 10,000 readings. Readings are never removed, and all of them have to fit in memory. In the largest reading, an acknowledgment takes about 6 ms, and the relay about 300 MB.
+A reading may have 500 clauses with 100 references each, 50 parties, 100 seats at once and 1,000 people in all. A rule may have 8 alternatives of 8 roles. A text may take 16,000 bytes, a title 200 and a name 32. A code is good for 1,000 joins and 1,000 questions, and a notary for 10,000 readings. Readings are never removed, and all of them have to fit in memory. **Notaries share that memory,** and one code can add 16 MB of questions, so one notary's callers can fill it for everyone. In the largest reading, an acknowledgment takes about 6 ms, and the relay about 300 MB.
 
 ## What's proved
 
@@ -124,25 +124,31 @@ A reading may have 500 clauses with 100 references each, 50 parties, 100 seats a
 
 - A connection creates, lists or chairs readings only under the name that its token was verified for. Whoever sends a code is admitted only as the person that it was made for, and only to its reading.
 - A command changes only its sender's reading, and puts on record only what it asks for, along with any pause that follows. So a caller can only acknowledge or ask, in their own name, and an acknowledgment takes that person's own `ACK` of that clause and version.
-- Only the notary hands out a code, and only she is sent it. A dismissal or a substitution revokes the leaver's. A connection that has been replaced or put out can give no command, though telling a person's old connection from their new one is only tested.
+- Only the notary hands out a code, and only she is sent it. A dismissal or a substitution revokes the leaver's. A connection that has been replaced or put out can't change the reading, though telling a person's old connection from their new one is only tested.
+- `REVOKE` is accepted exactly when the notary sends it, after the end, for someone with a seat. That person's code then admits nobody, and every other code admits whom it did. No reading, text or record changes, and no code is added to a reading that has ended.
 
-**Of who may know what** (src/privacy.stet):
+**Of who may know what** (src/privacy.stet, src/main.stet and src/relay.stet):
 
 - The reply to `STATUS`, `PLAN` or `SHOW`, refusals included, doesn't depend on any code or on any other reading. For a caller, it doesn't depend on any clause's text, beyond the references in it.
 - The reply to `ACK` or `ASK` doesn't depend on those texts, or on another reading, as long as the invitations are the same.
 - `RECORD` and the notices come from the connection's own reading, and `LIST` has only the notary's own. No command puts its new code on record, and only `READ` puts a clause's text there.
+- Whatever is asked in a reading, no entry of another is looked at for it, not even for its time. `PING` gets a bare `OK`.
 
 **Where the proofs stop:**
 
 - They start from a parsed request and a verified token, and end at the saved rows and the lines of a reply. They trust the store, and say nothing of timing or panics.
 - In them, "present" and "heard" mean what's saved. That the relay has sent a text before it accepts an `ACK` of it is only tested, and nothing shows that the text reached a screen.
 - What's proved of texts and entries holds for data that starts empty. It isn't checked of data that an earlier build saved.
-- Who may do what is proved of the ways to save that `State` has now. A new one would only be held to the claims about what's saved.
+- Who may do what is proved of the ways to save that `State` has now. A new one would only be held to the claims about what's saved. Likewise, who may look at an entry is proved of `State.entry`, which is now the only way to fetch one.
 
 **Also checked on every change,** which isn't saved otherwise: no entry in a record is altered or removed, none is added after the end, and no clause, question, answer or acknowledgment is relayed during a pause.
 
+**Checked of every new text,** since its type requires that: it has none of the hidden characters above, and a clause or an amendment has no unclear reference.
+
 **Only tested:**
 
+- That those two checks find just what's described above, and that old texts which fail them still work.
+- That a connection is put out when its code is revoked, and the order of `REVOKE`'s refusals.
 - Parsing, including attendance rules, and the wording of replies and entries.
 - That a valid request gets through to the reading, and that a substitute gets the leaver's seats.
 - Checking a token, and that a wrong or partial token or code is refused.

@@ -15,7 +15,7 @@ All four have since been fixed.
 
 ### For the owner to decide
 
-I saw each of these. The spec doesn't settle them.
+I saw each of these. The spec doesn't settle them. The owner has since had 1, 4 and 7 changed, and settled the rest as built (NOTES.md).
 
 1. **Should more things count as references?** `[1.2]`, `[1(a)]`, `[1,2]`, `[ 1 ]` and a `[1]` with a zero-width space in it are accepted as plain text. Amending clause 1 then leaves that clause acknowledged, and the deed can close. README.md warns of it, but only `SHOW` would tell the notary. The relay could refuse such near misses, or read them as references.
 2. **Should an `ACK` have to show that the text arrived?** A client can guess a version, and acknowledge without looking. To stop that, `ACK` would have to quote something from the notice, which changes the protocol.
