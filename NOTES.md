@@ -1,7 +1,7 @@
 # Notes
 
 ## Open questions about the spec
-1. **Which spaces are "no-break" in an unclear reference?** We count all three that Unicode has: U+00A0, the figure space U+2007 and the narrow U+202F.
+None.
 
 ## Rules that must always hold
 1. Nothing is read, asked or acknowledged while a party isn't represented.
@@ -15,6 +15,9 @@
 9. A revoked code never gets in again, and everyone else's still does.
 10. Revoking changes nothing in the reading or its record.
 11. No clause that I add or amend is accepted with an unclear reference or a hidden character, as README.md defines them.
+12. A reading never closes while an objection stands.
+13. An objection ends only by its objector's own acknowledgment of that clause, or by the notary's ruling, and either is on record.
+14. Nobody is attested on an acknowledgment that they took back and didn't give again, and nobody's objection takes back anyone else's.
 
 ## Other rules
 - One set of representatives acknowledges the whole deed. If the director acknowledges clauses 1 to 3 and two deputies then take over, the deputies hear 1 to 3 as well.
@@ -23,7 +26,11 @@
 - "Together" governs attendance, so two deputies may acknowledge at different times.
 - An `ACK` needn't quote its notice.
 - Notaries share the relay's memory, and none has a part of her own.
-- Closing needs the acknowledgments, but not everyone's presence, so a reading can close during a pause. An unanswered question doesn't hold it up.
+- Closing needs the acknowledgments, but not everyone's presence, so a reading can close during a pause. An unanswered question doesn't hold it up, whatever it says. An objection does.
+- An objection belongs to a name, and the quota of 100 to a code. So someone who is dismissed and invited again has a new quota, can withdraw their old objections, and has to be present for a ruling on them.
+- A refused `OBJECT` uses none of the quota. A withdrawal or a ruling gives none back.
+- `OBJECTIONS` shows how things stood when its reply began, however long that takes to send.
+- `OBJECT 0` and `OBJECT 501` get `ERR bad`, as any number that no clause could have does elsewhere. A malformed request gets that before any other refusal.
 - The reading also pauses while the notary is away. She can invite, dismiss, add clauses and amend during a pause.
 - Whoever drops out has to hear again what they had heard but not acknowledged. Those who stayed don't. A restart of the relay is a dropout for everyone.
 - A second connection with the same code, or a second `CHAIR`, replaces the first, and that counts as a dropout too. The first has two seconds to take what it's still being sent. After a reading's end it's still replaced, but nothing goes on record.
@@ -32,6 +39,7 @@
 - Codes can't be shown again. For a lost or leaked one, dismiss the person and invite them again. Once a reading has ended, `REVOKE` the code. Its holder keeps their seat, and can't be given another code.
 - A connection whose code is revoked has two seconds to take what it's still being sent, such as a record that it asked for earlier, and is then cut.
 - An amendment voids acknowledgments even if the text is the same. A clause can't be removed, only amended, and nor can a party.
+- In an unclear reference, all three no-break spaces count: U+00A0, U+2007 and U+202F.
 - Only before `START` may a clause refer to one that doesn't exist yet. A number in brackets that's over 500, such as a year, isn't a reference.
 - The plan picks, for each party by itself, the sufficient set with the fewest people to call back, then the fewest hearings, and then the fewest bare acknowledgments. It doesn't list those who are only needed to make up attendance.
 - Anyone who holds a code can fetch the whole record, including what was read and asked in their absence. That doesn't count as hearing it.
