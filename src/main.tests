@@ -1063,6 +1063,50 @@ test "texts that would now be refused can still be read, acknowledged and closed
   })
 }
 
+// This was saved by a relay that had no objections, and was killed with everyone present. Di and
+// Bea had acknowledged both clauses.
+const old_agreed_sale = embed "old_agreed_sale/"
+
+test "a reading that was saved before there were objections opens as it was" {
+  with_server(old_agreed_sale, () => {
+    expect record_afterward() == [
+      "OK 30",
+      "created nora Sale",
+      "joined notary",
+      "party acme seller 1 director or 2 deputy",
+      "party bea buyer 1 self",
+      "appointed bea bea self",
+      "appointed di acme director",
+      "appointed dan acme deputy",
+      "appointed dot acme deputy",
+      "drafted 1",
+      "drafted 2",
+      "started",
+      "paused for acme,bea",
+      "joined bea",
+      "joined di",
+      "resumed",
+      "joined dan",
+      "joined dot",
+      "read 1 1 to bea,dan,di,dot The price is 100.",
+      "acknowledged bea 1 1",
+      "acknowledged di 1 1",
+      "read 2 1 to bea,dan,di,dot A tenth of [1] is due now.",
+      "acknowledged bea 2 1",
+      "acknowledged di 2 1",
+      "left notary restart",
+      "paused for notary",
+      "left bea restart",
+      "left di restart",
+      "left dan restart",
+      "left dot restart",
+      "joined notary",
+    ]
+
+    order("afterward", "CLOSE")
+  })
+}
+
 // ## Races and faults
 
 // Reconnects as Nora, since a fault may have ended her connection, and returns the record.
