@@ -1,7 +1,8 @@
 // What it takes for some new entries in the record to be a true account of a change to a reading.
 // `State.save` accepts no others, and that's proved of every command. None of this runs.
 import ./deed { ClauseNumber, Version }
-import ./reading { Reading, acknowledgment, has_heard, is_in_session, seat_of }
+import ./objection { Objection }
+import ./reading { Reading, acknowledgment, has_heard, is_in_session, objection_of, seat_of }
 import ./record { Event }
 import ./words { Name }
 
@@ -25,10 +26,19 @@ pub spec fn has_happened(event: Event, before: Reading, after: Reading) -> Bool 
         if party.seats.get(person) is some(seat) { seat.acknowledged.get(number) == version }
       }
     :asked(_, _) | :answered(_) => is_in_session(before)
+    :objected(number, person, clause, version, reason) => before.stage is :open
+      and (reason is none or is_in_session(before))
+      and after.deed.clauses.get(clause)?.version == version
+      and number == before.objections_made + 1
+      and after.objections_made == number
+      and objection_of(after, person, clause) == number
+      and reading.has_no_acknowledgment(after, person, clause)
     :attested(name, through) =>
       after.stage is :closed and reading.are_acknowledgers(after, name, through)
-    :closed =>
-      before.stage is :open and after.stage is :closed and reading.is_acknowledged_by_all(after)
+    :closed => before.stage is :open
+      and after.stage is :closed
+      and reading.is_acknowledged_by_all(after)
+      and after.objections.is_empty()
     :canceled => after.stage is :canceled
     :started => before.stage is :draft and after.stage is :open
     :joined(attendee) => after.present.has(attendee)
@@ -68,6 +78,7 @@ spec fn leaves_nothing_out(before: Reading, after: Reading, events: [Event]) -> 
     and lists_hearings(before, after, events)
     and lists_acknowledgments(before, after, events)
     and explains_lost_acknowledgments(before, after, events)
+    and lists_objections(before, after, events)
     and lists_attendance(before, after, events)
     and lists_the_closing(before, after, events)
     and lists_the_notarys_work(before, after, events)
@@ -121,8 +132,19 @@ pub spec fn supersedes(event: Event, party: Name, person: Name, number: ClauseNu
   match event {
     :dismissed(who) => who == person
     :appointed(who, whose, _) => who == person and whose == party
-    :acknowledged(who, clause, _) => who == person and clause == number
+    :acknowledged(who, clause, _) | :objected(_, who, clause, _, _) =>
+      who == person and clause == number
     else => false
+  }
+}
+
+spec fn lists_objections(before: Reading, after: Reading, events: [Event]) -> Bool {
+  every objection, number in after.objections {
+    before.objections.get(objection) == number or any event in events {
+      event is :objected(made, person, clause, _, _)
+        and made == number
+        and objection == Objection { person, clause }
+    }
   }
 }
 
@@ -167,6 +189,7 @@ spec fn lists_the_notarys_work(before: Reading, after: Reading, events: [Event])
 pub spec fn lists_appointments(before: Reading, after: Reading, events: [Event]) -> Bool {
   (if events.is_empty() { identical(before, after) })
     and identical(after.present, before.present)
+    and identical(after.objections, before.objections)
     and identical(after.deed, before.deed)
     and (every name, _ in after.parties { before.parties.has(name) })
     and reading.may_become(before, after)

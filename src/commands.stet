@@ -10,7 +10,7 @@ import ./reading { Reading, seat_of }
 import ./record { Event }
 import ./refusal { Refusal }
 import ./state { Invitation, ReadingId, State }
-import ./words { Name }
+import ./words { Name, Prose }
 
 // Returns the reply. `spare_code` is a new invitation code, in case the command needs one.
 pub fn run(
@@ -52,9 +52,13 @@ pub fn run(
   // It looks up no other reading.
   claim before State.reading(_, found) { found == session.reading }
 
-  // The reply has nothing but a new code, and only she gets that.
+  // The reply has nothing but a new objection's number, or a new code, which only she gets.
   claim if succeeds {
-    result == "OK" or (result == "OK {spare_code}" and session.attendee is :notary)
+    if command is :caller(:object(_, _)) {
+      state.readings.row(session.reading) is some(saved) and result == "OK {saved.objections_made}"
+    } else {
+      result == "OK" or (result == "OK {spare_code}" and session.attendee is :notary)
+    }
   }
 
   // Someone who is dismissed or replaced loses their code, and nobody else does.
@@ -90,6 +94,7 @@ fn run_for_caller(
   match command {
     :acknowledge(number, version) => state.update(id, now, (reading, events) => {
       events = acknowledge(edit reading, person, number, version)
+      "OK"
     })
     :ask(question) => {
       state.update(id, now, (reading, events) => {
@@ -98,10 +103,18 @@ fn run_for_caller(
       })
 
       state.count_question(id, person)
+      "OK"
+    }
+    :object(clause, reason) => {
+      number = state.update(id, now, (reading, events) => {
+        events = object(edit reading, person, clause, reason)
+        reading.objections_made
+      })
+
+      state.count_objection(id, person)
+      "OK {number}"
     }
   }
-
-  "OK"
 }
 
 fn run_for_notary(
@@ -187,6 +200,20 @@ fn acknowledge(
   }
 
   events
+}
+
+fn object(
+  edit reading: Reading,
+  person: Name,
+  clause: ClauseNumber,
+  reason: Prose?,
+) -> List<Event> {
+  claim if succeeds { account.is_true(old reading, reading, result) }
+  claim identical(reading.deed, old reading.deed)
+
+  if reason is not none { reading.check_in_session() }
+  number = reading.object(person, clause)
+  [:objected(number, person, clause, reading.deed.clauses[clause].version, reason)]
 }
 
 fn close(edit reading: Reading) -> List<Event> {

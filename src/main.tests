@@ -877,6 +877,87 @@ test "the plan doesn't replace someone who left after acknowledging everything" 
   })
 }
 
+// ## Objections
+
+// Starts a sale of two clauses, where 2 refers to 1. Everyone is present and has heard both, and
+// Di and Bea have acknowledged them, but not the deputies Dan and Dot. Returns each person's code.
+fn start_agreed_sale() -> Map<Text, Text> {
+  new_reading()
+  order("nora", "PARTY acme seller director or 2 deputy")
+  order("nora", "PARTY bea buyer self")
+  var codes = Map<Text, Text>()
+  for seat in ["bea bea self", "di acme director", "dan acme deputy", "dot acme deputy"] {
+    codes[seat.cut(' ').0] = code_from("INVITE {seat}")
+  }
+
+  order("nora", "CLAUSE 1 The price is 100.")
+  order("nora", "CLAUSE 2 A tenth of [1] is due now.")
+  order("nora", "START")
+  join(codes, ["bea", "di", "dan", "dot"])
+  go_through([(1, 1), (2, 1)], ["bea", "di"])
+  for person, _ in codes { _ = receive(person) }
+  codes
+}
+
+test "an objection takes back an acknowledgment, and everyone is told" {
+  with_server(() => {
+    _ = start_agreed_sale()
+    notice = "* objected 1 bea 1 1 Too dear."
+    expect send("bea", "OBJECT 1 Too dear.") == ["OK 1", notice]
+    for other in ["nora", "di", "dan", "dot"] { expect receive(other) == [notice] }
+    expect send("bea", "OBJECT 1") == ["ERR objected"]
+    expect plan() == ["read -", "done acme", "owes bea bea present hear - ack 1"]
+    expect send("nora", "CLOSE") == ["ERR unfinished"]
+  })
+}
+
+test "an objection holds up the closing, though its party has acknowledged through others" {
+  with_server(() => {
+    _ = start_agreed_sale()
+    expect reply_to("dan", "OBJECT 2 Too soon.") == ["OK 1"]
+    expect reply_to("nora", "CLOSE") == ["ERR objected"]
+  })
+}
+
+test "a bare objection works during a pause, and outlasts a restart and a cancellation" {
+  with_server(() => {
+    codes = start_agreed_sale()
+    for person in ["di", "dan"] { close(person) }
+    expect receive("bea").has("* paused for acme")
+    for clause in [1, 3] {
+      expect send("bea", "OBJECT {clause} Too dear.") == ["ERR paused"]
+    }
+
+    expect send("bea", "OBJECT 1") == ["OK 1", "* objected 1 bea 1 1"]
+
+    scenarios.kill()
+    start([])
+    _ = chair("afterward")
+    expect reply_to("afterward", "CLOSE") == ["ERR unfinished"]
+    order("afterward", "CANCEL")
+    expect send("bea again", "JOIN {codes["bea"]}\nOBJECT 2") == ["OK bea Sale", "ERR ended"]
+    expect send("afterward", "OBJECT 2") == ["ERR ended"]
+  })
+}
+
+test "an objection needs a caller, a clause, a proper reason and a reading that has started" {
+  with_server(() => {
+    _ = start_agreed_sale()
+    expect send("nora", "OBJECT 1") == ["ERR forbidden"]
+    expect send("bea", "OBJECT 3") == ["ERR no_clause"]
+    for rest in ["", "0", "501", "Too dear.", "1 Too\u{200b} dear.", "1 {"x".repeat(16_001)}"] {
+      expect send("bea", "OBJECT {rest}") == ["ERR bad"]
+    }
+
+    order("nora", "CLOSE")
+
+    _ = send("other", "NOTARY {nora_token}\nNEW Gift\nCHAIR 2\nPARTY al buyer self")
+    _ = send("al", "JOIN {reply_to("other", "INVITE al al self")[0].trim_prefix("OK ")}")
+    for rest in ["1", "1 Too dear."] { expect send("al", "OBJECT {rest}") == ["ERR not_started"] }
+    expect reply_to("other", "OBJECT 1") == ["ERR forbidden"]
+  })
+}
+
 // ## Who may do and know what
 
 const notary_commands: List<Text> = [

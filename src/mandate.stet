@@ -17,6 +17,10 @@ spec fn caller_asked_for(caller: Name, command: CallerCommand, event: Event) -> 
   match command {
     :acknowledge(number, version) => event == :acknowledged(caller, number, version)
     :ask(question) => event == :asked(caller, question)
+    :object(clause, reason) => event is :objected(_, who, which, _, why)
+      and who == caller
+      and which == clause
+      and why == reason
   }
 }
 

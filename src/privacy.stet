@@ -42,7 +42,8 @@ fn outcome_of_request(
   :replied([reply])
 }
 
-// The same for `ACK` and `ASK`, but with equal invitations, which count each caller's questions.
+// The same for `ACK`, `ASK` and `OBJECT`, but with equal invitations, which have each code's
+// quotas.
 pub fn secrets_change_no_reply_to_a_caller(
   edit one: State,
   edit other: State,

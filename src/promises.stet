@@ -111,6 +111,27 @@ pub spec fn has_same_seats_but_for_clause(
   }
 }
 
+pub spec fn has_no_acknowledgment(reading: Reading, person: Name, number: ClauseNumber) -> Bool {
+  every party: Name { acknowledgment(reading, party, person, number) is none }
+}
+
+// The number of a person's standing objection to a clause.
+pub spec fn objection_of(reading: Reading, person: Name, clause: ClauseNumber) -> ObjectionNumber? {
+  reading.objections.get(Objection { person, clause })
+}
+
+spec fn has_same_objections_except(
+  before: Reading,
+  after: Reading,
+  person: Name,
+  clause: ClauseNumber,
+) -> Bool {
+  every other: Objection {
+    other == Objection { person, clause }
+      or after.objections.get(other) == before.objections.get(other)
+  }
+}
+
 // The seat has an acknowledgment of the clause's current text.
 spec fn stands(deed: Deed, seat: Seat, number: ClauseNumber) -> Bool {
   deed.clauses.get(number) is some(clause) and seat.acknowledged.get(number) == clause.version

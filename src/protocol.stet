@@ -20,7 +20,10 @@ pub type Query = status | plan | show(ClauseNumber)
 // A command changes the reading.
 pub type Command = notary(NotaryCommand) | caller(CallerCommand)
 
-pub type CallerCommand = acknowledge(ClauseNumber, Version) | ask(NewProse)
+pub type CallerCommand =
+  | acknowledge(ClauseNumber, Version)
+  | ask(NewProse)
+  | object(clause: ClauseNumber, reason: NewProse?)
 
 pub type NotaryCommand =
   | party(name: Name, side: Side, rule: Rule)
@@ -64,6 +67,11 @@ pub fn parse_request(line: [u8]) -> Request {
       :command(:caller(:acknowledge(parse_clause_number(number), parse_number(version))))
     }
     ("ASK", question) => :command(:caller(:ask(parse_prose(question))))
+    ("OBJECT", arguments) => {
+      (number, rest) = split_word(arguments)
+      reason: NewProse? = if rest.is_empty() { none } else { parse_prose(rest) }
+      :command(:caller(:object(parse_clause_number(number), reason)))
+    }
     ("REVOKE", person) => :revoke(parse_name(person))
     (verb, arguments) => :command(:notary(parse_notary_command(verb, arguments)))
   }

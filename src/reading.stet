@@ -5,6 +5,7 @@ part promises
 import server/store
 import ./attendance_rule { Rule }
 import ./deed { ClauseNumber, Deed, References, Version }
+import ./objection { Objection, ObjectionNumber }
 import ./party { Party, Seat, Side }
 import ./refusal { Refusal }
 import ./words { Name, Title }
@@ -37,6 +38,10 @@ pub type Reading {
   pub readonly parties: Map<Name, Party> = Map(),
   pub readonly sides: Map<Name, Side> = Map(),  // for everyone who has ever had a seat
   pub readonly present: Map<Attendee, Presence> = Map(),
+  // Only those that stand. A reading is saved whole at each change, so the others, and all the
+  // reasons, are left to the record.
+  pub readonly objections: Map<Objection, ObjectionNumber> = Map(),
+  pub readonly objections_made: Int = 0,
 }
   // **Closing.** A reading only closes once it's open, and every party has acknowledged the current
   // text of every clause.
@@ -103,9 +108,11 @@ pub type Reading {
   claim every method { acknowledges_only_what_was_heard(old self, self) }
   claim every method except [read_out] { hears_nothing_new(old self, self) }
 
-  // **Acknowledgments are one's own, and they last.** Only these three methods touch a seat, and
+  // **Acknowledgments are one's own, and they last.** Only these four methods touch a seat, and
   // each says which. So a dropout, a join or a new clause neither adds one nor loses one.
-  claim every method except [appoint, dismiss, acknowledge] { has_same_seats(old self, self) }
+  claim every method except [appoint, dismiss, acknowledge, object] {
+    has_same_seats(old self, self)
+  }
 
   // Nobody has acknowledged a version that's still to come, so a new version starts with nothing.
   claim every _, party in @parties {
@@ -115,6 +122,16 @@ pub type Reading {
       }
     }
   }
+
+  // **A reading never closes while an objection stands.**
+  claim every method {
+    if @stage is :closed and (old self).stage is not :closed { @objections.is_empty() }
+  }
+
+  // Only these methods touch an objection, and each says which. So it outlasts an amendment, a
+  // dropout, a new role and a dismissal, and nobody inherits it.
+  claim every method except [object] { identical(@objections, old @objections) }
+  claim every method except [object] { @objections_made == old @objections_made }
 
 pub Reading is store.Row
 
@@ -329,11 +346,15 @@ pub fn Reading.start(edit self) {
 
 fn Reading.has_party_on(self, side: Side) -> Bool { @parties.any((_, party) => party.side == side) }
 
+fn Reading.check_open(self) {
+  @check_not_ended()
+  if @stage is :draft { fail Refusal.not_started }
+}
+
 pub fn Reading.check_in_session(self) {
   claim succeeds == is_in_session(self)
 
-  @check_not_ended()
-  if @stage is :draft { fail Refusal.not_started }
+  @check_open()
   if @is_paused() { fail Refusal.paused }
 }
 
@@ -428,10 +449,50 @@ pub fn Reading.heard_version(self, person: Name, number: ClauseNumber) -> Versio
   (try @present.get(:person(person))).heard.get(number)
 }
 
+// ## Objections
+
+// Takes back the person's acknowledgments of the clause, and returns the new objection's number.
+// This works during a pause, as closing does.
+pub fn Reading.object(edit self, person: Name, clause: ClauseNumber) -> ObjectionNumber {
+  claim succeeds
+    == (@stage is :open
+      and @deed.clauses.has(clause)
+      and objection_of(old self, person, clause) is none)
+  claim if succeeds {
+    result == old @objections_made + 1
+      and @objections_made == result
+      and objection_of(self, person, clause) == result
+  } else {
+    identical(self, old self)
+  }
+
+  claim has_same_objections_except(old self, self, person, clause)
+
+  // **It takes back that acknowledgment in all of their seats, and no other, theirs or anyone's.**
+  claim if succeeds { has_no_acknowledgment(self, person, clause) }
+  claim has_same_seats_except(old self, self, person)
+  claim has_same_seats_but_for_clause(old self, self, person, clause)
+
+  @check_open()
+  if not @deed.clauses.has(clause) { fail Refusal.no_clause }
+  objection = Objection { person, clause }
+  if @objections.has(objection) { fail Refusal.objected }
+
+  for _, edit party in @parties {
+    edit seat = party.seats.get(person) else continue
+    seat.acknowledged.swap_remove(clause)
+  }
+
+  @objections_made += 1
+  @objections[objection] = @objections_made
+  @objections_made
+}
+
 // ## Ending
 
 pub fn Reading.close(edit self) {
-  claim succeeds == (old @stage is :open and is_acknowledged_by_all(old self))
+  claim succeeds
+    == (old @stage is :open and is_acknowledged_by_all(old self) and (old @objections).is_empty())
   claim if succeeds { @stage is :closed and @present.is_empty() }
   claim identical(@parties, old @parties)
 
@@ -444,9 +505,9 @@ pub fn Reading.close(edit self) {
     }
   }
 
-  @check_not_ended()
-  if @stage is :draft { fail Refusal.not_started }
+  @check_open()
   if not @parties.all((_, party) => party.has_acknowledged(@deed)) { fail Refusal.unfinished }
+  if not @objections.is_empty() { fail Refusal.objected }
   @present.clear()
   @stage = :closed
 }

@@ -2,6 +2,7 @@
 // entries that are added while it attends, so what people were told is what's on record.
 import ./attendance_rule { Rule }
 import ./deed { ClauseNumber, Version }
+import ./objection { ObjectionNumber }
 import ./party { Side }
 import ./reading { Attendee }
 import ./wire
@@ -29,14 +30,22 @@ pub type Event =
   | acknowledged(person: Name, clause: ClauseNumber, version: Version)
   | asked(person: Name, question: Prose)
   | answered(Prose)
+  | objected(
+    number: ObjectionNumber,
+    person: Name,
+    clause: ClauseNumber,
+    version: Version,
+    reason: Prose?,
+  )
   | attested(party: Name, through: List<Text>)
   | closed
   | canceled
 
 // Whether this is something that's said or done in the reading itself, so that it has to wait
-// during a pause.
+// during a pause. A bare objection can't wait, since the reading can close then.
 pub fn Event.needs_everyone(self) -> Bool {
   self is :read_out(_, _, _, _) | :acknowledged(_, _, _) | :asked(_, _) | :answered(_)
+    or self is :objected(_, _, _, _, some(_))
 }
 
 pub data Entry { at: Moment, event: Event }
@@ -61,6 +70,8 @@ fn describe(event: Event) -> Text {
     :acknowledged(person, clause, version) => "acknowledged {person} {clause} {version}"
     :asked(person, question) => "asked {person} {question}"
     :answered(answer) => "answered {answer}"
+    :objected(number, person, clause, version, reason) =>
+      wire.with_reason("objected {number} {person} {clause} {version}", reason)
     :attested(party, through) => "attested {party} through {wire.word_list(through)}"
     :closed => "closed"
     :canceled => "canceled"

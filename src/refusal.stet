@@ -23,6 +23,7 @@ pub table Refusal | explanation: Str {
   stale           | "that isn't the clause's current version"
   unheard         | "that version hasn't been read to you on this connection"
   unfinished      | "a party has yet to acknowledge the whole deed"
+  objected        | "an objection still stands"
   ended           | "the reading has ended"
   not_ended       | "the reading hasn't ended, so use DISMISS"
   no_person       | "nobody with that name has a seat"

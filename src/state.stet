@@ -17,6 +17,7 @@ const max_readings_per_notary = 10_000
 // These keep one caller from filling the store through the record.
 const max_joins_per_code = 1_000
 const max_questions_per_code = 1_000
+const max_objections_per_code = 100
 
 // A notary's name and a number. Each numbers her readings from 1, so she can't name another's.
 pub type ReadingId = (Text, Int)
@@ -24,7 +25,13 @@ pub type ReadingId = (Text, Int)
 // A reading's id, and the entry's number in its record, which counts from 1.
 type EntryKey = (Text, Int, Int)
 
-pub data Invitation { reading: ReadingId, person: Name, joins: Int = 0, questions: Int = 0 }
+pub data Invitation {
+  reading: ReadingId,
+  person: Name,
+  joins: Int = 0,
+  questions: Int = 0,
+  objections: Int = 0,
+}
 
 data InvitationIndexes { holder: store.Index<(Text, Int, Text)> }
 
@@ -281,6 +288,16 @@ pub fn State.count_question(edit self, id: ReadingId, person: Name) {
   var invitation = @invitation(code)
   if invitation.questions >= max_questions_per_code { fail Refusal.full }
   invitation.questions += 1
+  @invitations.put(code, invitation)
+}
+
+pub fn State.count_objection(edit self, id: ReadingId, person: Name) {
+  claim every each: CodeHash { @holder_of(each) == (old self).holder_of(each) }
+
+  code = @code_of(id, person)
+  var invitation = @invitation(code)
+  if invitation.objections >= max_objections_per_code { fail Refusal.full }
+  invitation.objections += 1
   @invitations.put(code, invitation)
 }
 

@@ -28,6 +28,16 @@ test "a clause can't be relayed in a reading that isn't in session" {
   expect not is_allowed(state_with_sale(), state => state.record(sale, Moment.epoch(), event))
 }
 
+test "nor can anything about an objection, but for a bare one" {
+  (event, is_bare) = each(
+    (Event.objected(1, "bea", 1, 1, none), true),
+    (Event.objected(1, "bea", 1, 1, "Too dear."), false),
+  )
+
+  expect is_allowed(state_with_sale(), state => state.record(sale, Moment.epoch(), event))
+    == is_bare
+}
+
 test "the record of a reading that has ended is sealed" {
   var before = state_with_sale()
   before.update(sale, Moment.epoch(), (reading, events) => {
@@ -38,10 +48,12 @@ test "the record of a reading that has ended is sealed" {
   expect not is_allowed(before, state => state.record(sale, Moment.epoch(), :resumed))
 }
 
-test "a code has a quota of joins, and another of questions" {
+test "a code has separate quotas of objections, questions and joins" {
   var state = state_with_sale()
   code = invitations.hash("code")
   expect state.add_invitation(code, Invitation { reading: sale, person: "bea" })
+  for _ in 0..100 { state.count_objection(sale, "bea") }
+  expect state.count_objection(sale, "bea") fails :full
   for _ in 0..1_000 { state.count_question(sale, "bea") }
   expect state.count_question(sale, "bea") fails :full
   for _ in 0..1_000 { state.count_join(code) }

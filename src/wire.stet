@@ -2,7 +2,7 @@
 import server/listener { Connection }
 import ./deed { ClauseNumber }
 import ./refusal { Refusal }
-import ./words
+import ./words { Prose }
 
 pub const max_line_size = words.max_prose_size + 100
 
@@ -17,6 +17,10 @@ pub fn send_lines(edit connection: Connection, lines: [Text]) {
 
 pub fn send_refusal(edit connection: Connection, refusal: Refusal) {
   connection.send("ERR {refusal.name} {refusal.explanation}\n")
+}
+
+pub fn with_reason(line: Str, reason: Prose?) -> Text {
+  if reason is some(text) { "{line} {text}" } else { line }
 }
 
 // A list is one word, such as "1,2,5", or "-" if it's empty.
