@@ -1,7 +1,7 @@
 // What it takes for some new entries in the record to be a true account of a change to a reading.
 // `State.save` accepts no others, and that's proved of every command. None of this runs.
 import ./deed { ClauseNumber, Version }
-import ./objection { Objection }
+import ./objection { Objection, ObjectionNumber }
 import ./reading { Reading, acknowledgment, has_heard, is_in_session, objection_of, seat_of }
 import ./record { Event }
 import ./words { Name }
@@ -33,6 +33,7 @@ pub spec fn has_happened(event: Event, before: Reading, after: Reading) -> Bool 
       and after.objections_made == number
       and objection_of(after, person, clause) == number
       and reading.has_no_acknowledgment(after, person, clause)
+    :withdrawn(number) => is_in_session(before) and ends_objection(before, after, number)
     :attested(name, through) =>
       after.stage is :closed and reading.are_acknowledgers(after, name, through)
     :closed => before.stage is :open
@@ -53,6 +54,12 @@ pub spec fn has_happened(event: Event, before: Reading, after: Reading) -> Bool 
         voided.has(each) == (after.deed.clauses.get(each)?.version != clause.version)
       }
     :created(_, _) | :paused(_) | :resumed => false  // State adds these itself.
+  }
+}
+
+spec fn ends_objection(before: Reading, after: Reading, number: ObjectionNumber) -> Bool {
+  any objection, each in before.objections {
+    each == number and not after.objections.has(objection)
   }
 }
 
@@ -79,6 +86,7 @@ spec fn leaves_nothing_out(before: Reading, after: Reading, events: [Event]) -> 
     and lists_acknowledgments(before, after, events)
     and explains_lost_acknowledgments(before, after, events)
     and lists_objections(before, after, events)
+    and explains_ended_objections(before, after, events)
     and lists_attendance(before, after, events)
     and lists_the_closing(before, after, events)
     and lists_the_notarys_work(before, after, events)
@@ -146,6 +154,19 @@ spec fn lists_objections(before: Reading, after: Reading, events: [Event]) -> Bo
         and objection == Objection { person, clause }
     }
   }
+}
+
+// **An objection only ends by its objector's own acknowledgment of that clause, on record.**
+spec fn explains_ended_objections(before: Reading, after: Reading, events: [Event]) -> Bool {
+  every objection, number in before.objections {
+    after.objections.get(objection) == number
+      or (events.has(:withdrawn(number)) and lists_acknowledgment_by(objection, after, events))
+  }
+}
+
+spec fn lists_acknowledgment_by(objection: Objection, after: Reading, events: [Event]) -> Bool {
+  after.deed.clauses.get(objection.clause) is some(clause)
+    and events.has(:acknowledged(objection.person, objection.clause, clause.version))
 }
 
 // The end of a reading takes everyone out, with no entry for each.

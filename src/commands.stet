@@ -5,6 +5,7 @@ import ./attendance { Session }
 import ./deed { ClauseNumber, Version }
 import ./invitations { CodeHash }
 import ./mandate
+import ./objection { Objection }
 import ./protocol { CallerCommand, Command, NotaryCommand }
 import ./reading { Reading, seat_of }
 import ./record { Event }
@@ -188,8 +189,10 @@ fn acknowledge(
   claim identical(reading.deed, old reading.deed)
 
   spec before = reading
+  objection = reading.objections.get(Objection { person, clause: number })
   if not reading.acknowledge(person, number, version) { return [] }
-  events: List<Event> = [:acknowledged(person, number, version)]
+  var events: List<Event> = [:acknowledged(person, number, version)]
+  if objection is some(withdrawn) { events.push(:withdrawn(withdrawn)) }
   prove every name: Name { account.supersedes(events[0], name, person, number) }
   prove every name, party in reading.parties {
     every who, seat in party.seats { identical(seat_of(reading, name, who), some(seat)) }

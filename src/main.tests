@@ -899,7 +899,7 @@ fn start_agreed_sale() -> Map<Text, Text> {
   codes
 }
 
-test "an objection takes back an acknowledgment, and everyone is told" {
+test "an objection takes back an acknowledgment, until that's given again" {
   with_server(() => {
     _ = start_agreed_sale()
     notice = "* objected 1 bea 1 1 Too dear."
@@ -908,6 +908,9 @@ test "an objection takes back an acknowledgment, and everyone is told" {
     expect send("bea", "OBJECT 1") == ["ERR objected"]
     expect plan() == ["read -", "done acme", "owes bea bea present hear - ack 1"]
     expect send("nora", "CLOSE") == ["ERR unfinished"]
+
+    expect send("bea", "ACK 1 1") == ["OK", "* acknowledged bea 1 1", "* withdrawn 1"]
+    order("nora", "CLOSE")
   })
 }
 
@@ -955,6 +958,37 @@ test "an objection needs a caller, a clause, a proper reason and a reading that 
     _ = send("al", "JOIN {reply_to("other", "INVITE al al self")[0].trim_prefix("OK ")}")
     for rest in ["1", "1 Too dear."] { expect send("al", "OBJECT {rest}") == ["ERR not_started"] }
     expect reply_to("other", "OBJECT 1") == ["ERR forbidden"]
+  })
+}
+
+test "an objection outlasts an amendment, until its objector acknowledges the new version" {
+  with_server(() => {
+    _ = start_agreed_sale()
+    expect reply_to("dan", "OBJECT 1") == ["OK 1"]
+    order("nora", "AMEND 1 The price is 90.")
+    go_through([(1, 2), (2, 2)], ["di", "bea"])
+    order("dan", "ACK 2 2")
+    expect reply_to("nora", "CLOSE") == ["ERR objected"]
+    expect reply_to("dan", "ACK 1 1") == ["ERR stale"]
+    order("dan", "ACK 1 2")
+    expect send("nora", "CLOSE").has("* attested acme through dan,di")
+  })
+}
+
+test "a code is good for 100 objections, and one more takes nothing back" {
+  with_server(() => {
+    _ = start_agreed_sale()
+    for number in 1..=100 {
+      expect reply_to("bea", "OBJECT 1") == ["OK {number}"]
+      expect reply_to("bea", "OBJECT 1") == ["ERR objected"]
+      order("bea", "ACK 1 1")
+    }
+
+    expect send("bea", "OBJECT 3") == ["ERR no_clause"]
+    expect send("bea", "OBJECT 1") == ["ERR full"]
+    expect plan() == ["read -", "done acme", "done bea"]
+    order("bea", "ASK Why?")
+    expect reply_to("di", "OBJECT 1") == ["OK 101"]
   })
 }
 

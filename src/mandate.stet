@@ -12,10 +12,11 @@ pub spec fn covers(sender: Attendee, command: Command, event: Event) -> Bool {
   }
 }
 
-// A caller speaks only for themselves.
+// A caller speaks only for themselves. account.stet says whose objection an `ACK` may end.
 spec fn caller_asked_for(caller: Name, command: CallerCommand, event: Event) -> Bool {
   match command {
-    :acknowledge(number, version) => event == :acknowledged(caller, number, version)
+    :acknowledge(number, version) =>
+      event == :acknowledged(caller, number, version) or event is :withdrawn(_)
     :ask(question) => event == :asked(caller, question)
     :object(clause, reason) => event is :objected(_, who, which, _, why)
       and who == caller

@@ -130,7 +130,7 @@ pub type Reading {
 
   // Only these methods touch an objection, and each says which. So it outlasts an amendment, a
   // dropout, a new role and a dismissal, and nobody inherits it.
-  claim every method except [object] { identical(@objections, old @objections) }
+  claim every method except [object, acknowledge] { identical(@objections, old @objections) }
   claim every method except [object] { @objections_made == old @objections_made }
 
 pub Reading is store.Row
@@ -396,8 +396,8 @@ pub fn Reading.read_out(edit self, number: ClauseNumber) -> Version {
   version
 }
 
-// Acknowledges a clause for each party that the person sits for. Returns false if that was all done
-// already.
+// Acknowledges a clause for each party that the person sits for, and withdraws any objection of
+// theirs to it. Returns false if that was all done already.
 pub fn Reading.acknowledge(
   edit self,
   person: Name,
@@ -420,6 +420,10 @@ pub fn Reading.acknowledge(
   claim has_same_seats_except(old self, self, person)
   claim has_same_seats_but_for_clause(old self, self, person, number)
 
+  // It ends their own objection to that clause, and no other.
+  claim if succeeds { objection_of(self, person, number) is none }
+  claim has_same_objections_except(old self, self, person, number)
+
   @check_in_session()
   current = @deed.version_of(number) else fail Refusal.no_clause
   if version != current { fail Refusal.stale }
@@ -429,7 +433,8 @@ pub fn Reading.acknowledge(
     party.seats.get(person) is some(seat) and seat.acknowledged.get(number) != version
   })
 
-  if not is_news { return false }
+  withdrawn = @objections.swap_remove(Objection { person, clause: number })
+  if not is_news and withdrawn is none { return false }
 
   for _, edit party in @parties {
     invariant every name, done in @parties {

@@ -37,6 +37,7 @@ pub type Event =
     version: Version,
     reason: Prose?,
   )
+  | withdrawn(ObjectionNumber)
   | attested(party: Name, through: List<Text>)
   | closed
   | canceled
@@ -45,7 +46,7 @@ pub type Event =
 // during a pause. A bare objection can't wait, since the reading can close then.
 pub fn Event.needs_everyone(self) -> Bool {
   self is :read_out(_, _, _, _) | :acknowledged(_, _, _) | :asked(_, _) | :answered(_)
-    or self is :objected(_, _, _, _, some(_))
+    or self is :objected(_, _, _, _, some(_)) | :withdrawn(_)
 }
 
 pub data Entry { at: Moment, event: Event }
@@ -72,6 +73,7 @@ fn describe(event: Event) -> Text {
     :answered(answer) => "answered {answer}"
     :objected(number, person, clause, version, reason) =>
       wire.with_reason("objected {number} {person} {clause} {version}", reason)
+    :withdrawn(number) => "withdrawn {number}"
     :attested(party, through) => "attested {party} through {wire.word_list(through)}"
     :closed => "closed"
     :canceled => "canceled"

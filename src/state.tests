@@ -32,6 +32,7 @@ test "nor can anything about an objection, but for a bare one" {
   (event, is_bare) = each(
     (Event.objected(1, "bea", 1, 1, none), true),
     (Event.objected(1, "bea", 1, 1, "Too dear."), false),
+    (Event.withdrawn(1), false),
   )
 
   expect is_allowed(state_with_sale(), state => state.record(sale, Moment.epoch(), event))
