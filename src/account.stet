@@ -34,6 +34,8 @@ pub spec fn has_happened(event: Event, before: Reading, after: Reading) -> Bool 
       and objection_of(after, person, clause) == number
       and reading.has_no_acknowledgment(after, person, clause)
     :withdrawn(number) => is_in_session(before) and ends_objection(before, after, number)
+    :overruled(number, _) =>
+      reading.can_be_overruled(before, number) and ends_objection(before, after, number)
     :attested(name, through) =>
       after.stage is :closed and reading.are_acknowledgers(after, name, through)
     :closed => before.stage is :open
@@ -156,11 +158,13 @@ spec fn lists_objections(before: Reading, after: Reading, events: [Event]) -> Bo
   }
 }
 
-// **An objection only ends by its objector's own acknowledgment of that clause, on record.**
+// **An objection only ends by its objector's own acknowledgment of that clause, or by a ruling, and
+// either is on record.**
 spec fn explains_ended_objections(before: Reading, after: Reading, events: [Event]) -> Bool {
   every objection, number in before.objections {
     after.objections.get(objection) == number
       or (events.has(:withdrawn(number)) and lists_acknowledgment_by(objection, after, events))
+      or any event in events { event is :overruled(ruled, _) and ruled == number }
   }
 }
 

@@ -5,7 +5,7 @@ import ./attendance { Session }
 import ./deed { ClauseNumber, Version }
 import ./invitations { CodeHash }
 import ./mandate
-import ./objection { Objection }
+import ./objection { Objection, ObjectionNumber }
 import ./protocol { CallerCommand, Command, NotaryCommand }
 import ./reading { Reading, seat_of }
 import ./record { Event }
@@ -167,6 +167,10 @@ fn run_for_notary(
       events.push(:answered(answer))
       "OK"
     })
+    :overrule(number, ruling) => state.update(id, now, (reading, events) => {
+      events = overrule(edit reading, number, ruling)
+      "OK"
+    })
     :close => state.update(id, now, (reading, events) => {
       events = close(edit reading)
       "OK"
@@ -217,6 +221,14 @@ fn object(
   if reason is not none { reading.check_in_session() }
   number = reading.object(person, clause)
   [:objected(number, person, clause, reading.deed.clauses[clause].version, reason)]
+}
+
+fn overrule(edit reading: Reading, number: ObjectionNumber, ruling: Prose) -> List<Event> {
+  claim if succeeds { account.is_true(old reading, reading, result) }
+  claim identical(reading.deed, old reading.deed)
+
+  reading.overrule(number)
+  [:overruled(number, ruling)]
 }
 
 fn close(edit reading: Reading) -> List<Event> {

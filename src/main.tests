@@ -916,9 +916,19 @@ test "an objection takes back an acknowledgment, until that's given again" {
 
 test "an objection holds up the closing, though its party has acknowledged through others" {
   with_server(() => {
-    _ = start_agreed_sale()
+    codes = start_agreed_sale()
     expect reply_to("dan", "OBJECT 2 Too soon.") == ["OK 1"]
     expect reply_to("nora", "CLOSE") == ["ERR objected"]
+
+    close("dan")
+    _ = receive("nora")
+    expect send("nora", "OVERRULE 1 Di decides.") == ["ERR absent"]
+
+    join(codes, ["dan"])
+    expect send("dan", "ACK 2 1") == ["ERR unheard"]
+    order("nora", "OVERRULE 1 Di decides.")
+    expect receive("dan") == ["* overruled 1 Di decides."]
+    expect send("nora", "CLOSE").has("* attested acme through di")
   })
 }
 
@@ -932,6 +942,9 @@ test "a bare objection works during a pause, and outlasts a restart and a cancel
     }
 
     expect send("bea", "OBJECT 1") == ["OK 1", "* objected 1 bea 1 1"]
+    for number in [1, 2] {
+      expect reply_to("nora", "OVERRULE {number} No.") == ["ERR paused"]
+    }
 
     scenarios.kill()
     start([])
@@ -940,13 +953,22 @@ test "a bare objection works during a pause, and outlasts a restart and a cancel
     order("afterward", "CANCEL")
     expect send("bea again", "JOIN {codes["bea"]}\nOBJECT 2") == ["OK bea Sale", "ERR ended"]
     expect send("afterward", "OBJECT 2") == ["ERR ended"]
+    for sender in ["afterward", "bea again"] {
+      expect send(sender, "OVERRULE 1 No.") == ["ERR ended"]
+    }
   })
 }
 
-test "an objection needs a caller, a clause, a proper reason and a reading that has started" {
+test "an objection or a ruling needs the right sender, proper arguments and a reading under way" {
   with_server(() => {
     _ = start_agreed_sale()
     expect send("nora", "OBJECT 1") == ["ERR forbidden"]
+    expect send("di", "OVERRULE 1 No.") == ["ERR forbidden"]
+    expect send("nora", "OVERRULE 1") == ["ERR bad"]
+    for number in [0, 1, 501] {
+      expect send("nora", "OVERRULE {number} No.") == ["ERR no_objection"]
+    }
+
     expect send("bea", "OBJECT 3") == ["ERR no_clause"]
     for rest in ["", "0", "501", "Too dear.", "1 Too\u{200b} dear.", "1 {"x".repeat(16_001)}"] {
       expect send("bea", "OBJECT {rest}") == ["ERR bad"]
@@ -958,6 +980,7 @@ test "an objection needs a caller, a clause, a proper reason and a reading that 
     _ = send("al", "JOIN {reply_to("other", "INVITE al al self")[0].trim_prefix("OK ")}")
     for rest in ["1", "1 Too dear."] { expect send("al", "OBJECT {rest}") == ["ERR not_started"] }
     expect reply_to("other", "OBJECT 1") == ["ERR forbidden"]
+    expect send("other", "OVERRULE 1 No.") == ["ERR not_started"]
   })
 }
 
@@ -972,6 +995,46 @@ test "an objection outlasts an amendment, until its objector acknowledges the ne
     expect reply_to("dan", "ACK 1 1") == ["ERR stale"]
     order("dan", "ACK 1 2")
     expect send("nora", "CLOSE").has("* attested acme through dan,di")
+  })
+}
+
+test "a ruling ends an objection once, and gives no acknowledgment back" {
+  with_server(() => {
+    _ = start_agreed_sale()
+    expect reply_to("bea", "OBJECT 1") == ["OK 1"]
+    _ = receive("nora")
+    expect send("nora", "OVERRULE 1 It was agreed.") == ["OK", "* overruled 1 It was agreed."]
+    expect send("nora", "OVERRULE 1 It was agreed.") == ["ERR no_objection"]
+    expect send("nora", "CLOSE") == ["ERR unfinished"]
+    expect reply_to("bea", "OBJECT 1") == ["OK 2"]
+  })
+}
+
+test "an objection outlasts a substitution, and the substitute can't withdraw it" {
+  with_server(() => {
+    var codes = start_agreed_sale()
+    expect reply_to("di", "OBJECT 1") == ["OK 1"]
+    go_through([(1, 1), (2, 1)], ["dan", "dot"])
+    codes["eve"] = code_from("SUBSTITUTE di eve")
+    join(codes, ["eve"])
+    go_through([(1, 1)], ["eve"])
+    expect send("nora", "CLOSE") == ["ERR objected"]
+    order("nora", "OVERRULE 1 Her mandate has ended.")
+    expect send("nora", "CLOSE").has("* attested acme through dan,dot")
+  })
+}
+
+test "an objector who is invited again has to hear a ruling, and can withdraw" {
+  with_server(() => {
+    _ = start_agreed_sale()
+    expect reply_to("dan", "OBJECT 1") == ["OK 1"]
+    order("nora", "DISMISS dan")
+    code = code_from("INVITE dan acme director")
+    expect send("nora", "OVERRULE 1 No.") == ["ERR absent"]
+    _ = send("dan again", "JOIN {code}")
+    order("nora", "READ 1")
+    expect send("dan again", "ACK 1 1").has("* withdrawn 1")
+    order("nora", "CLOSE")
   })
 }
 
@@ -1004,6 +1067,7 @@ const notary_commands: List<Text> = [
   "START",
   "READ 1",
   "ANSWER Yes.",
+  "OVERRULE 1 No.",
   "SHOW 1",
   "CLOSE",
   "CANCEL",

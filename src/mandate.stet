@@ -38,6 +38,7 @@ spec fn notary_asked_for(command: NotaryCommand, event: Event) -> Bool {
     :start => event is :started
     :read_out(number) => event is :read_out(clause, _, _, _) and clause == number
     :answer(answer) => event == :answered(answer)
+    :overrule(number, ruling) => event == :overruled(number, ruling)
     :close => event is :attested(_, _) | :closed
     :cancel => event is :canceled
   }

@@ -132,6 +132,24 @@ spec fn has_same_objections_except(
   }
 }
 
+spec fn numbers_objections_apart(reading: Reading) -> Bool {
+  every objection, number in reading.objections {
+    number <= reading.objections_made
+      and every other, each in reading.objections { each != number or other == objection }
+  }
+}
+
+// An objection stands with that number, and its objector is present or has no seat.
+pub spec fn can_be_overruled(reading: Reading, number: ObjectionNumber) -> Bool {
+  is_in_session(reading)
+    and (any _, each in reading.objections { each == number })
+    and every objection, each in reading.objections {
+      if each == number and is_invited(reading, :person(objection.person)) {
+        reading.present.has(:person(objection.person))
+      }
+    }
+}
+
 // The seat has an acknowledgment of the clause's current text.
 spec fn stands(deed: Deed, seat: Seat, number: ClauseNumber) -> Bool {
   deed.clauses.get(number) is some(clause) and seat.acknowledged.get(number) == clause.version

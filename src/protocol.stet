@@ -1,6 +1,7 @@
 // Parses a line from a client. README.md lists the commands.
 import ./attendance_rule { Rule }
 import ./deed { ClauseNumber, ClauseText, Version }
+import ./objection { ObjectionNumber }
 import ./party { Side }
 import ./refusal { Refusal }
 import ./words { Name, NewProse, NewTitle }
@@ -35,6 +36,7 @@ pub type NotaryCommand =
   | start
   | read_out(ClauseNumber)
   | answer(NewProse)
+  | overrule(number: ObjectionNumber, ruling: NewProse)
   | close
   | cancel
 
@@ -100,6 +102,10 @@ fn parse_notary_command(verb: Str, arguments: Str) -> NotaryCommand {
     ("START", "") => :start
     ("READ", number) => :read_out(parse_clause_number(number))
     ("ANSWER", answer) => :answer(parse_prose(answer))
+    ("OVERRULE", _) => {
+      (number, ruling) = split_word(arguments)
+      :overrule(parse_number(number), parse_prose(ruling))
+    }
     ("CLOSE", "") => :close
     ("CANCEL", "") => :cancel
     else => fail Refusal.unknown

@@ -54,7 +54,9 @@ fn is_clause_and_digit(stretch: [Char]) -> Bool {
 fn expect_refused_only_if_unclear(text: Str) {
   refusal: Refusal? = if is_unclear(text) { :unclear } else { none }
   for verb in ["CLAUSE 1", "AMEND 1"] { expect refusal_of("{verb} {text}") == refusal }
-  for verb in ["ASK", "ANSWER"] { expect refusal_of("{verb} {text}") is none }
+  for verb in ["ASK", "ANSWER", "OBJECT 1", "OVERRULE 1"] {
+    expect refusal_of("{verb} {text}") is none
+  }
 }
 
 test "of all short texts, just those with an unclear reference are refused" {
@@ -122,7 +124,7 @@ test "of all characters, just the hidden and the unsafe ones are refused" {
 }
 
 test "a hidden character is refused anywhere in any kind of text, and its neighbors aren't" {
-  verb = each("NEW", "CLAUSE 1", "AMEND 1", "ASK", "ANSWER")
+  verb = each("NEW", "CLAUSE 1", "AMEND 1", "ASK", "ANSWER", "OBJECT 1", "OVERRULE 1")
   (before, after) = each(("", "é"), ("é", "é"), ("é", ""))
   for (first, last) in hidden_ranges {
     for point in first - 2..=last + 2 {

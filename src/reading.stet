@@ -130,8 +130,15 @@ pub type Reading {
 
   // Only these methods touch an objection, and each says which. So it outlasts an amendment, a
   // dropout, a new role and a dismissal, and nobody inherits it.
-  claim every method except [object, acknowledge] { identical(@objections, old @objections) }
+  claim every method except [object, acknowledge, overrule] {
+    identical(@objections, old @objections)
+  }
   claim every method except [object] { @objections_made == old @objections_made }
+
+  // No two objections get one number, so a ruling ends just one.
+  claim every method {
+    if numbers_objections_apart(old self) { numbers_objections_apart(self) }
+  }
 
 pub Reading is store.Row
 
@@ -492,6 +499,29 @@ pub fn Reading.object(edit self, person: Name, clause: ClauseNumber) -> Objectio
   @objections[objection] = @objections_made
   @objections_made
 }
+
+// This gives back no acknowledgment.
+pub fn Reading.overrule(edit self, number: ObjectionNumber) {
+  claim succeeds == can_be_overruled(old self, number)
+  claim every objection: Objection {
+    if succeeds and (old @objections).get(objection) == number {
+      not @objections.has(objection)
+    } else {
+      @objections.get(objection) == (old @objections).get(objection)
+    }
+  }
+
+  @check_in_session()
+  if not @objections.any((_, each) => each == number) { fail Refusal.no_objection }
+  if @objections.any((objection, each) => each == number and @is_absent(objection.person)) {
+    fail Refusal.absent
+  }
+
+  @objections.retain((_, each) => each != number)
+}
+
+// Someone who has no seat isn't expected.
+fn Reading.is_absent(self, person: Name) -> Bool { @has_seat(person) and not @is_present(person) }
 
 // ## Ending
 

@@ -38,6 +38,7 @@ pub type Event =
     reason: Prose?,
   )
   | withdrawn(ObjectionNumber)
+  | overruled(number: ObjectionNumber, ruling: Prose)
   | attested(party: Name, through: List<Text>)
   | closed
   | canceled
@@ -46,7 +47,7 @@ pub type Event =
 // during a pause. A bare objection can't wait, since the reading can close then.
 pub fn Event.needs_everyone(self) -> Bool {
   self is :read_out(_, _, _, _) | :acknowledged(_, _, _) | :asked(_, _) | :answered(_)
-    or self is :objected(_, _, _, _, some(_)) | :withdrawn(_)
+    or self is :objected(_, _, _, _, some(_)) | :withdrawn(_) | :overruled(_, _)
 }
 
 pub data Entry { at: Moment, event: Event }
@@ -74,6 +75,7 @@ fn describe(event: Event) -> Text {
     :objected(number, person, clause, version, reason) =>
       wire.with_reason("objected {number} {person} {clause} {version}", reason)
     :withdrawn(number) => "withdrawn {number}"
+    :overruled(number, ruling) => "overruled {number} {ruling}"
     :attested(party, through) => "attested {party} through {wire.word_list(through)}"
     :closed => "closed"
     :canceled => "canceled"

@@ -24,6 +24,8 @@ pub table Refusal | explanation: Str {
   unheard         | "that version hasn't been read to you on this connection"
   unfinished      | "a party has yet to acknowledge the whole deed"
   objected        | "an objection still stands"
+  no_objection    | "no objection stands with that number"
+  absent          | "the objector has to be present to hear the ruling"
   ended           | "the reading has ended"
   not_ended       | "the reading hasn't ended, so use DISMISS"
   no_person       | "nobody with that name has a seat"

@@ -33,6 +33,7 @@ test "nor can anything about an objection, but for a bare one" {
     (Event.objected(1, "bea", 1, 1, none), true),
     (Event.objected(1, "bea", 1, 1, "Too dear."), false),
     (Event.withdrawn(1), false),
+    (Event.overruled(1, "No."), false),
   )
 
   expect is_allowed(state_with_sale(), state => state.record(sale, Moment.epoch(), event))

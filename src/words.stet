@@ -19,8 +19,8 @@ fn is_name(text: Str) -> Bool {
     and not reserved_words.has(text)
 }
 
-// Prose is a clause, a question or an answer. It's relayed to other people's screens, so it has no
-// character that could start a line of its own or reorder the words.
+// Prose is a clause, a question, an answer, a reason or a ruling. It's relayed to other people's
+// screens, so it has no character that could start a line of its own or reorder the words.
 pub type Prose = Text where is_prose(it)
 pub type Title = Text where is_prose(it) and it.size <= max_title_size
 
