@@ -906,7 +906,12 @@ test "an objection takes back an acknowledgment, until that's given again" {
     expect send("bea", "OBJECT 1 Too dear.") == ["OK 1", notice]
     for other in ["nora", "di", "dan", "dot"] { expect receive(other) == [notice] }
     expect send("bea", "OBJECT 1") == ["ERR objected"]
-    expect plan() == ["read -", "done acme", "owes bea bea present hear - ack 1"]
+    expect plan() == [
+      "read -",
+      "done acme",
+      "owes bea bea present hear - ack 1",
+      "objection 1 bea present clause 1",
+    ]
     expect send("nora", "CLOSE") == ["ERR unfinished"]
 
     expect send("bea", "ACK 1 1") == ["OK", "* acknowledged bea 1 1", "* withdrawn 1"]
@@ -922,6 +927,7 @@ test "an objection holds up the closing, though its party has acknowledged throu
 
     close("dan")
     _ = receive("nora")
+    expect plan() == ["read -", "done acme", "done bea", "objection 1 dan absent clause 2"]
     expect send("nora", "OVERRULE 1 Di decides.") == ["ERR absent"]
 
     join(codes, ["dan"])
@@ -1018,6 +1024,7 @@ test "an objection outlasts a substitution, and the substitute can't withdraw it
     codes["eve"] = code_from("SUBSTITUTE di eve")
     join(codes, ["eve"])
     go_through([(1, 1)], ["eve"])
+    expect plan().last() == "objection 1 di dismissed clause 1"
     expect send("nora", "CLOSE") == ["ERR objected"]
     order("nora", "OVERRULE 1 Her mandate has ended.")
     expect send("nora", "CLOSE").has("* attested acme through dan,dot")
@@ -1035,6 +1042,19 @@ test "an objector who is invited again has to hear a ruling, and can withdraw" {
     order("nora", "READ 1")
     expect send("dan again", "ACK 1 1").has("* withdrawn 1")
     order("nora", "CLOSE")
+  })
+}
+
+test "the plan lists objections by number, after earlier ones have ended" {
+  with_server(() => {
+    _ = start_agreed_sale()
+    for person in ["dot", "dan"] { _ = send(person, "OBJECT 2\nOBJECT 1") }
+    order("dot", "ACK 2 1")
+    expect plan()[3..] == [
+      "objection 2 dot present clause 1",
+      "objection 3 dan present clause 2",
+      "objection 4 dan present clause 1",
+    ]
   })
 }
 

@@ -2,6 +2,7 @@
 import ./attendance_rule
 import ./deed { ClauseNumber }
 import ./attendance { Session }
+import ./objection { Objection }
 import ./protocol { Query }
 import ./refusal { Refusal }
 import ./reading { Reading }
@@ -60,7 +61,8 @@ fn status(reading: Reading) -> List<Text> {
   lines
 }
 
-// The clauses that the notary has to read, and then what each party still owes.
+// The clauses that the notary has to read, what each party still owes, and the objections that
+// stand.
 fn plan(reading: Reading) -> List<Text> {
   var to_read = Set<ClauseNumber>(), lines = List<Text>()
   for name, party in reading.parties {
@@ -80,7 +82,20 @@ fn plan(reading: Reading) -> List<Text> {
   }
 
   lines.insert(0, "read {wire.number_list(to_read.keys())}")
-  lines
+  lines + standing_objections(reading)
+}
+
+fn standing_objections(reading: Reading) -> List<Text> {
+  reading.objections.entry_list().sorted_by(it => it.value).map(standing => {
+    Objection { person, clause } = standing.key
+    whereabouts = if reading.has_seat(person) {
+      presence(reading.is_present(person))
+    } else {
+      "dismissed"
+    }
+
+    "objection {standing.value} {person} {whereabouts} clause {clause}"
+  })
 }
 
 fn presence(is_present: Bool) -> Str {
