@@ -40,6 +40,7 @@ claim never uses state.State.record except [state.State.save, state.State.add_re
 // Nothing else looks at the text of a clause, or at an entry.
 claim never uses state.State.text except [reports.answer, state.State.read_out]
 claim never uses state.State.entry except [relay.serve, dropouts.time_for_record]
+claim never uses state.State.entries_about except [relay.send_objections]
 
 // An entry's time is only used to date a dropout, by a function that returns nothing.
 claim never uses dropouts.time_for_record except [dropouts.apply]
@@ -47,6 +48,7 @@ claim never uses dropouts.time_for_record except [dropouts.apply]
 // Nothing else counts a record's entries.
 claim never uses state.State.record_size except [
   relay.send_record,
+  relay.send_objections,
   attendance.arrive,
   state.State.record,
   dropouts.time_for_record,

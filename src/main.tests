@@ -916,6 +916,7 @@ test "an objection takes back an acknowledgment, until that's given again" {
 
     expect send("bea", "ACK 1 1") == ["OK", "* acknowledged bea 1 1", "* withdrawn 1"]
     order("nora", "CLOSE")
+    expect reply_to("dot", "OBJECTIONS") == ["OK 1", "1 bea 1 1 withdrawn Too dear."]
   })
 }
 
@@ -957,6 +958,7 @@ test "a bare objection works during a pause, and outlasts a restart and a cancel
     _ = chair("afterward")
     expect reply_to("afterward", "CLOSE") == ["ERR unfinished"]
     order("afterward", "CANCEL")
+    expect send("afterward", "OBJECTIONS") == ["OK 1", "1 bea 1 1 standing"]
     expect send("bea again", "JOIN {codes["bea"]}\nOBJECT 2") == ["OK bea Sale", "ERR ended"]
     expect send("afterward", "OBJECT 2") == ["ERR ended"]
     for sender in ["afterward", "bea again"] {
@@ -987,6 +989,7 @@ test "an objection or a ruling needs the right sender, proper arguments and a re
     for rest in ["1", "1 Too dear."] { expect send("al", "OBJECT {rest}") == ["ERR not_started"] }
     expect reply_to("other", "OBJECT 1") == ["ERR forbidden"]
     expect send("other", "OVERRULE 1 No.") == ["ERR not_started"]
+    expect send("al", "OBJECTIONS") == ["OK 0"]
   })
 }
 
@@ -1000,6 +1003,7 @@ test "an objection outlasts an amendment, until its objector acknowledges the ne
     expect reply_to("nora", "CLOSE") == ["ERR objected"]
     expect reply_to("dan", "ACK 1 1") == ["ERR stale"]
     order("dan", "ACK 1 2")
+    expect send("dan", "OBJECTIONS") == ["OK 1", "1 dan 1 1 withdrawn"]
     expect send("nora", "CLOSE").has("* attested acme through dan,di")
   })
 }
@@ -1013,6 +1017,7 @@ test "a ruling ends an objection once, and gives no acknowledgment back" {
     expect send("nora", "OVERRULE 1 It was agreed.") == ["ERR no_objection"]
     expect send("nora", "CLOSE") == ["ERR unfinished"]
     expect reply_to("bea", "OBJECT 1") == ["OK 2"]
+    expect send("bea", "OBJECTIONS") == ["OK 2", "1 bea 1 1 overruled", "2 bea 1 1 standing"]
   })
 }
 
@@ -1072,6 +1077,25 @@ test "a code is good for 100 objections, and one more takes nothing back" {
     expect plan() == ["read -", "done acme", "done bea"]
     order("bea", "ASK Why?")
     expect reply_to("di", "OBJECT 1") == ["OK 101"]
+  })
+}
+
+test "a list of objections doesn't change while a slow client takes it" {
+  with_server(() => {
+    _ = start_agreed_sale()
+
+    // The list is more than a socket and its buffer hold.
+    reason = "x".repeat(16_000)
+    for number in 1..=12 {
+      expect reply_to("bea", "OBJECT 1 {reason}\nACK 1 1") == ["OK {number}", "OK"]
+      _ = receive("nora")
+    }
+
+    expect reply_to("bea", "OBJECT 2") == ["OK 13"]
+    _ = write_bytes("bea", "OBJECTIONS\n", 0s)
+    wait(100ms)
+    order("nora", "OVERRULE 13 No.")
+    expect receive("bea").last_items(2) == ["13 bea 2 1 standing", "* overruled 13 No."]
   })
 }
 
@@ -1150,7 +1174,7 @@ fn transcript(connection: Str, requests: [Text]) -> List<Text> {
 
 const caller_requests: List<Text> = [
   "STATUS", "PLAN", "SHOW 1", "SHOW 2", "SHOW 3", "SHOW 4", "ACK 1 1", "ACK 3 2", "ACK 4 1",
-  "ASK Why?", "LIST", "CHAIR 1", "RECORD",
+  "ASK Why?", "OBJECT 1 Why?", "OBJECT 3", "OBJECTIONS", "ACK 1 1", "LIST", "CHAIR 1", "RECORD",
 ]
 
 // Runs the scene on a new relay for each secret, and expects the same transcript each time.
@@ -1185,6 +1209,8 @@ test "neither a notary nor her callers can tell that another notary has a readin
     if secret == "a reading" {
       join(start_sale(), ["bea", "di"])
       go_through(whole_deed, ["bea"])
+      expect reply_to("di", "OBJECT 1 Too cheap.\nOBJECT 2") == ["OK 1", "OK 2"]
+      order("nora", "OVERRULE 2 No.")
     }
 
     var lines = transcript("olga", [
@@ -1303,6 +1329,21 @@ test "a reading that was saved before there were objections opens as it was" {
     ]
 
     order("afterward", "CLOSE")
+  })
+}
+
+test "such a reading has no objections, and can take some" {
+  with_server(old_agreed_sale, () => {
+    _ = chair("nora")
+    expect send("nora", "OBJECTIONS") == ["OK 0"]
+    _ = send("bea", "JOIN 84c4d6da264a7788169080fb5e389662")
+    expect reply_to("bea", "OBJECT 2") == ["OK 1"]
+    expect plan() == [
+      "read 2",
+      "done acme",
+      "owes bea bea present hear 2 ack -",
+      "objection 1 bea present clause 2",
+    ]
   })
 }
 

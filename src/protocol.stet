@@ -13,7 +13,13 @@ pub type Greeting = notary(token: Text) | join(code: Text)
 pub type DeskRequest = new(title: NewTitle) | list | chair(number: Int)
 
 // What may be sent during a reading, or after its end.
-pub type Request = ping | record | query(Query) | command(Command) | revoke(person: Name)
+pub type Request =
+  | ping
+  | record
+  | objections
+  | query(Query)
+  | command(Command)
+  | revoke(person: Name)
 
 // A query asks how the reading stands.
 pub type Query = status | plan | show(ClauseNumber)
@@ -63,6 +69,7 @@ pub fn parse_request(line: [u8]) -> Request {
     ("STATUS", "") => :query(:status)
     ("PLAN", "") => :query(:plan)
     ("RECORD", "") => :record
+    ("OBJECTIONS", "") => :objections
     ("SHOW", number) => :query(:show(parse_clause_number(number)))
     ("ACK", arguments) => {
       (number, version) = split_word(arguments)

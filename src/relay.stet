@@ -88,6 +88,7 @@ fn unrecorded_goodbye(session: Session) -> Goodbye? {
 fn serve(edit connection: Connection, session: Session, entries_before: Int) {
   // Whatever it's asked, it looks at no other reading's entries or revocations.
   claim before State.entry(_, read, _) { read == session.reading }
+  claim before State.entries_about(_, read, _) { read == session.reading }
   claim before State.is_revoked(_, read, _) { read == session.reading }
 
   id = session.reading
@@ -162,6 +163,7 @@ fn respond(edit connection: Connection, session: Session, relayed: Relayed, line
   // It's told only of its own reading.
   claim before reports.answer(_, viewer, _) { viewer == session }
   claim before send_record(_, id) { id == session.reading }
+  claim before send_objections(_, id) { id == session.reading }
   claim before Connection.send(_, reply) {
     if protocol.parse_request returned :ping { reply == "OK\n" }
   }
@@ -169,6 +171,7 @@ fn respond(edit connection: Connection, session: Session, relayed: Relayed, line
   match protocol.parse_request(line) {
     :ping => connection.send("OK\n")
     :record => send_record(edit connection, session.reading)
+    :objections => send_objections(edit connection, session.reading)
     :query(query) =>
       wire.send_lines(edit connection, reports.answer(database.state(), session, query))
     :command(command) => {
@@ -203,5 +206,22 @@ fn send_record(edit connection: Connection, id: ReadingId) {
   for number in 1..=size {
     entry = database.state().entry(id, number) else panic("a record has no gaps")
     connection.send("{entry.line(number)}\n")
+  }
+}
+
+// This can be large too. Entries that are added while the client takes it don't change it.
+fn send_objections(edit connection: Connection, id: ReadingId) {
+  claim before State.reading(_, read) { read == id }
+  claim before State.record_size(_, read) { read == id }
+
+  (count, last_entry) = {
+    saved = database.state()
+    (saved.reading(id).objections_made, saved.record_size(id))
+  }
+
+  connection.send("OK {count}\n")
+  for number in 1..=count {
+    line = reports.objection_line(database.state(), id, number, last_entry)
+    connection.send("{line}\n")
   }
 }

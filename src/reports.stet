@@ -2,12 +2,12 @@
 import ./attendance_rule
 import ./deed { ClauseNumber }
 import ./attendance { Session }
-import ./objection { Objection }
+import ./objection { Objection, ObjectionNumber }
 import ./protocol { Query }
 import ./refusal { Refusal }
 import ./reading { Reading }
 import ./rereading
-import ./state { State }
+import ./state { ReadingId, State }
 import ./wire
 
 pub fn readings(state: State, notary: Str) -> List<Text> {
@@ -96,6 +96,28 @@ fn standing_objections(reading: Reading) -> List<Text> {
 
     "objection {standing.value} {person} {whereabouts} clause {clause}"
   })
+}
+
+// An objection as it stood when the record ended at `last_entry`.
+pub fn objection_line(
+  state: State,
+  id: ReadingId,
+  number: ObjectionNumber,
+  last_entry: Int,
+) -> Text {
+  history = state.entries_about(id, number)
+    .filter(at => at <= last_entry)
+    .filter_map(at => state.entry(id, at)?.event)
+  [:objected(_, person, clause, version, reason), ..] =
+    history else panic("every objection is on record")
+  outcome = match history {
+    [_] => "standing"
+    [_, :withdrawn(_)] => "withdrawn"
+    [_, :overruled(_, _)] => "overruled"
+    else => panic("an objection ends only once")
+  }
+
+  wire.with_reason("{number} {person} {clause} {version} {outcome}", reason)
 }
 
 fn presence(is_present: Bool) -> Str {

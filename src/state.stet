@@ -6,6 +6,7 @@ import server/store
 import ./account
 import ./deed { Clause, ClauseNumber, ClauseText, Version }
 import ./invitations { CodeHash }
+import ./objection { ObjectionNumber }
 import ./party { Party }
 import ./reading { Attendee, ConnectionKey, Reading }
 import ./record { Entry, Event }
@@ -24,6 +25,16 @@ pub type ReadingId = (Text, Int)
 
 // A reading's id, and the entry's number in its record, which counts from 1.
 type EntryKey = (Text, Int, Int)
+
+data EntryIndexes { objection: store.Index<(Text, Int, ObjectionNumber)> }
+
+EntryIndexes is store.Indexes<EntryKey, Entry> {
+  fn add_keys(edit self, key: EntryKey, entry: Entry) {
+    if entry.event is :objected(number, _, _, _, _) | :withdrawn(number) | :overruled(number, _) {
+      @objection.add((key.0, key.1, number))
+    }
+  }
+}
 
 pub data Invitation {
   reading: ReadingId,
@@ -45,7 +56,7 @@ pub type State {
   pub readonly readings: store.Table<ReadingId, Reading> = store.Table(),
   // each clause's current text
   texts: store.Table<(Text, Int, ClauseNumber), Prose> = store.Table(),
-  entries: store.Table<EntryKey, Entry> = store.Table(),
+  entries: store.Table<EntryKey, Entry, store.InMemory, EntryIndexes> = store.Table(),
   invitations: store.Table<CodeHash, Invitation, store.InMemory, InvitationIndexes> = store.Table(),
 }
 
@@ -311,6 +322,11 @@ pub fn State.record_size(self, id: ReadingId) -> Int { @entries.count_under(id) 
 
 pub fn State.entry(self, id: ReadingId, number: Int) -> Entry? {
   @entries.get((id.0, id.1, number))
+}
+
+// The numbers of the entry that made an objection, and of any that ended it.
+pub fn State.entries_about(self, id: ReadingId, objection: ObjectionNumber) -> List<Int> {
+  @entries.all_with_key(it => it.objection, (id.0, id.1, objection)).keys().map(key => key.2)
 }
 
 pub fn State.time_of_last_entry(self, id: ReadingId) -> Moment? { @entry(id, @record_size(id))?.at }
