@@ -4,6 +4,7 @@
 import ./attendance { Departure }
 import ./protocol
 import ./reading { ConnectionKey }
+import ./reports
 import ./rereading
 
 type Person = ann | bob | cy | dot | eve
@@ -21,10 +22,21 @@ type Step =
   | acknowledge(Person, Clause)
   | go_through(Clause)  // It's read, and everyone tries to acknowledge it.
   | amend(Clause, refers_to: Clause?)
+  | object(Person, Clause, has_reason: Bool)
+  | overrule(Person, Clause)  // their latest objection to it, whether or not it stands
 
 // ## The model
 
 data ModelSeat { person: Person, firm: Firm, role: Role, acknowledged: List<Clause> = [] }
+
+type Outcome = standing | withdrawn | overruled
+
+data ModelObjection {
+  person: Person,
+  clause: Clause,
+  has_reason: Bool,
+  outcome: Outcome = :standing,
+}
 
 type Model {
   seats: List<ModelSeat> = [],
@@ -32,6 +44,7 @@ type Model {
   present: List<Person> = [],
   heard: List<(Person, Clause)> = [],
   references: List<(Clause, Clause)> = [(2, 1)],
+  objections: List<ModelObjection> = [],
 }
 
 const party_lines: List<Text> = [
@@ -62,6 +75,12 @@ fn Model.is_running(self) -> Bool {
 fn Model.can_close(self) -> Bool {
   Firm.all.all(
     firm => @sufficient_teams(firm).any(team => team.all(it => it.acknowledged.size == 3))
+  ) and not @objections.any(it => it.outcome is :standing)
+}
+
+fn Model.find_standing(self, person: Person, clause: Clause) -> Int? {
+  @objections.find_where(
+    it => (it.person, it.clause) == (person, clause) and it.outcome is :standing
   )
 }
 
@@ -125,6 +144,21 @@ fn Model.step(edit self, step: Step) -> Bool {
       for edit seat in @seats {
         if seat.person == person { seat.acknowledged.push_unique(clause) }
       }
+
+      if @find_standing(person, clause) is some(at) { @objections[at].outcome = :withdrawn }
+    }
+    :object(person, clause, has_reason) => {
+      if not @present.has(person) or (has_reason and not @is_running()) { return false }
+      if @find_standing(person, clause) is not none { return false }
+      @objections.push(ModelObjection { person, clause, has_reason })
+      for edit seat in @seats {
+        if seat.person == person { seat.acknowledged.retain(it => it != clause) }
+      }
+    }
+    :overrule(person, clause) => {
+      at = @find_standing(person, clause) else return false
+      if not @is_running() or (@is_seated(person) and not @present.has(person)) { return false }
+      @objections[at].outcome = :overruled
     }
     :amend(clause, refers_to) => {
       @references.retain(((from, _)) => from != clause)
@@ -148,7 +182,12 @@ fn Model.step(edit self, step: Step) -> Bool {
 const sale: ReadingId = ("nora", 1)
 const chair: Session = Session { reading: sale, attendee: :notary, key: ConnectionKey(0) }
 
-type Relay { state: State = State(), codes: Map<Person, Text> = Map(), requests: Int = 0 }
+type Relay {
+  state: State = State(),
+  codes: Map<Person, Text> = Map(),
+  requests: Int = 0,
+  latest_objections: Map<(Person, Clause), Text> = Map(),
+}
 
 fn session_of(person: Person) -> Session {
   Session { reading: sale, attendee: :person(person.name), key: ConnectionKey(1) }
@@ -206,6 +245,16 @@ fn Relay.step(edit self, step: Step) -> Bool {
     :amend(clause, refers_to) => {
       @send(chair, "AMEND {clause} See [{refers_to.map(it => "{it}") else "above"}].") is not none
     }
+    :object(person, clause, has_reason) => {
+      reason = if has_reason { "No." } else { "" }
+      reply = @send(session_of(person), "OBJECT {clause} {reason}") else return false
+      @latest_objections[(person, clause)] = reply.trim_prefix("OK ")
+      true
+    }
+    :overrule(person, clause) => {
+      number = @latest_objections.get((person, clause)) else "0"
+      @send(chair, "OVERRULE {number} Yes.") is not none
+    }
     :go_through(_) => panic("that's taken as several steps")
   }
 }
@@ -243,6 +292,30 @@ fn compare_plans(relay: Relay, model: Model) {
   }
 }
 
+// The model has no versions, so it leaves those out.
+fn compare_objections(relay: Relay, model: Model) {
+  expect relay.state.reading(sale).objections_made == model.objections.size
+  var planned = List<Text>()
+  for at, objection in model.objections {
+    ModelObjection { person, clause, has_reason, outcome } = objection
+    line = reports.objection_line(relay.state, sale, at + 1, relay.state.record_size(sale))
+    expect line.starts_with("{at + 1} {person.name} {clause} ")
+    expect line.ends_with(" {outcome.name}{if has_reason { " No." } else { "" }}")
+
+    if outcome is not :standing { continue }
+    whereabouts = match (model.present.has(person), model.is_seated(person)) {
+      (true, _) => "present"
+      (false, true) => "absent"
+      (false, false) => "dismissed"
+    }
+
+    planned.push("objection {at + 1} {person.name} {whereabouts} clause {clause}")
+  }
+
+  expect reports.answer(relay.state, chair, :plan).filter(it => it.starts_with("objection"))
+    == planned
+}
+
 // Does what the plan says and nothing more, apart from calling everyone in to make up the numbers.
 fn follow_plan(edit relay: Relay, edit model: Model) {
   reading = relay.state.reading(sale)
@@ -250,6 +323,11 @@ fn follow_plan(edit relay: Relay, edit model: Model) {
   for _, party in reading.parties { owed += rereading.plan(reading, party) else return }
   for person in Person.all {
     if not model.present.has(person) { take_step(edit relay, edit model, :join(person)) }
+  }
+
+  for objection, _ in reading.objections {
+    person = Person.from_name(objection.person) else panic("a stranger has objected")
+    take_step(edit relay, edit model, :overrule(person, objection.clause))
   }
 
   for arrears in owed {
@@ -296,6 +374,7 @@ test "the commands and the plan agree with a plain model" (head_start: [Clause],
   for step in steps {
     take_step(edit relay, edit model, step)
     compare_plans(relay, model)
+    compare_objections(relay, model)
   }
 
   follow_plan(edit relay, edit model)

@@ -1379,6 +1379,44 @@ test "when an amendment, the last acknowledgment and the closing race, no change
   })
 }
 
+test "when objections race with each other and the closing, none is lost or closed over" {
+  with_server(() => {
+    _ = start_agreed_sale()
+    (bea, dan, closing) = simulate(
+      only: [],
+      () => tasks.all(
+        () => reply_to("bea", "OBJECT 1"),
+        () => reply_to("dan", "OBJECT 1"),
+        () => reply_to("nora", "CLOSE"),
+      ),
+    )
+
+    record = record_afterward()
+    expect record.has("closed") == (closing == ["OK"])
+    if closing == ["OK"] {
+      expect bea + dan == ["ERR ended", "ERR ended"]
+    } else {
+      expect (bea + dan).sorted() == ["OK 1", "OK 2"]
+      expect record.has("objected {bea[0].trim_prefix("OK ")} bea 1 1")
+      expect record.has("objected {dan[0].trim_prefix("OK ")} dan 1 1")
+    }
+  })
+}
+
+test "when a withdrawal races with a ruling, the objection ends once" {
+  with_server(() => {
+    _ = start_agreed_sale()
+    expect reply_to("bea", "OBJECT 1") == ["OK 1"]
+    (_, ruling) = simulate(
+      only: [],
+      () => tasks.all(() => order("bea", "ACK 1 1"), () => reply_to("nora", "OVERRULE 1 No.")),
+    )
+
+    endings = record_afterward().filter(line => line == "withdrawn 1" or line == "overruled 1 No.")
+    expect ruling + endings is ["OK", "overruled 1 No."] | ["ERR no_objection", "withdrawn 1"]
+  })
+}
+
 test "a join that races with a dismissal doesn't leave the person in the reading" {
   with_server(() => {
     codes = start_sale()
@@ -1536,6 +1574,36 @@ test "whatever fails, a confirmed acknowledgment is kept, and it counts only if 
     is_on_record = record_afterward().has("acknowledged di 3 1")
     expect is_on_record or reply != ["OK"]
     expect reply_to("afterward", "CLOSE") == [if is_on_record { "OK" } else { "ERR unfinished" }]
+  })
+}
+
+test "whatever fails, a confirmed objection is kept, and it counts only if it's on record" {
+  with_server(() => {
+    _ = start_agreed_sale()
+    reply = simulate(() => reply_to("bea", "OBJECT 1 Too dear."))
+
+    is_on_record = record_afterward().has("objected 1 bea 1 1 Too dear.")
+    expect is_on_record or reply != ["OK 1"]
+    outcome = reply_to("afterward", "OBJECTIONS\nCLOSE")
+    if is_on_record {
+      expect outcome == ["OK 1", "1 bea 1 1 standing Too dear.", "ERR unfinished"]
+    } else {
+      expect outcome == ["OK 0", "OK"]
+    }
+  })
+}
+
+test "whatever fails, an objection ends exactly when that's on record" {
+  with_server(() => {
+    _ = start_agreed_sale()
+    expect reply_to("dan", "OBJECT 1") == ["OK 1"]
+    (sender, request, entry) =
+      each(("dan", "ACK 1 1", "withdrawn 1"), ("nora", "OVERRULE 1 No.", "overruled 1 No."))
+    reply = simulate(() => reply_to(sender, request))
+
+    is_on_record = record_afterward().has(entry)
+    expect is_on_record or reply != ["OK"]
+    expect reply_to("afterward", "CLOSE") == [if is_on_record { "OK" } else { "ERR objected" }]
   })
 }
 
