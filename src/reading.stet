@@ -491,6 +491,8 @@ pub fn Reading.object(edit self, person: Name, clause: ClauseNumber) -> Objectio
   if @objections.has(objection) { fail Refusal.objected }
 
   for _, edit party in @parties {
+    invariant has_same_seats_but_for_clause(old self, self, person, clause)
+
     edit seat = party.seats.get(person) else continue
     seat.acknowledged.swap_remove(clause)
   }
