@@ -72,6 +72,16 @@ spec fn State.has_accepted_deed(self, id: ReadingId, person: Name) -> Bool {
   }
 }
 
+// **Nobody's objection is overlooked.** In a reading that has closed, the record shows how each
+// objection in it ended.
+pub proof fn closed_record_settles_every_objection(state: State, id: ReadingId, at: Int) {
+  require state.has_true_records()
+  claim if state.readings.row(id)?.stage is some(:closed)
+      and state.event_at(id, at) is some(:objected(number, person, clause, _, _)) {
+    state.shows_end_of_objection(id, number, person, clause)
+  }
+}
+
 proof fn changes_add_up(first: State, second: State, third: State) {
   about second.follows(first), third.follows(second)
   claim if second.follows(first) and third.follows(second) { third.follows(first) }
@@ -184,7 +194,7 @@ proof fn versions_still_match_texts(before: State, after: State) {
 
 spec fn State.has_true_records(self) -> Bool {
   opaque
-  @records_show_readings() and @readings_bear_out_endings()
+  @records_show_readings() and @readings_bear_out_endings() and @keeps_track_of_objections()
 }
 
 spec fn State.records_show_readings(self) -> Bool {
@@ -210,7 +220,9 @@ spec fn State.record_shows(self, id: ReadingId, saved: Reading) -> Bool {
       }
     })
     and (if saved.stage is :closed {
-      reading.is_acknowledged_by_all(saved) and any at: Int { @event_at(id, at) is some(:closed) }
+      reading.is_acknowledged_by_all(saved)
+        and saved.objections.is_empty()
+        and any at: Int { @event_at(id, at) is some(:closed) }
     })
 }
 
@@ -251,6 +263,32 @@ spec fn State.readings_bear_out_endings(self) -> Bool {
   }
 }
 
+// Each objection on record still stands, or its end is on record too.
+spec fn State.keeps_track_of_objections(self) -> Bool {
+  every key: EntryKey {
+    if @entries.row(key)?.event is some(:objected(number, person, clause, _, _)) {
+      @readings.row((key.0, key.1)) is some(saved)
+        and (reading.objection_of(saved, person, clause) == number
+          or @shows_end_of_objection((key.0, key.1), number, person, clause))
+    }
+  }
+}
+
+spec fn State.shows_end_of_objection(
+  self,
+  id: ReadingId,
+  number: ObjectionNumber,
+  person: Name,
+  clause: ClauseNumber,
+) -> Bool {
+  (any at: Int {
+    @event_at(id, at) is some(:overruled(ruled, _)) and ruled == number
+  })
+    or ((any at: Int { @event_at(id, at) == Event.withdrawn(number) }) and any at: Int {
+      @event_at(id, at) is some(:acknowledged(who, which, _)) and who == person and which == clause
+    })
+}
+
 proof fn longer_records_show_as_much(before: State, after: State) {
   require keeps_entries(before, after), before.has_true_records()
   claim every id: ReadingId {
@@ -283,6 +321,7 @@ proof fn saving_keeps_records_true(
   prove after.record_shows(id, now)
   prove after.records_show_readings()
   prove after.readings_bear_out_endings()
+  prove after.keeps_track_of_objections()
 }
 
 // ## Privacy
