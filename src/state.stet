@@ -105,6 +105,7 @@ pub fn State.add_reading(edit self, notary: Str, title: NewTitle, now: Moment) -
   @record(id, now, :created(notary, title))
   prove if (old self).has_true_records() { @has_true_records() } by {
     longer_records_show_as_much(old self, self)
+    other_records_uphold_as_much(old self, self, id)
   }
 
   id
@@ -284,6 +285,7 @@ pub fn State.revoke_invitation(edit self, id: ReadingId, person: Name) {
 }
 
 pub fn State.count_join(edit self, code: CodeHash) {
+  claim if succeeds { @follows(old self) }
   claim every each: CodeHash { @holder_of(each) == (old self).holder_of(each) }
 
   var invitation = @invitation(code)
@@ -315,7 +317,13 @@ pub fn State.count_objection(edit self, id: ReadingId, person: Name) {
 // ## Records
 
 fn State.record(edit self, id: ReadingId, at: Moment, take event: Event) {
+  claim appends_entries(old self, self)
+
   @entries.insert((id.0, id.1, @record_size(id) + 1), Entry { at, event })
+  prove every each: ReadingId {
+    @entries.count_in(:under(each))
+      == (old @entries).count_in(:under(each)) + if each == id { 1 } else { 0 }
+  }
 }
 
 pub fn State.record_size(self, id: ReadingId) -> Int { @entries.count_under(id) }

@@ -82,6 +82,22 @@ pub proof fn closed_record_settles_every_objection(state: State, id: ReadingId, 
   }
 }
 
+// **Nobody is attested on an acknowledgment that they took back and didn't give again.**
+pub proof fn attested_people_had_the_last_word(
+  state: State,
+  id: ReadingId,
+  at: Int,
+  person: Name,
+  number: ClauseNumber,
+) {
+  require state.has_true_records()
+  claim if state.event_at(id, at) is some(:attested(_, through))
+      and through.has(person)
+      and state.clause_of(id, number) is some(clause) {
+    state.shows_lasting_acknowledgment(id, person, number, clause.version)
+  }
+}
+
 proof fn changes_add_up(first: State, second: State, third: State) {
   about second.follows(first), third.follows(second)
   claim if second.follows(first) and third.follows(second) { third.follows(first) }
@@ -194,7 +210,11 @@ proof fn versions_still_match_texts(before: State, after: State) {
 
 spec fn State.has_true_records(self) -> Bool {
   opaque
-  @records_show_readings() and @readings_bear_out_endings() and @keeps_track_of_objections()
+  @records_show_readings()
+    and @readings_bear_out_endings()
+    and @keeps_track_of_objections()
+    and @numbers_entries_in_order()
+    and @counts_nothing_taken_back()
 }
 
 spec fn State.records_show_readings(self) -> Bool {
@@ -289,6 +309,52 @@ spec fn State.shows_end_of_objection(
     })
 }
 
+// No entry has a number past its record's size, so a new one comes after all the others.
+spec fn State.numbers_entries_in_order(self) -> Bool {
+  opaque
+  every key: EntryKey {
+    if @entries.row(key) is not none { key.2 <= @entries.count_in(:under((key.0, key.1))) }
+  }
+}
+
+spec fn State.counts_nothing_taken_back(self) -> Bool {
+  every id: ReadingId {
+    if @readings.row(id) is some(saved) { @record_upholds(id, saved) }
+  }
+}
+
+spec fn State.record_upholds(self, id: ReadingId, saved: Reading) -> Bool {
+  every _, party in saved.parties {
+    every person, seat in party.seats {
+      every number, version in seat.acknowledged {
+        @shows_lasting_acknowledgment(id, person, number, version)
+      }
+    }
+  }
+}
+
+// The acknowledgment is on record, after any objection of that person's to that clause.
+spec fn State.shows_lasting_acknowledgment(
+  self,
+  id: ReadingId,
+  person: Name,
+  number: ClauseNumber,
+  version: Version,
+) -> Bool {
+  opaque
+  any at: Int {
+    @event_at(id, at) == Event.acknowledged(person, number, version) and every other: Int {
+      if @event_at(id, other) is some(event) and is_objection_by(event, person, number) {
+        other < at
+      }
+    }
+  }
+}
+
+spec fn is_objection_by(event: Event, person: Name, number: ClauseNumber) -> Bool {
+  event is :objected(_, who, clause, _, _) and who == person and clause == number
+}
+
 proof fn longer_records_show_as_much(before: State, after: State) {
   require keeps_entries(before, after), before.has_true_records()
   claim every id: ReadingId {
@@ -322,6 +388,73 @@ proof fn saving_keeps_records_true(
   prove after.records_show_readings()
   prove after.readings_bear_out_endings()
   prove after.keeps_track_of_objections()
+  saving_counts_nothing_taken_back(before, after, id, was, now, events)
+}
+
+proof fn saving_counts_nothing_taken_back(
+  before: State,
+  after: State,
+  id: ReadingId,
+  was: Reading,
+  now: Reading,
+  events: [Event],
+) {
+  require identical(before.readings.row(id), some(was)), account.is_true(was, now, events)
+  require has_saved(before, after, id, now, events)
+  require before.numbers_entries_in_order(), before.counts_nothing_taken_back()
+  claim after.counts_nothing_taken_back()
+
+  prove every name, party in now.parties {
+    every person, seat in party.seats {
+      every number, version in seat.acknowledged {
+        after.shows_lasting_acknowledgment(id, person, number, version)
+      }
+    }
+  } by {
+    prove reading.acknowledgment(now, name, person, number) == version
+    prove every event in events { not is_objection_by(event, person, number) }
+    acknowledgment_lasts(before, after, id, person, number, version)
+  }
+
+  other_records_uphold_as_much(before, after, id)
+}
+
+// Unless its author has just objected, a lasting acknowledgment still lasts, and so does a new one.
+proof fn acknowledgment_lasts(
+  before: State,
+  after: State,
+  id: ReadingId,
+  person: Name,
+  number: ClauseNumber,
+  version: Version,
+) {
+  require before.numbers_entries_in_order(), appends_entries(before, after)
+  require every at: Int {
+    identical(after.event_at(id, at), before.event_at(id, at))
+      or (before.event_at(id, at) is none
+        and after.event_at(id, at) is some(event)
+        and not is_objection_by(event, person, number))
+  }
+
+  require before.shows_lasting_acknowledgment(id, person, number, version) or any at: Int {
+    before.event_at(id, at) is none
+      and after.event_at(id, at) == Event.acknowledged(person, number, version)
+  }
+
+  claim after.shows_lasting_acknowledgment(id, person, number, version)
+}
+
+proof fn other_records_uphold_as_much(before: State, after: State, changed: ReadingId) {
+  require before.counts_nothing_taken_back()
+  require every id: ReadingId {
+    every at: Int {
+      id == changed or identical(after.event_at(id, at), before.event_at(id, at))
+    }
+  }
+
+  claim every id: ReadingId {
+    if id != changed and before.readings.row(id) is some(saved) { after.record_upholds(id, saved) }
+  }
 }
 
 // ## Privacy
@@ -354,11 +487,27 @@ spec fn has_saved(
     and has_recorded(before, after, id, events)
 }
 
+spec fn appends_entries(before: State, after: State) -> Bool {
+  opaque
+  if before.numbers_entries_in_order() {
+    after.numbers_entries_in_order() and every key: EntryKey {
+      if before.entries.row(key) is none and after.entries.row(key) is not none {
+        every at: Int {
+          if before.entries.row((key.0, key.1, at)) is not none { at < key.2 }
+        }
+      }
+    }
+  }
+}
+
 // The record has each of the events, and gains nothing else but pauses and their ends.
 spec fn has_recorded(before: State, after: State, id: ReadingId, events: [Event]) -> Bool {
   (every event in events {
-    any at: Int { identical(after.event_at(id, at), some(event)) }
+    any at: Int {
+      identical(after.event_at(id, at), some(event)) and before.event_at(id, at) is none
+    }
   })
+    and appends_entries(before, after)
     and every key: EntryKey {
       identical(after.entries.row(key), before.entries.row(key))
         or (before.entries.row(key) is none
