@@ -2,7 +2,8 @@
 """Takes the built relay through the largest deed, over real sockets, with a kill before the closing.
 
 The deed has 500 clauses of 16,000 bytes with 100 references each, and 50 parties with 100 seats.
-PEOPLE is how many callers share those seats. The test runner sets PROGRAM and PORT.
+PEOPLE is how many callers share those seats, and each makes 100 objections of 16,000 bytes. The test
+runner sets PROGRAM and PORT.
 """
 import asyncio
 import os
@@ -12,6 +13,7 @@ import time
 PORT = int(os.environ["PORT"])
 PEOPLE = int(os.environ.get("PEOPLE", 4))
 CLAUSES, PARTIES, TOKEN = 500, 50, "nora-0123456789abcdef"
+OBJECTIONS, LONGEST_TEXT = 100, "x" * 16_000
 
 
 class Client:
@@ -91,6 +93,16 @@ async def draft(nora):
     return codes
 
 
+async def use_up_objections(caller):
+    """Returns the number of the objection to each clause."""
+    numbers = {}
+    for clause in range(1, OBJECTIONS + 1):
+        numbers[clause] = await caller.ok(f"OBJECT {clause} {LONGEST_TEXT}")
+
+    await caller.refused(f"OBJECT {CLAUSES}", "full")
+    return numbers
+
+
 async def main(relays):
     began = time.monotonic()
 
@@ -120,6 +132,22 @@ async def main(relays):
     assert all(caller.clauses_heard == CLAUSES for caller in callers)
     done("read and acknowledged")
 
+    objections = await asyncio.gather(*(use_up_objections(caller) for caller in callers))
+    done("objected")
+
+    standing = [line for line in await nora.listing("PLAN") if line.startswith("objection ")]
+    assert [int(line.split()[1]) for line in standing] == list(range(1, OBJECTIONS * PEOPLE + 1))
+    done("planned again")
+
+    for clause in range(1, OBJECTIONS + 1):
+        await nora.refused("CLOSE", "unfinished")
+        for caller, numbers in zip(callers, objections):
+            if clause % 2:
+                await nora.ok(f"OVERRULE {numbers[clause]} {LONGEST_TEXT}")
+            await caller.ok(f"ACK {clause} 2")
+
+    done("overruled half of the objections, and withdrew the rest")
+
     for client in callers + [nora]:
         client.listening.cancel()
 
@@ -133,9 +161,15 @@ async def main(relays):
     await nora.refused("READ 1", "paused")
     await nora.ok("CLOSE")
     kinds = [line.split(" ", 3)[2] for line in await nora.listing("RECORD")]
-    assert kinds.count("acknowledged") == CLAUSES * PEOPLE
+    assert kinds.count("acknowledged") == (CLAUSES + OBJECTIONS) * PEOPLE
     assert kinds.count("left") == PEOPLE + 1 and kinds[-1] == "closed"
     done("closed, and fetched the record")
+
+    endings = [line.split(" ", 4)[4] for line in await nora.listing("OBJECTIONS")]
+    for outcome in ["withdrawn", "overruled"]:
+        assert endings.count(f"{outcome} {LONGEST_TEXT}") * 2 == OBJECTIONS * PEOPLE == len(endings)
+
+    done("listed the objections")
 
     callers = [await Client.connect(f"JOIN {code}") for code in codes.values()]
     for person, caller in zip(codes, callers):
