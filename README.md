@@ -1,6 +1,6 @@
 # Everyone Present for the Reading
 
-A relay for remote readings of deeds. A notary lists the parties and who may act for each, and invites those people by code. The relay carries her clauses and their questions, and pauses whenever a party isn't represented. It tracks who has acknowledged which version of each clause, works out who must hear what again, and keeps an attendance record.
+A relay for remote readings of deeds. A notary lists the parties and who may act for each, and invites those people by code. The relay carries her clauses and their questions, and pauses whenever a party isn't represented. It tracks who has acknowledged or objected to which version of each clause, works out who must hear what again, and keeps an attendance record.
 
 It speaks lines of UTF-8 over TCP, so `nc` will do for a client. It doesn't encrypt them: on a real network, put a TLS tunnel in front. NOTES.md has its rules, and the open questions about the spec.
 
@@ -31,6 +31,34 @@ From two more terminals, connect and send `JOIN` with each code. Send `READ 1` a
     owes acme di present hear 1,2 ack -
     owes bea bea present hear 1,2 ack -
 
+Read both again, and send `ACK 1 2` and `ACK 2 2` as each caller. Now Bea changes her mind. This leaves out the notices that everyone is sent:
+
+    bea     OBJECT 1 Too dear.
+            OK 1
+    notary  PLAN
+            OK 4
+            read -
+            done acme
+            owes bea bea present hear - ack 1
+            objection 1 bea present clause 1
+    notary  OVERRULE 1 It was agreed.
+            OK
+    notary  CLOSE
+            ERR unfinished a party has yet to acknowledge the whole deed
+
+The ruling ended her objection, but only she can give her acknowledgment again. She objects once more, and then comes round, which withdraws it:
+
+    bea     OBJECT 1
+            OK 2
+    bea     ACK 1 2
+            OK
+    notary  CLOSE
+            OK
+    notary  OBJECTIONS
+            OK 2
+            1 bea 1 2 overruled Too dear.
+            2 bea 1 2 withdrawn
+
 ## The protocol
 
 Each request gets one reply, in order: `OK …`, or `ERR word explanation`, which changed nothing. A listing is `OK n` and then n lines. `ERR down` means that saving failed and the request may or may not have been done, and it ends the connection. So does a refused first line. When the relay ends a connection for another reason, it tries to say `BYE reason`. One that's using a code when it's revoked gets `BYE revoked`, and no answer to a later request.
@@ -52,17 +80,20 @@ Each request gets one reply, in order: `OK …`, or `ERR word explanation`, whic
 | | `START` | Fixes the parties, and begins. It needs a buyer, a seller and a clause. |
 | | `READ n` | Reads a clause to everyone present. |
 | | `ANSWER text` | Speaks to everyone. |
-| | `CLOSE` | Ends the reading, if every party has acknowledged the whole deed. |
+| | `OVERRULE k ruling` | Ends objection k (see Objections). |
+| | `CLOSE` | Ends the reading, if every party has acknowledged the whole deed (or else `ERR unfinished`) and no objection stands (`ERR objected`). |
 | | `CANCEL` | Ends it without that. |
 | | `REVOKE person` | After the end, takes away their code for good. It may be repeated, and nothing goes on record. Its refusals, in order, are `forbidden`, `not_ended` (use `DISMISS`) and `no_person`. |
 | Caller | `ACK n version` | Acknowledges a version that was read to them on this connection. |
-| | `ASK text` | Puts a question, which everyone hears. |
+| | `ASK text` | Puts a question, which everyone hears. It doesn't stop the closing. |
+| | `OBJECT n` or `OBJECT n reason` | Objects to a clause, and replies with the objection's number. |
 | Anyone in a reading | `STATUS` | Lists the stage, the parties and their seats, and who is present. |
-| | `PLAN` | Lists the clauses to read, and for each party `done`, `short` (of seats), or who `owes` what. |
+| | `PLAN` | Lists the clauses to read, and for each party `done`, `short` (of seats), or who `owes` what. Then each standing objection, as `objection K PERSON WHERE clause N`. `WHERE` is `present`, `absent`, or `dismissed` for someone with no seat. |
+| | `OBJECTIONS` | Lists all objections, at any stage, as `K PERSON N VERSION STATE` and any reason. `VERSION` is the one objected to, and `STATE` is `standing`, `withdrawn` or `overruled`. |
 | | `RECORD` | Lists the attendance record. This still works after the reading has ended. |
 | | `PING` | Does nothing. |
 
-`READ`, `ANSWER`, `ACK` and `ASK` are refused during a pause. Names have lower-case letters, digits and hyphens, begin with a letter, and can't be `and`, `or` or `notary`.
+`READ`, `ANSWER`, `OVERRULE`, `ACK`, `ASK` and an `OBJECT` with a reason are refused during a pause. Names have lower-case letters, digits and hyphens, begin with a letter, and can't be `and`, `or` or `notary`.
 
 An entry in the record is `number time event`. Everyone present is sent each new one between replies, with `* ` before it. These are the events, where a list is like `a,b`, or `-` if it's empty:
 
@@ -71,8 +102,25 @@ An entry in the record is `number time event`. Everyone present is sent each new
     started                    paused for MISSING         resumed                         read N VERSION to PEOPLE TEXT
     asked PERSON TEXT          answered TEXT              acknowledged PERSON N VERSION
     closed                     canceled                   attested PARTY through PEOPLE
+    withdrawn K                overruled K RULING         objected K PERSON N VERSION [TEXT]
 
 A `REASON` is `disconnected`, `replaced` (by another connection), `dismissed` or `restart`. For `restart`, the time is when the relay was stopped, or after a crash, when it came back. Times never run backward, unless the machine's clock is set back by over a minute, or while the relay is down.
+
+### Objections
+
+Once the reading has started, a caller may object to any clause, heard or not. That takes back their own acknowledgment of it, in all their seats, and the reading goes on. The bare form works during a pause, as `CLOSE` does. **A reading can't close while an objection stands,** even if the objector's party has acknowledged through others. `CANCEL` leaves it standing.
+
+It stands until one of these happens:
+
+- The same person, by name, acknowledges the clause's current version, which withdraws it.
+- The notary overrules it, which gives back no acknowledgment. An objector who has a seat must be present to hear that.
+
+So it outlasts an amendment, a dropout, a restart, a new role, a dismissal and a substitution, and a substitute doesn't inherit it.
+
+| Request | Its refusals, in order |
+|-|-|
+| `OBJECT` | `ended`, `forbidden`, `not_started`, `paused`, `no_clause`, `objected` (theirs to that clause still stands), `full` |
+| `OVERRULE` | `ended`, `forbidden`, `not_started`, `paused`, `no_objection` (none stands with that number), `absent` |
 
 ### References
 
@@ -92,13 +140,13 @@ A reference is a clause's number alone in square brackets. `CLAUSE` and `AMEND` 
 
 ### Hidden characters
 
-A new clause, amendment, question, answer or title gets `ERR bad` if it has U+200B, U+2060 to U+2064, U+FEFF or U+E0000 to U+E007F. The joiners U+200C and U+200D are allowed, and **other invisible characters may still get through.**
+A new clause, amendment, question, answer, reason, ruling or title gets `ERR bad` if it has U+200B, U+2060 to U+2064, U+FEFF or U+E0000 to U+E007F. The joiners U+200C and U+200D are allowed, and **other invisible characters may still get through.**
 
 A text that an earlier build saved may have those characters, or an unclear reference. It stays as it is, and can still be read, acknowledged and closed.
 
 ### Limits
 
-A reading may have 500 clauses with 100 references each, 50 parties, 100 seats at once and 1,000 people in all. A rule may have 8 alternatives of 8 roles. A text may take 16,000 bytes, a title 200 and a name 32. A code is good for 1,000 joins and 1,000 questions, and a notary for 10,000 readings. Readings are never removed, and all of them have to fit in memory. **Notaries share that memory,** and one code can add 16 MB of questions, so one notary's callers can fill it for everyone. In the largest reading, an acknowledgment takes about 6 ms, and the relay about 300 MB.
+A reading may have 500 clauses with 100 references each, 50 parties, 100 seats at once and 1,000 people in all. A rule may have 8 alternatives of 8 roles. A text may take 16,000 bytes, a title 200 and a name 32. A code is good for 1,000 joins, 1,000 questions and 100 objections, and a notary for 10,000 readings. A person may have one standing objection to each clause. Readings are never removed, and all of them have to fit in memory. **Notaries share that memory,** and one code can add 16 MB of questions and 1.6 MB of reasons, so one notary's callers can fill it for everyone. In the largest reading, an acknowledgment takes about 6 ms, and the relay up to about 500 MB. With 10,000 objections in it, making or ending one takes about 10 ms.
 
 ## What's proved
 
@@ -106,8 +154,10 @@ A reading may have 500 clauses with 100 references each, 50 parties, 100 seats a
 
 - A clause can be read exactly when the reading is open, the notary is present, and every party's rule is met by people who are present.
 - An acknowledgment is only added while that's so, and for a version that was read to that person since they last joined. It counts for nobody else, and for no other clause. The reading accepts every such acknowledgment of a current version.
-- Acknowledgments outlast a dropout, a join, a new clause, and anyone else's appointment or dismissal. A new seat or a new role starts with none. One person's coming or going doesn't change what the others have heard.
-- An open reading can close exactly when each party has a sufficient set of representatives who have each acknowledged the current version of every clause. No party, rule or clause can be dropped to get there.
+- Acknowledgments outlast a dropout, a join, a new clause, a ruling, and anyone else's appointment, dismissal or objection. A new seat or a new role starts with none. One person's coming or going doesn't change what the others have heard.
+- An objection takes back its objector's acknowledgment of that clause, in all their seats. It changes no other acknowledgment, no version, nobody's presence and nothing that was heard. A ruling gives no acknowledgment back.
+- An objection ends only by its objector's acknowledgment of that clause, or by a ruling on its number. A ruling is accepted exactly when the reading is open and not paused, that objection stands, and its objector is present or has no seat.
+- An open reading can close exactly when no objection stands and each party has a sufficient set of representatives who have each acknowledged the current version of every clause. No party, rule or clause can be dropped to get there.
 - An amendment voids the acknowledgments of its clause and of every clause with a chain of references to it, and no others. In an open reading, no reference is to a clause that doesn't exist.
 - Nobody has seats on both sides, or ever changes sides. That goes by name, so it's for the notary to see that one person doesn't have two.
 - Everyone who is present, but for the notary, has a seat.
@@ -115,23 +165,25 @@ A reading may have 500 clauses with 100 references each, 50 parties, 100 seats a
 **Of what's saved,** for every change that the relay can make (src/state_promises.stet and src/account.stet):
 
 - In a closed reading, each party has a sufficient set of representatives for whom the record shows, for every clause, that its current text was read to them and that they acknowledged that version.
+- For everyone who is attested, and every clause, the record has an acknowledgment of the current version that comes after any objection of theirs to that clause.
+- In a closed reading, every objection on record has an `overruled` entry, or a `withdrawn` entry and its objector's acknowledgment of that clause.
 - A clause's references are just those in its saved text, its text changes only with its version, and a `read` entry has the text and version that were current.
-- The record's `read`, `acknowledged`, `attested` and `closed` entries agree with the reading. Each new hearing, each acknowledgment and the closing has its entry. A reading never changes without an entry.
-- No clause, question, answer or acknowledgment goes on record during a pause.
-- No entry is altered or removed. A reading that has ended never changes, and nor do its texts or its record.
+- The record's `read`, `acknowledged`, `objected`, `withdrawn`, `overruled`, `attested` and `closed` entries agree with the reading. Each new hearing, each acknowledgment, each objection, its end and the closing has its entry. A reading never changes without an entry.
+- No clause, question, answer, acknowledgment, objection with a reason, withdrawal or ruling goes on record during a pause.
+- No entry is altered or removed, and a new one comes after all the older ones. A reading that has ended never changes, and nor do its texts or its record.
 
 **Of who may do what** (src/main.stet lists the ways in, and src/mandate.stet what each command may save):
 
 - A connection creates, lists or chairs readings only under the name that its token was verified for. Whoever sends a code is admitted only as the person that it was made for, and only to its reading.
-- A command changes only its sender's reading, and puts on record only what it asks for, along with any pause that follows. So a caller can only acknowledge or ask, in their own name, and an acknowledgment takes that person's own `ACK` of that clause and version.
+- A command changes only its sender's reading, and puts on record only what it asks for, along with any pause that follows. So a caller can only acknowledge, ask or object, in their own name, only the notary can overrule, and an acknowledgment takes that person's own `ACK` of that clause and version.
 - Only the notary hands out a code, and only she is sent it. A dismissal or a substitution revokes the leaver's. A connection that has been replaced or put out can't change the reading, though telling a person's old connection from their new one is only tested.
 - `REVOKE` is accepted exactly when the notary sends it, after the end, for someone with a seat. That person's code then admits nobody, and every other code admits whom it did. No reading, text or record changes, and no code is added to a reading that has ended.
 
 **Of who may know what** (src/privacy.stet, src/main.stet and src/relay.stet):
 
 - The reply to `STATUS`, `PLAN` or `SHOW`, refusals included, doesn't depend on any code or on any other reading. For a caller, it doesn't depend on any clause's text, beyond the references in it.
-- The reply to `ACK` or `ASK` doesn't depend on those texts, or on another reading, as long as the invitations are the same.
-- `RECORD` and the notices come from the connection's own reading, and `LIST` has only the notary's own. No command puts its new code on record, and only `READ` puts a clause's text there.
+- The reply to `ACK`, `ASK` or `OBJECT` doesn't depend on those texts, or on another reading, as long as the invitations are the same.
+- `RECORD`, `OBJECTIONS` and the notices come from the connection's own reading, and `LIST` has only the notary's own. No command puts its new code on record, and only `READ` puts a clause's text there.
 - Whatever is asked in a reading, no entry of another is looked at for it, not even for its time. `PING` gets a bare `OK`.
 
 **Where the proofs stop:**
@@ -141,7 +193,7 @@ A reading may have 500 clauses with 100 references each, 50 parties, 100 seats a
 - What's proved of texts and entries holds for data that starts empty. It isn't checked of data that an earlier build saved.
 - Who may do what is proved of the ways to save that `State` has now. A new one would only be held to the claims about what's saved. Likewise, who may look at an entry is proved of `State.entry`, which is now the only way to fetch one.
 
-**Also checked on every change,** which isn't saved otherwise: no entry in a record is altered or removed, none is added after the end, and no clause, question, answer or acknowledgment is relayed during a pause.
+**Also checked on every change,** which isn't saved otherwise: no entry in a record is altered or removed, none is added after the end, and no clause, question, answer, acknowledgment, objection with a reason, withdrawal or ruling is relayed during a pause.
 
 **Checked of every new text,** since its type requires that: it has none of the hidden characters above, and a clause or an amendment has no unclear reference.
 
@@ -149,12 +201,13 @@ A reading may have 500 clauses with 100 references each, 50 parties, 100 seats a
 
 - That those two checks find just what's described above, and that old texts which fail them still work.
 - That a connection is put out when its code is revoked, and the order of `REVOKE`'s refusals.
+- The order of the refusals of `OBJECT`, `OVERRULE` and `CLOSE`, the quota of objections, and that `PLAN` and `OBJECTIONS` list objections rightly.
 - Parsing, including attendance rules, and the wording of replies and entries.
 - That a valid request gets through to the reading, and that a substitute gets the leaver's seats.
 - Checking a token, and that a wrong or partial token or code is refused.
 - Noticing dropouts, and so who counts as present. That a dismissed or replaced connection is sent no later entry, and that each person keeps only their newest connection.
-- The order of entries and of their times, a dropout's reason, and the `paused` and `resumed` entries.
-- That the replies to a notary's own commands tell her nothing of another notary's readings, and that those to `ACK` and `ASK` tell nothing of the invitations.
+- The order of one request's entries, the order of entries' times, a dropout's reason, and the `paused` and `resumed` entries.
+- That the replies to a notary's own commands tell her nothing of another notary's readings, and that those to `ACK`, `ASK` and `OBJECT` tell nothing of the invitations.
 - That the plan is enough to close, and has the least to do.
 - That confirmed requests survive crashes and bad disks.
 
@@ -164,6 +217,6 @@ The tests include a plain model (src/commands.tests), simulated races and faults
 
 - **talk** greets a connection, and **relay** serves it during a reading. **protocol** parses its lines, and **wire** and **reports** format the replies.
 - **commands** and **attendance** carry out changes, **dropouts** sees that ended connections are saved, and **replacements** knows each person's newest.
-- **reading** has the rules, over **deed**, **party** and **attendance_rule**. **rereading** makes the plan.
+- **reading** has the rules, over **deed**, **party**, **objection** and **attendance_rule**. **rereading** makes the plan.
 - **state** has the saved tables, and **record** the entries.
 - **promises**, **state_promises**, **account**, **mandate** and **privacy** are only for proofs, and never run.
