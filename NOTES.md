@@ -1,7 +1,7 @@
 # Notes
 
 ## Open questions about the spec
-None.
+- **Should a caller's `DEED` show a text that hasn't been read out?** The ticket for `DEED` gives every clause's line its text, but doesn't mention rule 8, which forbids that for a new or amended clause. Rule 8 is kept: until the clause is read, a caller's line is just `N VERSION`. To let callers see drafts, change rule 8.
 
 ## Rules that must always hold
 1. Nothing is read, asked or acknowledged while a party isn't represented.
@@ -18,6 +18,8 @@ None.
 12. A reading never closes while an objection stands.
 13. An objection ends only by its objector's own acknowledgment of that clause, or by the notary's ruling, and either is on record.
 14. Nobody is attested on an acknowledgment that they took back and didn't give again, and nobody's objection takes back anyone else's.
+15. `DEED` changes nothing, and never counts as hearing a clause.
+16. Once a reading has closed, `DEED` gives exactly the versions and texts that the parties acknowledged.
 
 ## Other rules
 - One set of representatives acknowledges the whole deed. If the director acknowledges clauses 1 to 3 and two deputies then take over, the deputies hear 1 to 3 as well.
@@ -43,6 +45,8 @@ None.
 - Only before `START` may a clause refer to one that doesn't exist yet. A number in brackets that's over 500, such as a year, isn't a reference.
 - The plan picks, for each party by itself, the sufficient set with the fewest people to call back, then the fewest hearings, and then the fewest bare acknowledgments. It doesn't list those who are only needed to make up attendance.
 - Anyone who holds a code can fetch the whole record, including what was read and asked in their absence. That doesn't count as hearing it.
+- For `DEED`, a text has been read out once its clause has been read since it was added or last amended, whoever was there. A clause that only got a new version through a reference keeps its text in the listing.
+- Any amendment takes its clause's text out of a caller's `DEED` until it's read, even one that repeats or restores an earlier text. Canceling a reading doesn't reveal what was never read.
 - Callers can tell which clauses refer to an amended one before any is read, since the `amended` entry lists what it voids.
 - A text can't have control characters, tabs included, or marks that change the direction of text.
 - A line of over 16,100 bytes ends its connection with `BYE too_long`.
