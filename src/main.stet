@@ -11,6 +11,7 @@ import server/listener
 import server/saved_state
 import ./attendance
 import ./commands
+import ./deed_listing
 import ./dropouts { Dropouts }
 import ./privacy
 import ./reading
@@ -38,9 +39,16 @@ claim never uses state.State.save except [commands.run, attendance.arrive, atten
 claim never uses state.State.record except [state.State.save, state.State.add_reading]
 
 // Nothing else looks at the text of a clause, or at an entry.
-claim never uses state.State.text except [reports.answer, state.State.read_out]
+claim never uses state.State.text except [
+  reports.answer,
+  deed_listing.outline,
+  state.State.read_out,
+]
+
 claim never uses state.State.entry except [relay.serve, dropouts.time_for_record]
 claim never uses state.State.entries_about except [relay.send_objections]
+claim never uses state.State.entry_with_text except [deed_listing.outline]
+claim never uses deed_listing.outline except [relay.send_deed]
 
 // An entry's time is only used to date a dropout, by a function that returns nothing.
 claim never uses dropouts.time_for_record except [dropouts.apply]

@@ -1099,6 +1099,132 @@ test "a list of objections doesn't change while a slow client takes it" {
   })
 }
 
+// ## The deed in one piece
+
+const mill_lane: List<Text> = [
+  "OK 3",
+  "1 1 The price is 300,000 euros.",
+  "2 1 A tenth of the price in [1] is due today.",
+  "3 1 The keys pass on 1 May.",
+]
+
+// Starts a sale with that deed. Di and Bea are present and have acknowledged all of it, and the
+// deputy Dan hasn't joined. Returns each person's code.
+fn start_mill_lane() -> Map<Text, Text> {
+  new_reading()
+  order("nora", "PARTY acme seller director or 2 deputy")
+  order("nora", "PARTY bea buyer self")
+  var codes = Map<Text, Text>()
+  for seat in ["bea bea self", "di acme director", "dan acme deputy"] {
+    codes[seat.cut(' ').0] = code_from("INVITE {seat}")
+  }
+
+  order("nora", "CLAUSE 1 The price is 300,000 euros.")
+  order("nora", "CLAUSE 2 A tenth of the price in [1] is due today.")
+  order("nora", "CLAUSE 3 The keys pass on 1 May.")
+  order("nora", "START")
+  join(codes, ["bea", "di"])
+  go_through(whole_deed, ["bea", "di"])
+  for person in ["bea", "di"] { _ = receive(person) }
+  codes
+}
+
+test "the notary can list a deed as she drafts it" {
+  with_server(() => {
+    new_reading()
+    expect send("nora", "DEED") == ["OK 0"]
+    order("nora", "CLAUSE 1 The café is sold as seen.")
+    expect send("nora", "DEED") == ["OK 1", "1 1 The café is sold as seen."]
+    expect send("nora", "DEED 1") == ["ERR unknown"]
+    expect send("desk", "NOTARY {nora_token}\nDEED") == ["OK nora", "ERR unknown"]
+  })
+}
+
+test "anyone in a reading can list its deed, which tells nobody and saves nothing" {
+  with_server(() => {
+    _ = start_mill_lane()
+    record = send("nora", "RECORD")
+    saved = scenarios.stored_rows()
+    for viewer in ["bea", "nora"] { expect send(viewer, "DEED") == mill_lane }
+    for person in ["bea", "di", "nora"] { expect receive(person) == [] }
+    expect send("nora", "RECORD") == record
+    expect scenarios.stored_rows() == saved
+    expect send("bea", "SHOW 1") == ["ERR forbidden"]
+  })
+}
+
+test "a closed deed is listed as it was acknowledged, even after a restart" {
+  with_server(() => {
+    codes = start_mill_lane()
+    order("nora", "AMEND 1 The price is 290,000 euros.")
+    go_through([(1, 2), (2, 2)], ["bea", "di"])
+    order("nora", "CLOSE")
+    scenarios.kill()
+    start([])
+    expect send("later", "JOIN {codes["bea"]}") == ["OK bea Sale"]
+    expect send("later", "DEED") == [
+      "OK 3",
+      "1 2 The price is 290,000 euros.",
+      "2 2 A tenth of the price in [1] is due today.",
+      "3 1 The keys pass on 1 May.",
+    ]
+  })
+}
+
+test "seeing a clause in the deed isn't hearing it" {
+  with_server(() => {
+    join(start_mill_lane(), ["dan"])
+    before = plan()
+    expect send("dan", "DEED") == mill_lane
+    expect send("dan", "ACK 1 1") == ["ERR unheard"]
+    expect plan() == before
+  })
+}
+
+test "the deed can be listed during a pause, and after a cancellation" {
+  with_server(() => {
+    _ = start_mill_lane()
+    close("di")
+    expect receive("bea").has("* paused for acme")
+    expect send("bea", "DEED") == mill_lane
+    order("nora", "CANCEL")
+    expect reply_to("bea", "DEED") == mill_lane
+  })
+}
+
+test "a caller's deed leaves out each new or amended text until it's read, and no other" {
+  with_server(() => {
+    codes = start_mill_lane()
+    order("nora", "AMEND 1 The price is 290,000 euros.")
+    order("nora", "CLAUSE 4 No pets.")
+    price = "1 2 The price is 290,000 euros."
+    deposit = "2 2 A tenth of the price in [1] is due today."
+    keys = "3 1 The keys pass on 1 May."
+    expect send("nora", "DEED") == ["OK 4", price, deposit, keys, "4 1 No pets."]
+    expect reply_to("bea", "DEED") == ["OK 4", "1 2", deposit, keys, "4 1"]
+
+    order("nora", "READ 1")
+    expect reply_to("bea", "DEED") == ["OK 4", price, deposit, keys, "4 1"]
+
+    order("nora", "CANCEL")
+    scenarios.kill()
+    start([])
+    expect send("later", "JOIN {codes["dan"]}\nDEED")
+      == ["OK dan Sale", "OK 4", price, deposit, keys, "4 1"]
+  })
+}
+
+test "a caller sees no text of a draft" {
+  with_server(() => {
+    new_reading()
+    order("nora", "PARTY bea buyer self")
+    _ = send("bea", "JOIN {code_from("INVITE bea bea self")}")
+    expect send("bea", "DEED") == ["OK 0"]
+    order("nora", "CLAUSE 1 No pets.")
+    expect reply_to("bea", "DEED") == ["OK 1", "1 1"]
+  })
+}
+
 // ## Who may do and know what
 
 const notary_commands: List<Text> = [
@@ -1175,6 +1301,7 @@ fn transcript(connection: Str, requests: [Text]) -> List<Text> {
 const caller_requests: List<Text> = [
   "STATUS", "PLAN", "SHOW 1", "SHOW 2", "SHOW 3", "SHOW 4", "ACK 1 1", "ACK 3 2", "ACK 4 1",
   "ASK Why?", "OBJECT 1 Why?", "OBJECT 3", "OBJECTIONS", "ACK 1 1", "LIST", "CHAIR 1", "RECORD",
+  "DEED",
 ]
 
 // Runs the scene on a new relay for each secret, and expects the same transcript each time.
@@ -1203,6 +1330,17 @@ test "a caller learns nothing of a text that hasn't been read, or of another's c
   })
 }
 
+test "a caller can't tell whether an unread amendment repeats or restores a text" {
+  expect_no_trace(["No pets.", "No cats.", "No dogs."], secret => {
+    join(start_sale(), ["bea", "di"])
+    for command in ["READ 3", "AMEND 3 No cats.", "READ 3", "AMEND 3 {secret}"] {
+      order("nora", command)
+    }
+
+    transcript("bea", ["DEED"])
+  })
+}
+
 // Olga's reading has Nora's number, and the same parties and people, but on the other sides.
 test "neither a notary nor her callers can tell that another notary has a reading" {
   expect_no_trace(["no reading", "a reading"], secret => {
@@ -1227,6 +1365,7 @@ test "neither a notary nor her callers can tell that another notary has a readin
       "PARTY acme buyer director",
       "PARTY bea seller self",
       "CLAUSE 1 A gift.",
+      "DEED",
       "START",
     ])
     for (guest, seat) in [("buyer", "di acme director"), ("seller", "bea bea self")] {
@@ -1344,6 +1483,23 @@ test "such a reading has no objections, and can take some" {
       "owes bea bea present hear 2 ack -",
       "objection 1 bea present clause 2",
     ]
+  })
+}
+
+test "a deed that an earlier build read out can be listed" {
+  with_server(old_agreed_sale, () => {
+    _ = send("bea", "JOIN 84c4d6da264a7788169080fb5e389662")
+    expect reply_to("bea", "DEED")
+      == ["OK 2", "1 1 The price is 100.", "2 1 A tenth of [1] is due now."]
+  })
+}
+
+test "one that it only drafted is listed as it was saved, and only to the notary" {
+  with_server(old_sale, () => {
+    _ = chair("nora")
+    expect send("nora", "DEED") == ["OK 2", "1 1 The price\u{200b} is 100.", "2 1 See [1.2]."]
+    _ = send("bea", "JOIN 8736e8335821c68abf1c119a58a85041")
+    expect send("bea", "DEED") == ["OK 2", "1 1", "2 1"]
   })
 }
 

@@ -17,6 +17,7 @@ pub type Request =
   | ping
   | record
   | objections
+  | deed
   | query(Query)
   | command(Command)
   | revoke(person: Name)
@@ -70,6 +71,7 @@ pub fn parse_request(line: [u8]) -> Request {
     ("PLAN", "") => :query(:plan)
     ("RECORD", "") => :record
     ("OBJECTIONS", "") => :objections
+    ("DEED", "") => :deed
     ("SHOW", number) => :query(:show(parse_clause_number(number)))
     ("ACK", arguments) => {
       (number, version) = split_word(arguments)

@@ -6,6 +6,7 @@ import server/listener { Connection }
 import ./attendance { Pass, Session }
 import ./commands
 import ./deed { ClauseNumber, Version }
+import ./deed_listing
 import ./dropouts
 import ./invitations
 import ./protocol
@@ -172,6 +173,7 @@ fn respond(edit connection: Connection, session: Session, relayed: Relayed, line
     :ping => connection.send("OK\n")
     :record => send_record(edit connection, session.reading)
     :objections => send_objections(edit connection, session.reading)
+    :deed => send_deed(edit connection, session)
     :query(query) =>
       wire.send_lines(edit connection, reports.answer(database.state(), session, query))
     :command(command) => {
@@ -222,6 +224,15 @@ fn send_objections(edit connection: Connection, id: ReadingId) {
   connection.send("OK {count}\n")
   for number in 1..=count {
     line = reports.objection_line(database.state(), id, number, last_entry)
+    connection.send("{line}\n")
+  }
+}
+
+fn send_deed(edit connection: Connection, session: Session) {
+  items = deed_listing.outline(database.state(), session)
+  connection.send("OK {items.size}\n")
+  for item in items {
+    line = deed_listing.line(database.state(), session.reading, item)
     connection.send("{line}\n")
   }
 }

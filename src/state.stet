@@ -26,12 +26,19 @@ pub type ReadingId = (Text, Int)
 // A reading's id, and the entry's number in its record, which counts from 1.
 type EntryKey = (Text, Int, Int)
 
-data EntryIndexes { objection: store.Index<(Text, Int, ObjectionNumber)> }
+data EntryIndexes {
+  objection: store.Index<(Text, Int, ObjectionNumber)>,
+  clause: store.Index<(Text, Int, ClauseNumber)>,
+}
 
 EntryIndexes is store.Indexes<EntryKey, Entry> {
   fn add_keys(edit self, key: EntryKey, entry: Entry) {
     if entry.event is :objected(number, _, _, _, _) | :withdrawn(number) | :overruled(number, _) {
       @objection.add((key.0, key.1, number))
+    }
+
+    if entry.event is :read_out(number, _, _, _) | :amended(number, _) {
+      @clause.add((key.0, key.1, number))
     }
   }
 }
@@ -335,6 +342,13 @@ pub fn State.entry(self, id: ReadingId, number: Int) -> Entry? {
 // The numbers of the entry that made an objection, and of any that ended it.
 pub fn State.entries_about(self, id: ReadingId, objection: ObjectionNumber) -> List<Int> {
   @entries.all_with_key(it => it.objection, (id.0, id.1, objection)).keys().map(key => key.2)
+}
+
+// The number of the entry in which a clause was last read out, unless it has been amended since.
+pub fn State.entry_with_text(self, id: ReadingId, number: ClauseNumber) -> Int? {
+  var newest_first = @entries.all_with_key(it => it.clause, (id.0, id.1, number)).reversed()
+  newest = try newest_first.next()
+  if newest.read(it => it.event is :read_out(_, _, _, _)) { newest.key().2 } else { none }
 }
 
 pub fn State.time_of_last_entry(self, id: ReadingId) -> Moment? { @entry(id, @record_size(id))?.at }
