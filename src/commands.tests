@@ -2,6 +2,7 @@
 // is written from SPEC.md and NOTES.md, and calls none of the code. It has no versions, crosses out
 // void acknowledgments, and tries every set of people to see whether a rule is met.
 import ./attendance { Departure }
+import ./deed_listing
 import ./protocol
 import ./reading { ConnectionKey }
 import ./reports
@@ -25,6 +26,8 @@ type Step =
   | object(Person, Clause, has_reason: Bool)
   | overrule(Person, Clause)  // their latest objection to it, whether or not it stands
 
+fn amended_text(refers_to: Clause?) -> Text { "See [{refers_to.map(it => "{it}") else "above"}]." }
+
 // ## The model
 
 data ModelSeat { person: Person, firm: Firm, role: Role, acknowledged: List<Clause> = [] }
@@ -45,6 +48,8 @@ type Model {
   heard: List<(Person, Clause)> = [],
   references: List<(Clause, Clause)> = [(2, 1)],
   objections: List<ModelObjection> = [],
+  texts: List<Text> = ["One.", "See [1].", "Three."],
+  unread: List<Clause> = [1, 2, 3],
 }
 
 const party_lines: List<Text> = [
@@ -138,6 +143,7 @@ fn Model.step(edit self, step: Step) -> Bool {
     :read_out(clause) => {
       if not @is_running() { return false }
       @heard += @present.map(person => (person, clause))
+      @unread.retain(it => it != clause)
     }
     :acknowledge(person, clause) => {
       if not @is_running() or not @heard.has((person, clause)) { return false }
@@ -161,6 +167,8 @@ fn Model.step(edit self, step: Step) -> Bool {
       @objections[at].outcome = :overruled
     }
     :amend(clause, refers_to) => {
+      @texts[clause - 1] = amended_text(refers_to)
+      @unread.push(clause)
       @references.retain(((from, _)) => from != clause)
       if refers_to is some(target) { @references.push((clause, target)) }
       var void: List<Clause> = [clause]
@@ -243,7 +251,7 @@ fn Relay.step(edit self, step: Step) -> Bool {
       @send(session_of(person), "ACK {clause} {version}") is not none
     }
     :amend(clause, refers_to) => {
-      @send(chair, "AMEND {clause} See [{refers_to.map(it => "{it}") else "above"}].") is not none
+      @send(chair, "AMEND {clause} {amended_text(refers_to)}") is not none
     }
     :object(person, clause, has_reason) => {
       reason = if has_reason { "No." } else { "" }
@@ -316,6 +324,23 @@ fn compare_objections(relay: Relay, model: Model) {
     == planned
 }
 
+fn compare_deeds(relay: Relay, model: Model) {
+  clauses = relay.state.reading(sale).deed.clauses
+  for viewer in [chair, session_of(:ann)] {
+    expected = [Clause(1), 2, 3].map(clause => {
+      start = "{clause} {clauses[clause].version}"
+      if viewer != chair and model.unread.has(clause) {
+        start
+      } else {
+        "{start} {model.texts[clause - 1]}"
+      }
+    })
+
+    items = deed_listing.outline(relay.state, viewer)
+    expect items.map(item => deed_listing.line(relay.state, sale, item)) == expected
+  }
+}
+
 // Does what the plan says and nothing more, apart from calling everyone in to make up the numbers.
 fn follow_plan(edit relay: Relay, edit model: Model) {
   reading = relay.state.reading(sale)
@@ -375,6 +400,7 @@ test "the commands and the plan agree with a plain model" (head_start: [Clause],
     take_step(edit relay, edit model, step)
     compare_plans(relay, model)
     compare_objections(relay, model)
+    compare_deeds(relay, model)
   }
 
   follow_plan(edit relay, edit model)

@@ -1225,6 +1225,72 @@ test "a caller sees no text of a draft" {
   })
 }
 
+// Gives the sale this many clauses of the longest kind, and reads them out. Returns their listing.
+fn read_long_deed(size: Int) -> List<Text> {
+  var listing: List<Text> = ["OK {size}"]
+  for number in 1..=size {
+    text = "{number}".pad_end(16_000, 'x')
+    (verb, version) = match number {
+      1 | 3 => ("AMEND", 2)
+      2 => ("AMEND", 3)
+      else => ("CLAUSE", 1)
+    }
+
+    expect reply_to("nora", "{verb} {number} {text}\nREAD {number}") == ["OK", "OK"]
+    for person in ["bea", "di"] { order(person, "PING") }
+    listing.push("{number} {version} {text}")
+  }
+
+  listing
+}
+
+test "nobody waits while a slow caller takes the largest deed, and notices come after it" {
+  set_time_limit(120s)
+  with_server(() => {
+    _ = start_mill_lane()
+    listing = read_long_deed(500)
+    _ = write_bytes("bea", "DEED\n", 0s)
+    wait(500ms)
+    expect lines_of(write_bytes("nora", "ANSWER One moment.\n", 200ms))
+      == ["OK", "* answered One moment."]
+    wait(500ms)
+    expect receive("bea") == listing + ["* answered One moment."]
+  })
+}
+
+test "a deed doesn't change while a slow caller takes it" {
+  with_server(() => {
+    _ = start_mill_lane()
+
+    // That's more than a socket and its buffer hold.
+    var listing = read_long_deed(14)
+    order("nora", "AMEND 14 Unread.")
+    listing[14] = "14 2"
+    _ = receive("bea")
+    _ = write_bytes("bea", "DEED\n", 0s)
+    wait(100ms)
+    for command in ["AMEND 12 No.", "READ 12", "AMEND 13 No.", "READ 14", "CLAUSE 15 More."] {
+      order("nora", command)
+    }
+
+    expect receive("bea").first_items(16) == listing + ["* amended 12 voids 12"]
+  })
+}
+
+test "nor does an unread text, when the notary amends it from a new connection" {
+  with_server(() => {
+    _ = start_mill_lane()
+    var listing = read_long_deed(14)
+    order("nora", "AMEND 14 Unread.")
+    listing[14] = "14 2 Unread."
+    _ = write_bytes("nora", "DEED\n", 0s)
+    wait(100ms)
+    _ = chair("laptop")
+    order("laptop", "AMEND 14 No.")
+    expect receive("nora") == listing + ["* left notary replaced", "BYE replaced"]
+  })
+}
+
 // ## Who may do and know what
 
 const notary_commands: List<Text> = [
@@ -1570,6 +1636,26 @@ test "when a withdrawal races with a ruling, the objection ends once" {
 
     endings = record_afterward().filter(line => line == "withdrawn 1" or line == "overruled 1 No.")
     expect ruling + endings is ["OK", "overruled 1 No."] | ["ERR no_objection", "withdrawn 1"]
+  })
+}
+
+test "when listings race with an amendment and its reading, each shows the deed at one moment" {
+  with_server(() => {
+    _ = start_agreed_sale()
+    (listings, _) = simulate(
+      only: [],
+      () => tasks.all(
+        () => tasks.map(["bea", "di"], person => reply_to(person, "ASK Why?\nDEED")),
+        () => order("nora", "AMEND 1 Free.\nREAD 1"),
+      ),
+    )
+
+    moments = [("1 1 The price is 100.", 1), ("1 2", 2), ("1 2 Free.", 2)]
+    for listing in listings {
+      expect moments.any(((price, version)) => {
+        listing == ["OK", "OK 2", price, "2 {version} A tenth of [1] is due now."]
+      })
+    }
   })
 }
 
