@@ -70,6 +70,10 @@ def clause_text(number):
     return references.ljust(16_000, "x")
 
 
+def deed_lines(version):
+    return [f"{number} {version} {clause_text(number)}" for number in range(1, CLAUSES + 1)]
+
+
 async def draft(nora):
     """Returns each person's invitation code."""
     codes = {}
@@ -103,6 +107,25 @@ async def use_up_objections(caller):
     return numbers
 
 
+async def take_deed_slowly(nora, callers, deed):
+    """Every caller stalls after the first line, and Nora speaks meanwhile."""
+    for caller in callers:
+        await caller.ok("PING")  # No notice is left to come.
+        caller.listening.cancel()
+        await asyncio.wait([caller.listening])
+        caller.writer.write(b"DEED\n")
+        assert await caller.reader.readline() == b"OK 500\n"
+
+    await nora.ok("ANSWER One moment.")
+    await asyncio.sleep(1)
+    for caller in callers:
+        for line in deed:
+            assert await caller.reader.readline() == f"{line}\n".encode()
+
+        assert (await caller.reader.readline()).endswith(b" answered One moment.\n")
+        caller.listening = asyncio.create_task(caller.listen())
+
+
 async def main(relays):
     began = time.monotonic()
 
@@ -124,6 +147,11 @@ async def main(relays):
     assert len(await nora.listing("STATUS")) == 153
     done("joined and planned")
 
+    deed = deed_lines(version=2)
+    assert await nora.listing("DEED") == deed
+    assert await callers[0].listing("DEED") == [f"{number} 2" for number in range(1, CLAUSES + 1)]
+    done("listed the unread deed")
+
     for number in range(1, CLAUSES + 1):
         await nora.refused("CLOSE", "unfinished")
         await nora.ok(f"READ {number}")
@@ -131,6 +159,9 @@ async def main(relays):
 
     assert all(caller.clauses_heard == CLAUSES for caller in callers)
     done("read and acknowledged")
+
+    await asyncio.wait_for(take_deed_slowly(nora, callers, deed), 120)
+    done("listed the deed to slow callers")
 
     objections = await asyncio.gather(*(use_up_objections(caller) for caller in callers))
     done("objected")
@@ -174,11 +205,12 @@ async def main(relays):
     callers = [await Client.connect(f"JOIN {code}") for code in codes.values()]
     for person, caller in zip(codes, callers):
         await caller.ok("PING")
+        assert await caller.listing("DEED") == deed
         await nora.ok(f"REVOKE {person}")
         assert await caller.next_reply() == "BYE revoked"
 
     assert len(await nora.listing("RECORD")) == len(kinds)
-    done("revoked every code")
+    done("listed the closed deed, and revoked every code")
 
     relays[-1].terminate()
     assert await nora.next_reply() == "BYE stopping"
