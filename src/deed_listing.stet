@@ -15,6 +15,15 @@ pub data Item { number: ClauseNumber, version: Version, wording: Wording }
 
 // Clauses are added in order of number, and never removed, so they need no sorting.
 pub fn outline(state: State, session: Session) -> List<Item> {
+  // **A caller is only given texts that the record shows were read out.**
+  claim if succeeds and session.attendee is not :notary {
+    every item in result {
+      item.wording is :withheld
+        or (item.wording is :on_record(entry)
+          and state.is_read_at(session.reading, item.number, entry))
+    }
+  }
+
   state.reading(session.reading).deed.clauses.map((number, clause) => {
     Item { number, version: clause.version, wording: wording_for(state, session, number) }
   })

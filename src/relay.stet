@@ -3,6 +3,7 @@
 // nobody else, and nothing is relayed before it's on disk.
 import tasks
 import server/listener { Connection }
+import server/saved_state
 import ./attendance { Pass, Session }
 import ./commands
 import ./deed { ClauseNumber, Version }
@@ -90,6 +91,7 @@ fn serve(edit connection: Connection, session: Session, entries_before: Int) {
   // Whatever it's asked, it looks at no other reading's entries or revocations.
   claim before State.entry(_, read, _) { read == session.reading }
   claim before State.entries_about(_, read, _) { read == session.reading }
+  claim before State.entry_with_text(_, read, _) { read == session.reading }
   claim before State.is_revoked(_, read, _) { read == session.reading }
 
   id = session.reading
@@ -165,9 +167,13 @@ fn respond(edit connection: Connection, session: Session, relayed: Relayed, line
   claim before reports.answer(_, viewer, _) { viewer == session }
   claim before send_record(_, id) { id == session.reading }
   claim before send_objections(_, id) { id == session.reading }
+  claim before send_deed(_, viewer) { viewer == session }
   claim before Connection.send(_, reply) {
     if protocol.parse_request returned :ping { reply == "OK\n" }
   }
+
+  // **`DEED` changes nothing.** Nor is it a hearing, which is saved, and noted in `relayed`.
+  claim if protocol.parse_request returned :deed { saved_state.Database.change never called }
 
   match protocol.parse_request(line) {
     :ping => connection.send("OK\n")
@@ -229,6 +235,9 @@ fn send_objections(edit connection: Connection, id: ReadingId) {
 }
 
 fn send_deed(edit connection: Connection, session: Session) {
+  claim before deed_listing.outline(_, viewer) { viewer == session }
+  claim before deed_listing.line(_, id, _) { id == session.reading }
+
   items = deed_listing.outline(database.state(), session)
   connection.send("OK {items.size}\n")
   for item in items {

@@ -346,6 +346,16 @@ pub fn State.entries_about(self, id: ReadingId, objection: ObjectionNumber) -> L
 
 // The number of the entry in which a clause was last read out, unless it has been amended since.
 pub fn State.entry_with_text(self, id: ReadingId, number: ClauseNumber) -> Int? {
+  claim if result is some(at) {
+    @is_read_at(id, number, at) and not @is_amended_after(id, number, at)
+  }
+
+  claim if result is none {
+    every at: Int {
+      if @is_read_at(id, number, at) { @is_amended_after(id, number, at) }
+    }
+  }
+
   var newest_first = @entries.all_with_key(it => it.clause, (id.0, id.1, number)).reversed()
   newest = try newest_first.next()
   if newest.read(it => it.event is :read_out(_, _, _, _)) { newest.key().2 } else { none }

@@ -206,6 +206,16 @@ proof fn versions_still_match_texts(before: State, after: State) {
   claim if before.versions_match_texts() { after.versions_match_texts() }
 }
 
+pub spec fn State.is_read_at(self, id: ReadingId, number: ClauseNumber, at: Int) -> Bool {
+  @event_at(id, at) is some(:read_out(clause, _, _, _)) and clause == number
+}
+
+spec fn State.is_amended_after(self, id: ReadingId, number: ClauseNumber, at: Int) -> Bool {
+  any later: Int {
+    later > at and @event_at(id, later) is some(:amended(clause, _)) and clause == number
+  }
+}
+
 // ## Records
 
 spec fn State.has_true_records(self) -> Bool {
