@@ -115,6 +115,7 @@ pub fn State.add_reading(edit self, notary: Str, title: NewTitle, now: Moment) -
     other_records_uphold_as_much(old self, self, id)
   }
 
+  proof other_changes_keep_amendments_true(old self, self)
   id
 }
 
@@ -174,6 +175,8 @@ fn State.save(edit self, id: ReadingId, now: Moment, take reading: Reading, even
   // A change to the deed isn't whole until its text is saved too.
   claim if (old @readings).row(id) is some(before) and identical(reading.deed, before.deed) {
     @follows(old self)
+  } by {
+    other_changes_keep_amendments_true(old self, self)
   }
 
   if events.is_empty() { return }
@@ -208,6 +211,7 @@ pub fn State.add_clause(
   reading.add_clause(number, deed.references_in(text))
   @save(id, now, reading, [:drafted(number)])
   @texts.insert((id.0, id.1, number), text)
+  proof other_changes_keep_amendments_true(old self, self)
 }
 
 pub fn State.amend(edit self, id: ReadingId, number: ClauseNumber, text: ClauseText, now: Moment) {
@@ -215,9 +219,11 @@ pub fn State.amend(edit self, id: ReadingId, number: ClauseNumber, text: ClauseT
 
   var reading = @reading(id)
   voided = reading.amend(number, deed.references_in(text))
-  @save(id, now, reading, [:amended(number, voided)])
+  events: List<Event> = [:amended(number, voided)]
+  @save(id, now, reading, events)
   @texts.put((id.0, id.1, number), text)
   proof versions_still_match_texts(old self, self)
+  proof amending_keeps_amendments_true(old self, self, id, number, events)
   prove if (old self).references_match_texts() { @references_match_texts() }
   prove keeps_entries(old self, self) and keeps_readings(old self, self)
 }

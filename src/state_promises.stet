@@ -9,11 +9,13 @@ pub spec fn State.follows(self, before: State) -> Bool {
     and keeps_texts(before, self)
     and (if before.has_true_texts() { @has_true_texts() })
     and (if before.has_true_records() { @has_true_records() })
+    and (if before.has_true_amendments() { @has_true_amendments() })
 }
 
 // So what a change keeps true is true of every state that the relay has saved.
 pub proof fn new_state_is_valid() {
   claim State {}.has_true_texts() and State {}.has_true_records()
+  claim State {}.has_true_amendments()
 }
 
 // **The closing rule, in SPEC.md's words.** In a reading that has closed, each party has a
@@ -206,6 +208,8 @@ proof fn versions_still_match_texts(before: State, after: State) {
   claim if before.versions_match_texts() { after.versions_match_texts() }
 }
 
+// ## Amendments
+
 pub spec fn State.is_read_at(self, id: ReadingId, number: ClauseNumber, at: Int) -> Bool {
   @event_at(id, at) is some(:read_out(clause, _, _, _)) and clause == number
 }
@@ -214,6 +218,67 @@ spec fn State.is_amended_after(self, id: ReadingId, number: ClauseNumber, at: In
   any later: Int {
     later > at and @event_at(id, later) is some(:amended(clause, _)) and clause == number
   }
+}
+
+spec fn State.has_true_amendments(self) -> Bool {
+  opaque
+  @numbers_entries_in_order() and every id: ReadingId {
+    every at: Int { @is_current_until_amended(id, at) }
+  }
+}
+
+// A text that was read out is still its clause's, unless the record has a later amendment of that
+// clause. In that case, its version is out of date.
+spec fn State.is_current_until_amended(self, id: ReadingId, at: Int) -> Bool {
+  if @event_at(id, at) is some(:read_out(number, version, _, text)) {
+    @clause_of(id, number) is some(clause)
+      and if @is_amended_after(id, number, at) {
+        version < clause.version
+      } else {
+        version <= clause.version and @text_of(id, number) == text
+      }
+  }
+}
+
+// No clause has a new version or text, and whatever has been read out is current.
+proof fn other_changes_keep_amendments_true(before: State, after: State) {
+  require appends_entries(before, after)
+  require every id: ReadingId {
+    every number: ClauseNumber {
+      if before.clause_of(id, number) is some(was) {
+        after.clause_of(id, number)?.version == was.version
+          and after.text_of(id, number) == before.text_of(id, number)
+      }
+    }
+  }
+
+  require every id: ReadingId {
+    every at: Int {
+      identical(after.event_at(id, at), before.event_at(id, at))
+        or (before.event_at(id, at) is none and match after.event_at(id, at) {
+          some(:read_out(number, version, _, text)) =>
+            before.clause_of(id, number)?.version == version and before.text_of(id, number) == text
+          some(:amended(number, _)) => before.clause_of(id, number) is none
+          else => true
+        })
+    }
+  }
+
+  claim if before.has_true_amendments() { after.has_true_amendments() }
+}
+
+proof fn amending_keeps_amendments_true(
+  before: State,
+  after: State,
+  id: ReadingId,
+  number: ClauseNumber,
+  events: [Event],
+) {
+  require events is [:amended(amended, _)] and amended == number
+  require has_recorded(before, after, id, events), keeps_texts(before, after)
+  require after.clause_of(id, number)?.version != before.clause_of(id, number)?.version
+  require after.texts.differs_only_at(before.texts, (id.0, id.1, number))
+  claim if before.has_true_amendments() { after.has_true_amendments() }
 }
 
 // ## Records
