@@ -3,7 +3,7 @@
 // out.
 import ./attendance { Session }
 import ./deed { ClauseNumber, Version }
-import ./state { ReadingId, State }
+import ./state { ReadingId, State, closed_deed_has_been_read, entry_keeps_text }
 import ./words { Prose }
 
 pub type Wording =
@@ -15,6 +15,19 @@ pub data Item { number: ClauseNumber, version: Version, wording: Wording }
 
 // Clauses are added in order of number, and never removed, so they need no sorting.
 pub fn outline(state: State, session: Session) -> List<Item> {
+  // It has each clause once, at its current version.
+  claim if succeeds {
+    state.readings.row(session.reading) is some(saved)
+      and result.size == saved.deed.clauses.size
+      and every number, _ in saved.deed.clauses {
+        any item in result { item.number == number }
+      }
+  }
+
+  claim if succeeds {
+    every item in result { is_true_item(state, session, item) }
+  }
+
   // **A caller is only given texts that the record shows were read out.**
   claim if succeeds and session.attendee is not :notary {
     every item in result {
@@ -54,4 +67,59 @@ fn text_of(state: State, id: ReadingId, wording: Wording) -> Prose? {
     :unread(text) => text
     :withheld => none
   }
+}
+
+// ## For proofs
+
+spec fn is_true_item(state: State, session: Session, item: Item) -> Bool {
+  id = session.reading
+  state.clause_of(id, item.number)?.version == item.version and match item.wording {
+    :on_record(entry) => state.is_read_at(id, item.number, entry)
+      and not state.is_amended_after(id, item.number, entry)
+    :unread(text) => session.attendee is :notary and state.text_of(id, item.number) == text
+    :withheld => session.attendee is not :notary and not state.has_been_read(id, item.number)
+  }
+}
+
+// A line has the version and the text that were current when the outline was made, whatever has
+// happened since. Just those texts are left out that a caller mayn't see yet.
+pub proof fn line_shows_the_outlined_deed(
+  state: State,
+  later: State,
+  session: Session,
+  item: Item,
+) {
+  require state.has_true_amendments(), later.follows(state), is_true_item(state, session, item)
+  claim if line(later, session.reading, item) returns shown {
+    if session.attendee is :notary or state.has_been_read(session.reading, item.number) {
+      state.text_of(session.reading, item.number) is some(text)
+        and shown == "{item.number} {item.version} {text}"
+    } else {
+      shown == "{item.number} {item.version}"
+    }
+  }
+
+  if item.wording is :on_record(entry) {
+    entry_keeps_text(state, later, session.reading, item.number, entry)
+  }
+}
+
+// **Once a reading has closed, everyone is given the versions and texts that the parties
+// acknowledged,** which `closed_deed_was_heard_and_acknowledged` shows to be the current ones.
+pub proof fn closed_deed_is_listed_in_full(
+  state: State,
+  later: State,
+  session: Session,
+  item: Item,
+) {
+  require state.has_true_records(), state.has_closed_with_parties(session.reading)
+  require state.has_true_amendments(), later.follows(state), is_true_item(state, session, item)
+  claim if line(later, session.reading, item) returns shown {
+    state.clause_of(session.reading, item.number)?.version == item.version
+      and state.text_of(session.reading, item.number) is some(text)
+      and shown == "{item.number} {item.version} {text}"
+  }
+
+  closed_deed_has_been_read(state, session.reading, item.number)
+  line_shows_the_outlined_deed(state, later, session, item)
 }

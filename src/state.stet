@@ -356,11 +356,7 @@ pub fn State.entry_with_text(self, id: ReadingId, number: ClauseNumber) -> Int? 
     @is_read_at(id, number, at) and not @is_amended_after(id, number, at)
   }
 
-  claim if result is none {
-    every at: Int {
-      if @is_read_at(id, number, at) { @is_amended_after(id, number, at) }
-    }
-  }
+  claim (result is not none) == @has_been_read(id, number)
 
   var newest_first = @entries.all_with_key(it => it.clause, (id.0, id.1, number)).reversed()
   newest = try newest_first.next()

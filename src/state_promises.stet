@@ -109,11 +109,11 @@ spec fn State.event_at(self, id: ReadingId, at: Int) -> Event? {
   @entries.row((id.0, id.1, at))?.event
 }
 
-spec fn State.text_of(self, id: ReadingId, number: ClauseNumber) -> Prose? {
+pub spec fn State.text_of(self, id: ReadingId, number: ClauseNumber) -> Prose? {
   @texts.row((id.0, id.1, number))
 }
 
-spec fn State.clause_of(self, id: ReadingId, number: ClauseNumber) -> Clause? {
+pub spec fn State.clause_of(self, id: ReadingId, number: ClauseNumber) -> Clause? {
   @readings.row(id)?.deed.clauses.get(number)
 }
 
@@ -214,13 +214,69 @@ pub spec fn State.is_read_at(self, id: ReadingId, number: ClauseNumber, at: Int)
   @event_at(id, at) is some(:read_out(clause, _, _, _)) and clause == number
 }
 
-spec fn State.is_amended_after(self, id: ReadingId, number: ClauseNumber, at: Int) -> Bool {
+pub spec fn State.is_amended_after(self, id: ReadingId, number: ClauseNumber, at: Int) -> Bool {
   any later: Int {
     later > at and @event_at(id, later) is some(:amended(clause, _)) and clause == number
   }
 }
 
-spec fn State.has_true_amendments(self) -> Bool {
+// The clause has been read out since it was added or last amended.
+pub spec fn State.has_been_read(self, id: ReadingId, number: ClauseNumber) -> Bool {
+  any at: Int {
+    @is_read_at(id, number, at) and not @is_amended_after(id, number, at)
+  }
+}
+
+// A reading can't open without parties, or lose one.
+pub spec fn State.has_closed_with_parties(self, id: ReadingId) -> Bool {
+  @readings.row(id) is some(saved) and saved.stage is :closed and not saved.parties.is_empty()
+}
+
+pub proof fn closed_deed_has_been_read(state: State, id: ReadingId, number: ClauseNumber) {
+  require state.has_true_records(), state.has_true_amendments()
+  claim if state.has_closed_with_parties(id) and state.clause_of(id, number) is not none {
+    state.has_been_read(id, number)
+  }
+
+  if state.has_closed_with_parties(id)
+      and state.readings.row(id) is some(closed)
+      and state.clause_of(id, number) is some(clause) {
+    prove state.record_shows(id, closed)
+    prove reading.is_acknowledged_by_all(closed)
+    prove every _, party in closed.parties {
+      any _, seat in party.seats { reading.stands_for_every_clause(closed.deed, seat) }
+    }
+
+    prove any _, party in closed.parties {
+      any _, seat in party.seats { seat.acknowledged.get(number) == clause.version }
+    }
+
+    prove any person: Name { state.shows_hearing(id, person, number, clause.version) }
+  }
+}
+
+// The entry has the text that was current, however much later it's fetched.
+pub proof fn entry_keeps_text(
+  state: State,
+  later: State,
+  id: ReadingId,
+  number: ClauseNumber,
+  at: Int,
+) {
+  require state.has_true_amendments(), later.follows(state)
+  require state.is_read_at(id, number, at), not state.is_amended_after(id, number, at)
+  claim later.text_read_at(id, at) is some(text) and state.text_of(id, number) == text
+
+  prove keeps_entries(state, later)
+  prove identical(later.event_at(id, at), state.event_at(id, at))
+  prove state.is_current_until_amended(id, at)
+}
+
+pub spec fn State.text_read_at(self, id: ReadingId, at: Int) -> Prose? {
+  if @event_at(id, at) is some(:read_out(_, _, _, text)) { text } else { none }
+}
+
+pub spec fn State.has_true_amendments(self) -> Bool {
   opaque
   @numbers_entries_in_order() and every id: ReadingId {
     every at: Int { @is_current_until_amended(id, at) }
@@ -283,7 +339,7 @@ proof fn amending_keeps_amendments_true(
 
 // ## Records
 
-spec fn State.has_true_records(self) -> Bool {
+pub spec fn State.has_true_records(self) -> Bool {
   opaque
   @records_show_readings()
     and @readings_bear_out_endings()
