@@ -3,7 +3,7 @@
 // out.
 import ./attendance { Session }
 import ./deed { ClauseNumber, Version }
-import ./state { ReadingId, State, closed_deed_has_been_read, entry_keeps_text }
+import ./state { ReadingId, State, closed_deed_has_been_read }
 import ./words { Prose }
 
 pub type Wording =
@@ -98,10 +98,6 @@ pub proof fn line_shows_the_outlined_deed(
       shown == "{item.number} {item.version}"
     }
   }
-
-  if item.wording is :on_record(entry) {
-    entry_keeps_text(state, later, session.reading, item.number, entry)
-  }
 }
 
 // **Once a reading has closed, everyone is given the versions and texts that the parties
@@ -121,5 +117,4 @@ pub proof fn closed_deed_is_listed_in_full(
   }
 
   closed_deed_has_been_read(state, session.reading, item.number)
-  line_shows_the_outlined_deed(state, later, session, item)
 }

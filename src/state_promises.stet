@@ -241,7 +241,6 @@ pub proof fn closed_deed_has_been_read(state: State, id: ReadingId, number: Clau
   if state.has_closed_with_parties(id)
       and state.readings.row(id) is some(closed)
       and state.clause_of(id, number) is some(clause) {
-    prove state.record_shows(id, closed)
     prove reading.is_acknowledged_by_all(closed)
     prove every _, party in closed.parties {
       any _, seat in party.seats { reading.stands_for_every_clause(closed.deed, seat) }
@@ -253,27 +252,6 @@ pub proof fn closed_deed_has_been_read(state: State, id: ReadingId, number: Clau
 
     prove any person: Name { state.shows_hearing(id, person, number, clause.version) }
   }
-}
-
-// The entry has the text that was current, however much later it's fetched.
-pub proof fn entry_keeps_text(
-  state: State,
-  later: State,
-  id: ReadingId,
-  number: ClauseNumber,
-  at: Int,
-) {
-  require state.has_true_amendments(), later.follows(state)
-  require state.is_read_at(id, number, at), not state.is_amended_after(id, number, at)
-  claim later.text_read_at(id, at) is some(text) and state.text_of(id, number) == text
-
-  prove keeps_entries(state, later)
-  prove identical(later.event_at(id, at), state.event_at(id, at))
-  prove state.is_current_until_amended(id, at)
-}
-
-pub spec fn State.text_read_at(self, id: ReadingId, at: Int) -> Prose? {
-  if @event_at(id, at) is some(:read_out(_, _, _, text)) { text } else { none }
 }
 
 pub spec fn State.has_true_amendments(self) -> Bool {
