@@ -59,6 +59,13 @@ The ruling ended her objection, but only she can give her acknowledgment again. 
             1 bea 1 2 overruled Too dear.
             2 bea 1 2 withdrawn
 
+Last, she fetches the text that she agreed to:
+
+    bea     DEED
+            OK 2
+            1 2 The price is 290,000 euros.
+            2 2 A tenth of the price in [1] is due today.
+
 ## The protocol
 
 Each request gets one reply, in order: `OK …`, or `ERR word explanation`, which changed nothing. A listing is `OK n` and then n lines. `ERR down` means that saving failed and the request may or may not have been done, and it ends the connection. So does a refused first line. When the relay ends a connection for another reason, it tries to say `BYE reason`. One that's using a code when it's revoked gets `BYE revoked`, and no answer to a later request.
@@ -90,6 +97,7 @@ Each request gets one reply, in order: `OK …`, or `ERR word explanation`, whic
 | Anyone in a reading | `STATUS` | Lists the stage, the parties and their seats, and who is present. |
 | | `PLAN` | Lists the clauses to read, and for each party `done`, `short` (of seats), or who `owes` what. Then each standing objection, as `objection K PERSON WHERE clause N`. `WHERE` is `present`, `absent`, or `dismissed` for someone with no seat. |
 | | `OBJECTIONS` | Lists all objections, at any stage, as `K PERSON N VERSION STATE` and any reason. `VERSION` is the one objected to, and `STATE` is `standing`, `withdrawn` or `overruled`. |
+| | `DEED` | Lists the clauses in order, at any stage, as `N VERSION TEXT`. **A caller isn't shown a text that hasn't been read out** (see The deed). |
 | | `RECORD` | Lists the attendance record. This still works after the reading has ended. |
 | | `PING` | Does nothing. |
 
@@ -105,6 +113,12 @@ An entry in the record is `number time event`. Everyone present is sent each new
     withdrawn K                overruled K RULING         objected K PERSON N VERSION [TEXT]
 
 A `REASON` is `disconnected`, `replaced` (by another connection), `dismissed` or `restart`. For `restart`, the time is when the relay was stopped, or after a crash, when it came back. Times never run backward, unless the machine's clock is set back by over a minute, or while the relay is down.
+
+### The deed
+
+`DEED` gives each clause's current version and text, as they stood when its reply began. It puts nothing on record, sends no notice and uses no quota. Seeing a clause there isn't hearing it, so it can't be acknowledged for that.
+
+The notary gets every text. A caller gets just `N VERSION` for a clause that hasn't been read out since it was added or last amended, even once the reading is canceled. They needn't have been there when it was read, and a clause that only has a new version because of a reference keeps its text. In a closed reading, everything has been read out, so everyone gets the whole deed.
 
 ### Objections
 
@@ -146,7 +160,7 @@ A text that an earlier build saved may have those characters, or an unclear refe
 
 ### Limits
 
-A reading may have 500 clauses with 100 references each, 50 parties, 100 seats at once and 1,000 people in all. A rule may have 8 alternatives of 8 roles. A text may take 16,000 bytes, a title 200 and a name 32. A code is good for 1,000 joins, 1,000 questions and 100 objections, and a notary for 10,000 readings. A person may have one standing objection to each clause. Readings are never removed, and all of them have to fit in memory. **Notaries share that memory,** and one code can add 16 MB of questions and 1.6 MB of reasons, so one notary's callers can fill it for everyone. In the largest reading, an acknowledgment takes about 6 ms, and the relay up to about 500 MB. With 10,000 objections in it, making or ending one takes about 10 ms.
+A reading may have 500 clauses with 100 references each, 50 parties, 100 seats at once and 1,000 people in all. A rule may have 8 alternatives of 8 roles. A text may take 16,000 bytes, a title 200 and a name 32. A code is good for 1,000 joins, 1,000 questions and 100 objections, and a notary for 10,000 readings. A person may have one standing objection to each clause. Readings are never removed, and all of them have to fit in memory. **Notaries share that memory,** and one code can add 16 MB of questions and 1.6 MB of reasons, so one notary's callers can fill it for everyone. In the largest reading, an acknowledgment takes about 6 ms, and the relay up to about 500 MB. With 10,000 objections in it, making or ending one takes about 10 ms. `DEED` sends its 8 MB in about 30 ms.
 
 ## What's proved
 
@@ -172,6 +186,13 @@ A reading may have 500 clauses with 100 references each, 50 parties, 100 seats a
 - No clause, question, answer, acknowledgment, objection with a reason, withdrawal or ruling goes on record during a pause.
 - No entry is altered or removed, and a new one comes after all the older ones. A reading that has ended never changes, and nor do its texts or its record.
 
+**Of `DEED`** (src/deed_listing.stet and src/relay.stet):
+
+- It saves nothing, so it changes no reading, record or quota, and nothing that anyone has heard.
+- It has one line for each clause, with the version and any text that were current when it began, whatever has been saved since.
+- A line has no text exactly when it's for a caller, and the clause hasn't been read out since it was added or last amended. A caller's texts all come from `read` entries in the record.
+- Once the parties have acknowledged the deed and it has closed, every line has the version and the text that they acknowledged.
+
 **Of who may do what** (src/main.stet lists the ways in, and src/mandate.stet what each command may save):
 
 - A connection creates, lists or chairs readings only under the name that its token was verified for. Whoever sends a code is admitted only as the person that it was made for, and only to its reading.
@@ -183,7 +204,7 @@ A reading may have 500 clauses with 100 references each, 50 parties, 100 seats a
 
 - The reply to `STATUS`, `PLAN` or `SHOW`, refusals included, doesn't depend on any code or on any other reading. For a caller, it doesn't depend on any clause's text, beyond the references in it.
 - The reply to `ACK`, `ASK` or `OBJECT` doesn't depend on those texts, or on another reading, as long as the invitations are the same.
-- `RECORD`, `OBJECTIONS` and the notices come from the connection's own reading, and `LIST` has only the notary's own. No command puts its new code on record, and only `READ` puts a clause's text there.
+- `RECORD`, `OBJECTIONS`, `DEED` and the notices come from the connection's own reading, and `LIST` has only the notary's own. No command puts its new code on record, and only `READ` puts a clause's text there.
 - Whatever is asked in a reading, no entry of another is looked at for it, not even for its time. `PING` gets a bare `OK`.
 
 **Where the proofs stop:**
@@ -191,7 +212,7 @@ A reading may have 500 clauses with 100 references each, 50 parties, 100 seats a
 - They start from a parsed request and a verified token, and end at the saved rows and the lines of a reply. They trust the store, and say nothing of timing or panics.
 - In them, "present" and "heard" mean what's saved. That the relay has sent a text before it accepts an `ACK` of it is only tested, and nothing shows that the text reached a screen.
 - What's proved of texts and entries holds for data that starts empty. It isn't checked of data that an earlier build saved.
-- Who may do what is proved of the ways to save that `State` has now. A new one would only be held to the claims about what's saved. Likewise, who may look at an entry is proved of `State.entry`, which is now the only way to fetch one.
+- Who may do what is proved of the ways to save that `State` has now. A new one would only be held to the claims about what's saved. Likewise, who may look at an entry is proved of `State.entry`, which is now the only way to fetch one, and of the two functions that find entries' numbers.
 
 **Also checked on every change,** which isn't saved otherwise: no entry in a record is altered or removed, none is added after the end, and no clause, question, answer, acknowledgment, objection with a reason, withdrawal or ruling is relayed during a pause.
 
@@ -202,6 +223,7 @@ A reading may have 500 clauses with 100 references each, 50 parties, 100 seats a
 - That those two checks find just what's described above, and that old texts which fail them still work.
 - That a connection is put out when its code is revoked, and the order of `REVOKE`'s refusals.
 - The order of the refusals of `OBJECT`, `OVERRULE` and `CLOSE`, the quota of objections, and that `PLAN` and `OBJECTIONS` list objections rightly.
+- That `DEED` lists the clauses in order, is answered at every stage, and holds nobody up while a slow client takes it.
 - Parsing, including attendance rules, and the wording of replies and entries.
 - That a valid request gets through to the reading, and that a substitute gets the leaver's seats.
 - Checking a token, and that a wrong or partial token or code is refused.
@@ -215,7 +237,7 @@ The tests include a plain model (src/commands.tests), simulated races and faults
 
 ## How it's built
 
-- **talk** greets a connection, and **relay** serves it during a reading. **protocol** parses its lines, and **wire** and **reports** format the replies.
+- **talk** greets a connection, and **relay** serves it during a reading. **protocol** parses its lines, and **wire**, **reports** and **deed_listing** format the replies.
 - **commands** and **attendance** carry out changes, **dropouts** sees that ended connections are saved, and **replacements** knows each person's newest.
 - **reading** has the rules, over **deed**, **party**, **objection** and **attendance_rule**. **rereading** makes the plan.
 - **state** has the saved tables, and **record** the entries.
