@@ -24,3 +24,30 @@ I saw each of these. The spec doesn't settle them. The owner has since had 1, 4 
 5. **Should each notary have a share of the memory?** Each code can add 16 MB of questions, and nothing is ever removed. With a limit of 64 MB, four callers filled it, and another notary's `CLAUSE` got `ERR down`. Only more memory cures that. The record could go on disk, or the quota could be smaller.
 6. **Should a line that's far too long only be refused?** A text just over 16,000 bytes gets `ERR bad`. A line over 16,100 gets `BYE too_long`, which is a dropout.
 7. **Should a text be allowed invisible characters?** Zero-width spaces and Unicode tag characters are accepted, so a clause can hold what no screen shows. Some scripts need their joiners, so a ban would have to choose.
+
+## 2027-01-08, a second review, after objections and `DEED`
+
+I read the code and the claims, and tried the built relay over real sockets. In 131 random readings, with 25,000 commands and some kills, its refusals, `DEED`, `PLAN`, `OBJECTIONS` and attestations all agreed with a model of my own. I also tried slow, silent, half-closed and flooding clients, odd texts, the quotas, 10,000 readings, memory full, an earlier build's data, damaged data, a second relay on the same data, and a dismissal, a revocation and a stop during the largest `DEED`. I saw no panic and no leak.
+
+### Bugs, worst first
+
+Both are open. Each begins from a reading in which Di, for the seller, and Bea, the buyer, are present and have acknowledged every clause. `--silence` is the default, 60s.
+
+1. **A reading closes over an objection that was sent long before, and the other side can bring that about.** Bea's client reads steadily at 1 Mbit/s, and sends `PING` every second. Di sends 1,000 `ASK`s of 16,000 bytes, as his quota allows. Bea then sends `OBJECT 1`, and **60 seconds later** the notary sends `PLAN` and `CLOSE`.
+   - `CLOSE` should be refused. An objection is meant to be a no that the notary can't overlook, and by rule 14 of NOTES.md, nobody is attested on an acknowledgment that they took back. Without the questions, it's refused.
+   - `PLAN` said `done bea`, `STATUS` had her present, and `CLOSE` got `OK`, with `attested bea through bea`. Her `OBJECT` then got `ERR ended`. The record has no trace of it, and the notary had no warning.
+   - With 100 questions, a `CLOSE` two seconds after the objection did the same. It also happens with no ill will. In a deed of 200 clauses of 2,000 bytes, Bea sends `DEED`, stops reading at its first clause, and sends `OBJECT 1`. Two seconds later, `CLOSE` got `OK`.
+2. **A silent caller still counts as present, long after `--silence`.** Bea objects, and her client then freezes, so it neither sends nor reads. The notary reads a clause of 16,000 bytes every two seconds.
+   - README.md says that a client that sends nothing for `--silence` has dropped out, so the reading should pause after 60 seconds, as it does with short clauses.
+   - It paused after 112 seconds. At 90 seconds, the record still said `read 1 1 to bea,di`, and `OVERRULE`, which needs her present, got `OK`. A caller who took the largest `DEED` at 50 KB/s, and sent nothing more, stayed present for 209 seconds.
+
+### For the owner to decide
+
+I saw each of these. README.md or NOTES.md already names the gaps behind 2 to 5.
+
+1. **Should a caller who keeps sending `PING` be dropped for reading slowly?** With `--silence 5s`, Bea took the largest `DEED` at a clause a second, with a `PING` after each. She was cut after six seconds, and the record said `left bea disconnected`. README.md only warns of sending nothing.
+2. **Should more near misses be refused as unclear?** `See clauses [2] and 1.`, `See section 1.`, `clause 1` with a thin space (U+2009), and `［1］` in full-width brackets are all accepted. After clause 1 was amended, each stayed acknowledged, and the deed closed.
+3. **Should variation selectors count as hidden?** I spelled "No warranty" in U+E0100 to U+E01EF, which screens don't show, after `Sold.` It was acknowledged, and is in the closed deed. A clause that's only U+3164 or a soft hyphen, and so looks empty, is accepted too.
+4. **Should the notary be told when a quota silences someone?** After 1,000 joins, Bea's `JOIN` gets `ERR full`, so she can't come back to object. After 100 objections, so does her `OBJECT`. Her acknowledgments still count, and in both cases `CLOSE` got `OK`.
+5. **Should the notary's `DEED` work when memory is short?** With `STET_MEMORY=64M`, and that filled by questions, her `DEED` of the largest unread deed reset her connection with no reply, though `SHOW` worked. With 256M it worked even when full.
+6. **Should the relay start on data that has been cut short?** I cut the end off data/state.1, as an interrupted copy would. The relay started, with one line about it in its log. Bea's confirmed objection was gone, and `CLOSE` got `OK`. The store takes that for a write that a crash cut off. It does refuse a file that's altered, empty or missing.
