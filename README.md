@@ -169,7 +169,7 @@ A reading may have 500 clauses with 100 references each, 50 parties, 100 seats a
 - A clause can be read exactly when the reading is open, the notary is present, and every party's rule is met by people who are present.
 - An acknowledgment is only added while that's so, and for a version that was read to that person since they last joined. It counts for nobody else, and for no other clause. The reading accepts every such acknowledgment of a current version.
 - Acknowledgments outlast a dropout, a join, a new clause, a ruling, and anyone else's appointment, dismissal or objection. A new seat or a new role starts with none. One person's coming or going doesn't change what the others have heard.
-- An objection takes back its objector's acknowledgment of that clause, in all their seats. It changes no other acknowledgment, no version, nobody's presence and nothing that was heard. A ruling gives no acknowledgment back.
+- Once it's accepted, an objection takes back its objector's acknowledgment of that clause, in all their seats. It changes no other acknowledgment, no version, nobody's presence and nothing that was heard. A ruling gives no acknowledgment back.
 - An objection ends only by its objector's acknowledgment of that clause, or by a ruling on its number. A ruling is accepted exactly when the reading is open and not paused, that objection stands, and its objector is present or has no seat.
 - An open reading can close exactly when no objection stands and each party has a sufficient set of representatives who have each acknowledged the current version of every clause. No party, rule or clause can be dropped to get there.
 - An amendment voids the acknowledgments of its clause and of every clause with a chain of references to it, and no others. In an open reading, no reference is to a clause that doesn't exist.
@@ -183,15 +183,15 @@ A reading may have 500 clauses with 100 references each, 50 parties, 100 seats a
 - In a closed reading, every objection on record has an `overruled` entry, or a `withdrawn` entry and its objector's acknowledgment of that clause.
 - A clause's references are just those in its saved text, its text changes only with its version, and a `read` entry has the text and version that were current.
 - The record's `read`, `acknowledged`, `objected`, `withdrawn`, `overruled`, `attested` and `closed` entries agree with the reading. Each new hearing, each acknowledgment, each objection, its end and the closing has its entry. A reading never changes without an entry.
-- No clause, question, answer, acknowledgment, objection with a reason, withdrawal or ruling goes on record during a pause.
+- During a pause, no clause is read out, and no question, answer, acknowledgment, objection with a reason, withdrawal or ruling goes on record.
 - No entry is altered or removed, and a new one comes after all the older ones. A reading that has ended never changes, and nor do its texts or its record.
 
 **Of `DEED`** (src/deed_listing.stet and src/relay.stet):
 
 - It saves nothing, so it changes no reading, record or quota, and nothing that anyone has heard.
-- It has one line for each clause, with the version and any text that were current when it began, whatever has been saved since.
+- The listing that it prepares has one line for each clause, with the version and any text that were current when it began, whatever has been saved since. That the client is sent just those lines is only tested.
 - A line has no text exactly when it's for a caller, and the clause hasn't been read out since it was added or last amended. A caller's texts all come from `read` entries in the record.
-- Once the parties have acknowledged the deed and it has closed, every line has the version and the text that they acknowledged.
+- In a closed reading, every line has the version and the text that the parties acknowledged.
 
 **Of who may do what** (src/main.stet lists the ways in, and src/mandate.stet what each command may save):
 
@@ -203,18 +203,19 @@ A reading may have 500 clauses with 100 references each, 50 parties, 100 seats a
 **Of who may know what** (src/privacy.stet, src/main.stet and src/relay.stet):
 
 - The reply to `STATUS`, `PLAN` or `SHOW`, refusals included, doesn't depend on any code or on any other reading. For a caller, it doesn't depend on any clause's text, beyond the references in it.
-- The reply to `ACK`, `ASK` or `OBJECT` doesn't depend on those texts, or on another reading, as long as the invitations are the same.
+- The reply to `ACK`, `ASK` or `OBJECT` doesn't depend on those texts, or on another reading. That it tells nothing of anyone else's code or quota is only tested.
 - `RECORD`, `OBJECTIONS`, `DEED` and the notices come from the connection's own reading, and `LIST` has only the notary's own. No command puts its new code on record, and only `READ` puts a clause's text there.
-- Whatever is asked in a reading, no entry of another is looked at for it, not even for its time. `PING` gets a bare `OK`.
+- No request in one reading looks at an entry in another's record, or even at an entry's time. `PING` gets a bare `OK`.
 
 **Where the proofs stop:**
 
-- They start from a parsed request and a verified token, and end at the saved rows and the lines of a reply. They trust the store, and say nothing of timing or panics.
-- In them, "present" and "heard" mean what's saved. That the relay has sent a text before it accepts an `ACK` of it is only tested, and nothing shows that the text reached a screen.
+- They start from a parsed request and a verified token, and end at what's saved and the reply that's prepared. Sending replies and notices is only tested. They trust the store, and say nothing of timing or panics.
+- **An objection counts once it's on record, and not when it's sent.** If a caller is behind with a listing or with notices, their `OBJECT` waits, and the reading can close meanwhile (an open bug in REVIEWS.md).
+- "Present" and "heard" also mean what's saved. A silent caller who is being sent a lot can stay present past `--silence` (another open bug). That the relay has sent a text before it accepts an `ACK` of it is only tested, and nothing shows that the text reached a screen.
 - What's proved of texts and entries holds for data that starts empty. It isn't checked of data that an earlier build saved.
-- Who may do what is proved of the ways to save that `State` has now. A new one would only be held to the claims about what's saved. Likewise, who may look at an entry is proved of `State.entry`, which is now the only way to fetch one, and of the two functions that find entries' numbers.
+- Who may change a reading or look at its record is proved of the functions that src/state.stet has today. One that's added there would still be held to the rules on what's saved, but would need its own claim about who may call it.
 
-**Also checked on every change,** which isn't saved otherwise: no entry in a record is altered or removed, none is added after the end, and no clause, question, answer, acknowledgment, objection with a reason, withdrawal or ruling is relayed during a pause.
+**Also checked on every change,** which isn't saved otherwise: no entry in a record is altered or removed, none is added after the end, and nothing that has to wait during a pause goes on record in one.
 
 **Checked of every new text,** since its type requires that: it has none of the hidden characters above, and a clause or an amendment has no unclear reference.
 
@@ -223,13 +224,14 @@ A reading may have 500 clauses with 100 references each, 50 parties, 100 seats a
 - That those two checks find just what's described above, and that old texts which fail them still work.
 - That a connection is put out when its code is revoked, and the order of `REVOKE`'s refusals.
 - The order of the refusals of `OBJECT`, `OVERRULE` and `CLOSE`, the quota of objections, and that `PLAN` and `OBJECTIONS` list objections rightly.
-- That `DEED` lists the clauses in order, is answered at every stage, and holds nobody up while a slow client takes it.
+- That `DEED` and `RECORD` send every line, unchanged and in order, and that everyone present is sent each notice.
+- That `DEED` is answered at every stage, and holds nobody up while a slow client takes it.
 - Parsing, including attendance rules, and the wording of replies and entries.
-- That a valid request gets through to the reading, and that a substitute gets the leaver's seats.
+- That a valid request is carried out, and that a substitute gets the leaver's seats.
 - Checking a token, and that a wrong or partial token or code is refused.
 - Noticing dropouts, and so who counts as present. That a dismissed or replaced connection is sent no later entry, and that each person keeps only their newest connection.
 - The order of one request's entries, the order of entries' times, a dropout's reason, and the `paused` and `resumed` entries.
-- That the replies to a notary's own commands tell her nothing of another notary's readings, and that those to `ACK`, `ASK` and `OBJECT` tell nothing of the invitations.
+- That the replies to a notary's own commands tell her nothing of another notary's readings.
 - That the plan is enough to close, and has the least to do.
 - That confirmed requests survive crashes and bad disks.
 
