@@ -33,7 +33,7 @@ I read the code and the claims, and tried the built relay over real sockets. In 
 
 Both are open. Each begins from a reading in which Di, for the seller, and Bea, the buyer, are present and have acknowledged every clause. `--silence` is the default, 60s.
 
-1. **A reading closes over an objection that was sent long before, and the other side can bring that about.** Bea's client reads steadily at 1 Mbit/s, and sends `PING` every second. Di sends 1,000 `ASK`s of 16,000 bytes, as his quota allows. Bea then sends `OBJECT 1`, and **60 seconds later** the notary sends `PLAN` and `CLOSE`.
+1. **A reading closes over an objection that was sent long before, and the other side can bring that about.** Bea's client reads steadily at 1 Mbit/s, and sends `PING` every second. Di sends 1,000 `ASK`s of 16,000 bytes, as the quota allows. Bea then sends `OBJECT 1`, and **60 seconds later** the notary sends `PLAN` and `CLOSE`.
    - `CLOSE` should be refused. An objection is meant to be a no that the notary can't overlook, and by rule 14 of NOTES.md, nobody is attested on an acknowledgment that they took back. Without the questions, it's refused.
    - `PLAN` said `done bea`, `STATUS` had her present, and `CLOSE` got `OK`, with `attested bea through bea`. Her `OBJECT` then got `ERR ended`. The record has no trace of it, and the notary had no warning.
    - With 100 questions, a `CLOSE` two seconds after the objection did the same. It also happens with no ill will. In a deed of 200 clauses of 2,000 bytes, Bea sends `DEED`, stops reading at its first clause, and sends `OBJECT 1`. Two seconds later, `CLOSE` got `OK`.
