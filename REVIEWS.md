@@ -51,3 +51,26 @@ I saw each of these. README.md or NOTES.md already names the gaps behind 2 to 5.
 4. **Should the notary be told when a quota silences someone?** After 1,000 joins, Bea's `JOIN` gets `ERR full`, so she can't come back to object. After 100 objections, so does her `OBJECT`. Her acknowledgments still count, and in both cases `CLOSE` got `OK`.
 5. **Should the notary's `DEED` work when memory is short?** With `STET_MEMORY=64M`, and that filled by questions, her `DEED` of the largest unread deed reset her connection with no reply, though `SHOW` worked. With 256M it worked even when full.
 6. **Should the relay start on data that has been cut short?** I cut the end off data/state.1, as an interrupted copy would. The relay started, with one line about it in its log. Bea's confirmed objection was gone, and `CLOSE` got `OK`. The store takes that for a write that a crash cut off. It does refuse a file that's altered, empty or missing.
+
+## 2027-01-08, a third review, of the same code
+
+I looked where the second review hadn't, over real sockets, and didn't retry its two bugs. In 20 readings, the notary and six callers acted at once, with 630,000 requests and 131 stops and kills. Every confirmed acknowledgment, question and answer was on record, every notice matched the record, and its times, pauses and lists of listeners were right. I also tried 2,000 readings at once, a takeover by a new process, failing disk writes, data that's removed, swapped or reached through a link, strangers who hold connections, floods of `PLAN` in a reading of 100 seats, odd settings, rules and references, a hang-up right behind an `OBJECT`, and slow/hundred-callers.sh, which passed. I saw no panic. The store notices a swapped data folder, but not at once: an `OBJECT` right after the swap got `OK` and was lost, while one 70 seconds after it got `ERR down`.
+
+### Bugs, worst first
+
+There's one, and it's open. Unlike the second review's first bug, it needs no slow client.
+
+1. **When memory is full, a caller can't object, but the reading can still close over her. The other side can bring that about.** Run the relay with `STET_MEMORY=64M` and `--silence 1h`. Di, for the seller, and Bea, the buyer, are present, and have acknowledged all of 40 short clauses. The seller's deputies, one after another, send `ASK`s of 16,000 bytes. At each `ERR down`, the deputy joins again and goes on at a quarter of the size, until nothing more is accepted. That took four codes, each within its quota, and three seconds. Thirty seconds later, Bea sends `OBJECT 1`, and then tries to `JOIN` again, once a second for ten seconds. The notary then sends `PLAN` and `CLOSE`.
+   - Either the objection should go on record, or `CLOSE` should be refused too. README.md lets a bare `OBJECT` through during a pause just because `CLOSE` works then. It warns that memory can fill, but not that a deed can then be closed by those who want it, while nobody can say no.
+   - `OBJECT` got `ERR down`, which ended her connection, and so did every `JOIN`. `PLAN` said `done bea`, and `CLOSE` got `OK`, with `attested bea through bea`. The notary was told only `left bea disconnected`, as if Bea had hung up content.
+   - That happened in 8 runs of 8, five of them with one second's wait and three `JOIN`s. It also happened when another notary's callers had filled the memory. With 10 clauses it happened in one run of two, and with 2 clauses in none.
+   - With 128M to 1G, her `OBJECT` got through if she had stayed connected. If she hung up and came back to object, she was refused three times and then attested, in 4 runs of 5 at 128M and 256M, though not in my one run at 1G.
+
+### For the owner to decide
+
+I saw each of these.
+
+1. **Should a party's namesake be allowed to sit for the other side?** After `PARTY bea buyer self or attorney`, `INVITE bea acme director` gets a code, though `acme` is the seller. The deed closed with `attested acme through bea` and `attested bea through al`. Rule 5 compares only people's names, yet README.md's own example gives the buyer and her party one name. The relay could refuse that, at the cost of renaming someone who only shares the name.
+2. **Should the record say when the relay ended a connection?** With disk writes failing for a moment, Bea's `OBJECT` got `ERR down`, and the record then said `left bea disconnected`. Once the disk was back, `CLOSE` got `OK`. She could have joined again by then, but nothing told the notary to wait for her. A reason of its own would, and would change the protocol.
+3. **Should a citation's paragraph count as a reference?** NOTES.md lets a year such as `[2019]` through, but in `[2019] UKSC 4 at [12]`, the `[12]` is taken for clause 12, and only `SHOW` says so. In an open reading with no such clause, the text gets `ERR dangling`. It can only void too much, never too little.
+4. **Is it acceptable that the largest reading writes 22 GB?** Its 50,000 acknowledgments took eight minutes, and each wrote about 450 KB, though the data folder stayed near 64 MB. README.md gives the time and the memory, but not that.
