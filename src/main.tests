@@ -9,11 +9,12 @@ const nora_token = "nora-0123456789abcdef"
 const olga_token = "olga-0123456789abcdef"
 
 // `saved` has the name and the bytes of each file that's already in the relay's folder.
-fn with_server(saved: [(Str, [u8])] = [], scenario: fn()) {
+fn with_server(saved: [(Str, [u8])] = [], silence: Duration? = none, scenario: fn()) {
   paths = saved.map(((name, _)) => "data/{name}")
+  flags = "--listen 127.0.0.1:8090 {silence.map(it => "--silence {it}") else ""}"
   scenarios.run(
     main,
-    settings: ["--listen", "127.0.0.1:8090", "NOTARIES=nora:{nora_token},olga:{olga_token}"],
+    settings: flags.words().list() + ["NOTARIES=nora:{nora_token},olga:{olga_token}"],
     files: List.filled_by(saved.size, at => (paths[at][..], saved[at].1)),
     scenario,
   )
@@ -1288,6 +1289,80 @@ test "nor does an unread text, when the notary amends it from a new connection" 
     _ = chair("laptop")
     order("laptop", "AMEND 14 No.")
     expect receive("nora") == listing + ["* left notary replaced", "BYE replaced"]
+  })
+}
+
+// ## Objections that the relay has yet to answer
+
+// Starts a sale whose clauses have this many bytes each. Di and Bea are present and have
+// acknowledged all of it, and the deputy Dan hasn't joined. Returns each person's code.
+fn start_sale_of(clauses: Int, size: Int) -> Map<Text, Text> {
+  new_reading()
+  order("nora", "PARTY acme seller director or 2 deputy")
+  order("nora", "PARTY bea buyer self")
+  var codes = Map<Text, Text>()
+  for seat in ["bea bea self", "di acme director", "dan acme deputy"] {
+    codes[seat.cut(' ').0] = code_from("INVITE {seat}")
+  }
+
+  for number in 1..=clauses { order("nora", "CLAUSE {number} {"x".repeat(size)}") }
+  order("nora", "START")
+  join(codes, ["bea", "di"])
+  go_through(List.filled_by(clauses, at => (at + 1, 1)), ["bea", "di"])
+  for person in ["bea", "di"] { _ = receive(person) }
+  codes
+}
+
+// Sends text as a client that has fallen behind. It takes only what its socket holds, up to 64 KB.
+fn post(connection: Str, text: Str) -> Text {
+  write_bytes(connection, text, 0s).bytes().utf8_lossy()
+}
+
+// Takes all that a client has yet to, and returns the lines, along with those that it took earlier.
+fn catch_up(connection: Str, earlier: Str) -> List<Text> {
+  "{earlier}{write_bytes(connection, "", 5s).bytes().utf8_lossy()}".lines().map(brief)
+}
+
+// Has Nora send a CLOSE that has to get `ERR waiting`, and returns the callers that it names.
+fn close_waits_for() -> Text {
+  lines = write_bytes("nora", "CLOSE\n", 5s).bytes().utf8_lossy()
+  reply = lines.lines().first_where(line => not line.starts_with("* ")) else "no reply"
+  expect reply.starts_with("ERR waiting ")
+  reply.cut_last(' ').1 else ""
+}
+
+// test/slow-callers.py has these two at their full size.
+test "a reading doesn't close over an objection that waits behind a long deed" {
+  with_server(silence: 1h, () => {
+    _ = start_sale_of(20, 16_000)
+    listing = ["OK 20"] + List.filled_by(20, at => "{at + 1} 1 {"x".repeat(16_000)}")
+    var taken = post("bea", "DEED\n")
+    wait(100ms)
+    objects = each(true, false)
+    taken += post("bea", if objects { "OBJECT 1\n" } else { "PING\n" })
+    wait(1s)
+    if not objects { return order("nora", "CLOSE") }
+
+    expect close_waits_for() == "bea"
+    expect catch_up("bea", taken) == listing + ["OK 1", "* objected 1 bea 1 1"]
+    expect reply_to("nora", "CLOSE\nOBJECTIONS") == ["ERR unfinished", "OK 1", "1 bea 1 1 standing"]
+  })
+}
+
+test "nor over one that waits behind the other side's questions" {
+  with_server(silence: 1h, () => {
+    _ = start_sale_of(1, 10)
+    questions = List.filled_by(20, at => "{at}".pad_end(16_000, '?'))
+    for question in questions {
+      order("di", "ASK {question}")
+      _ = post("nora", "")
+    }
+
+    taken = post("bea", "PING\nOBJECT 1\nPING\n")
+    wait(1s)
+    expect close_waits_for() == "bea"
+    expect catch_up("bea", taken)
+      == questions.map(it => "* asked di {it}") + ["OK", "OK 1", "* objected 1 bea 1 1", "OK"]
   })
 }
 

@@ -1,0 +1,138 @@
+#!/usr/bin/env python3
+"""Has a caller fall far behind, over real sockets, whose buffers hold megabytes.
+
+The test runner sets PROGRAM.
+"""
+import contextlib
+import os
+import socket
+import subprocess
+import tempfile
+import time
+
+TOKEN, LONGEST_TEXT = "nora-0123456789abcdef", "x" * 16_000
+
+
+class Client:
+    """Takes lines only when it's asked to."""
+
+    def __init__(self, port, greeting):
+        self.socket = socket.create_connection(("127.0.0.1", port), timeout=60)
+        self.lines, self.notices = self.socket.makefile(encoding="utf-8"), []
+        self.ok(greeting)
+
+    def post(self, request):
+        self.socket.sendall(f"{request}\n".encode())
+
+    def next_reply(self):
+        while (line := self.lines.readline().rstrip("\n")).startswith("* "):
+            self.notices.append(line.split(" ", 3)[3])
+
+        return line
+
+    def send(self, request):
+        self.post(request)
+        return self.next_reply()
+
+    def ok(self, request):
+        reply = self.send(request)
+        assert reply.startswith("OK"), f"{request[:40]} gave {reply}"
+        return reply[3:]
+
+    def refused(self, request, word):
+        reply = self.send(request)
+        assert reply.startswith(f"ERR {word} "), f"{request[:40]} gave {reply}"
+        return reply
+
+
+class Sale:
+    """An open reading, in which Di and Bea are present and have acknowledged every clause."""
+
+    def __init__(self, port, clauses, text):
+        self.port, self.nora = port, Client(port, f"NOTARY {TOKEN}")
+        self.nora.ok(f"CHAIR {self.nora.ok('NEW Sale')}")
+        self.nora.ok("PARTY acme seller director or 2 deputy")
+        self.nora.ok("PARTY bea buyer self")
+        self.codes = {}
+        self.invite("di", "acme director")
+        self.invite("bea", "bea self")
+        for number in range(1, clauses + 1):
+            self.nora.ok(f"CLAUSE {number} {text}")
+
+        self.nora.ok("START")
+        self.di, self.bea = self.join("di"), self.join("bea")
+        for number in range(1, clauses + 1):
+            self.nora.ok(f"READ {number}")
+            for caller in [self.di, self.bea]:
+                caller.ok(f"ACK {number} 1")
+
+    def invite(self, person, seat):
+        self.codes[person] = self.nora.ok(f"INVITE {person} {seat}")
+
+    def join(self, person):
+        return Client(self.port, f"JOIN {self.codes[person]}")
+
+    def close_waits_for(self):
+        return self.nora.refused("CLOSE", "waiting").split()[-1].split(",")
+
+
+@contextlib.contextmanager
+def new_sale(clauses, text, silence="1h"):
+    with tempfile.TemporaryDirectory(dir=".") as folder, subprocess.Popen(
+        [os.environ["PROGRAM"], "--listen", "127.0.0.1:0", "--silence", silence],
+        env={**os.environ, "NOTARIES": f"nora:{TOKEN}", "DATA": folder},
+        stdout=subprocess.PIPE,
+    ) as relay:
+        try:
+            yield Sale(int(relay.stdout.readline().split(b":")[-1]), clauses, text)
+        finally:
+            relay.kill()
+
+
+def stall_in_largest_deed(caller):
+    assert caller.ok("DEED") == "500"
+    assert caller.next_reply() == f"1 1 {LONGEST_TEXT}"
+
+
+def objection_behind_the_deed():
+    with new_sale(500, LONGEST_TEXT) as sale:
+        stall_in_largest_deed(sale.bea)
+        sale.bea.post("OBJECT 1")
+        time.sleep(1)
+        assert sale.close_waits_for() == ["bea"]
+        for number in range(2, 501):
+            assert sale.bea.next_reply() == f"{number} 1 {LONGEST_TEXT}"
+
+        assert sale.bea.next_reply() == "OK 1"
+        sale.nora.refused("CLOSE", "unfinished")
+        assert sale.nora.ok("OBJECTIONS") == "1"
+        assert sale.nora.next_reply() == "1 bea 1 1 standing"
+
+
+def ping_behind_the_deed():
+    with new_sale(500, LONGEST_TEXT) as sale:
+        stall_in_largest_deed(sale.bea)
+        sale.bea.post("PING")
+        time.sleep(1)
+        sale.nora.ok("CLOSE")
+
+
+def objection_behind_questions():
+    with new_sale(1, "Sold.") as sale:
+        sale.bea.ok("PING")
+        sale.bea.notices.clear()
+        questions = [str(number).ljust(16_000, "?") for number in range(1_000)]
+        for question in questions:
+            sale.di.ok(f"ASK {question}")
+            sale.nora.ok("PING")
+
+        sale.bea.post("PING\nOBJECT 1\nPING")
+        time.sleep(1)
+        assert sale.close_waits_for() == ["bea"]
+        assert [sale.bea.next_reply() for _ in range(3)] == ["OK", "OK 1", "OK"]
+        assert sale.bea.notices == [f"asked di {it}" for it in questions] + ["objected 1 bea 1 1"]
+
+
+objection_behind_the_deed()
+ping_behind_the_deed()
+objection_behind_questions()
