@@ -1355,7 +1355,7 @@ test "nor over one that waits behind the other side's questions" {
     questions = List.filled_by(20, at => "{at}".pad_end(16_000, '?'))
     for question in questions {
       order("di", "ASK {question}")
-      _ = post("nora", "")
+      _ = receive("nora")
     }
 
     taken = post("bea", "PING\nOBJECT 1\nPING\n")
@@ -1363,6 +1363,72 @@ test "nor over one that waits behind the other side's questions" {
     expect close_waits_for() == "bea"
     expect catch_up("bea", taken)
       == questions.map(it => "* asked di {it}") + ["OK", "OK 1", "* objected 1 bea 1 1", "OK"]
+  })
+}
+
+// What keeps the relay from answering Bea.
+type Holdup = deed | record | notices | saving
+
+// Returns what she has taken so far. The deed has to be more than a socket holds several times
+// over.
+fn hold_up_bea(holdup: Holdup) -> Text {
+  taken = match holdup {
+    :deed => post("bea", "DEED\nDEED\n")
+    :record => post("bea", "RECORD\nRECORD\n")
+    :notices => {
+      for _ in 0..24 { order("nora", "READ 1") }
+      ""
+    }
+    :saving => {
+      scenarios.set_disk_fault(:slow(1s))
+      post("bea", "ASK Why?\n")
+    }
+  }
+
+  wait(100ms)
+  taken
+}
+
+table Remark  | text: Str                | objects: Bool {
+  ping        | "PING\n"                 | false
+  question    | "ASK OBJECT 1\n"         | false
+  listing     | "OBJECTIONS\n"           | false
+  blank       | "\n"                     | false
+  objection   | "OBJECT 1\n"             | true
+  with_reason | "OBJECT 2 Trop élevé.\n" | true
+  untidy      | " \t OBJECT  3 \r\n"     | true
+}
+
+type Remarks = List<Remark> where it.size <= 4
+
+// Her remarks arrive in two parts, which may split a line anywhere.
+test "whatever holds up a caller's requests, the reading closes just if none is an objection" (
+  holdup: Holdup,
+  remarks: Remarks,
+  split: u8,
+) {
+  set_time_limit(120s)
+  with_server(silence: 1h, () => {
+    _ = start_sale_of(8, 16_000)
+    _ = hold_up_bea(holdup)
+    sent = remarks.map(it => it.text).join("")
+    at = split % (sent.size + 1)
+    for part in [sent.bytes[..at], sent.bytes[at..]] {
+      if part.is_empty() { continue }  // An empty write would catch up.
+      _ = write_bytes("bea", part, 0s)
+      wait(10ms)
+    }
+
+    if remarks.any(it => it.objects) {
+      expect close_waits_for() == "bea"
+      wait(5s)
+      _ = receive("bea")
+      expect reply_to("nora", "CLOSE") == ["ERR unfinished"]
+    } else {
+      _ = post("nora", "CLOSE\n")
+      wait(5s)
+      expect receive("nora").has("* closed")
+    }
   })
 }
 
