@@ -1,7 +1,7 @@
 # Notes
 
 ## Open questions about the spec
-- **Should a caller's `DEED` show a text that hasn't been read out?** The ticket for `DEED` gives every clause's line its text, but doesn't mention rule 8, which forbids that for a new or amended clause. Rule 8 is kept: until the clause is read, a caller's line is just `N VERSION`. To let callers see drafts, change rule 8.
+None.
 
 ## Rules that must always hold
 1. Nothing is read, asked or acknowledged while a party isn't represented.
@@ -20,6 +20,7 @@
 14. Nobody is attested on an acknowledgment that they took back and didn't give again, and nobody's objection takes back anyone else's.
 15. `DEED` changes nothing, and never counts as hearing a clause.
 16. Once a reading has closed, `DEED` gives exactly the versions and texts that the parties acknowledged.
+17. While the relay runs, a reading doesn't close over an objection that it has yet to answer.
 
 ## Other rules
 - One set of representatives acknowledges the whole deed. If the director acknowledges clauses 1 to 3 and two deputies then take over, the deputies hear 1 to 3 as well.
@@ -30,6 +31,7 @@
 - Notaries share the relay's memory, and none has a part of her own.
 - Closing needs the acknowledgments, but not everyone's presence, so a reading can close during a pause. An unanswered question doesn't hold it up, whatever it says. An objection does.
 - An objection belongs to a name, and the quota of 100 to a code. So someone who is dismissed and invited again has a new quota, can withdraw their old objections, and has to be present for a ruling on them.
+- An unanswered `OBJECT` holds up the closing from when its whole line has arrived, even if it's going to be refused. One that arrives once the relay has taken up a `CLOSE` is too late.
 - A refused `OBJECT` uses none of the quota. A withdrawal or a ruling gives none back.
 - `OBJECTIONS` shows how things stood when its reply began, however long that takes to send.
 - `OBJECT 0` and `OBJECT 501` get `ERR bad`, as any number that no clause could have does elsewhere. A malformed request gets that before any other refusal.

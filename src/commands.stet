@@ -9,7 +9,7 @@ import ./objection { Objection, ObjectionNumber }
 import ./protocol { CallerCommand, Command, NotaryCommand }
 import ./reading { Reading, seat_of }
 import ./record { Event }
-import ./refusal { Refusal }
+import ./refusal { Refusal, Waiting }
 import ./state { Invitation, ReadingId, State }
 import ./words { Name, Prose }
 
@@ -240,6 +240,20 @@ fn close(edit reading: Reading) -> List<Event> {
 
   reading.close()
   attestations(reading) + [:closed]
+}
+
+// Refuses a closing that has to wait for any of these codes. A code ends with its holder's seats,
+// and so does the wait, even if they're invited again.
+pub fn check_nobody_is_awaited(state: State, awaited: [CodeHash]) {
+  claim succeeds == every code in awaited { state.holder_of(code) is none }
+
+  var callers = List<Text>()
+  for code in awaited {
+    invitation = state.invitation(code) catch :denied { continue }
+    callers.push_unique(invitation.person)
+  }
+
+  if not callers.is_empty() { fail Waiting { callers: callers.sorted() } }
 }
 
 // Says through whom each party has acknowledged the deed.

@@ -9,7 +9,6 @@ import server/rules
 import ./attendance { Departure, Session }
 import ./reading { ConnectionKey }
 import ./record { LeaveReason }
-import ./refusal { Refusal }
 import ./state { database, ReadingId, State }
 
 const retry_delay = 1s
@@ -58,9 +57,9 @@ pub fn note_restart() {
 }
 
 // Makes a change to a reading, from which everyone who has dropped out is already gone.
-pub fn change<T: Copy + Owned>(
+pub fn change<T: Copy + Owned, E: Copy + Owned>(
   id: ReadingId,
-  act: pure fn(edit State, Moment) -> T fails Refusal uses nothing,
+  act: pure fn(edit State, Moment) -> T fails E uses nothing,
 ) -> T {
   departures = Dropouts.of_reading(id)
   database.change(rules.no_caller(), (state, tx) => {

@@ -13,6 +13,7 @@ import ./attendance
 import ./commands
 import ./deed_listing
 import ./dropouts { Dropouts }
+import ./inboxes { Inboxes }
 import ./privacy
 import ./reading
 import ./relay
@@ -88,6 +89,7 @@ fn main() {
   notaries = config.tokens_from_env("NOTARIES")
   with saved_state.Store = database.open(),
       Dropouts = dropouts.new(),
+      Inboxes = inboxes.new(),
       Replacements = replacements.new() {
     dropouts.note_restart()
     database.upkeep().run(() => run_listener(options, notaries))

@@ -1313,20 +1313,35 @@ fn start_sale_of(clauses: Int, size: Int) -> Map<Text, Text> {
   codes
 }
 
-// Sends text as a client that has fallen behind. It takes only what its socket holds, up to 64 KB.
-fn post(connection: Str, text: Str) -> Text {
-  write_bytes(connection, text, 0s).bytes().utf8_lossy()
+// Joins on a socket that takes lines only when it's told to. A named connection takes them whenever
+// it sends, so it can't speak while it's behind.
+fn join_slowly(code: Str) -> net.Conn {
+  socket = net.connect("127.0.0.1", scenarios.port)
+  socket.add("JOIN {code}\n")
+  expect catch_up(socket)[0].starts_with("OK ")
+  _ = receive("nora")
+  socket
 }
 
-// Takes all that a client has yet to, and returns the lines, along with those that it took earlier.
-fn catch_up(connection: Str, earlier: Str) -> List<Text> {
-  "{earlier}{write_bytes(connection, "", 5s).bytes().utf8_lossy()}".lines().map(brief)
+fn catch_up(socket: net.Conn) -> List<Text> {
+  var taken = List<u8>()
+  while tasks.limit_waits(100ms, () => Net.read(socket, edit taken, 64 << 10)) is :ok(_) {}
+  taken.utf8_lossy().lines().map(brief)
+}
+
+fn first_reply(arrived: scenarios.Reply) -> Text? {
+  arrived.bytes().utf8_lossy().lines().first_where(line => not line.starts_with("* "))
+}
+
+// This keeps the explanation, and waits through any notices that come first.
+fn reply_to_close() -> Text {
+  arrived = scenarios.write_bytes_until("nora", "CLOSE\n", 10s, it => first_reply(it) is not none)
+  first_reply(arrived) else panic("CLOSE got no reply")
 }
 
 // Has Nora send a CLOSE that has to get `ERR waiting`, and returns the callers that it names.
 fn close_waits_for() -> Text {
-  lines = write_bytes("nora", "CLOSE\n", 5s).bytes().utf8_lossy()
-  reply = lines.lines().first_where(line => not line.starts_with("* ")) else "no reply"
+  reply = reply_to_close()
   expect reply.starts_with("ERR waiting ")
   reply.cut_last(' ').1 else ""
 }
@@ -1334,34 +1349,34 @@ fn close_waits_for() -> Text {
 // test/slow-callers.py has these two at their full size.
 test "a reading doesn't close over an objection that waits behind a long deed" {
   with_server(silence: 1h, () => {
-    _ = start_sale_of(20, 16_000)
+    bea = join_slowly(start_sale_of(20, 16_000)["bea"])
     listing = ["OK 20"] + List.filled_by(20, at => "{at + 1} 1 {"x".repeat(16_000)}")
-    var taken = post("bea", "DEED\n")
+    bea.add("DEED\n")
     wait(100ms)
     objects = each(true, false)
-    taken += post("bea", if objects { "OBJECT 1\n" } else { "PING\n" })
+    bea.add(if objects { "OBJECT 1\n" } else { "PING\n" })
     wait(1s)
     if not objects { return order("nora", "CLOSE") }
 
     expect close_waits_for() == "bea"
-    expect catch_up("bea", taken) == listing + ["OK 1", "* objected 1 bea 1 1"]
+    expect catch_up(bea) == listing + ["OK 1", "* objected 1 bea 1 1"]
     expect reply_to("nora", "CLOSE\nOBJECTIONS") == ["ERR unfinished", "OK 1", "1 bea 1 1 standing"]
   })
 }
 
 test "nor over one that waits behind the other side's questions" {
   with_server(silence: 1h, () => {
-    _ = start_sale_of(1, 10)
+    bea = join_slowly(start_sale_of(1, 10)["bea"])
     questions = List.filled_by(20, at => "{at}".pad_end(16_000, '?'))
     for question in questions {
       order("di", "ASK {question}")
       _ = receive("nora")
     }
 
-    taken = post("bea", "PING\nOBJECT 1\nPING\n")
+    bea.add("PING\nOBJECT 1\nPING\n")
     wait(1s)
     expect close_waits_for() == "bea"
-    expect catch_up("bea", taken)
+    expect catch_up(bea)
       == questions.map(it => "* asked di {it}") + ["OK", "OK 1", "* objected 1 bea 1 1", "OK"]
   })
 }
@@ -1369,24 +1384,19 @@ test "nor over one that waits behind the other side's questions" {
 // What keeps the relay from answering Bea.
 type Holdup = deed | record | notices | saving
 
-// Returns what she has taken so far. The deed has to be more than a socket holds several times
-// over.
-fn hold_up_bea(holdup: Holdup) -> Text {
-  taken = match holdup {
-    :deed => post("bea", "DEED\nDEED\n")
-    :record => post("bea", "RECORD\nRECORD\n")
-    :notices => {
-      for _ in 0..24 { order("nora", "READ 1") }
-      ""
-    }
+// The deed has to be more than a socket and its buffer hold.
+fn hold_up(bea: net.Conn, holdup: Holdup) {
+  match holdup {
+    :deed => bea.add("DEED\n")
+    :record => bea.add("RECORD\n")
+    :notices => for _ in 0..10 { order("nora", "READ 1") }
     :saving => {
       scenarios.set_disk_fault(:slow(1s))
-      post("bea", "ASK Why?\n")
+      bea.add("ASK Why?\n")
     }
   }
 
   wait(100ms)
-  taken
 }
 
 table Remark  | text: Str                | objects: Bool {
@@ -1409,26 +1419,71 @@ test "whatever holds up a caller's requests, the reading closes just if none is 
 ) {
   set_time_limit(120s)
   with_server(silence: 1h, () => {
-    _ = start_sale_of(8, 16_000)
-    _ = hold_up_bea(holdup)
+    bea = join_slowly(start_sale_of(10, 16_000)["bea"])
+    hold_up(bea, holdup)
     sent = remarks.map(it => it.text).join("")
     at = split % (sent.size + 1)
     for part in [sent.bytes[..at], sent.bytes[at..]] {
-      if part.is_empty() { continue }  // An empty write would catch up.
-      _ = write_bytes("bea", part, 0s)
+      bea.add(part)
       wait(10ms)
     }
 
     if remarks.any(it => it.objects) {
       expect close_waits_for() == "bea"
-      wait(5s)
-      _ = receive("bea")
+      _ = catch_up(bea)
+      wait(10s)
+      _ = receive("nora")
       expect reply_to("nora", "CLOSE") == ["ERR unfinished"]
     } else {
-      _ = post("nora", "CLOSE\n")
-      wait(5s)
-      expect receive("nora").has("* closed")
+      expect reply_to_close() == "OK"
     }
+  })
+}
+
+test "the closing waits for each caller who has sent too much to tell, until they catch up" {
+  with_server(silence: 1h, () => {
+    codes = start_sale_of(10, 16_000)
+    callers = ["di", "bea"].map(person => join_slowly(codes[person]))
+    for caller in callers { caller.add("DEED\n{"PING\n".repeat(14_000)}") }
+    wait(1s)
+    expect close_waits_for() == "bea,di"
+    for caller in callers {
+      expect catch_up(caller).count(line => line == "OK") == 14_000
+    }
+
+    order("nora", "CLOSE")
+  })
+}
+
+test "CLOSE's other refusals come before the wait" {
+  with_server(silence: 1h, () => {
+    codes = start_sale_of(10, 16_000)
+    join(codes, ["dan"])
+    bea = join_slowly(codes["bea"])
+    bea.add("DEED\nOBJECT 1\n")
+    (objector, refusal) = each(("di", "ERR unfinished"), ("dan", "ERR objected"))
+    expect reply_to(objector, "OBJECT 1") == ["OK 1"]
+    expect reply_to("nora", "CLOSE") == [refusal]
+    expect reply_to("di", "CLOSE") == ["ERR forbidden"]
+    expect reply_to("nora", "CANCEL\nCLOSE") == ["OK", "ERR ended"]
+  })
+}
+
+test "the closing doesn't wait for the notary's own OBJECT" {
+  with_server(() => {
+    _ = start_sale_of(1, 10)
+    expect reply_to("nora", "CLOSE\nOBJECT 1") == ["OK", "ERR ended"]
+  })
+}
+
+test "it does wait for an objection behind a JOIN that's still being saved" {
+  with_server(() => {
+    codes = start_sale_of(1, 10)
+    scenarios.set_disk_fault(:slow(1s))
+    (at_once, later) = each(("OBJECT 1\n", ""), ("", "OBJECT 1\n"))
+    _ = write_bytes("dan", "JOIN {codes["dan"]}\n{at_once}", 100ms)
+    _ = write_bytes("dan", later, 100ms)
+    expect close_waits_for() == "dan"
   })
 }
 

@@ -88,6 +88,9 @@ pub fn parse_request(line: [u8]) -> Request {
   }
 }
 
+// Whether the line's verb is `OBJECT`, whatever follows that.
+pub fn is_objection(line: [u8]) -> Bool { line.trim().cut(' ').0 == "OBJECT" }
+
 fn parse_notary_command(verb: Str, arguments: Str) -> NotaryCommand {
   match (verb, arguments) {
     ("PARTY", _) => parse_party(arguments)

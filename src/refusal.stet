@@ -31,3 +31,6 @@ pub table Refusal | explanation: Str {
   no_person       | "nobody with that name has a seat"
   seated          | "the substitute already has a seat for one of those parties"
 }
+
+// `CLOSE`'s last refusal, `ERR waiting`. It isn't in the table, since its explanation names people.
+pub data Waiting { callers: List<Text> }

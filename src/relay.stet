@@ -9,11 +9,12 @@ import ./commands
 import ./deed { ClauseNumber, Version }
 import ./deed_listing
 import ./dropouts
+import ./inboxes { Inbox, Inboxes }
 import ./invitations
 import ./protocol
 import ./reading { ConnectionKey }
 import ./record { LeaveReason }
-import ./refusal { Refusal }
+import ./refusal { Refusal, Waiting }
 import ./replacements { Replacements }
 import ./reports
 import ./state { database, ReadingId, State }
@@ -32,13 +33,17 @@ fn Goodbye.line(self) -> Text {
   }
 }
 
-// How far into the record a connection has got, and the last version of each clause that it was
-// sent.
-type Relayed { entries: Int, clauses: Map<ClauseNumber, Version> = Map() }
+// How far into the record a connection has got, the last version of each clause that it was sent,
+// and whether it has had a reply since it was last idle.
+type Relayed {
+  entries: Int,
+  clauses: Map<ClauseNumber, Version> = Map(),
+  has_just_replied: Bool = false,
+}
 
 pub fn attend(edit connection: Connection, pass: Pass) {
   claim before attendance.arrive(_, shown, _, _) { shown == pass }
-  claim before serve(_, session, _) { is_session_of(pass, session) }
+  claim before serve(_, session, _, _) { is_session_of(pass, session) }
   claim before respond(_, session, _, _) { is_session_of(pass, session) }
   claim before relay_news(_, session, _) { is_session_of(pass, session) }
 
@@ -48,13 +53,20 @@ pub fn attend(edit connection: Connection, pass: Pass) {
   tracked = dropouts.track(attendance.session_for(database.state(), pass, key))
   session = tracked.session
   id = session.reading
-  entries_before =
-    dropouts.change(id, (state, now) => attendance.arrive(edit state, pass, key, now))
-  Replacements.note_arrival(session, entries_before)
+
+  // After this refusal the notary goes on outside any reading, so it comes before any read ahead.
+  if not database.state().readings.has(id) { fail Refusal.no_reading }
+  inbox = inboxes.open(connection, session, pass)
+  entries_before = inbox.fill_during(
+    () => dropouts.change(id, (state, now) => attendance.arrive(edit state, pass, key, now))
+  )
+  if Replacements.note_arrival(session, entries_before) is some(older) {
+    Inboxes.note_replaced(older)
+  }
 
   // A client that has stopped reading would never get to its goodbye, and would keep its slot.
   tasks.cancel_when(
-    () => serve(edit connection, session, entries_before),
+    () => serve(edit connection, session, inbox, entries_before),
     () => {
       _ = tasks.race(
         () => replacements.signal(session)
@@ -77,7 +89,7 @@ fn wait_for_revocation(session: Session) {
     if not news.key.wait_until(forever, () => news.is_due()) { return }
   }
 
-  // This is all that `wait_for_line` waits on after the end.
+  // This is all that `wait_for_more` waits on after the end.
   replacements.signal(session).wake_all()
 }
 
@@ -87,41 +99,63 @@ fn unrecorded_goodbye(session: Session) -> Goodbye? {
   if Replacements.is_replaced(session) { :left(:replaced) } else { none }
 }
 
-fn serve(edit connection: Connection, session: Session, entries_before: Int) {
+fn serve(edit connection: Connection, session: Session, inbox: Inbox, entries_before: Int) {
   // Whatever it's asked, it looks at no other reading's entries or revocations.
   claim before State.entry(_, read, _) { read == session.reading }
   claim before State.entries_about(_, read, _) { read == session.reading }
   claim before State.entry_with_text(_, read, _) { read == session.reading }
   claim before State.is_revoked(_, read, _) { read == session.reading }
 
-  id = session.reading
-  connection.send("OK {session.attendee.label()} {database.state().reading(id).title}\n")
-  var relayed = Relayed { entries: entries_before }, line: List<u8>? = none
+  title = database.state().reading(session.reading).title
+  inbox.fill_during(() => connection.send("OK {session.attendee.label()} {title}\n"))
+  var relayed = Relayed { entries: entries_before }
   loop {
-    // This comes before each request, so that a connection that has been put out learns no more.
-    if relay_news(edit connection, session, edit relayed) is some(goodbye) {
-      return connection.send(goodbye.line())
-    }
-
-    if line.take() is some(request) {
-      respond(edit connection, session, relayed, request) catch Refusal(refusal) {
-        wire.send_refusal(edit connection, refusal)
-      }
-    } else {
-      line = wait_for_line(edit connection, session, relayed.entries + 1)
-    }
+    ending = inbox.fill_during(() => catch_up(edit connection, session, inbox, edit relayed))
+    if ending is some(goodbye) { return connection.send(goodbye.line()) }
+    wait_for_more(edit connection, session, inbox, relayed)
+    relayed.has_just_replied = false
   }
 }
 
-// Returns none if there's news first: entry `next`, or once the record is complete, a goodbye.
-fn wait_for_line(edit connection: Connection, session: Session, next: Int) -> List<u8>? {
-  id = session.reading
+// Sends every notice and reply that's due. If this session has ended, it stops and returns why.
+fn catch_up(
+  edit connection: Connection,
+  session: Session,
+  inbox: Inbox,
+  edit relayed: Relayed,
+) -> Goodbye? {
+  loop {
+    // This comes before each request, so that a connection that has been put out learns no more.
+    if relay_news(edit connection, session, edit relayed) is some(goodbye) { return goodbye }
+    request = inbox.next_request(edit connection) else break
+    respond(edit connection, session, relayed, request) catch Refusal(refusal) {
+      wire.send_refusal(edit connection, refusal)
+    }
+
+    // An objection isn't answered while `send` holds its reply back.
+    if protocol.is_objection(request) { connection.flush() }
+    inbox.note_answered()
+    relayed.has_just_replied = true
+    if not tasks.yield_now() { break }
+  }
+
+  connection.flush()
+  none
+}
+
+// Waits for input or news, which is the next entry, or once the record is complete, a goodbye.
+fn wait_for_more(edit connection: Connection, session: Session, inbox: Inbox, relayed: Relayed) {
+  (id, next) = (session.reading, relayed.entries + 1)
   news = database.watch(state => state.entry(id, next) is not none)
-  signal = if database.state().has_ended(id) { replacements.signal(session) } else { news.key }
-  connection.mark_idle()
-  connection.read_line_or(
-    wire.max_line_size,
+  has_ended = database.state().has_ended(id)
+  signal = if has_ended { replacements.signal(session) } else { news.key }
+
+  // After the end, the time that a client spends on taking a reply isn't silence.
+  time_silent = if has_ended and relayed.has_just_replied { 0s } else { inbox.time_silent() }
+  inbox.wait_for_input_or(
+    edit connection,
     signal,
+    connection.idle_timeout - time_silent,
     () => news.is_due() or unrecorded_goodbye(session) is not none,
   )
 }
@@ -186,14 +220,18 @@ fn respond(edit connection: Connection, session: Session, relayed: Relayed, line
       spare_code = invitations.new_code()
       is_early =
         command is :caller(:acknowledge(number, version)) and relayed.clauses.get(number) != version
+      awaited = if command is :notary(:close) { inboxes.awaited(session.reading) } else { [] }
       reply = dropouts.change(session.reading, (state, now) => {
         outcome = commands.run(edit state, session, command, spare_code, now)
 
         // A change sees a `READ` that's still being saved, and so hasn't been sent to anyone. This
         // comes last, since any other refusal says more.
         if is_early { fail Refusal.unheard }
+        commands.check_nobody_is_awaited(state, awaited)
         outcome
-      })
+      }) catch Waiting(waiting) {
+        return wire.send_waiting(edit connection, waiting)
+      }
 
       connection.send("{reply}\n")
     }

@@ -21,11 +21,14 @@ pub fn signal(session: Session) -> tasks.Notify {
 }
 
 // Two arrivals may be noted in another order than they were saved in, and then the record decides.
-pub fn Newest.note_arrival(edit self, session: Session, entries_before: Int) {
+// Returns the connection that gives way, if any does.
+pub fn Newest.note_arrival(edit self, session: Session, entries_before: Int) -> ConnectionKey? {
   who = (session.reading, session.attendee)
-  if @arrivals.get(who) is some(other) and other.entries_before > entries_before { return }
+  noted = @arrivals.get(who)
+  if noted is some(other) and other.entries_before > entries_before { return session.key }
   @arrivals[who] = Arrival { key: session.key, entries_before }
   signal(session).wake_all()
+  noted?.key
 }
 
 pub fn Newest.is_replaced(self, session: Session) -> Bool {

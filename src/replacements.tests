@@ -4,6 +4,6 @@ fn chair(key: Int) -> Session {
 
 test "the arrival that's later in the record stays, whichever is noted first" {
   var newest = new()
-  for at in each([3, 5], [5, 3]) { newest.note_arrival(chair(at), at) }
+  for at in each([3, 5], [5, 3]) { _ = newest.note_arrival(chair(at), at) }
   expect newest.is_replaced(chair(3)) and not newest.is_replaced(chair(5))
 }

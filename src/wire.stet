@@ -1,7 +1,7 @@
 // The forms that lines take on a connection.
 import server/listener { Connection }
 import ./deed { ClauseNumber }
-import ./refusal { Refusal }
+import ./refusal { Refusal, Waiting }
 import ./words { Prose }
 
 pub const max_line_size = words.max_prose_size + 100
@@ -17,6 +17,10 @@ pub fn send_lines(edit connection: Connection, lines: [Text]) {
 
 pub fn send_refusal(edit connection: Connection, refusal: Refusal) {
   connection.send("ERR {refusal.name} {refusal.explanation}\n")
+}
+
+pub fn send_waiting(edit connection: Connection, waiting: Waiting) {
+  connection.send("ERR waiting there may be an objection from {word_list(waiting.callers)}\n")
 }
 
 pub fn with_reason(line: Str, reason: Prose?) -> Text {

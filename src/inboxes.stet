@@ -1,0 +1,172 @@
+// Takes in each connection's requests as they arrive, however long their replies have to wait. So
+// `CLOSE` can see an objection that isn't on record yet.
+import net
+import tasks
+import server/listener { Connection, EndReason }
+import ./attendance { Pass, Session }
+import ./backlog { Backlog, FirstLine }
+import ./invitations { CodeHash }
+import ./reading { ConnectionKey }
+import ./state { ReadingId }
+
+const read_size = 4 << 10
+const room_made = tasks.Notify.new()
+
+// ## All the connections
+
+pub shared port Inboxes = Unanswered {
+  open,
+  note_replaced,
+  close,
+  add,
+  remove_first_line,
+  first_line,
+  is_full,
+  last_input_at,
+  possible_objectors,
+}
+
+type Sender {
+  reading: ReadingId,
+  pass: Pass,
+  last_input_at: MonotonicTime,
+  backlog: Backlog = Backlog(),
+  is_replaced: Bool = false,
+}
+
+pub type Unanswered { senders: Map<ConnectionKey, Sender> = Map() }
+
+pub fn new() -> Unanswered { Unanswered {} }
+
+pub fn Unanswered.open(edit self, session: Session, pass: Pass, now: MonotonicTime) {
+  @senders[session.key] = Sender { reading: session.reading, pass, last_input_at: now }
+}
+
+// Once someone has joined again, what they sent on an earlier connection holds nothing up.
+pub fn Unanswered.note_replaced(edit self, key: ConnectionKey) {
+  if edit @senders.get(key) is some(sender) { sender.is_replaced = true }
+}
+
+pub fn Unanswered.close(edit self, key: ConnectionKey) { @senders.swap_remove(key) }
+
+pub fn Unanswered.add(edit self, key: ConnectionKey, bytes: [u8], now: MonotonicTime) {
+  edit sender = @senders[key]
+  sender.backlog.add(bytes)
+  sender.last_input_at = now
+}
+
+pub fn Unanswered.remove_first_line(edit self, key: ConnectionKey) {
+  @senders[key].backlog.remove_first_line()
+}
+
+pub fn Unanswered.first_line(self, key: ConnectionKey) -> FirstLine {
+  @senders[key].backlog.first_line()
+}
+
+pub fn Unanswered.is_full(self, key: ConnectionKey) -> Bool { @senders[key].backlog.is_full() }
+
+pub fn Unanswered.last_input_at(self, key: ConnectionKey) -> MonotonicTime {
+  @senders[key].last_input_at
+}
+
+pub fn Unanswered.possible_objectors(self, id: ReadingId) -> List<CodeHash> {
+  @senders.filter_map((_, sender) => {
+    :code(code) = sender.pass else return none
+    if sender.reading != id or sender.is_replaced { return none }
+    if sender.backlog.may_have_objection() { code } else { none }
+  })
+}
+
+// The codes of the callers for whom a reading's closing has to wait.
+pub fn awaited(id: ReadingId) -> List<CodeHash> {
+  _ = tasks.sleep(0s)  // The other connections first take in what has reached their sockets.
+  Inboxes.possible_objectors(id)
+}
+
+// ## One connection
+
+// Once a connection has an inbox, all of its input has to go through that.
+pub unique type Inbox { key: ConnectionKey, socket: net.ConnId } cleanup Inboxes.close(key)
+
+pub fn open(connection: Connection, session: Session, pass: Pass) -> Inbox {
+  Inboxes.open(session, pass, Clock.monotonic())
+  inbox = Inbox { key: session.key, socket: connection.socket }
+  inbox.add(connection.buffered())
+  inbox
+}
+
+fn Inbox.add(self, bytes: [u8]) { Inboxes.add(@key, bytes, Clock.monotonic()) }
+
+pub fn Inbox.time_silent(self) -> Duration { Clock.monotonic() - Inboxes.last_input_at(@key) }
+
+// Runs `work`, which mustn't read from the connection, and takes in what arrives meanwhile.
+pub fn Inbox.fill_during<T: Owned, E>(self, work: fn() -> T fails E) -> T fails E {
+  tasks.cancel_when(work, () => {
+    while room_made.derive(Int(@key)).wait_until(forever, () => not Inboxes.is_full(@key)) {
+      var bytes = List<u8>()
+      if Net.read(@socket, edit bytes, read_size) is not :ok(_) { break }
+      @add(bytes)
+      @fill_now()
+    }
+
+    // A client that has finished sending is still owed its replies.
+    _ = tasks.sleep(forever)
+  })
+}
+
+// Takes in all that has arrived and fits. This doesn't wait, so no `CLOSE` can come between its
+// reads.
+fn Inbox.fill_now(self) {
+  while not Inboxes.is_full(@key) {
+    var bytes = List<u8>()
+    _ = Net.read_some(@socket, edit bytes, read_size)
+    if bytes.is_empty() { return }
+    @add(bytes)
+  }
+}
+
+// For a connection with nothing to answer. Waits until there's more input or `has_news` is true.
+pub fn Inbox.wait_for_input_or(
+  self,
+  edit connection: Connection,
+  signal: tasks.Notify,
+  timeout: Duration,
+  has_news: concurrent nonblocking fn() -> Bool,
+) {
+  connection.skip(connection.buffered_size())
+  connection.mark_idle()
+  match connection.wait_for_input_or(signal, timeout, has_news) {
+    :input => {
+      @add(connection.buffered())
+      @fill_now()
+    }
+    :condition_met => {}
+    :timed_out => fail EndReason.idle
+  }
+}
+
+// The oldest request, which stays in the inbox until `note_answered`.
+pub fn Inbox.next_request(self, edit connection: Connection) -> List<u8>? {
+  match Inboxes.first_line(@key) {
+    :whole(line) => {
+      // `send` joins replies while the connection has unread input. So it keeps its copy of a line
+      // until now, and throughout a flood.
+      if not Inboxes.is_full(@key) { connection.skip(connection.buffered().find_or_end('\n') + 1) }
+      line
+    }
+    :unfinished => none
+    :too_long => {
+      connection.mark_idle()
+      fail EndReason.too_long
+    }
+  }
+}
+
+pub fn Inbox.note_answered(self) {
+  was_full = Inboxes.is_full(@key)
+  Inboxes.remove_first_line(@key)
+  if was_full {
+    @fill_now()
+    room_made.derive(Int(@key)).wake_all()
+  }
+}
