@@ -1487,6 +1487,69 @@ test "it does wait for an objection behind a JOIN that's still being saved" {
   })
 }
 
+// ## Objections that the relay lost
+
+// Sends lines while nothing can be saved, which ends the connection.
+fn send_in_vain(connection: Str, lines: Str) {
+  _ = receive(connection)
+  scenarios.set_disk_fault(:full)
+  expect reply_to(connection, lines) == ["ERR down"]
+  scenarios.set_disk_fault(:ok)
+  close(connection)
+  wait(5s)
+}
+
+test "after an OBJECT or a JOIN that couldn't be saved, the closing waits for its sender's return" {
+  with_server(silence: 1h, () => {
+    codes = start_sale_of(1, 10)
+    request = each("OBJECT 1", "JOIN {codes["bea"]}")
+    if request.starts_with("JOIN") { close("bea") }
+    send_in_vain("bea", request)
+    expect close_waits_for() == "bea"
+    expect reply_to("nora", "RECORD").last_items(2) == ["left bea disconnected", "paused for bea"]
+    expect plan() == ["read -", "done acme", "done bea"]
+
+    join(codes, ["bea"])
+    order("nora", "CLOSE")
+  })
+}
+
+test "that holds up neither CANCEL, nor another reading that has a caller of the same name" {
+  with_server(silence: 1h, () => {
+    _ = start_sale_of(1, 10)
+    send_in_vain("bea", "OBJECT 1")
+    (token, number) = each((nora_token, 2), (olga_token, 1))
+    _ = send("other", "NOTARY {token}\nNEW Gift\nCHAIR {number}\nCLAUSE 1 A gift.")
+    for (person, side) in [("bea", "buyer"), ("sam", "seller")] {
+      reply = reply_to("other", "PARTY {person} {side} self\nINVITE {person} {person} self")
+      _ = send(side, "JOIN {reply[1].trim_prefix("OK ")}")
+    }
+
+    order("other", "START\nREAD 1")
+    for side in ["buyer", "seller"] { order(side, "ACK 1 1") }
+    order("other", "CLOSE")
+    expect close_waits_for() == "bea"
+    order("nora", "CANCEL")
+  })
+}
+
+test "the closing waits for a caller who froze, and was dropped with her objection unanswered" {
+  with_server(silence: 5s, () => {
+    codes = start_sale_of(1, 16_000)
+    bea = join_slowly(codes["bea"])
+    bea.add("{"DEED\n".repeat(20)}OBJECT 1\n")
+    for _ in 0..8 {
+      for other in ["nora", "di"] { order(other, "PING") }
+      wait(800ms)
+    }
+
+    expect reply_to("nora", "STATUS").has("seat bea bea self absent")
+    expect close_waits_for() == "bea"
+    _ = send("bea again", "JOIN {codes["bea"]}")
+    order("nora", "CLOSE")
+  })
+}
+
 // ## Who may do and know what
 
 const notary_commands: List<Text> = [

@@ -1,5 +1,5 @@
 #!/usr/bin/env python3
-"""Has a caller fall far behind, over real sockets, whose buffers hold megabytes.
+"""Has a caller fall far behind, or find the memory full. That takes real sockets and real memory.
 
 The test runner sets PROGRAM.
 """
@@ -19,7 +19,7 @@ class Client:
     def __init__(self, port, greeting):
         self.socket = socket.create_connection(("127.0.0.1", port), timeout=60)
         self.lines, self.notices = self.socket.makefile(encoding="utf-8"), []
-        self.ok(greeting)
+        self.welcome = self.send(greeting)
 
     def post(self, request):
         self.socket.sendall(f"{request}\n".encode())
@@ -77,10 +77,10 @@ class Sale:
 
 
 @contextlib.contextmanager
-def new_sale(clauses, text, silence="1h"):
+def new_sale(clauses, text, silence="1h", **settings):
     with tempfile.TemporaryDirectory(dir=".") as folder, subprocess.Popen(
         [os.environ["PROGRAM"], "--listen", "127.0.0.1:0", "--silence", silence],
-        env={**os.environ, "NOTARIES": f"nora:{TOKEN}", "DATA": folder},
+        env={**os.environ, "NOTARIES": f"nora:{TOKEN}", "DATA": folder, **settings},
         stdout=subprocess.PIPE,
     ) as relay:
         try:
@@ -133,6 +133,42 @@ def objection_behind_questions():
         assert sale.bea.notices == [f"asked di {it}" for it in questions] + ["objected 1 bea 1 1"]
 
 
+def fill_memory(sale):
+    """Deputies ask ever shorter questions, until none can be saved."""
+    deputies, size = [f"deputy-{number}" for number in range(8)], len(LONGEST_TEXT)
+    for name in deputies:
+        sale.invite(name, "acme deputy")
+
+    deputy = sale.join(deputies[-1])
+    while size > 0 and deputy.welcome.startswith("OK"):
+        reply = deputy.send(f"ASK {'?' * size}")
+        for other in [sale.nora, sale.di, sale.bea]:
+            other.ok("PING")
+            other.notices.clear()
+
+        if reply.startswith("ERR full "):
+            deputies.pop()
+        elif reply != "OK":
+            size //= 4
+
+        if reply != "OK":
+            deputy = sale.join(deputies[-1])
+
+
+def objection_when_memory_is_full():
+    with new_sale(40, "Sold.", STET_MEMORY="64M") as sale:
+        fill_memory(sale)
+
+        # This is larger than what didn't fit, but the store may free some memory at any time.
+        reply = sale.bea.send(f"OBJECT 1 {LONGEST_TEXT}")
+        if reply == "OK 1":
+            sale.nora.refused("CLOSE", "unfinished")
+        else:
+            assert reply.startswith("ERR down "), reply
+            assert "bea" in sale.close_waits_for()
+
+
 objection_behind_the_deed()
 ping_behind_the_deed()
 objection_behind_questions()
+objection_when_memory_is_full()
