@@ -1550,6 +1550,85 @@ test "the closing waits for a caller who froze, and was dropped with her objecti
   })
 }
 
+type Deputy = dan | dot
+
+// How a connection ends with its last remark unanswered.
+type Mishap = saving_fails | line_is_too_long | hangs_up_while_behind
+
+type Turn =
+  | joins(Deputy)
+  | joins_in_vain(Deputy)
+  | falls_behind(Deputy, Remark)
+  | is_cut_off(Deputy, Remark, Mishap)
+  | is_dismissed_and_invited(Deputy)
+  | changes_role(Deputy)
+
+type Turns = List<Turn> where it.size <= 4
+
+// This asks for more than a socket and its buffer hold.
+fn fall_behind(code: Str, remark: Remark) -> net.Conn {
+  socket = join_slowly(code)
+  socket.add("{"DEED\n".repeat(10)}{remark.text}")
+  wait(100ms)
+  socket
+}
+
+fn cut_off(code: Str, remark: Remark, mishap: Mishap) {
+  match mishap {
+    :saving_fails => {
+      _ = send("unlucky", "JOIN {code}")
+      send_in_vain("unlucky", "ASK Why?\n{remark.text}")
+    }
+    :line_is_too_long => {
+      socket = join_slowly(code)
+      socket.add("ASK {"?".repeat(40_000)}\n{remark.text}")
+      expect catch_up(socket) == ["BYE too_long"]
+    }
+    :hangs_up_while_behind => _ = fall_behind(code, remark)
+  }
+}
+
+test "the closing waits for just those who weren't heard, and haven't been back or lost their seats" (
+  turns: Turns,
+) {
+  set_time_limit(120s)
+  with_server(silence: 1h, () => {
+    var codes = start_sale_of(1, 16_000)
+    codes["dot"] = code_from("INVITE dot acme deputy")
+    var unheard = Map<Deputy, Bool>(), kept_open = List<net.Conn>()
+    for turn in turns {
+      match turn {
+        :joins(who) => {
+          kept_open.push(join_slowly(codes[who.name]))
+          unheard[who] = false
+        }
+        :joins_in_vain(who) => {
+          send_in_vain("unlucky", "JOIN {codes[who.name]}")
+          unheard[who] = true
+        }
+        :falls_behind(who, remark) => {
+          kept_open.push(fall_behind(codes[who.name], remark))
+          unheard[who] = remark.objects
+        }
+        :is_cut_off(who, remark, mishap) => {
+          cut_off(codes[who.name], remark, mishap)
+          unheard[who] = remark.objects
+        }
+        :is_dismissed_and_invited(who) => {
+          order("nora", "DISMISS {who.name}")
+          codes[who.name] = code_from("INVITE {who.name} acme deputy")
+          unheard[who] = false
+        }
+        :changes_role(who) => order("nora", "INVITE {who.name} acme director")
+      }
+    }
+
+    wait(1s)
+    awaited = Deputy.all.filter(who => unheard.get(who) == true).map(who => who.name).join(",")
+    if awaited.is_empty() { order("nora", "CLOSE") } else { expect close_waits_for() == awaited }
+  })
+}
+
 // ## Who may do and know what
 
 const notary_commands: List<Text> = [
