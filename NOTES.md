@@ -20,7 +20,7 @@ None.
 14. Nobody is attested on an acknowledgment that they took back and didn't give again, and nobody's objection takes back anyone else's.
 15. `DEED` changes nothing, and never counts as hearing a clause.
 16. Once a reading has closed, `DEED` gives exactly the versions and texts that the parties acknowledged.
-17. While the relay runs, a reading doesn't close over an objection that it has yet to answer.
+17. While the relay runs, a reading doesn't close over an objection that it has yet to answer, or that it lost and whose sender still has a seat and hasn't been back.
 
 ## Other rules
 - One set of representatives acknowledges the whole deed. If the director acknowledges clauses 1 to 3 and two deputies then take over, the deputies hear 1 to 3 as well.
@@ -32,6 +32,9 @@ None.
 - Closing needs the acknowledgments, but not everyone's presence, so a reading can close during a pause. An unanswered question doesn't hold it up, whatever it says. An objection does.
 - An objection belongs to a name, and the quota of 100 to a code. So someone who is dismissed and invited again has a new quota, can withdraw their old objections, and has to be present for a ruling on them.
 - An unanswered `OBJECT` holds up the closing from when its whole line has arrived, even if it's going to be refused. One that arrives once the relay has taken up a `CLOSE` is too late.
+- An unanswered `OBJECT` is lost however its connection ends, even if its sender hangs up. But a `JOIN` that replaces that connection counts as being back.
+- The closing also waits for the return of a caller whose connection ended with too much unanswered to tell, or in a panic or at the memory limit.
+- A `JOIN` that gets `ERR down` holds up the closing even if its sender is still present on another connection. A new role doesn't end that wait. A dismissal does, for good.
 - A refused `OBJECT` uses none of the quota. A withdrawal or a ruling gives none back.
 - `OBJECTIONS` shows how things stood when its reply began, however long that takes to send.
 - `OBJECT 0` and `OBJECT 501` get `ERR bad`, as any number that no clause could have does elsewhere. A malformed request gets that before any other refusal.

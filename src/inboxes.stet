@@ -1,5 +1,5 @@
 // Takes in each connection's requests as they arrive, however long their replies have to wait. So
-// `CLOSE` can see an objection that isn't on record yet.
+// `CLOSE` can see an objection that isn't on record yet, or that was lost with its connection.
 import net
 import tasks
 import server/listener { Connection, EndReason }
@@ -16,7 +16,8 @@ const room_made = tasks.Notify.new()
 
 pub shared port Inboxes = Unanswered {
   open,
-  note_replaced,
+  note_arrival,
+  disregard,
   close,
   add,
   remove_first_line,
@@ -26,15 +27,26 @@ pub shared port Inboxes = Unanswered {
   possible_objectors,
 }
 
+type Stage = arriving | attending | disregarded
+
 type Sender {
   reading: ReadingId,
   pass: Pass,
   last_input_at: MonotonicTime,
   backlog: Backlog = Backlog(),
-  is_replaced: Bool = false,
+  stage: Stage = :arriving,
 }
 
-pub type Unanswered { senders: Map<ConnectionKey, Sender> = Map() }
+// The caller's code, unless nothing that this connection sends can hold up the closing.
+fn Sender.code(self) -> CodeHash? {
+  if @pass is :code(code) and @stage is not :disregarded { code } else { none }
+}
+
+pub type Unanswered {
+  senders: Map<ConnectionKey, Sender> = Map(),
+  // The codes of those whose `JOIN` or `OBJECT` may have been lost, and who haven't been back.
+  unheard: Map<CodeHash, ReadingId> = Map(),
+}
 
 pub fn new() -> Unanswered { Unanswered {} }
 
@@ -42,12 +54,24 @@ pub fn Unanswered.open(edit self, session: Session, pass: Pass, now: MonotonicTi
   @senders[session.key] = Sender { reading: session.reading, pass, last_input_at: now }
 }
 
-// Once someone has joined again, what they sent on an earlier connection holds nothing up.
-pub fn Unanswered.note_replaced(edit self, key: ConnectionKey) {
-  if edit @senders.get(key) is some(sender) { sender.is_replaced = true }
+pub fn Unanswered.note_arrival(edit self, key: ConnectionKey) {
+  code = @senders[key].code() else return
+  @senders[key].stage = :attending
+  @unheard.swap_remove(code)
 }
 
-pub fn Unanswered.close(edit self, key: ConnectionKey) { @senders.swap_remove(key) }
+// For a connection that was refused, or whose caller has since joined on another.
+pub fn Unanswered.disregard(edit self, key: ConnectionKey) {
+  if edit @senders.get(key) is some(sender) { sender.stage = :disregarded }
+}
+
+pub fn Unanswered.close(edit self, key: ConnectionKey, has_lost_input: Bool) {
+  sender = @senders.swap_remove(key) else return
+  code = sender.code() else return
+  if has_lost_input or sender.stage is :arriving or sender.backlog.may_have_objection() {
+    @unheard[code] = sender.reading
+  }
+}
 
 pub fn Unanswered.add(edit self, key: ConnectionKey, bytes: [u8], now: MonotonicTime) {
   edit sender = @senders[key]
@@ -70,11 +94,16 @@ pub fn Unanswered.last_input_at(self, key: ConnectionKey) -> MonotonicTime {
 }
 
 pub fn Unanswered.possible_objectors(self, id: ReadingId) -> List<CodeHash> {
-  @senders.filter_map((_, sender) => {
-    :code(code) = sender.pass else return none
-    if sender.reading != id or sender.is_replaced { return none }
-    if sender.backlog.may_have_objection() { code } else { none }
-  })
+  var codes = @unheard.filter_map((code, reading) => if reading == id { code } else { none })
+  for _, sender in @senders {
+    if sender.reading == id
+        and sender.code() is some(code)
+        and sender.backlog.may_have_objection() {
+      codes.push(code)
+    }
+  }
+
+  codes
 }
 
 // The codes of the callers for whom a reading's closing has to wait.
@@ -86,7 +115,13 @@ pub fn awaited(id: ReadingId) -> List<CodeHash> {
 // ## One connection
 
 // Once a connection has an inbox, all of its input has to go through that.
-pub unique type Inbox { key: ConnectionKey, socket: net.ConnId } cleanup Inboxes.close(key)
+pub unique type Inbox { key: ConnectionKey, socket: net.ConnId } cleanup close(key, socket)
+
+// A panic or a limit closes the socket first, and then there's no telling what was in it.
+fn close(key: ConnectionKey, socket: net.ConnId) {
+  fill_now(key, socket)
+  Inboxes.close(key, has_lost_input: not Net.is_open(socket))
+}
 
 pub fn open(connection: Connection, session: Session, pass: Pass) -> Inbox {
   Inboxes.open(session, pass, Clock.monotonic())
@@ -106,7 +141,7 @@ pub fn Inbox.fill_during<T: Owned, E>(self, work: fn() -> T fails E) -> T fails 
       var bytes = List<u8>()
       if Net.read(@socket, edit bytes, read_size) is not :ok(_) { break }
       @add(bytes)
-      @fill_now()
+      fill_now(@key, @socket)
     }
 
     // A client that has finished sending is still owed its replies.
@@ -116,12 +151,12 @@ pub fn Inbox.fill_during<T: Owned, E>(self, work: fn() -> T fails E) -> T fails 
 
 // Takes in all that has arrived and fits. This doesn't wait, so no `CLOSE` can come between its
 // reads.
-fn Inbox.fill_now(self) {
-  while not Inboxes.is_full(@key) {
+fn fill_now(key: ConnectionKey, socket: net.ConnId) {
+  while not Inboxes.is_full(key) {
     var bytes = List<u8>()
-    _ = Net.read_some(@socket, edit bytes, read_size)
+    _ = Net.read_some(socket, edit bytes, read_size)
     if bytes.is_empty() { return }
-    @add(bytes)
+    Inboxes.add(key, bytes, Clock.monotonic())
   }
 }
 
@@ -138,7 +173,7 @@ pub fn Inbox.wait_for_input_or(
   match connection.wait_for_input_or(signal, timeout, has_news) {
     :input => {
       @add(connection.buffered())
-      @fill_now()
+      fill_now(@key, @socket)
     }
     :condition_met => {}
     :timed_out => fail EndReason.idle
@@ -166,7 +201,7 @@ pub fn Inbox.note_answered(self) {
   was_full = Inboxes.is_full(@key)
   Inboxes.remove_first_line(@key)
   if was_full {
-    @fill_now()
+    fill_now(@key, @socket)
     room_made.derive(Int(@key)).wake_all()
   }
 }

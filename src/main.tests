@@ -2157,9 +2157,10 @@ test "whatever fails, a confirmed acknowledgment is kept, and it counts only if 
   })
 }
 
-test "whatever fails, a confirmed objection is kept, and it counts only if it's on record" {
+test "whatever fails, a confirmed objection is kept, and a lost one is awaited until a restart" {
   with_server(() => {
     _ = start_agreed_sale()
+    since = checkpoint()
     reply = simulate(() => reply_to("bea", "OBJECT 1 Too dear."))
 
     is_on_record = record_afterward().has("objected 1 bea 1 1 Too dear.")
@@ -2168,7 +2169,8 @@ test "whatever fails, a confirmed objection is kept, and it counts only if it's 
     if is_on_record {
       expect outcome == ["OK 1", "1 bea 1 1 standing Too dear.", "ERR unfinished"]
     } else {
-      expect outcome == ["OK 0", "OK"]
+      has_restarted = since.output().contains("listening")
+      expect outcome == ["OK 0", if has_restarted { "OK" } else { "ERR waiting" }]
     }
   })
 }

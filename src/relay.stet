@@ -59,10 +59,14 @@ pub fn attend(edit connection: Connection, pass: Pass) {
   inbox = inboxes.open(connection, session, pass)
   entries_before = inbox.fill_during(
     () => dropouts.change(id, (state, now) => attendance.arrive(edit state, pass, key, now))
-  )
-  if Replacements.note_arrival(session, entries_before) is some(older) {
-    Inboxes.note_replaced(older)
+  ) catch Refusal(refusal) {
+    Inboxes.disregard(key)
+    fail refusal
   }
+
+  if Replacements.note_arrival(session, entries_before) is some(older) { Inboxes.disregard(older) }
+
+  Inboxes.note_arrival(key)
 
   // A client that has stopped reading would never get to its goodbye, and would keep its slot.
   tasks.cancel_when(

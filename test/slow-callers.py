@@ -133,6 +133,16 @@ def objection_behind_questions():
         assert sale.bea.notices == [f"asked di {it}" for it in questions] + ["objected 1 bea 1 1"]
 
 
+def objection_behind_a_refused_join():
+    with new_sale(1, "Sold.") as sale:
+        for _ in range(999):
+            assert sale.join("bea").welcome == "OK bea Sale"
+
+        bea = Client(sale.port, f"JOIN {sale.codes['bea']}\nOBJECT 1")
+        assert bea.welcome.startswith("ERR full "), bea.welcome
+        sale.nora.ok("CLOSE")
+
+
 def fill_memory(sale):
     """Deputies ask ever shorter questions, until none can be saved."""
     deputies, size = [f"deputy-{number}" for number in range(8)], len(LONGEST_TEXT)
@@ -171,4 +181,5 @@ def objection_when_memory_is_full():
 objection_behind_the_deed()
 ping_behind_the_deed()
 objection_behind_questions()
+objection_behind_a_refused_join()
 objection_when_memory_is_full()
