@@ -160,7 +160,7 @@ fn fill_now(key: ConnectionKey, socket: net.ConnId) {
   }
 }
 
-// For a connection with nothing to answer. Waits until there's more input or `has_news` is true.
+// Waits until there's input to look at, or `has_news` is true.
 pub fn Inbox.wait_for_input_or(
   self,
   edit connection: Connection,
@@ -168,6 +168,7 @@ pub fn Inbox.wait_for_input_or(
   timeout: Duration,
   has_news: concurrent nonblocking fn() -> Bool,
 ) {
+  if Inboxes.first_line(@key) is not :unfinished { return }
   connection.skip(connection.buffered_size())
   connection.mark_idle()
   match connection.wait_for_input_or(signal, timeout, has_news) {

@@ -1939,14 +1939,22 @@ test "when an amendment, the last acknowledgment and the closing race, no change
   })
 }
 
+fn object_after(delay: Duration, person: Str) -> List<Text> {
+  if delay > 0s { _ = tasks.sleep(delay) }
+  reply_to(person, "OBJECT 1")
+}
+
 test "when objections race with each other and the closing, none is lost or closed over" {
   with_server(() => {
     _ = start_agreed_sale()
+
+    // CLOSE lets the others go first, so it needs a head start to win.
+    delay = each(0ms, 10ms, 30ms)
     (bea, dan, closing) = simulate(
       only: [],
       () => tasks.all(
-        () => reply_to("bea", "OBJECT 1"),
-        () => reply_to("dan", "OBJECT 1"),
+        () => object_after(delay, "bea"),
+        () => object_after(delay, "dan"),
         () => reply_to("nora", "CLOSE"),
       ),
     )

@@ -140,7 +140,7 @@ fn catch_up(
     if protocol.is_objection(request) { connection.flush() }
     inbox.note_answered()
     relayed.has_just_replied = true
-    if not tasks.yield_now() { break }
+    if not tasks.yield_now() { fail listener.EndReason.aborted }
   }
 
   connection.flush()
