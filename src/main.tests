@@ -1629,6 +1629,26 @@ test "the closing waits for just those who weren't heard, and haven't been back 
   })
 }
 
+// ## Silence
+
+test "a frozen caller drops out, though the notary keeps reading to her" {
+  with_server(silence: 5s, () => {
+    bea = join_slowly(start_sale_of(1, 16_000)["bea"])
+    bea.add("OBJECT 1\n")
+    deadline = Clock.monotonic() + 7s
+    expect catch_up(bea)[0] == "OK 1"
+    while Clock.monotonic() + 1200ms < deadline {
+      order("di", "PING")
+      _ = send("nora", "READ 1")
+      wait(900ms)
+    }
+
+    _ = receive("nora")
+    expect reply_to("nora", "READ 1\nOVERRULE 1 No.") == ["ERR paused", "ERR paused"]
+    expect reply_to("nora", "RECORD").last_items(2) == ["left bea disconnected", "paused for bea"]
+  })
+}
+
 // ## Who may do and know what
 
 const notary_commands: List<Text> = [

@@ -3,6 +3,7 @@
 
 The test runner sets PROGRAM.
 """
+import concurrent.futures
 import contextlib
 import os
 import socket
@@ -143,6 +144,45 @@ def objection_behind_a_refused_join():
         sale.nora.ok("CLOSE")
 
 
+def frozen_while_being_read_to():
+    with new_sale(1, LONGEST_TEXT, silence="5s") as sale:
+        deadline = time.monotonic() + 7
+        sale.bea.ok("OBJECT 1")
+        while time.monotonic() < deadline:
+            sale.nora.send("READ 1")
+            sale.di.ok("PING")
+            time.sleep(1 / 7)
+
+        sale.nora.refused("READ 1", "paused")
+        sale.nora.refused("OVERRULE 1 No.", "paused")
+        assert sale.nora.notices[-2:] == ["left bea disconnected", "paused for bea"]
+
+
+def taking_the_deed_slowly(pings):
+    """Bea takes 500 KB a second."""
+    with new_sale(500, LONGEST_TEXT, silence="5s") as sale:
+        began = time.monotonic()
+        stall_in_largest_deed(sale.bea)
+        for number in range(2, 501 if pings else 220):
+            time.sleep(max(0, began + number * 0.032 - time.monotonic()))
+            if number % 30 == 0:
+                sale.nora.ok("PING")
+                sale.di.ok("PING")
+                if pings:
+                    sale.bea.post("PING")
+
+            if pings:
+                assert sale.bea.next_reply() == f"{number} 1 {LONGEST_TEXT}"
+            else:
+                with contextlib.suppress(ConnectionResetError):
+                    sale.bea.next_reply()
+
+        sale.nora.ok("PING")
+        assert ("left bea disconnected" in sale.nora.notices) != pings
+        if pings:
+            assert [sale.bea.next_reply() for _ in range(16)] == ["OK"] * 16
+
+
 def fill_memory(sale):
     """Deputies ask ever shorter questions, until none can be saved."""
     deputies, size = [f"deputy-{number}" for number in range(8)], len(LONGEST_TEXT)
@@ -178,8 +218,16 @@ def objection_when_memory_is_full():
             assert "bea" in sale.close_waits_for()
 
 
-objection_behind_the_deed()
-ping_behind_the_deed()
-objection_behind_questions()
-objection_behind_a_refused_join()
-objection_when_memory_is_full()
+# Each has a relay of its own, and most of their time goes in waiting.
+with concurrent.futures.ThreadPoolExecutor(3) as pool:
+    for outcome in [
+        pool.submit(taking_the_deed_slowly, pings=True),
+        pool.submit(taking_the_deed_slowly, pings=False),
+        pool.submit(frozen_while_being_read_to),
+        pool.submit(objection_behind_the_deed),
+        pool.submit(ping_behind_the_deed),
+        pool.submit(objection_behind_questions),
+        pool.submit(objection_behind_a_refused_join),
+        pool.submit(objection_when_memory_is_full),
+    ]:
+        outcome.result()
