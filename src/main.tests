@@ -1649,6 +1649,71 @@ test "a frozen caller drops out, though the notary keeps reading to her" {
   })
 }
 
+// What a client is being sent. It takes 64 KB a second, which keeps it behind with the long ones.
+type Traffic = nothing | short_notices | long_notices | listings
+type Utterance = nothing | ping | part_of_a_line
+type Utterances = List<Utterance> where it.size <= 8
+
+// There's an utterance each second, and then none.
+test "whatever someone is being sent, they drop out just when they've been silent" (
+  is_notary: Bool,
+  traffic: Traffic,
+  utterances: Utterances,
+) {
+  set_time_limit(120s)
+  with_server(silence: 3500ms, () => {
+    codes = start_sale_of(1, 16_000)
+    name = if is_notary { "notary" } else { "bea" }
+    client = net.connect("127.0.0.1", scenarios.port)
+    client.add(if is_notary { "NOTARY {nora_token}\nCHAIR 1\n" } else { "JOIN {codes["bea"]}\n" })
+    if traffic is :listings { client.add("DEED\n".repeat(100)) }
+    var tick = Clock.monotonic(), seconds_silent = 0
+    for utterance in utterances + List.filled(4, Utterance.nothing) {
+      order(if is_notary { "bea" } else { "nora" }, "PING")
+      request = match traffic {
+        :nothing | :listings => "PING"
+        :short_notices => "ASK Why?"
+        :long_notices => "{"ASK {"?".repeat(16_000)}\n".repeat(10)}PING"
+      }
+
+      expect not send("di", request).has("* left {name} disconnected")
+      var taken = List<u8>()
+      _ = tasks.limit_waits(10ms, () => Net.read(client, edit taken, 64 << 10))
+      tick += 1s
+      wait(tick - Clock.monotonic())
+      seconds_silent += 1
+      if utterance is not :nothing {
+        client.add(if utterance is :ping { "PING\n" } else { " " })
+        seconds_silent = 0
+      }
+
+      if seconds_silent == 3 { break }
+    }
+
+    wait(2300ms)
+    expect receive("di").has("* left {name} disconnected")
+  })
+}
+
+test "once a reading has ended, a silent client may take as long as it needs over a reply" {
+  with_server(silence: 5s, () => {
+    bea = join_slowly(start_sale_of(1, 16_000)["bea"])
+    bea.add("DEED\n".repeat(40))
+    order("nora", "CLOSE")
+    var taken = List<u8>()
+    while taken.size < 40 * 16_000 {
+      wait(1s)
+      expect Net.read(bea, edit taken, 64 << 10) is :ok(_)
+    }
+
+    _ = catch_up(bea)
+    bea.add("PING\n")
+    expect catch_up(bea) == ["OK"]
+    wait(5s)
+    expect catch_up(bea) == ["BYE silent"]
+  })
+}
+
 // ## Who may do and know what
 
 const notary_commands: List<Text> = [
