@@ -21,6 +21,7 @@ None.
 15. `DEED` changes nothing, and never counts as hearing a clause.
 16. Once a reading has closed, `DEED` gives exactly the versions and texts that the parties acknowledged.
 17. While the relay runs, a reading doesn't close over an objection that it has yet to answer, or that it lost and whose sender still has a seat and hasn't been back.
+18. Until a reading ends, nobody stays present through silence, whatever they're being sent.
 
 ## Other rules
 - One set of representatives acknowledges the whole deed. If the director acknowledges clauses 1 to 3 and two deputies then take over, the deputies hear 1 to 3 as well.
@@ -39,6 +40,7 @@ None.
 - `OBJECTIONS` shows how things stood when its reply began, however long that takes to send.
 - `OBJECT 0` and `OBJECT 501` get `ERR bad`, as any number that no clause could have does elsewhere. A malformed request gets that before any other refusal.
 - The reading also pauses while the notary is away. She can invite, dismiss, add clauses and amend during a pause.
+- Any byte breaks a silence, even part of a line. Waiting for a reply doesn't, and the notary is held to the same rule.
 - Whoever drops out has to hear again what they had heard but not acknowledged. Those who stayed don't. A restart of the relay is a dropout for everyone.
 - A second connection with the same code, or a second `CHAIR`, replaces the first, and that counts as a dropout too. The first has two seconds to take what it's still being sent. After a reading's end it's still replaced, but nothing goes on record.
 - A person may sit for several parties on one side, with one role for each. An `ACK` counts for the seats that they have at the time, and a new seat or a new role starts with no acknowledgments.

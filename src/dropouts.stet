@@ -43,7 +43,7 @@ pub unique type Tracked { pub readonly session: Session } cleanup note_end(sessi
 
 pub fn track(take session: Session) -> Tracked { Tracked { session } }
 
-fn note_end(session: Session) {
+pub fn note_end(session: Session) {
   note(session, if listener.is_draining() { :restart } else { :disconnected })
 }
 

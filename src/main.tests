@@ -1695,6 +1695,23 @@ test "whatever someone is being sent, they drop out just when they've been silen
   })
 }
 
+test "a silent caller drops out even while her request is being saved" {
+  with_server(silence: 5s, () => {
+    _ = start_sale_of(1, 10)
+    scenarios.set_disk_fault(:slow(9s))
+    _ = write_bytes("bea", "ASK Why?\n", 0s)
+    var lines = List<Text>()
+    for second in 1..=30 {
+      wait(1s)
+      _ = write_bytes("di", "PING\n", 0s)
+      lines += lines_of(write_bytes("nora", if second == 7 { "READ 1\n" } else { "PING\n" }, 0s))
+      if second == 7 { scenarios.set_disk_fault(:ok) }
+    }
+
+    expect lines.has("ERR paused") and lines.has("* paused for bea")
+  })
+}
+
 test "once a reading has ended, a silent client may take as long as it needs over a reply" {
   with_server(silence: 5s, () => {
     bea = join_slowly(start_sale_of(1, 16_000)["bea"])

@@ -23,6 +23,9 @@ import ./wire
 // How long a connection has to take its last lines, once it's replaced or its code is revoked.
 const time_to_leave = 2s
 
+// A silent one has less, since it counts as present meanwhile.
+const time_to_leave_in_silence = 500ms
+
 // Why a connection is put out. A revocation is never on record, so it isn't a LeaveReason.
 type Goodbye = left(LeaveReason) | revoked
 
@@ -69,17 +72,37 @@ pub fn attend(edit connection: Connection, pass: Pass) {
   Inboxes.note_arrival(key)
 
   // A client that has stopped reading would never get to its goodbye, and would keep its slot.
+  silence = connection.idle_timeout
   tasks.cancel_when(
     () => serve(edit connection, session, inbox, entries_before),
     () => {
       _ = tasks.race(
-        () => replacements.signal(session)
-          .wait_until(forever, () => Replacements.is_replaced(session)),
-        () => wait_for_revocation(session),
+        () => wait_until_put_out(session),
+        () => wait_for_silence(session, inbox, silence),
       )
-      _ = tasks.sleep(time_to_leave)
     },
   )
+}
+
+fn wait_until_put_out(session: Session) {
+  _ = tasks.race(
+    () => replacements.signal(session).wait_until(forever, () => Replacements.is_replaced(session)),
+    () => wait_for_revocation(session),
+  )
+  _ = tasks.sleep(time_to_leave)
+}
+
+// After the end, silence only counts while a connection is idle, which `wait_for_more` sees to.
+fn wait_for_silence(session: Session, inbox: Inbox, silence: Duration) {
+  while tasks.sleep(silence - inbox.time_silent()) is :woke {
+    // This sleep is separate so that a relay that was held up reads its input before it judges.
+    _ = tasks.sleep(time_to_leave_in_silence)
+    if database.state().has_ended(session.reading) { _ = tasks.sleep(forever) }
+    if inbox.time_silent() >= silence + time_to_leave_in_silence {
+      // The connection can't end during a save, and the dropout mustn't wait for that.
+      return dropouts.note_end(session)
+    }
+  }
 }
 
 // This goes by the store, since the notary's connection may end while her REVOKE is being saved.
