@@ -307,6 +307,29 @@ test "one person can stand for two buyers with one code, but not for a seller to
   })
 }
 
+test "nobody is seated against a party of their own name" {
+  with_server(() => {
+    new_reading()
+    order("nora", "PARTY acme seller director")
+    order("nora", "PARTY bea buyer self or attorney")
+    expect send("nora", "INVITE bea acme director") == ["ERR both_sides"]
+    expect send("nora", "INVITE acme bea attorney") == ["ERR both_sides"]
+    expect send("nora", "INVITE bea acme deputy") == ["ERR no_role"]
+
+    code = code_from("INVITE di acme director")
+    expect send("nora", "SUBSTITUTE di bea") == ["ERR both_sides"]
+    expect reply_to("di", "JOIN {code}") == ["OK di Sale"]
+    expect reply_to("nora", "STATUS").has("seat acme di director present")
+
+    expect send("nora", "PARTY di buyer self") == ["ERR both_sides"]
+    order("nora", "DISMISS di")
+    expect send("nora", "PARTY di buyer self") == ["ERR both_sides"]
+    order("nora", "PARTY di seller self")
+    expect send("nora", "PARTY di buyer self") == ["ERR exists"]
+    expect code_from("INVITE bea bea self").size == 32
+  })
+}
+
 // ## Clauses
 
 test "the notary drafts and amends clauses, whose texts aren't relayed until they're read" {
