@@ -67,6 +67,24 @@ pub spec fn seat_of(reading: Reading, party: Name, person: Name) -> Seat? {
   reading.parties.get(party)?.seats.get(person)
 }
 
+spec fn opposes_namesake(reading: Reading, person: Name) -> Bool {
+  reading.sides.get(person) is some(side)
+    and reading.parties.get(person) is some(namesake)
+    and namesake.side != side
+}
+
+// Whoever stands or has stood against their namesake already did, and has no new seat or role.
+spec fn sets_nobody_against_a_namesake(before: Reading, after: Reading) -> Bool {
+  every person: Name {
+    if opposes_namesake(after, person) {
+      opposes_namesake(before, person) and every party: Name {
+        seat_of(after, party, person) is not some(seat)
+          or seat_of(before, party, person)?.role == seat.role
+      }
+    }
+  }
+}
+
 // The version of a clause that a person last acknowledged for a party.
 pub spec fn acknowledgment(
   reading: Reading,

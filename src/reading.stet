@@ -90,6 +90,10 @@ pub type Reading {
     every person, side in (old self).sides { @sides.get(person) == side }
   }
 
+  // **Nobody is newly seated against a party of their own name,** whichever of the two comes last.
+  // An earlier build may have saved such a seat, so this can't be claimed of every Reading.
+  claim every method { sets_nobody_against_a_namesake(old self, self) }
+
   // **Only those who were invited.** Everyone who is present, but for the notary, has a seat.
   // allow(slow-guard): a reading has at most 100 seats and 50 parties.
   claim every attendee, _ in @present {
