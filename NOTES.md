@@ -22,6 +22,7 @@ None.
 16. Once a reading has closed, `DEED` gives exactly the versions and texts that the parties acknowledged.
 17. While the relay runs, a reading doesn't close over an objection that it has yet to answer, or that it lost and whose sender still has a seat and hasn't been back.
 18. Until a reading ends, nobody stays present through silence, whatever they're being sent.
+19. Nobody is newly seated against a party of their own name.
 
 ## Other rules
 - One set of representatives acknowledges the whole deed. If the director acknowledges clauses 1 to 3 and two deputies then take over, the deputies hear 1 to 3 as well.
@@ -44,6 +45,7 @@ None.
 - Whoever drops out has to hear again what they had heard but not acknowledged. Those who stayed don't. A restart of the relay is a dropout for everyone.
 - A second connection with the same code, or a second `CHAIR`, replaces the first, and that counts as a dropout too. The first has two seconds to take what it's still being sent. After a reading's end it's still replaced, but nothing goes on record.
 - A person may sit for several parties on one side, with one role for each. An `ACK` counts for the seats that they have at the time, and a new seat or a new role starts with no acknowledgments.
+- A seat against a party of one's own name that an earlier build saved stays, and its `INVITE` may be repeated. Its holder can't be given another seat or role.
 - A substitute can't already sit for one of the leaver's parties. To promote a deputy, `INVITE` them in the new role.
 - Codes can't be shown again. For a lost or leaked one, dismiss the person and invite them again. Once a reading has ended, `REVOKE` the code. Its holder keeps their seat, and can't be given another code.
 - A connection whose code is revoked has two seconds to take what it's still being sent, such as a record that it asked for earlier, and is then cut.

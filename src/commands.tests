@@ -8,7 +8,7 @@ import ./reading { ConnectionKey }
 import ./reports
 import ./rereading
 
-type Person = ann | bob | cy | dot | eve
+type Person = ann | bob | cy | dot | eve | trust  // The last has a firm's name.
 type Firm = acme | trust | buyer
 type Role = director | deputy
 type Clause = Int where 1 <= it <= 3
@@ -104,6 +104,7 @@ fn Model.is_seated(self, person: Person) -> Bool { @seats.any(seat => seat.perso
 
 fn Model.is_opposed(self, person: Person, firm: Firm) -> Bool {
   @has_stood_for.any(((who, other)) => who == person and (other is :buyer) != (firm is :buyer))
+    or (person is :trust and firm is :buyer)
 }
 
 // Returns whether the step is allowed.
@@ -366,7 +367,7 @@ fn follow_plan(edit relay: Relay, edit model: Model) {
   expect model.can_close()
 }
 
-// Everyone but Eve has a seat and is present.
+// Everyone but Eve and Trust has a seat and is present.
 fn start_sale() -> (Relay, Model) {
   var relay = Relay {}, model = Model {}
   _ = relay.state.add_reading("nora", "Sale", Moment.epoch())

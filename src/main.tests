@@ -2032,6 +2032,22 @@ test "one that it only drafted is listed as it was saved, and only to the notary
   })
 }
 
+// This was saved by a relay that let Bea, the buyer's namesake, sit for the seller Acme.
+const old_namesake_sale = embed "old_namesake_sale/"
+
+test "a saved seat against a namesake stays and can close, but can't be given anew" {
+  with_server(old_namesake_sale, () => {
+    _ = chair("nora")
+    _ = send("bea", "JOIN 3dce19ca36438fa3c995c8ddfb4a90f8")
+    _ = send("al", "JOIN 7c679e111afc1d95f8b4064e430389b5")
+    expect reply_to("nora", "INVITE bea acme director") == ["OK"]
+    expect send("nora", "INVITE bea acme deputy") == ["ERR both_sides"]
+    go_through([(1, 1)], ["bea", "al"])
+    expect send("nora", "CLOSE")
+      == ["OK", "* attested acme through bea", "* attested bea through al", "* closed"]
+  })
+}
+
 // ## Races and faults
 
 // Reconnects as Nora, since a fault may have ended her connection, and returns the record.

@@ -160,6 +160,7 @@ pub fn Reading.add_party(edit self, name: Name, side: Side, rule: Rule) {
   if @stage is not :draft { fail Refusal.started }
   if @parties.has(name) { fail Refusal.exists }
   if @parties.size >= max_parties { fail Refusal.full }
+  if @sides.get(name) is some(theirs) and theirs != side { fail Refusal.both_sides }
   @parties[name] = Party { side, rule }
 }
 
@@ -199,6 +200,7 @@ pub fn Reading.appoint(edit self, person: Name, party_name: Name, role: Name) ->
   if party.seats.get(person)?.role == role { return false }
   if @sides.size >= max_people and not @sides.has(person) { fail Refusal.full }
   if @seat_count() >= max_seats and not party.seats.has(person) { fail Refusal.full }
+  if @parties.get(person) is some(namesake) and namesake.side != side { fail Refusal.both_sides }
 
   @sides[person] = side
   @parties[party_name].seats[person] = Seat { role }

@@ -88,6 +88,8 @@ async def draft(nora):
 
     await nora.refused("PARTY extra buyer self", "full")
     await nora.refused("INVITE extra p0 director", "full")
+    await nora.refused("PARTY d0 buyer self", "full")  # These two are also on the wrong side.
+    await nora.refused("INVITE p1 p0 director", "full")
     await nora.refused("CLAUSE 501 Extra.", "bad")
     await nora.refused(f"AMEND 1 {clause_text(1)}x", "bad")
     await nora.refused(f"AMEND 1 {clause_text(1)[:-3]}\u200b", "bad")
