@@ -133,6 +133,14 @@ test "a wrong greeting closes the connection, and the lines after it aren't run"
   })
 }
 
+test "a notary can PING once she has signed in, but not before" {
+  with_server(() => {
+    expect send("nora", "NOTARY {nora_token}\nPING\nLIST") == ["OK nora", "OK", "OK 0"]
+    reply = write_bytes("stranger", "PING\n", 1s)
+    expect lines_of(reply) == ["ERR unknown"] and reply.is_closed()
+  })
+}
+
 test "a shutdown doesn't wait for an idle client" {
   with_server(() => {
     expect send("nora", "NOTARY {nora_token}") == ["OK nora"]
