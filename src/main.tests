@@ -1680,6 +1680,31 @@ test "a frozen caller drops out, though the notary keeps reading to her" {
   })
 }
 
+const career: List<Text> = [
+  "NOTARY {nora_token}",
+  "LIST",
+  "CHAIR 1",
+  "NEW Sale",
+  "CHAIR 1",
+  "PARTY bea buyer self",
+  "PARTY sam seller self",
+  "CLAUSE 1 Sold.",
+  "START",
+  "CANCEL",
+]
+
+test "wherever a signed-in client has got to, PING gets OK and keeps it connected" {
+  with_server(() => {
+    for request in career {
+      _ = send("nora", request)
+      for _ in 0..2 {
+        wait(40s)
+        expect send("nora", "PING") == ["OK"]
+      }
+    }
+  })
+}
+
 // What a client is being sent. It takes 64 KB a second, which keeps it behind with the long ones.
 type Traffic = nothing | short_notices | long_notices | listings
 type Utterance = nothing | ping | part_of_a_line
