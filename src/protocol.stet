@@ -10,7 +10,7 @@ import ./words { Name, NewProse, NewTitle }
 pub type Greeting = notary(token: Text) | join(code: Text)
 
 // What a notary may send before she takes the chair of a reading.
-pub type DeskRequest = new(title: NewTitle) | list | chair(number: Int)
+pub type DeskRequest = ping | new(title: NewTitle) | list | chair(number: Int)
 
 // What may be sent during a reading, or after its end.
 pub type Request =
@@ -57,6 +57,7 @@ pub fn parse_greeting(line: [u8]) -> Greeting {
 
 pub fn parse_desk_request(line: [u8]) -> DeskRequest {
   match split_verb(line) {
+    ("PING", "") => :ping
     ("NEW", title) => :new(NewTitle.of(title) else fail Refusal.bad)
     ("LIST", "") => :list
     ("CHAIR", number) => :chair(parse_number(number))

@@ -75,6 +75,7 @@ fn serve_desk(edit connection: Connection, notary: Str) {
     line = connection.read_line(wire.max_line_size)
     {
       match protocol.parse_desk_request(line) {
+        :ping => connection.send("OK\n")
         :new(title) => {
           (_, number) = database.change(
             rules.no_caller(),
