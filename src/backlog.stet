@@ -8,14 +8,30 @@ must only panic explicitly
 // The relay reads no further ahead than this. README.md gives the limit.
 const full_size = 64 << 10
 
-// This has whole lines, and then perhaps the start of another.
-pub type Backlog { bytes: List<u8> = [] }
+pub type Backlog {
+  bytes: List<u8> = [],  // whole lines, and then perhaps the start of another
+  // Where the last whole `OBJECT` ends, or 0. A search for one after each reply would be too slow.
+  objections_end: Size = 0,
+  grew_at: MonotonicTime,
+}
 
 pub type FirstLine = whole(List<u8>) | unfinished | too_long
 
-pub fn Backlog.new() -> Backlog { Backlog {} }
+pub fn Backlog.new(now: MonotonicTime) -> Backlog { Backlog { grew_at: now } }
 
-pub fn Backlog.add(edit self, bytes: [u8]) { @bytes.extend(bytes) }
+pub fn Backlog.add(edit self, bytes: [u8], now: MonotonicTime) {
+  var at = if @bytes.find_last('\n') is some(end) { end + 1 } else { 0 }
+
+  // `extend` would double a full backlog's memory, and keep that as long as the connection lasts.
+  @bytes = concat([@bytes, bytes])
+  @grew_at = now
+  while @bytes[at..].cut('\n') is (line, some(rest)) {
+    at = @bytes.size - rest.size
+    if protocol.is_objection(line) { @objections_end = at }
+  }
+}
+
+pub fn Backlog.last_input_at(self) -> MonotonicTime { @grew_at }
 
 pub fn Backlog.is_full(self) -> Bool { @bytes.size >= full_size }
 
@@ -27,12 +43,10 @@ pub fn Backlog.first_line(self) -> FirstLine {
 }
 
 pub fn Backlog.remove_first_line(edit self) {
-  if @bytes.find('\n') is some(at) { @bytes.remove_range(0, at + 1) }
+  at = @bytes.find('\n') else return
+  @bytes.remove_range(0, at + 1)
+  @objections_end = max(@objections_end - (at + 1), 0)
 }
 
 // Behind a full backlog there may be anything.
-pub fn Backlog.may_have_objection(self) -> Bool {
-  if @is_full() { return true }
-  end = @bytes.find_last('\n') else return false
-  @bytes[..end].split('\n').any(line => protocol.is_objection(line))
-}
+pub fn Backlog.may_have_objection(self) -> Bool { @objections_end > 0 or @is_full() }

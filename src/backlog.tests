@@ -1,6 +1,6 @@
 fn backlog_of(sent: [u8]) -> Backlog {
-  var backlog = Backlog()
-  backlog.add(sent)
+  var backlog = Backlog(Clock.monotonic())
+  backlog.add(sent, Clock.monotonic())
   backlog
 }
 
@@ -14,7 +14,7 @@ test "a line may have 16,100 bytes, not counting its end" {
 test "an objection counts from its line's end until it's answered, even if it's malformed" {
   var backlog = backlog_of(concat(["PING\nOBJECT", each("", " 1", " one"), " ", [u8(0xff)]]))
   expect not backlog.may_have_objection()
-  backlog.add("\nPING\n")
+  backlog.add("\nPING\n", Clock.monotonic())
   for _ in 0..2 {
     expect backlog.may_have_objection()
     backlog.remove_first_line()
@@ -25,3 +25,28 @@ test "an objection counts from its line's end until it's answered, even if it's 
 
 expect not backlog_of("\n".repeat(65_535)).may_have_objection()
 expect backlog_of("\n".repeat(65_536)).may_have_objection()
+
+table Piece | text: Str {
+  verb      | "OBJECT"
+  start     | "OBJ"
+  rest      | "ECT"
+  space     | " "
+  end       | "\n"
+}
+
+// Where there's no piece, a line is answered.
+test "a backlog has an objection just when one of its whole lines is one" (pieces: [Piece?]) {
+  var backlog = backlog_of(""), lines: List<Text> = [""]
+  for piece in pieces {
+    if piece is some(sent) {
+      backlog.add(sent.text, Clock.monotonic())
+      if sent is :end { lines.push("") } else { lines[lines.size - 1] += sent.text }
+    } else {
+      backlog.remove_first_line()
+      if lines.size > 1 { _ = lines.remove(0) }
+    }
+
+    expect backlog.may_have_objection()
+      == lines[..lines.size - 1].any(line => line.words().first() == "OBJECT")
+  }
+}

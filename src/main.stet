@@ -13,7 +13,6 @@ import ./attendance
 import ./commands
 import ./deed_listing
 import ./dropouts { Dropouts }
-import ./inboxes { Inboxes }
 import ./privacy
 import ./reading
 import ./relay
@@ -21,6 +20,7 @@ import ./replacements { Replacements }
 import ./reports
 import ./state { database }
 import ./talk
+import ./unheard { Unheard }
 
 // **Only the notary and those she has invited get in.** These are the only ways to the functions
 // that decide it, each of which has claims about what it passes on.
@@ -89,7 +89,7 @@ fn main() {
   notaries = config.tokens_from_env("NOTARIES")
   with saved_state.Store = database.open(),
       Dropouts = dropouts.new(),
-      Inboxes = inboxes.new(),
+      Unheard = unheard.new(),
       Replacements = replacements.new() {
     dropouts.note_restart()
     database.upkeep().run(() => run_listener(options, notaries))

@@ -5,11 +5,12 @@ import tasks
 import server/listener { Connection }
 import server/saved_state
 import ./attendance { Pass, Session }
+import ./backlog { Backlog }
 import ./commands
 import ./deed { ClauseNumber, Version }
 import ./deed_listing
 import ./dropouts
-import ./inboxes { Inbox, Inboxes }
+import ./inbox { Inbox, Received }
 import ./invitations
 import ./protocol
 import ./reading { ConnectionKey }
@@ -18,6 +19,7 @@ import ./refusal { Refusal, Waiting }
 import ./replacements { Replacements }
 import ./reports
 import ./state { database, ReadingId, State }
+import ./unheard { Unheard }
 import ./wire
 
 // How long a connection has to take its last lines, once it's replaced or its code is revoked.
@@ -55,33 +57,45 @@ pub fn attend(edit connection: Connection, pass: Pass) {
   // This comes first, because a change that fails or is stopped may still have been saved.
   tracked = dropouts.track(attendance.session_for(database.state(), pass, key))
   session = tracked.session
-  id = session.reading
 
   // After this refusal the notary goes on outside any reading, so it comes before any read ahead.
-  if not database.state().readings.has(id) { fail Refusal.no_reading }
-  inbox = inboxes.open(connection, session, pass)
+  if not database.state().readings.has(session.reading) { fail Refusal.no_reading }
+  _tracked_for_closing = unheard.track(session, pass, connection.socket)
+  with Received = Backlog(Clock.monotonic()) {
+    inbox = Inbox.open(connection, key)
+    entries_before = enter(session, pass, inbox)
+
+    // A client that has stopped reading would never get to its goodbye, and would keep its slot.
+    silence = connection.idle_timeout
+    tasks.cancel_when(
+      () => serve(edit connection, session, inbox, entries_before),
+      () => {
+        _ = tasks.race(
+          () => wait_until_put_out(session),
+          () => wait_for_silence(session, inbox, silence),
+        )
+      },
+    ) catch e {
+      inbox.fill_now()  // There may be an objection behind whatever ended the connection.
+      fail e
+    }
+  }
+}
+
+// Returns how many entries came before the arrival's own.
+fn enter(session: Session, pass: Pass, inbox: Inbox) -> Int {
+  Session { reading: id, key, .. } = session
   entries_before = inbox.fill_during(
     () => dropouts.change(id, (state, now) => attendance.arrive(edit state, pass, key, now))
   ) catch Refusal(refusal) {
-    Inboxes.disregard(key)
+    Unheard.disregard(key)
     fail refusal
   }
 
-  if Replacements.note_arrival(session, entries_before) is some(older) { Inboxes.disregard(older) }
+  if Replacements.note_arrival(session, entries_before) is some(older) { Unheard.disregard(older) }
 
-  Inboxes.note_arrival(key)
-
-  // A client that has stopped reading would never get to its goodbye, and would keep its slot.
-  silence = connection.idle_timeout
-  tasks.cancel_when(
-    () => serve(edit connection, session, inbox, entries_before),
-    () => {
-      _ = tasks.race(
-        () => wait_until_put_out(session),
-        () => wait_for_silence(session, inbox, silence),
-      )
-    },
-  )
+  Unheard.note_arrival(key)
+  entries_before
 }
 
 fn wait_until_put_out(session: Session) {
@@ -247,7 +261,7 @@ fn respond(edit connection: Connection, session: Session, relayed: Relayed, line
       spare_code = invitations.new_code()
       is_early =
         command is :caller(:acknowledge(number, version)) and relayed.clauses.get(number) != version
-      awaited = if command is :notary(:close) { inboxes.awaited(session.reading) } else { [] }
+      awaited = if command is :notary(:close) { unheard.codes(session.reading) } else { [] }
       reply = dropouts.change(session.reading, (state, now) => {
         outcome = commands.run(edit state, session, command, spare_code, now)
 

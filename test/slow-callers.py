@@ -207,10 +207,21 @@ def fill_memory(sale):
 
 def objection_when_memory_is_full():
     with new_sale(40, "Sold.", STET_MEMORY="64M") as sale:
+        crowd = Sale(sale.port, 1, LONGEST_TEXT)
+        for number in range(60):
+            crowd.invite(f"flooder-{number}", "acme deputy")
+
+        flooders = [crowd.join(f"flooder-{number}") for number in range(60)]
         fill_memory(sale)
 
         # This is larger than what didn't fit, but the store may free some memory at any time.
         reply = sale.bea.send(f"OBJECT 1 {LONGEST_TEXT}")
+
+        # What the relay reads ahead for these mustn't cost the notary her connection.
+        for flooder in flooders:
+            flooder.post("DEED\n" * 15_000)
+
+        time.sleep(2)
         if reply == "OK 1":
             sale.nora.refused("CLOSE", "unfinished")
         else:
