@@ -93,7 +93,6 @@ fn enter(session: Session, pass: Pass, inbox: Inbox) -> Int {
   }
 
   if Replacements.note_arrival(session, entries_before) is some(older) { Unheard.disregard(older) }
-
   Unheard.note_arrival(key)
   entries_before
 }
@@ -247,6 +246,11 @@ fn respond(edit connection: Connection, session: Session, relayed: Relayed, line
     if protocol.parse_request returned :ping { reply == "OK\n" }
   }
 
+  // **No `CLOSE` is carried out without asking who its reading has to wait for.**
+  claim before commands.run(_, _, command, _, _) {
+    if command is :notary(:close) { unheard.codes(session.reading) returned _ }
+  }
+
   // **`DEED` changes nothing.** Nor is it a hearing, which is saved, and noted in `relayed`.
   claim if protocol.parse_request returned :deed { saved_state.Database.change never called }
 
@@ -263,6 +267,10 @@ fn respond(edit connection: Connection, session: Session, relayed: Relayed, line
         command is :caller(:acknowledge(number, version)) and relayed.clauses.get(number) != version
       awaited = if command is :notary(:close) { unheard.codes(session.reading) } else { [] }
       reply = dropouts.change(session.reading, (state, now) => {
+        claim if succeeds {
+          every code in awaited { state.holder_of(code) is none }
+        }
+
         outcome = commands.run(edit state, session, command, spare_code, now)
 
         // A change sees a `READ` that's still being saved, and so hasn't been sent to anyone. This
