@@ -2,14 +2,16 @@
 
 A relay for remote readings of deeds. A notary lists the parties and who may act for each, and invites those people by code. The relay carries her clauses and their questions, and pauses whenever a party isn't represented. It tracks who has acknowledged or objected to which version of each clause, works out who must hear what again, and keeps an attendance record.
 
-It speaks lines of UTF-8 over TCP, so `nc` will do for a client. It doesn't encrypt them: on a real network, put a TLS tunnel in front. NOTES.md has its rules, and the open questions about the spec.
+It speaks lines of UTF-8 over TCP, so `nc` will do for a client. It doesn't encrypt them: on a real network, put a TLS tunnel in front. NOTES.md has its rules.
 
 ## Running it
 
     stet build
     NOTARIES=nora:change-me-0123456789 tmp/main --listen 127.0.0.1:7400 --silence 1h
 
-`NOTARIES` is a list of `name:token` pairs, with commas between. Readings are saved in the folder that `DATA` names, or else in `data`. A client that sends nothing for `--silence` (60s by default) has dropped out, so a client program should send `PING` more often than that.
+`NOTARIES` is a list of `name:token` pairs, with commas between. Readings are saved in the folder that `DATA` names, or else in `data`. **A copy of the data that's cut short opens without its last changes,** which may include an objection.
+
+A client that sends nothing for `--silence` (60s by default) has dropped out, so a client program should send `PING` more often than that, even while it waits for a reply. Until a reading ends, the dropout comes within two more seconds, whatever the client is being sent, and a `PING` counts as it arrives. But **a client that takes its lines too slowly can be dropped, even if it sends `PING`.**
 
 Connect with `nc 127.0.0.1 7400`, and send these lines. Each `INVITE` replies with a code.
 
@@ -74,6 +76,7 @@ Each request gets one reply, in order: `OK …`, or `ERR word explanation`, whic
 |-|-|-|
 | First line | `NOTARY token` | Signs a notary in. |
 | | `JOIN code` | Enters a reading. The reply has the caller's name and the title. |
+| Anyone, after the first line | `PING` | Gets `OK`, and does nothing else. |
 | Notary, outside a reading | `NEW title` | Creates a reading, and replies with its number. |
 | | `LIST` | Lists her readings. |
 | | `CHAIR number` | Enters one, for the rest of the connection. |
@@ -88,7 +91,7 @@ Each request gets one reply, in order: `OK …`, or `ERR word explanation`, whic
 | | `READ n` | Reads a clause to everyone present. |
 | | `ANSWER text` | Speaks to everyone. |
 | | `OVERRULE k ruling` | Ends objection k (see Objections). |
-| | `CLOSE` | Ends the reading, if every party has acknowledged the whole deed (or else `ERR unfinished`) and no objection stands (`ERR objected`). |
+| | `CLOSE` | Ends the reading, if every party has acknowledged the whole deed (or else `ERR unfinished`), no objection stands (`ERR objected`), and none may have been missed (`ERR waiting`). |
 | | `CANCEL` | Ends it without that. |
 | | `REVOKE person` | After the end, takes away their code for good. It may be repeated, and nothing goes on record. Its refusals, in order, are `forbidden`, `not_ended` (use `DISMISS`) and `no_person`. |
 | Caller | `ACK n version` | Acknowledges a version that was read to them on this connection. |
@@ -99,9 +102,10 @@ Each request gets one reply, in order: `OK …`, or `ERR word explanation`, whic
 | | `OBJECTIONS` | Lists all objections, at any stage, as `K PERSON N VERSION STATE` and any reason. `VERSION` is the one objected to, and `STATE` is `standing`, `withdrawn` or `overruled`. |
 | | `DEED` | Lists the clauses in order, at any stage, as `N VERSION TEXT`. **A caller isn't shown a text that hasn't been read out** (see The deed). |
 | | `RECORD` | Lists the attendance record. This still works after the reading has ended. |
-| | `PING` | Does nothing. |
 
 `READ`, `ANSWER`, `OVERRULE`, `ACK`, `ASK` and an `OBJECT` with a reason are refused during a pause. Names have lower-case letters, digits and hyphens, begin with a letter, and can't be `and`, `or` or `notary`.
+
+After their other refusals, `INVITE` and `SUBSTITUTE` get `ERR both_sides` if the newcomer has the name of a party on the other side. So does `PARTY`, if its name is that of someone who stands, or has stood, for the other side.
 
 An entry in the record is `number time event`. Everyone present is sent each new one between replies, with `* ` before it. These are the events, where a list is like `a,b`, or `-` if it's empty:
 
@@ -120,6 +124,8 @@ A `REASON` is `disconnected`, `replaced` (by another connection), `dismissed` or
 
 The notary gets every text. A caller gets just `N VERSION` for a clause that hasn't been read out since it was added or last amended, even once the reading is canceled. They needn't have been there when it was read, and a clause that only has a new version because of a reference keeps its text. In a closed reading, everything has been read out, so everyone gets the whole deed.
 
+**A large `DEED` can lose its connection when memory is full.**
+
 ### Objections
 
 Once the reading has started, a caller may object to any clause, heard or not. That takes back their own acknowledgment of it, in all their seats, and the reading goes on. The bare form works during a pause, as `CLOSE` does. **A reading can't close while an objection stands,** even if the objector's party has acknowledged through others. `CANCEL` leaves it standing.
@@ -135,6 +141,20 @@ So it outlasts an amendment, a dropout, a restart, a new role, a dismissal and a
 |-|-|
 | `OBJECT` | `ended`, `forbidden`, `not_started`, `paused`, `no_clause`, `objected` (theirs to that clause still stands), `full` |
 | `OVERRULE` | `ended`, `forbidden`, `not_started`, `paused`, `no_objection` (none stands with that number), `absent` |
+
+### Objections that aren't on record
+
+After all its other refusals, `CLOSE` gets a reply such as `ERR waiting there may be an objection from bea,di`. It names each caller:
+
+| Who | Until |
+|-|-|
+| has an `OBJECT` that waits its turn, as behind a listing or notices that they're slow to take | it's answered |
+| has 65,536 bytes or more of unanswered requests, which is as far as the relay reads ahead | they have fewer |
+| got `ERR down` for an `OBJECT` or a `JOIN`, or whose connection ended in either state above | they join again |
+
+Joining again, or losing their seats, ends any of these waits, and so does a restart of the relay. **A caller who comes back has to send a lost objection again,** best along with the `JOIN`. `PLAN` and the record don't show a wait, and it doesn't hold up `CANCEL`. A plain dropout holds nothing up.
+
+**A caller who has used up a quota may be unable to object, and that doesn't stop the closing** (see Limits).
 
 ### References
 
@@ -160,7 +180,7 @@ A text that an earlier build saved may have those characters, or an unclear refe
 
 ### Limits
 
-A reading may have 500 clauses with 100 references each, 50 parties, 100 seats at once and 1,000 people in all. A rule may have 8 alternatives of 8 roles. A text may take 16,000 bytes, a title 200 and a name 32. A code is good for 1,000 joins, 1,000 questions and 100 objections, and a notary for 10,000 readings. A person may have one standing objection to each clause. Readings are never removed, and all of them have to fit in memory. **Notaries share that memory,** and one code can add 16 MB of questions and 1.6 MB of reasons, so one notary's callers can fill it for everyone. In the largest reading, an acknowledgment takes about 6 ms, and the relay up to about 500 MB. With 10,000 objections in it, making or ending one takes about 10 ms. `DEED` sends its 8 MB in about 30 ms.
+A reading may have 500 clauses with 100 references each, 50 parties, 100 seats at once and 1,000 people in all. A rule may have 8 alternatives of 8 roles. A text may take 16,000 bytes, a title 200 and a name 32. A code is good for 1,000 joins, 1,000 questions and 100 objections, and a notary for 10,000 readings. A person may have one standing objection to each clause. A `PING` behind 65,536 bytes of unanswered requests only counts once there's room for it. Readings are never removed, and all of them have to fit in memory. **Notaries share that memory,** and one code can add 16 MB of questions and 1.6 MB of reasons, so one notary's callers can fill it for everyone. In the largest reading, an acknowledgment takes about 6 ms, and the relay up to about 500 MB. With 10,000 objections in it, making or ending one takes about 10 ms. `DEED` sends its 8 MB in about 30 ms.
 
 ## What's proved
 
@@ -174,6 +194,7 @@ A reading may have 500 clauses with 100 references each, 50 parties, 100 seats a
 - An open reading can close exactly when no objection stands and each party has a sufficient set of representatives who have each acknowledged the current version of every clause. No party, rule or clause can be dropped to get there.
 - An amendment voids the acknowledgments of its clause and of every clause with a chain of references to it, and no others. In an open reading, no reference is to a clause that doesn't exist.
 - Nobody has seats on both sides, or ever changes sides. That goes by name, so it's for the notary to see that one person doesn't have two.
+- Nobody gets a new seat or role against a party of their own name, and no party is added against a namesake who stands, or has stood, for the other side. Such a seat that an earlier build saved stays.
 - Everyone who is present, but for the notary, has a seat.
 
 **Of what's saved,** for every change that the relay can make (src/state_promises.stet and src/account.stet):
@@ -193,6 +214,10 @@ A reading may have 500 clauses with 100 references each, 50 parties, 100 seats a
 - A line has no text exactly when it's for a caller, and the clause hasn't been read out since it was added or last amended. A caller's texts all come from `read` entries in the record.
 - In a closed reading, every line has the version and the text that the parties acknowledged.
 
+**Of `ERR waiting`** (src/relay.stet and src/commands.stet):
+
+- No `CLOSE` is carried out without looking up who its reading has to wait for, and it's refused while any code that was found is still valid. Finding those codes is only tested.
+
 **Of who may do what** (src/main.stet lists the ways in, and src/mandate.stet what each command may save):
 
 - A connection creates, lists or chairs readings only under the name that its token was verified for. Whoever sends a code is admitted only as the person that it was made for, and only to its reading.
@@ -210,8 +235,8 @@ A reading may have 500 clauses with 100 references each, 50 parties, 100 seats a
 **Where the proofs stop:**
 
 - They start from a parsed request and a verified token, and end at what's saved and the reply that's prepared. Sending replies and notices is only tested. They trust the store, and say nothing of timing or panics.
-- **An objection counts once it's on record, and not when it's sent.** If a caller is behind with a listing or with notices, their `OBJECT` waits, and the reading can close meanwhile (an open bug in REVIEWS.md).
-- "Present" and "heard" also mean what's saved. A silent caller who is being sent a lot can stay present past `--silence` (another open bug). That the relay has sent a text before it accepts an `ACK` of it is only tested, and nothing shows that the text reached a screen.
+- **The relay only knows of what reaches it.** An objection doesn't hold up the closing if it's still in the network, arrives after its connection has ended, or comes on a connection that gets no slot (`BYE full`).
+- "Present" and "heard" also mean what's saved. That the relay has sent a text before it accepts an `ACK` of it is only tested, and nothing shows that the text reached a screen.
 - What's proved of texts and entries holds for data that starts empty. It isn't checked of data that an earlier build saved.
 - Who may change a reading or look at its record is proved of the functions that src/state.stet has today. One that's added there would still be held to the rules on what's saved, but would need its own claim about who may call it.
 
@@ -224,22 +249,24 @@ A reading may have 500 clauses with 100 references each, 50 parties, 100 seats a
 - That those two checks find just what's described above, and that old texts which fail them still work.
 - That a connection is put out when its code is revoked, and the order of `REVOKE`'s refusals.
 - The order of the refusals of `OBJECT`, `OVERRULE` and `CLOSE`, the quota of objections, and that `PLAN` and `OBJECTIONS` list objections rightly.
+- That `CLOSE` waits for just the callers described above, and names them.
 - That `DEED` and `RECORD` send every line, unchanged and in order, and that everyone present is sent each notice.
 - That `DEED` is answered at every stage, and holds nobody up while a slow client takes it.
 - Parsing, including attendance rules, and the wording of replies and entries.
 - That a valid request is carried out, and that a substitute gets the leaver's seats.
 - Checking a token, and that a wrong or partial token or code is refused.
-- Noticing dropouts, and so who counts as present. That a dismissed or replaced connection is sent no later entry, and that each person keeps only their newest connection.
+- Noticing dropouts and silence, and so who counts as present. That a dismissed or replaced connection is sent no later entry, and that each person keeps only their newest connection.
 - The order of one request's entries, the order of entries' times, a dropout's reason, and the `paused` and `resumed` entries.
 - That the replies to a notary's own commands tell her nothing of another notary's readings.
 - That the plan is enough to close, and has the least to do.
 - That confirmed requests survive crashes and bad disks.
 
-The tests include a plain model (src/commands.tests), simulated races and faults, scenes that are played on two relays which differ in a secret (src/main.tests), and the largest deed over real sockets (test/largest.py).
+The tests include a plain model (src/commands.tests), simulated races and faults, scenes that are played on two relays which differ in a secret (src/main.tests), and over real sockets, the largest deed (test/largest.py), slow callers and full memory (test/slow-callers.py).
 
 ## How it's built
 
 - **talk** greets a connection, and **relay** serves it during a reading. **protocol** parses its lines, and **wire**, **reports** and **deed_listing** format the replies.
+- **inbox** takes in a connection's requests as they arrive, and keeps them in a **backlog**. **unheard** knows who the closing has to wait for.
 - **commands** and **attendance** carry out changes, **dropouts** sees that ended connections are saved, and **replacements** knows each person's newest.
 - **reading** has the rules, over **deed**, **party**, **objection** and **attendance_rule**. **rereading** makes the plan.
 - **state** has the saved tables, and **record** the entries.

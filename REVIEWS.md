@@ -31,7 +31,7 @@ I read the code and the claims, and tried the built relay over real sockets. In 
 
 ### Bugs, worst first
 
-Both are open. Each begins from a reading in which Di, for the seller, and Bea, the buyer, are present and have acknowledged every clause. `--silence` is the default, 60s.
+Both have since been fixed. Each begins from a reading in which Di, for the seller, and Bea, the buyer, are present and have acknowledged every clause. `--silence` is the default, 60s.
 
 1. **A reading closes over an objection that was sent long before, and the other side can bring that about.** Bea's client reads steadily at 1 Mbit/s, and sends `PING` every second. Di sends 1,000 `ASK`s of 16,000 bytes, as the quota allows. Bea then sends `OBJECT 1`, and **60 seconds later** the notary sends `PLAN` and `CLOSE`.
    - `CLOSE` should be refused. An objection is meant to be a no that the notary can't overlook, and by rule 14 of NOTES.md, nobody is attested on an acknowledgment that they took back. Without the questions, it's refused.
@@ -43,7 +43,7 @@ Both are open. Each begins from a reading in which Di, for the seller, and Bea, 
 
 ### For the owner to decide
 
-I saw each of these. README.md or NOTES.md already names the gaps behind 2 to 5.
+I saw each of these. README.md or NOTES.md already names the gaps behind 2 to 5. The owner has since settled them as built, with warnings in README.md of 1, 4, 5 and 6.
 
 1. **Should a caller who keeps sending `PING` be dropped for reading slowly?** With `--silence 5s`, Bea took the largest `DEED` at a clause a second, with a `PING` after each. She was cut after six seconds, and the record said `left bea disconnected`. README.md only warns of sending nothing.
 2. **Should more near misses be refused as unclear?** `See clauses [2] and 1.`, `See section 1.`, `clause 1` with a thin space (U+2009), and `［1］` in full-width brackets are all accepted. After clause 1 was amended, each stayed acknowledged, and the deed closed.
@@ -58,7 +58,7 @@ I looked where the second review hadn't, over real sockets, and didn't retry its
 
 ### Bugs, worst first
 
-There's one, and it's open. Unlike the second review's first bug, it needs no slow client.
+There's one, which has since been fixed. Unlike the second review's first bug, it needs no slow client.
 
 1. **When memory is full, a caller can't object, but the reading can still close over her. The other side can bring that about.** Run the relay with `STET_MEMORY=64M` and `--silence 1h`. Di, for the seller, and Bea, the buyer, are present, and have acknowledged all of 40 short clauses. The seller's deputies, one after another, send `ASK`s of 16,000 bytes. At each `ERR down`, the deputy joins again and goes on at a quarter of the size, until nothing more is accepted. That took four codes, each within its quota, and three seconds. Thirty seconds later, Bea sends `OBJECT 1`, and then tries to `JOIN` again, once a second for ten seconds. The notary then sends `PLAN` and `CLOSE`.
    - Either the objection should go on record, or `CLOSE` should be refused too. README.md lets a bare `OBJECT` through during a pause just because `CLOSE` works then. It warns that memory can fill, but not that a deed can then be closed by those who want it, while nobody can say no.
@@ -68,7 +68,7 @@ There's one, and it's open. Unlike the second review's first bug, it needs no sl
 
 ### For the owner to decide
 
-I saw each of these.
+I saw each of these. The owner has since had 1 changed, and settled the rest as built, though in 2 `CLOSE` now waits.
 
 1. **Should a party's namesake be allowed to sit for the other side?** After `PARTY bea buyer self or attorney`, `INVITE bea acme director` gets a code, though `acme` is the seller. The deed closed with `attested acme through bea` and `attested bea through al`. Rule 5 compares only people's names, yet README.md's own example gives the buyer and her party one name. The relay could refuse that, at the cost of renaming someone who only shares the name.
 2. **Should the record say when the relay ended a connection?** With disk writes failing for a moment, Bea's `OBJECT` got `ERR down`, and the record then said `left bea disconnected`. Once the disk was back, `CLOSE` got `OK`. She could have joined again by then, but nothing told the notary to wait for her. A reason of its own would, and would change the protocol.
