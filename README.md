@@ -216,7 +216,7 @@ A reading may have 500 clauses with 100 references each, 50 parties, 100 seats a
 
 **Of `ERR waiting`** (src/relay.stet and src/commands.stet):
 
-- No `CLOSE` is carried out without looking up who its reading has to wait for, and it's refused while any code that was found is still valid. Finding those codes is only tested.
+- No `CLOSE` is carried out without looking up who its reading has to wait for, and it's refused while any code on its list is still valid. That the list has the right codes is only tested.
 
 **Of who may do what** (src/main.stet lists the ways in, and src/mandate.stet what each command may save):
 

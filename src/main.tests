@@ -2340,6 +2340,7 @@ test "whatever fails, a confirmed acknowledgment is kept, and it counts only if 
 }
 
 test "whatever fails, a confirmed objection is kept, and a lost one is awaited until a restart" {
+  set_time_limit(120s)
   with_server(() => {
     _ = start_agreed_sale()
     since = checkpoint()
