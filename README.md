@@ -9,7 +9,7 @@ It speaks lines of UTF-8 over TCP, so `nc` will do for a client. It doesn't encr
     stet build
     NOTARIES=nora:change-me-0123456789 tmp/main --listen 127.0.0.1:7400 --silence 1h
 
-`NOTARIES` is a list of `name:token` pairs, with commas between. Readings are saved in the folder that `DATA` names, or else in `data`. **A copy of the data that's cut short opens without its last changes,** which may include an objection.
+`NOTARIES` is a list of `name:token` pairs, with commas between. Readings are saved in the folder that `DATA` names, or else in `data`. **A copy of the data that's cut short opens without its last changes,** which may include an objection. **Don't swap the folder while the relay runs.** It takes a while to notice, and a change that it confirms meanwhile is lost.
 
 A client that sends nothing for `--silence` (60s by default) has dropped out, so a client program should send `PING` more often than that, even while it waits for a reply. Until a reading ends, the dropout comes within two more seconds, whatever the client is being sent, and a `PING` counts as it arrives. But **a client that takes its lines too slowly can be dropped, even if it sends `PING`.**
 
@@ -116,7 +116,7 @@ An entry in the record is `number time event`. Everyone present is sent each new
     closed                     canceled                   attested PARTY through PEOPLE
     withdrawn K                overruled K RULING         objected K PERSON N VERSION [TEXT]
 
-A `REASON` is `disconnected`, `replaced` (by another connection), `dismissed` or `restart`. For `restart`, the time is when the relay was stopped, or after a crash, when it came back. Times never run backward, unless the machine's clock is set back by over a minute, or while the relay is down.
+A `REASON` is `disconnected`, `replaced` (by another connection), `dismissed` or `restart`. `disconnected` doesn't say who ended the connection, which may have been the relay. For `restart`, the time is when the relay was stopped, or after a crash, when it came back. Times never run backward, unless the machine's clock is set back by over a minute, or while the relay is down.
 
 ### The deed
 
@@ -170,17 +170,44 @@ A reference is a clause's number alone in square brackets. `CLAUSE` and `AMEND` 
 | `clause 1` | `clause [1]` |
 | `clause 4` of another document | `clause no. 4` |
 
-**Nothing else is noticed.** A clause that says "section 3" or "the clause above" is accepted, and stays acknowledged when that one is amended. `[1] to [4]` refers only to its ends. `SHOW` tells you which references were found.
+**Nothing else is noticed.** A clause that says "section 3" or "the clause above" is accepted, and stays acknowledged when that one is amended. `[1] to [4]` refers only to its ends. Nor is the `1` noticed in `clauses [2] and 1`, after a thin space, or in full-width brackets. `SHOW` tells you which references were found.
+
+**A citation's paragraph counts as a reference.** In `[2019] UKSC 4 at [12]`, the `[2019]` is just text, as any number over 500 is, but the `[12]` refers to clause 12. So amending clause 12 voids that clause too. If there's no clause 12, `START` gets `ERR dangling`, and once the reading is open, the text itself does.
 
 ### Hidden characters
 
-A new clause, amendment, question, answer, reason, ruling or title gets `ERR bad` if it has U+200B, U+2060 to U+2064, U+FEFF or U+E0000 to U+E007F. The joiners U+200C and U+200D are allowed, and **other invisible characters may still get through.**
+A new clause, amendment, question, answer, reason, ruling or title gets `ERR bad` if it has U+200B, U+2060 to U+2064, U+FEFF or U+E0000 to U+E007F. The joiners U+200C and U+200D are allowed, and **other invisible characters may still get through.** Variation selectors can spell words that no screen shows, for example, and a clause that's only a soft hyphen looks empty.
 
 A text that an earlier build saved may have those characters, or an unclear reference. It stays as it is, and can still be read, acknowledged and closed.
 
 ### Limits
 
-A reading may have 500 clauses with 100 references each, 50 parties, 100 seats at once and 1,000 people in all. A rule may have 8 alternatives of 8 roles. A text may take 16,000 bytes, a title 200 and a name 32. A code is good for 1,000 joins, 1,000 questions and 100 objections, and a notary for 10,000 readings. A person may have one standing objection to each clause. A `PING` behind 65,536 bytes of unanswered requests only counts once there's room for it. Readings are never removed, and all of them have to fit in memory. **Notaries share that memory,** and one code can add 16 MB of questions and 1.6 MB of reasons, so one notary's callers can fill it for everyone. In the largest reading, an acknowledgment takes about 6 ms, and the relay up to about 500 MB. With 10,000 objections in it, making or ending one takes about 10 ms. `DEED` sends its 8 MB in about 30 ms.
+| What | At most |
+|-|-|
+| A reading | 500 clauses with 100 references each, 50 parties, 100 seats at once, and 1,000 people in all, counting those who were dismissed |
+| A rule | 8 alternatives of 8 roles each, and 100 people in a role |
+| A text | 16,000 bytes |
+| A title | 200 bytes |
+| A name | 32 bytes |
+| A connection's first line | 1,024 bytes |
+| Any later line | 16,100 bytes |
+| A code | 1,000 joins, 1,000 questions and 100 objections |
+| A person | one standing objection to each clause |
+| A notary | 10,000 readings |
+
+A line that's over its limit ends its connection with `BYE too_long`. The relay reads 65,536 bytes ahead of its replies, so a `PING` behind that many unanswered bytes only counts once there's room for it. The number of connections depends on the machine. With 1,024 file descriptors there was room for about 700, and one more gets `BYE full`.
+
+Readings are never removed, and all of them have to fit in memory. **Notaries share that memory,** and one code can add 16 MB of questions and 1.6 MB of reasons, so one notary's callers can fill it for everyone.
+
+These are the costs of the largest reading:
+
+| What | About |
+|-|-|
+| An acknowledgment | 6 ms, and 450 KB written to disk |
+| All 50,000 acknowledgments | **22 GB written to disk,** though the data folder stays near 64 MB |
+| Making or ending an objection, when there are 10,000 | 10 ms |
+| Sending the 8 MB of `DEED` | 30 ms |
+| The relay's memory | up to 500 MB |
 
 ## What's proved
 
