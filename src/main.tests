@@ -59,22 +59,41 @@ fn code_from(command: Str) -> Text {
   send("nora", command).filter_map(line => line.strip_prefix("OK "))[0]
 }
 
-// Starts a sale by Acme to Bea, with nobody present but Nora. Di is Acme's director, and Dan and
-// Dee are its deputies. Clause 2 refers to clause 1. Returns each person's code.
-fn start_sale() -> Map<Text, Text> {
+// The second refers to the first.
+const usual_clauses: List<Text> = ["The price is 100.", "A tenth of [1] is due now.", "No pets."]
+const usual_deputies: List<Text> = ["dan", "dee"]
+
+// Starts a sale by Acme to Bea, with nobody present but Nora. Acme acts through its director, Di,
+// or two of its deputies. Returns each person's code.
+fn start_sale(
+  clauses: [Text] = usual_clauses,
+  deputies: [Text] = usual_deputies,
+) -> Map<Text, Text> {
   new_reading()
   order("nora", "PARTY acme seller director or 2 deputy")
   order("nora", "PARTY bea buyer self")
   var codes = Map<Text, Text>()
-  for seat in ["bea bea self", "di acme director", "dan acme deputy", "dee acme deputy"] {
-    codes[seat.cut(' ').0] = code_from("INVITE {seat}")
-  }
-
-  for clause in ["1 The price is 100.", "2 A tenth of [1] is due now.", "3 No pets."] {
-    order("nora", "CLAUSE {clause}")
-  }
-
+  codes["bea"] = code_from("INVITE bea bea self")
+  codes["di"] = code_from("INVITE di acme director")
+  for deputy in deputies { codes[deputy] = code_from("INVITE {deputy} acme deputy") }
+  for at, text in clauses { order("nora", "CLAUSE {at + 1} {text}") }
   expect send("nora", "START") == ["OK", "* started", "* paused for acme,bea"]
+  codes
+}
+
+// Starts the sale, and takes it to where it could close. Bea and Di are present, and have
+// acknowledged every clause. The `listeners` are present too, and have only heard them.
+fn ready_to_close(
+  clauses: [Text] = usual_clauses,
+  deputies: [Text] = usual_deputies,
+  listeners: [Str] = [],
+) -> Map<Text, Text> {
+  codes = start_sale(clauses, deputies)
+  var present: List<Str> = ["bea", "di"]
+  present.extend(listeners)
+  join(codes, present)
+  go_through(List.filled_by(clauses.size, at => (at + 1, 1)), ["bea", "di"])
+  for person in present { _ = receive(person) }
   codes
 }
 
@@ -103,6 +122,7 @@ fn go_through(clauses: [(Int, Int)], people: [Str]) {
   _ = receive("nora")
 }
 
+const longest_text: Text = "x".repeat(16_000)
 const whole_deed: List<(Int, Int)> = [(1, 1), (2, 1), (3, 1)]
 
 // ## Signing in
@@ -211,7 +231,7 @@ test "however the relay stops, the record only blames it for those who were stil
     match activity {
       :idle => {}
       :typing => _ = write_bytes("di", "ASK Wh", 0s)
-      :not_reading => for _ in 0..6 { order("nora", "ANSWER {"x".repeat(16_000)}") }
+      :not_reading => for _ in 0..6 { order("nora", "ANSWER {longest_text}") }
       :gone => close("di")
     }
 
@@ -666,7 +686,7 @@ test "a revoked connection that has stopped reading gets no more answers, and is
     join(codes, ["bea", "di"])
 
     // The record is more than a socket and its buffer hold.
-    for _ in 0..12 { order("nora", "ANSWER {"x".repeat(16_000)}") }
+    for _ in 0..12 { order("nora", "ANSWER {longest_text}") }
     order("nora", "CANCEL")
     _ = send("thief", "JOIN {codes["dan"]}")
     _ = write_bytes("thief", "RECORD\nPING\n", 0s)
@@ -898,9 +918,7 @@ test "the plan follows a substitution, and says when a party has too few seats" 
 
 test "the plan doesn't replace someone who left after acknowledging everything" {
   with_server(() => {
-    var codes = start_sale()
-    codes["dot"] = code_from("INVITE dot acme deputy")
-    join(codes, ["bea", "dan", "dee", "dot"])
+    join(start_sale(deputies: ["dan", "dee", "dev"]), ["bea", "dan", "dee", "dev"])
     go_through(whole_deed, ["bea", "dan"])
     go_through([(1, 1)], ["dee"])
     close("dan")
@@ -911,32 +929,17 @@ test "the plan doesn't replace someone who left after acknowledging everything" 
 
 // ## Objections
 
-// Starts a sale of two clauses, where 2 refers to 1. Everyone is present and has heard both, and
-// Di and Bea have acknowledged them, but not the deputies Dan and Dot. Returns each person's code.
-fn start_agreed_sale() -> Map<Text, Text> {
-  new_reading()
-  order("nora", "PARTY acme seller director or 2 deputy")
-  order("nora", "PARTY bea buyer self")
-  var codes = Map<Text, Text>()
-  for seat in ["bea bea self", "di acme director", "dan acme deputy", "dot acme deputy"] {
-    codes[seat.cut(' ').0] = code_from("INVITE {seat}")
-  }
-
-  order("nora", "CLAUSE 1 The price is 100.")
-  order("nora", "CLAUSE 2 A tenth of [1] is due now.")
-  order("nora", "START")
-  join(codes, ["bea", "di", "dan", "dot"])
-  go_through([(1, 1), (2, 1)], ["bea", "di"])
-  for person, _ in codes { _ = receive(person) }
-  codes
+// A sale of two clauses that could close. Its deputies have heard both, and acknowledged neither.
+fn ready_with_deputies_listening() -> Map<Text, Text> {
+  ready_to_close(usual_clauses[..2], listeners: ["dan", "dee"])
 }
 
 test "an objection takes back an acknowledgment, until that's given again" {
   with_server(() => {
-    _ = start_agreed_sale()
+    _ = ready_with_deputies_listening()
     notice = "* objected 1 bea 1 1 Too dear."
     expect send("bea", "OBJECT 1 Too dear.") == ["OK 1", notice]
-    for other in ["nora", "di", "dan", "dot"] { expect receive(other) == [notice] }
+    for other in ["nora", "di", "dan", "dee"] { expect receive(other) == [notice] }
     expect send("bea", "OBJECT 1") == ["ERR objected"]
     expect plan() == [
       "read -",
@@ -948,13 +951,13 @@ test "an objection takes back an acknowledgment, until that's given again" {
 
     expect send("bea", "ACK 1 1") == ["OK", "* acknowledged bea 1 1", "* withdrawn 1"]
     order("nora", "CLOSE")
-    expect reply_to("dot", "OBJECTIONS") == ["OK 1", "1 bea 1 1 withdrawn Too dear."]
+    expect reply_to("dee", "OBJECTIONS") == ["OK 1", "1 bea 1 1 withdrawn Too dear."]
   })
 }
 
 test "an objection holds up the closing, though its party has acknowledged through others" {
   with_server(() => {
-    codes = start_agreed_sale()
+    codes = ready_with_deputies_listening()
     expect reply_to("dan", "OBJECT 2 Too soon.") == ["OK 1"]
     expect reply_to("nora", "CLOSE") == ["ERR objected"]
 
@@ -973,7 +976,7 @@ test "an objection holds up the closing, though its party has acknowledged throu
 
 test "a bare objection works during a pause, and outlasts a restart and a cancellation" {
   with_server(() => {
-    codes = start_agreed_sale()
+    codes = ready_with_deputies_listening()
     for person in ["di", "dan"] { close(person) }
     expect receive("bea").has("* paused for acme")
     for clause in [1, 3] {
@@ -1001,7 +1004,7 @@ test "a bare objection works during a pause, and outlasts a restart and a cancel
 
 test "an objection or a ruling needs the right sender, proper arguments and a reading under way" {
   with_server(() => {
-    _ = start_agreed_sale()
+    _ = ready_with_deputies_listening()
     expect send("nora", "OBJECT 1") == ["ERR forbidden"]
     expect send("di", "OVERRULE 1 No.") == ["ERR forbidden"]
     expect send("nora", "OVERRULE 1") == ["ERR bad"]
@@ -1027,7 +1030,7 @@ test "an objection or a ruling needs the right sender, proper arguments and a re
 
 test "an objection outlasts an amendment, until its objector acknowledges the new version" {
   with_server(() => {
-    _ = start_agreed_sale()
+    _ = ready_with_deputies_listening()
     expect reply_to("dan", "OBJECT 1") == ["OK 1"]
     order("nora", "AMEND 1 The price is 90.")
     go_through([(1, 2), (2, 2)], ["di", "bea"])
@@ -1042,7 +1045,7 @@ test "an objection outlasts an amendment, until its objector acknowledges the ne
 
 test "a ruling ends an objection once, and gives no acknowledgment back" {
   with_server(() => {
-    _ = start_agreed_sale()
+    _ = ready_with_deputies_listening()
     expect reply_to("bea", "OBJECT 1") == ["OK 1"]
     _ = receive("nora")
     expect send("nora", "OVERRULE 1 It was agreed.") == ["OK", "* overruled 1 It was agreed."]
@@ -1055,22 +1058,22 @@ test "a ruling ends an objection once, and gives no acknowledgment back" {
 
 test "an objection outlasts a substitution, and the substitute can't withdraw it" {
   with_server(() => {
-    var codes = start_agreed_sale()
+    var codes = ready_with_deputies_listening()
     expect reply_to("di", "OBJECT 1") == ["OK 1"]
-    go_through([(1, 1), (2, 1)], ["dan", "dot"])
+    go_through([(1, 1), (2, 1)], ["dan", "dee"])
     codes["eve"] = code_from("SUBSTITUTE di eve")
     join(codes, ["eve"])
     go_through([(1, 1)], ["eve"])
     expect plan().last() == "objection 1 di dismissed clause 1"
     expect send("nora", "CLOSE") == ["ERR objected"]
     order("nora", "OVERRULE 1 Her mandate has ended.")
-    expect send("nora", "CLOSE").has("* attested acme through dan,dot")
+    expect send("nora", "CLOSE").has("* attested acme through dan,dee")
   })
 }
 
 test "an objector who is invited again has to hear a ruling, and can withdraw" {
   with_server(() => {
-    _ = start_agreed_sale()
+    _ = ready_with_deputies_listening()
     expect reply_to("dan", "OBJECT 1") == ["OK 1"]
     order("nora", "DISMISS dan")
     code = code_from("INVITE dan acme director")
@@ -1084,11 +1087,11 @@ test "an objector who is invited again has to hear a ruling, and can withdraw" {
 
 test "the plan lists objections by number, after earlier ones have ended" {
   with_server(() => {
-    _ = start_agreed_sale()
-    for person in ["dot", "dan"] { _ = send(person, "OBJECT 2\nOBJECT 1") }
-    order("dot", "ACK 2 1")
+    _ = ready_with_deputies_listening()
+    for person in ["dee", "dan"] { _ = send(person, "OBJECT 2\nOBJECT 1") }
+    order("dee", "ACK 2 1")
     expect plan()[3..] == [
-      "objection 2 dot present clause 1",
+      "objection 2 dee present clause 1",
       "objection 3 dan present clause 2",
       "objection 4 dan present clause 1",
     ]
@@ -1097,7 +1100,7 @@ test "the plan lists objections by number, after earlier ones have ended" {
 
 test "a code is good for 100 objections, and one more takes nothing back" {
   with_server(() => {
-    _ = start_agreed_sale()
+    _ = ready_with_deputies_listening()
     for number in 1..=100 {
       expect reply_to("bea", "OBJECT 1") == ["OK {number}"]
       expect reply_to("bea", "OBJECT 1") == ["ERR objected"]
@@ -1114,7 +1117,7 @@ test "a code is good for 100 objections, and one more takes nothing back" {
 
 test "a list of objections doesn't change while a slow client takes it" {
   with_server(() => {
-    _ = start_agreed_sale()
+    _ = ready_with_deputies_listening()
 
     // The list is more than a socket and its buffer hold.
     reason = "x".repeat(16_000)
@@ -1134,32 +1137,17 @@ test "a list of objections doesn't change while a slow client takes it" {
 // ## The deed in one piece
 
 const mill_lane: List<Text> = [
+  "The price is 300,000 euros.",
+  "A tenth of the price in [1] is due today.",
+  "The keys pass on 1 May.",
+]
+
+const mill_lane_listing: List<Text> = [
   "OK 3",
   "1 1 The price is 300,000 euros.",
   "2 1 A tenth of the price in [1] is due today.",
   "3 1 The keys pass on 1 May.",
 ]
-
-// Starts a sale with that deed. Di and Bea are present and have acknowledged all of it, and the
-// deputy Dan hasn't joined. Returns each person's code.
-fn start_mill_lane() -> Map<Text, Text> {
-  new_reading()
-  order("nora", "PARTY acme seller director or 2 deputy")
-  order("nora", "PARTY bea buyer self")
-  var codes = Map<Text, Text>()
-  for seat in ["bea bea self", "di acme director", "dan acme deputy"] {
-    codes[seat.cut(' ').0] = code_from("INVITE {seat}")
-  }
-
-  order("nora", "CLAUSE 1 The price is 300,000 euros.")
-  order("nora", "CLAUSE 2 A tenth of the price in [1] is due today.")
-  order("nora", "CLAUSE 3 The keys pass on 1 May.")
-  order("nora", "START")
-  join(codes, ["bea", "di"])
-  go_through(whole_deed, ["bea", "di"])
-  for person in ["bea", "di"] { _ = receive(person) }
-  codes
-}
 
 test "the notary can list a deed as she drafts it" {
   with_server(() => {
@@ -1174,10 +1162,10 @@ test "the notary can list a deed as she drafts it" {
 
 test "anyone in a reading can list its deed, which tells nobody and saves nothing" {
   with_server(() => {
-    _ = start_mill_lane()
+    _ = ready_to_close(mill_lane)
     record = send("nora", "RECORD")
     saved = scenarios.stored_rows()
-    for viewer in ["bea", "nora"] { expect send(viewer, "DEED") == mill_lane }
+    for viewer in ["bea", "nora"] { expect send(viewer, "DEED") == mill_lane_listing }
     for person in ["bea", "di", "nora"] { expect receive(person) == [] }
     expect send("nora", "RECORD") == record
     expect scenarios.stored_rows() == saved
@@ -1187,7 +1175,7 @@ test "anyone in a reading can list its deed, which tells nobody and saves nothin
 
 test "a closed deed is listed as it was acknowledged, even after a restart" {
   with_server(() => {
-    codes = start_mill_lane()
+    codes = ready_to_close(mill_lane)
     order("nora", "AMEND 1 The price is 290,000 euros.")
     go_through([(1, 2), (2, 2)], ["bea", "di"])
     order("nora", "CLOSE")
@@ -1205,9 +1193,9 @@ test "a closed deed is listed as it was acknowledged, even after a restart" {
 
 test "seeing a clause in the deed isn't hearing it" {
   with_server(() => {
-    join(start_mill_lane(), ["dan"])
+    join(ready_to_close(mill_lane), ["dan"])
     before = plan()
-    expect send("dan", "DEED") == mill_lane
+    expect send("dan", "DEED") == mill_lane_listing
     expect send("dan", "ACK 1 1") == ["ERR unheard"]
     expect plan() == before
   })
@@ -1215,18 +1203,18 @@ test "seeing a clause in the deed isn't hearing it" {
 
 test "the deed can be listed during a pause, and after a cancellation" {
   with_server(() => {
-    _ = start_mill_lane()
+    _ = ready_to_close(mill_lane)
     close("di")
     expect receive("bea").has("* paused for acme")
-    expect send("bea", "DEED") == mill_lane
+    expect send("bea", "DEED") == mill_lane_listing
     order("nora", "CANCEL")
-    expect reply_to("bea", "DEED") == mill_lane
+    expect reply_to("bea", "DEED") == mill_lane_listing
   })
 }
 
 test "a caller's deed leaves out each new or amended text until it's read, and no other" {
   with_server(() => {
-    codes = start_mill_lane()
+    codes = ready_to_close(mill_lane)
     order("nora", "AMEND 1 The price is 290,000 euros.")
     order("nora", "CLAUSE 4 No pets.")
     price = "1 2 The price is 290,000 euros."
@@ -1279,7 +1267,7 @@ fn read_long_deed(size: Int) -> List<Text> {
 test "nobody waits while a slow caller takes the largest deed, and notices come after it" {
   set_time_limit(120s)
   with_server(() => {
-    _ = start_mill_lane()
+    _ = ready_to_close(mill_lane)
     listing = read_long_deed(500)
     _ = write_bytes("bea", "DEED\n", 0s)
     wait(500ms)
@@ -1292,7 +1280,7 @@ test "nobody waits while a slow caller takes the largest deed, and notices come 
 
 test "a deed doesn't change while a slow caller takes it" {
   with_server(() => {
-    _ = start_mill_lane()
+    _ = ready_to_close(mill_lane)
 
     // That's more than a socket and its buffer hold.
     var listing = read_long_deed(14)
@@ -1311,7 +1299,7 @@ test "a deed doesn't change while a slow caller takes it" {
 
 test "nor does an unread text, when the notary amends it from a new connection" {
   with_server(() => {
-    _ = start_mill_lane()
+    _ = ready_to_close(mill_lane)
     var listing = read_long_deed(14)
     order("nora", "AMEND 14 Unread.")
     listing[14] = "14 2 Unread."
@@ -1324,25 +1312,6 @@ test "nor does an unread text, when the notary amends it from a new connection" 
 }
 
 // ## Objections that the relay has yet to answer
-
-// Starts a sale whose clauses have this many bytes each. Di and Bea are present and have
-// acknowledged all of it, and the deputy Dan hasn't joined. Returns each person's code.
-fn start_sale_of(clauses: Int, size: Int) -> Map<Text, Text> {
-  new_reading()
-  order("nora", "PARTY acme seller director or 2 deputy")
-  order("nora", "PARTY bea buyer self")
-  var codes = Map<Text, Text>()
-  for seat in ["bea bea self", "di acme director", "dan acme deputy"] {
-    codes[seat.cut(' ').0] = code_from("INVITE {seat}")
-  }
-
-  for number in 1..=clauses { order("nora", "CLAUSE {number} {"x".repeat(size)}") }
-  order("nora", "START")
-  join(codes, ["bea", "di"])
-  go_through(List.filled_by(clauses, at => (at + 1, 1)), ["bea", "di"])
-  for person in ["bea", "di"] { _ = receive(person) }
-  codes
-}
 
 // Joins on a socket that takes lines only when it's told to. A named connection takes them whenever
 // it sends, so it can't speak while it's behind.
@@ -1380,8 +1349,8 @@ fn close_waits_for() -> Text {
 // test/slow-callers.py has these two at their full size.
 test "a reading doesn't close over an objection that waits behind a long deed" {
   with_server(silence: 1h, () => {
-    bea = join_slowly(start_sale_of(20, 16_000)["bea"])
-    listing = ["OK 20"] + List.filled_by(20, at => "{at + 1} 1 {"x".repeat(16_000)}")
+    bea = join_slowly(ready_to_close(List.filled(20, longest_text))["bea"])
+    listing = ["OK 20"] + List.filled_by(20, at => "{at + 1} 1 {longest_text}")
     bea.add("DEED\n")
     wait(100ms)
     objects = each(true, false)
@@ -1397,7 +1366,7 @@ test "a reading doesn't close over an objection that waits behind a long deed" {
 
 test "nor over one that waits behind the other side's questions" {
   with_server(silence: 1h, () => {
-    bea = join_slowly(start_sale_of(1, 10)["bea"])
+    bea = join_slowly(ready_to_close(["Sold."])["bea"])
     questions = List.filled_by(20, at => "{at}".pad_end(16_000, '?'))
     for question in questions {
       order("di", "ASK {question}")
@@ -1450,7 +1419,7 @@ test "whatever holds up a caller's requests, the reading closes just if none is 
 ) {
   set_time_limit(120s)
   with_server(silence: 1h, () => {
-    bea = join_slowly(start_sale_of(10, 16_000)["bea"])
+    bea = join_slowly(ready_to_close(List.filled(10, longest_text))["bea"])
     hold_up(bea, holdup)
     sent = remarks.map(it => it.text).join("")
     at = split % (sent.size + 1)
@@ -1473,7 +1442,7 @@ test "whatever holds up a caller's requests, the reading closes just if none is 
 
 test "the closing waits for each caller who has sent too much to tell, until they catch up" {
   with_server(silence: 1h, () => {
-    codes = start_sale_of(10, 16_000)
+    codes = ready_to_close(List.filled(10, longest_text))
     callers = ["di", "bea"].map(person => join_slowly(codes[person]))
     for caller in callers { caller.add("DEED\n{"PING\n".repeat(14_000)}") }
     wait(1s)
@@ -1488,7 +1457,7 @@ test "the closing waits for each caller who has sent too much to tell, until the
 
 test "CLOSE's other refusals come before the wait" {
   with_server(silence: 1h, () => {
-    codes = start_sale_of(10, 16_000)
+    codes = ready_to_close(List.filled(10, longest_text))
     join(codes, ["dan"])
     bea = join_slowly(codes["bea"])
     bea.add("DEED\nOBJECT 1\n")
@@ -1502,14 +1471,14 @@ test "CLOSE's other refusals come before the wait" {
 
 test "the closing doesn't wait for the notary's own OBJECT" {
   with_server(() => {
-    _ = start_sale_of(1, 10)
+    _ = ready_to_close(["Sold."])
     expect reply_to("nora", "CLOSE\nOBJECT 1") == ["OK", "ERR ended"]
   })
 }
 
 test "it does wait for an objection behind a JOIN that's still being saved" {
   with_server(() => {
-    codes = start_sale_of(1, 10)
+    codes = ready_to_close(["Sold."])
     scenarios.set_disk_fault(:slow(1s))
     (at_once, later) = each(("OBJECT 1\n", ""), ("", "OBJECT 1\n"))
     _ = write_bytes("dan", "JOIN {codes["dan"]}\n{at_once}", 100ms)
@@ -1532,7 +1501,7 @@ fn send_in_vain(connection: Str, lines: Str) {
 
 test "after an OBJECT or a JOIN that couldn't be saved, the closing waits for its sender's return" {
   with_server(silence: 1h, () => {
-    codes = start_sale_of(1, 10)
+    codes = ready_to_close(["Sold."])
     request = each("OBJECT 1", "JOIN {codes["bea"]}")
     if request.starts_with("JOIN") { close("bea") }
     send_in_vain("bea", request)
@@ -1547,7 +1516,7 @@ test "after an OBJECT or a JOIN that couldn't be saved, the closing waits for it
 
 test "that holds up neither CANCEL, nor another reading that has a caller of the same name" {
   with_server(silence: 1h, () => {
-    _ = start_sale_of(1, 10)
+    _ = ready_to_close(["Sold."])
     send_in_vain("bea", "OBJECT 1")
     (token, number) = each((nora_token, 2), (olga_token, 1))
     _ = send("other", "NOTARY {token}\nNEW Gift\nCHAIR {number}\nCLAUSE 1 A gift.")
@@ -1566,7 +1535,7 @@ test "that holds up neither CANCEL, nor another reading that has a caller of the
 
 test "the closing waits for a caller who froze, and was dropped with her objection unanswered" {
   with_server(silence: 5s, () => {
-    codes = start_sale_of(1, 16_000)
+    codes = ready_to_close([longest_text])
     bea = join_slowly(codes["bea"])
     bea.add("{"DEED\n".repeat(20)}OBJECT 1\n")
     for _ in 0..8 {
@@ -1581,7 +1550,7 @@ test "the closing waits for a caller who froze, and was dropped with her objecti
   })
 }
 
-type Deputy = dan | dot
+type Deputy = dan | dee
 
 // How a connection ends with its last remark unanswered.
 type Mishap = saving_fails | line_is_too_long | hangs_up_while_behind
@@ -1624,8 +1593,7 @@ test "the closing waits for just those who weren't heard, and haven't been back 
 ) {
   set_time_limit(120s)
   with_server(silence: 1h, () => {
-    var codes = start_sale_of(1, 16_000)
-    codes["dot"] = code_from("INVITE dot acme deputy")
+    var codes = ready_to_close([longest_text])
     var unheard = Map<Deputy, Bool>(), kept_open = List<net.Conn>()
     for turn in turns {
       match turn {
@@ -1664,7 +1632,7 @@ test "the closing waits for just those who weren't heard, and haven't been back 
 
 test "a frozen caller drops out, though the notary keeps reading to her" {
   with_server(silence: 5s, () => {
-    bea = join_slowly(start_sale_of(1, 16_000)["bea"])
+    bea = join_slowly(ready_to_close([longest_text])["bea"])
     bea.add("OBJECT 1\n")
     deadline = Clock.monotonic() + 7s
     expect catch_up(bea)[0] == "OK 1"
@@ -1718,7 +1686,7 @@ test "whatever someone is being sent, they drop out just when they've been silen
 ) {
   set_time_limit(120s)
   with_server(silence: 3500ms, () => {
-    codes = start_sale_of(1, 16_000)
+    codes = ready_to_close([longest_text])
     name = if is_notary { "notary" } else { "bea" }
     client = net.connect("127.0.0.1", scenarios.port)
     client.add(if is_notary { "NOTARY {nora_token}\nCHAIR 1\n" } else { "JOIN {codes["bea"]}\n" })
@@ -1753,7 +1721,7 @@ test "whatever someone is being sent, they drop out just when they've been silen
 
 test "a silent caller drops out even while her request is being saved" {
   with_server(silence: 5s, () => {
-    _ = start_sale_of(1, 10)
+    _ = ready_to_close(["Sold."])
     scenarios.set_disk_fault(:slow(9s))
     _ = write_bytes("bea", "ASK Why?\n", 0s)
     var lines = List<Text>()
@@ -1770,7 +1738,7 @@ test "a silent caller drops out even while her request is being saved" {
 
 test "once a reading has ended, a silent client may take as long as it needs over a reply" {
   with_server(silence: 5s, () => {
-    bea = join_slowly(start_sale_of(1, 16_000)["bea"])
+    bea = join_slowly(ready_to_close([longest_text])["bea"])
     bea.add("DEED\n".repeat(40))
     order("nora", "CLOSE")
     var taken = List<u8>()
@@ -2120,7 +2088,7 @@ fn object_after(delay: Duration, person: Str) -> List<Text> {
 
 test "when objections race with each other and the closing, none is lost or closed over" {
   with_server(() => {
-    _ = start_agreed_sale()
+    _ = ready_with_deputies_listening()
 
     // CLOSE lets the others go first, so it needs a head start to win.
     delay = each(0ms, 10ms, 30ms)
@@ -2147,7 +2115,7 @@ test "when objections race with each other and the closing, none is lost or clos
 
 test "when a withdrawal races with a ruling, the objection ends once" {
   with_server(() => {
-    _ = start_agreed_sale()
+    _ = ready_with_deputies_listening()
     expect reply_to("bea", "OBJECT 1") == ["OK 1"]
     (_, ruling) = simulate(
       only: [],
@@ -2161,7 +2129,7 @@ test "when a withdrawal races with a ruling, the objection ends once" {
 
 test "when listings race with an amendment and its reading, each shows the deed at one moment" {
   with_server(() => {
-    _ = start_agreed_sale()
+    _ = ready_with_deputies_listening()
     (listings, _) = simulate(
       only: [],
       () => tasks.all(
@@ -2270,7 +2238,7 @@ test "nobody holds more than their newest connection" (during: Visits, afterward
     join(codes, ["bea", "di"])
 
     // The record is more than a socket holds.
-    for _ in 0..6 { order("nora", "ANSWER {"x".repeat(16_000)}") }
+    for _ in 0..6 { order("nora", "ANSWER {longest_text}") }
     order("nora", "ANSWER Done.")
 
     var newest = Map.of(Guest.all, guest => (guest, "{guest.name}")), replaced = List<Text>()
@@ -2342,7 +2310,7 @@ test "whatever fails, a confirmed acknowledgment is kept, and it counts only if 
 test "whatever fails, a confirmed objection is kept, and a lost one is awaited until a restart" {
   set_time_limit(120s)
   with_server(() => {
-    _ = start_agreed_sale()
+    _ = ready_with_deputies_listening()
     since = checkpoint()
     reply = simulate(() => reply_to("bea", "OBJECT 1 Too dear."))
 
@@ -2360,7 +2328,7 @@ test "whatever fails, a confirmed objection is kept, and a lost one is awaited u
 
 test "whatever fails, an objection ends exactly when that's on record" {
   with_server(() => {
-    _ = start_agreed_sale()
+    _ = ready_with_deputies_listening()
     expect reply_to("dan", "OBJECT 1") == ["OK 1"]
     (sender, request, entry) =
       each(("dan", "ACK 1 1", "withdrawn 1"), ("nora", "OVERRULE 1 No.", "overruled 1 No."))
