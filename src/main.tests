@@ -54,9 +54,9 @@ fn new_reading() {
 // Sends a command that has to succeed.
 fn order(connection: Str, command: Str) { expect send(connection, command).has("OK") }
 
-// Has Nora send a command that gives out an invitation code, and returns that.
-fn code_from(command: Str) -> Text {
-  send("nora", command).filter_map(line => line.strip_prefix("OK "))[0]
+// Sends a command that gives out an invitation code, and returns that.
+fn code_from(command: Str, connection: Str = "nora") -> Text {
+  send(connection, command).filter_map(line => line.strip_prefix("OK "))[0]
 }
 
 // The second refers to the first.
@@ -1020,7 +1020,7 @@ test "an objection or a ruling needs the right sender, proper arguments and a re
     order("nora", "CLOSE")
 
     _ = send("other", "NOTARY {nora_token}\nNEW Gift\nCHAIR 2\nPARTY al buyer self")
-    _ = send("al", "JOIN {reply_to("other", "INVITE al al self")[0].trim_prefix("OK ")}")
+    _ = send("al", "JOIN {code_from("INVITE al al self", connection: "other")}")
     for rest in ["1", "1 Too dear."] { expect send("al", "OBJECT {rest}") == ["ERR not_started"] }
     expect reply_to("other", "OBJECT 1") == ["ERR forbidden"]
     expect send("other", "OVERRULE 1 No.") == ["ERR not_started"]
@@ -1521,8 +1521,9 @@ test "that holds up neither CANCEL, nor another reading that has a caller of the
     (token, number) = each((nora_token, 2), (olga_token, 1))
     _ = send("other", "NOTARY {token}\nNEW Gift\nCHAIR {number}\nCLAUSE 1 A gift.")
     for (person, side) in [("bea", "buyer"), ("sam", "seller")] {
-      reply = reply_to("other", "PARTY {person} {side} self\nINVITE {person} {person} self")
-      _ = send(side, "JOIN {reply[1].trim_prefix("OK ")}")
+      order("other", "PARTY {person} {side} self")
+      code = code_from("INVITE {person} {person} self", connection: "other")
+      _ = send(side, "JOIN {code}")
     }
 
     order("other", "START\nREAD 1")
@@ -1899,7 +1900,7 @@ test "neither a notary nor her callers can tell that another notary has a readin
       "START",
     ])
     for (guest, seat) in [("buyer", "di acme director"), ("seller", "bea bea self")] {
-      code = reply_to("olga", "INVITE {seat}")[0].trim_prefix("OK ")
+      code = code_from("INVITE {seat}", connection: "olga")
       lines += transcript(guest, ["JOIN {code}"])
     }
 
