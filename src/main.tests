@@ -107,6 +107,11 @@ fn join(codes: Map<Text, Text>, people: [Str]) {
   _ = receive("nora")
 }
 
+// Has Nora say enough that the relay stalls on anyone who doesn't read it, as notices or on record.
+fn answer_at_length() {
+  for _ in 0..lines_to_stall { order("nora", "ANSWER {longest_text}") }
+}
+
 // Sends a request, and returns its reply without the notices around it.
 fn reply_to(connection: Str, request: Str) -> List<Text> {
   send(connection, request).filter(line => not line.starts_with("* "))
@@ -123,6 +128,11 @@ fn go_through(clauses: [(Int, Int)], people: [Str]) {
 }
 
 const longest_text: Text = "x".repeat(16_000)
+
+// A socket holds 64 KB that its client hasn't read, and the relay may hold back as much again. So
+// before it has sent this many of the longest lines, the relay has to wait for the client.
+const lines_to_stall = (2 * (64 << 10)).ceil_div(longest_text.size) + 1
+
 const whole_deed: List<(Int, Int)> = [(1, 1), (2, 1), (3, 1)]
 
 // ## Signing in
@@ -231,7 +241,7 @@ test "however the relay stops, the record only blames it for those who were stil
     match activity {
       :idle => {}
       :typing => _ = write_bytes("di", "ASK Wh", 0s)
-      :not_reading => for _ in 0..6 { order("nora", "ANSWER {longest_text}") }
+      :not_reading => answer_at_length()
       :gone => close("di")
     }
 
@@ -684,9 +694,7 @@ test "a revoked connection that has stopped reading gets no more answers, and is
   with_server(() => {
     codes = start_sale()
     join(codes, ["bea", "di"])
-
-    // The record is more than a socket and its buffer hold.
-    for _ in 0..12 { order("nora", "ANSWER {longest_text}") }
+    answer_at_length()
     order("nora", "CANCEL")
     _ = send("thief", "JOIN {codes["dan"]}")
     _ = write_bytes("thief", "RECORD\nPING\n", 0s)
@@ -1118,19 +1126,17 @@ test "a code is good for 100 objections, and one more takes nothing back" {
 test "a list of objections doesn't change while a slow client takes it" {
   with_server(() => {
     _ = ready_with_deputies_listening()
-
-    // The list is more than a socket and its buffer hold.
-    reason = "x".repeat(16_000)
-    for number in 1..=12 {
-      expect reply_to("bea", "OBJECT 1 {reason}\nACK 1 1") == ["OK {number}", "OK"]
+    for number in 1..=lines_to_stall {
+      expect reply_to("bea", "OBJECT 1 {longest_text}\nACK 1 1") == ["OK {number}", "OK"]
       _ = receive("nora")
     }
 
-    expect reply_to("bea", "OBJECT 2") == ["OK 13"]
+    last = lines_to_stall + 1
+    expect reply_to("bea", "OBJECT 2") == ["OK {last}"]
     _ = write_bytes("bea", "OBJECTIONS\n", 0s)
     wait(100ms)
-    order("nora", "OVERRULE 13 No.")
-    expect receive("bea").last_items(2) == ["13 bea 2 1 standing", "* overruled 13 No."]
+    order("nora", "OVERRULE {last} No.")
+    expect receive("bea").last_items(2) == ["{last} bea 2 1 standing", "* overruled {last} No."]
   })
 }
 
@@ -1282,36 +1288,47 @@ test "a deed doesn't change while a slow caller takes it" {
   with_server(() => {
     _ = ready_to_close(mill_lane)
 
-    // That's more than a socket and its buffer hold.
-    var listing = read_long_deed(14)
-    order("nora", "AMEND 14 Unread.")
-    listing[14] = "14 2"
+    // The relay stalls before it gets to these three clauses.
+    (reread, amended, unread) = (lines_to_stall + 1, lines_to_stall + 2, lines_to_stall + 3)
+    var listing = read_long_deed(unread)
+    order("nora", "AMEND {unread} Unread.")
+    listing[unread] = "{unread} 2"
     _ = receive("bea")
     _ = write_bytes("bea", "DEED\n", 0s)
     wait(100ms)
-    for command in ["AMEND 12 No.", "READ 12", "AMEND 13 No.", "READ 14", "CLAUSE 15 More."] {
+    for command in [
+      "AMEND {reread} No.",
+      "READ {reread}",
+      "AMEND {amended} No.",
+      "READ {unread}",
+      "CLAUSE {unread + 1} More.",
+    ] {
       order("nora", command)
     }
 
-    expect receive("bea").first_items(16) == listing + ["* amended 12 voids 12"]
+    expect receive("bea").first_items(listing.size + 1)
+      == listing + ["* amended {reread} voids {reread}"]
   })
 }
 
 test "nor does an unread text, when the notary amends it from a new connection" {
   with_server(() => {
     _ = ready_to_close(mill_lane)
-    var listing = read_long_deed(14)
-    order("nora", "AMEND 14 Unread.")
-    listing[14] = "14 2 Unread."
+    last = lines_to_stall + 1
+    var listing = read_long_deed(last)
+    order("nora", "AMEND {last} Unread.")
+    listing[last] = "{last} 2 Unread."
     _ = write_bytes("nora", "DEED\n", 0s)
     wait(100ms)
     _ = chair("laptop")
-    order("laptop", "AMEND 14 No.")
+    order("laptop", "AMEND {last} No.")
     expect receive("nora") == listing + ["* left notary replaced", "BYE replaced"]
   })
 }
 
 // ## Objections that the relay has yet to answer
+
+const stalling_deed: List<Text> = List.filled(lines_to_stall, longest_text)
 
 // Joins on a socket that takes lines only when it's told to. A named connection takes them whenever
 // it sends, so it can't speak while it's behind.
@@ -1349,8 +1366,9 @@ fn close_waits_for() -> Text {
 // test/slow-callers.py has these two at their full size.
 test "a reading doesn't close over an objection that waits behind a long deed" {
   with_server(silence: 1h, () => {
-    bea = join_slowly(ready_to_close(List.filled(20, longest_text))["bea"])
-    listing = ["OK 20"] + List.filled_by(20, at => "{at + 1} 1 {longest_text}")
+    bea = join_slowly(ready_to_close(stalling_deed)["bea"])
+    listing =
+      ["OK {lines_to_stall}"] + List.filled_by(lines_to_stall, at => "{at + 1} 1 {longest_text}")
     bea.add("DEED\n")
     wait(100ms)
     objects = each(true, false)
@@ -1367,7 +1385,7 @@ test "a reading doesn't close over an objection that waits behind a long deed" {
 test "nor over one that waits behind the other side's questions" {
   with_server(silence: 1h, () => {
     bea = join_slowly(ready_to_close(["Sold."])["bea"])
-    questions = List.filled_by(20, at => "{at}".pad_end(16_000, '?'))
+    questions = List.filled_by(lines_to_stall, at => "{at}".pad_end(16_000, '?'))
     for question in questions {
       order("di", "ASK {question}")
       _ = receive("nora")
@@ -1384,12 +1402,12 @@ test "nor over one that waits behind the other side's questions" {
 // What keeps the relay from answering Bea.
 type Holdup = deed | record | notices | saving
 
-// The deed has to be more than a socket and its buffer hold.
+// The sale has to have `stalling_deed`.
 fn hold_up(bea: net.Conn, holdup: Holdup) {
   match holdup {
     :deed => bea.add("DEED\n")
     :record => bea.add("RECORD\n")
-    :notices => for _ in 0..10 { order("nora", "READ 1") }
+    :notices => for _ in 0..lines_to_stall { order("nora", "READ 1") }
     :saving => {
       scenarios.set_disk_fault(:slow(1s))
       bea.add("ASK Why?\n")
@@ -1419,7 +1437,7 @@ test "whatever holds up a caller's requests, the reading closes just if none is 
 ) {
   set_time_limit(120s)
   with_server(silence: 1h, () => {
-    bea = join_slowly(ready_to_close(List.filled(10, longest_text))["bea"])
+    bea = join_slowly(ready_to_close(stalling_deed)["bea"])
     hold_up(bea, holdup)
     sent = remarks.map(it => it.text).join("")
     at = split % (sent.size + 1)
@@ -1442,14 +1460,13 @@ test "whatever holds up a caller's requests, the reading closes just if none is 
 
 test "the closing waits for each caller who has sent too much to tell, until they catch up" {
   with_server(silence: 1h, () => {
-    codes = ready_to_close(List.filled(10, longest_text))
+    codes = ready_to_close(stalling_deed)
     callers = ["di", "bea"].map(person => join_slowly(codes[person]))
-    for caller in callers { caller.add("DEED\n{"PING\n".repeat(14_000)}") }
+    pings = 14_000  // These take more than the 65,536 bytes that the relay reads ahead.
+    for caller in callers { caller.add("DEED\n{"PING\n".repeat(pings)}") }
     wait(1s)
     expect close_waits_for() == "bea,di"
-    for caller in callers {
-      expect catch_up(caller).count(line => line == "OK") == 14_000
-    }
+    for caller in callers { expect catch_up(caller).count(line => line == "OK") == pings }
 
     order("nora", "CLOSE")
   })
@@ -1457,7 +1474,7 @@ test "the closing waits for each caller who has sent too much to tell, until the
 
 test "CLOSE's other refusals come before the wait" {
   with_server(silence: 1h, () => {
-    codes = ready_to_close(List.filled(10, longest_text))
+    codes = ready_to_close(stalling_deed)
     join(codes, ["dan"])
     bea = join_slowly(codes["bea"])
     bea.add("DEED\nOBJECT 1\n")
@@ -1538,7 +1555,7 @@ test "the closing waits for a caller who froze, and was dropped with her objecti
   with_server(silence: 5s, () => {
     codes = ready_to_close([longest_text])
     bea = join_slowly(codes["bea"])
-    bea.add("{"DEED\n".repeat(20)}OBJECT 1\n")
+    bea.add("{"DEED\n".repeat(lines_to_stall)}OBJECT 1\n")
     for _ in 0..8 {
       for other in ["nora", "di"] { order(other, "PING") }
       wait(800ms)
@@ -1566,10 +1583,10 @@ type Turn =
 
 type Turns = List<Turn> where it.size <= 4
 
-// This asks for more than a socket and its buffer hold.
+// The sale has to have a clause of the longest kind.
 fn fall_behind(code: Str, remark: Remark) -> net.Conn {
   socket = join_slowly(code)
-  socket.add("{"DEED\n".repeat(10)}{remark.text}")
+  socket.add("{"DEED\n".repeat(lines_to_stall)}{remark.text}")
   wait(100ms)
   socket
 }
@@ -1698,7 +1715,7 @@ test "whatever someone is being sent, they drop out just when they've been silen
       request = match traffic {
         :nothing | :listings => "PING"
         :short_notices => "ASK Why?"
-        :long_notices => "{"ASK {"?".repeat(16_000)}\n".repeat(10)}PING"
+        :long_notices => "{"ASK {"?".repeat(16_000)}\n".repeat(lines_to_stall)}PING"
       }
 
       expect not send("di", request).has("* left {name} disconnected")
@@ -1740,10 +1757,11 @@ test "a silent caller drops out even while her request is being saved" {
 test "once a reading has ended, a silent client may take as long as it needs over a reply" {
   with_server(silence: 5s, () => {
     bea = join_slowly(ready_to_close([longest_text])["bea"])
-    bea.add("DEED\n".repeat(40))
+    deeds = 40  // At 64 KB a second, these take twice as long as she may be silent.
+    bea.add("DEED\n".repeat(deeds))
     order("nora", "CLOSE")
     var taken = List<u8>()
-    while taken.size < 40 * 16_000 {
+    while taken.size < deeds * longest_text.size {
       wait(1s)
       expect Net.read(bea, edit taken, 64 << 10) is :ok(_)
     }
@@ -2237,9 +2255,7 @@ test "nobody holds more than their newest connection" (during: Visits, afterward
   with_server(() => {
     codes = start_sale()
     join(codes, ["bea", "di"])
-
-    // The record is more than a socket holds.
-    for _ in 0..6 { order("nora", "ANSWER {longest_text}") }
+    answer_at_length()
     order("nora", "ANSWER Done.")
 
     var newest = Map.of(Guest.all, guest => (guest, "{guest.name}")), replaced = List<Text>()
