@@ -163,14 +163,6 @@ test "a wrong greeting closes the connection, and the lines after it aren't run"
   })
 }
 
-test "a notary can PING once she has signed in, but not before" {
-  with_server(() => {
-    expect send("nora", "NOTARY {nora_token}\nPING\nLIST") == ["OK nora", "OK", "OK 0"]
-    reply = write_bytes("stranger", "PING\n", 1s)
-    expect lines_of(reply) == ["ERR unknown"] and reply.is_closed()
-  })
-}
-
 test "a shutdown doesn't wait for an idle client" {
   with_server(() => {
     expect send("nora", "NOTARY {nora_token}") == ["OK nora"]
@@ -597,7 +589,7 @@ test "a canceled reading can't go on" {
   })
 }
 
-test "a second connection replaces the first after the end too, but that isn't on record" {
+test "after the end, a second connection replaces the first, but that isn't on record" {
   with_server(() => {
     codes = start_sale()
     order("nora", "CANCEL")
@@ -1311,7 +1303,7 @@ test "a deed doesn't change while a slow caller takes it" {
   })
 }
 
-test "nor does an unread text, when the notary amends it from a new connection" {
+test "an unread text doesn't change while the notary takes the deed, though she amends it" {
   with_server(() => {
     _ = ready_to_close(mill_lane)
     last = lines_to_stall + 1
@@ -1382,7 +1374,7 @@ test "a reading doesn't close over an objection that waits behind a long deed" {
   })
 }
 
-test "nor over one that waits behind the other side's questions" {
+test "a reading doesn't close over an objection that waits behind the other side's questions" {
   with_server(silence: 1h, () => {
     bea = join_slowly(ready_to_close(["Sold."])["bea"])
     questions = List.filled_by(lines_to_stall, at => "{at}".pad_end(16_000, '?'))
@@ -1493,7 +1485,7 @@ test "the closing doesn't wait for the notary's own OBJECT" {
   })
 }
 
-test "it does wait for an objection behind a JOIN that's still being saved" {
+test "the closing waits for an objection behind a JOIN that's still being saved" {
   with_server(() => {
     codes = ready_to_close(["Sold."])
     scenarios.set_disk_fault(:slow(1s))
@@ -1531,7 +1523,7 @@ test "after an OBJECT or a JOIN that couldn't be saved, the closing waits for it
   })
 }
 
-test "that holds up neither CANCEL, nor another reading that has a caller of the same name" {
+test "a lost objection holds up neither CANCEL, nor another reading with a caller of that name" {
   with_server(silence: 1h, () => {
     _ = ready_to_close(["Sold."])
     send_in_vain("bea", "OBJECT 1")
@@ -1606,63 +1598,53 @@ fn cut_off(code: Str, remark: Remark, mishap: Mishap) {
   }
 }
 
-test "the closing waits for just those who weren't heard, and haven't been back or lost their seats" (
+test "the closing waits for just those who may be objecting, until they're back or lose their seats" (
   turns: Turns,
 ) {
   set_time_limit(120s)
   with_server(silence: 1h, () => {
     var codes = ready_to_close([longest_text])
-    var unheard = Map<Deputy, Bool>(), kept_open = List<net.Conn>()
+    var is_awaited = Map<Deputy, Bool>(), kept_open = List<net.Conn>()
     for turn in turns {
       match turn {
         :joins(who) => {
           kept_open.push(join_slowly(codes[who.name]))
-          unheard[who] = false
+          is_awaited[who] = false
         }
         :joins_in_vain(who) => {
           send_in_vain("unlucky", "JOIN {codes[who.name]}")
-          unheard[who] = true
+          is_awaited[who] = true
         }
         :falls_behind(who, remark) => {
           kept_open.push(fall_behind(codes[who.name], remark))
-          unheard[who] = remark.objects
+          is_awaited[who] = remark.objects
         }
         :is_cut_off(who, remark, mishap) => {
           cut_off(codes[who.name], remark, mishap)
-          unheard[who] = remark.objects
+          is_awaited[who] = remark.objects
         }
         :is_dismissed_and_invited(who) => {
           order("nora", "DISMISS {who.name}")
           codes[who.name] = code_from("INVITE {who.name} acme deputy")
-          unheard[who] = false
+          is_awaited[who] = false
         }
         :changes_role(who) => order("nora", "INVITE {who.name} acme director")
       }
     }
 
     wait(1s)
-    awaited = Deputy.all.filter(who => unheard.get(who) == true).map(who => who.name).join(",")
+    awaited = Deputy.all.filter(who => is_awaited.get(who) == true).map(who => who.name).join(",")
     if awaited.is_empty() { order("nora", "CLOSE") } else { expect close_waits_for() == awaited }
   })
 }
 
-// ## Silence
+// ## PING
 
-test "a frozen caller drops out, though the notary keeps reading to her" {
-  with_server(silence: 5s, () => {
-    bea = join_slowly(ready_to_close([longest_text])["bea"])
-    bea.add("OBJECT 1\n")
-    deadline = Clock.monotonic() + 7s
-    expect catch_up(bea)[0] == "OK 1"
-    while Clock.monotonic() + 1200ms < deadline {
-      order("di", "PING")
-      _ = send("nora", "READ 1")
-      wait(900ms)
-    }
-
-    _ = receive("nora")
-    expect reply_to("nora", "READ 1\nOVERRULE 1 No.") == ["ERR paused", "ERR paused"]
-    expect reply_to("nora", "RECORD").last_items(2) == ["left bea disconnected", "paused for bea"]
+test "a notary can PING once she has signed in, but not before" {
+  with_server(() => {
+    expect send("nora", "NOTARY {nora_token}\nPING\nLIST") == ["OK nora", "OK", "OK 0"]
+    reply = write_bytes("stranger", "PING\n", 1s)
+    expect lines_of(reply) == ["ERR unknown"] and reply.is_closed()
   })
 }
 
@@ -1688,6 +1670,34 @@ test "wherever a signed-in client has got to, PING gets OK and keeps it connecte
         expect send("nora", "PING") == ["OK"]
       }
     }
+  })
+}
+
+test "PING gets a bare OK in each of two notaries' readings" {
+  with_server(() => {
+    new_reading()
+    expect send("olga", "NOTARY {olga_token}\nNEW Gift\nCHAIR 1").has("OK notary Gift")
+    expect write_bytes(each("nora", "olga"), "PING\n", 5s).bytes() == "OK\n"
+  })
+}
+
+// ## Silence
+
+test "a frozen caller drops out, though the notary keeps reading to her" {
+  with_server(silence: 5s, () => {
+    bea = join_slowly(ready_to_close([longest_text])["bea"])
+    bea.add("OBJECT 1\n")
+    deadline = Clock.monotonic() + 7s
+    expect catch_up(bea)[0] == "OK 1"
+    while Clock.monotonic() + 1200ms < deadline {
+      order("di", "PING")
+      _ = send("nora", "READ 1")
+      wait(900ms)
+    }
+
+    _ = receive("nora")
+    expect reply_to("nora", "READ 1\nOVERRULE 1 No.") == ["ERR paused", "ERR paused"]
+    expect reply_to("nora", "RECORD").last_items(2) == ["left bea disconnected", "paused for bea"]
   })
 }
 
@@ -1930,14 +1940,6 @@ test "neither a notary nor her callers can tell that another notary has a readin
   })
 }
 
-test "PING gets a bare OK in each of two notaries' readings" {
-  with_server(() => {
-    new_reading()
-    expect send("olga", "NOTARY {olga_token}\nNEW Gift\nCHAIR 1").has("OK notary Gift")
-    expect write_bytes(each("nora", "olga"), "PING\n", 5s).bytes() == "OK\n"
-  })
-}
-
 // ## Old data
 
 // This was saved by a relay that still accepted unclear references and hidden characters.
@@ -2020,7 +2022,7 @@ test "a reading that was saved before there were objections opens as it was" {
   })
 }
 
-test "such a reading has no objections, and can take some" {
+test "a reading that was saved before there were objections has none, and can take some" {
   with_server(old_agreed_sale, () => {
     _ = chair("nora")
     expect send("nora", "OBJECTIONS") == ["OK 0"]
@@ -2043,7 +2045,7 @@ test "a deed that an earlier build read out can be listed" {
   })
 }
 
-test "one that it only drafted is listed as it was saved, and only to the notary" {
+test "a deed that an earlier build only drafted is listed as it was saved, and only to the notary" {
   with_server(old_sale, () => {
     _ = chair("nora")
     expect send("nora", "DEED") == ["OK 2", "1 1 The price\u{200b} is 100.", "2 1 See [1.2]."]

@@ -28,7 +28,7 @@ test "a clause can't be relayed in a reading that isn't in session" {
   expect not is_allowed(state_with_sale(), state => state.record(sale, Moment.epoch(), event))
 }
 
-test "nor can anything about an objection, but for a bare one" {
+test "outside a session, a bare objection can go on record, but nothing else about one" {
   (event, is_bare) = each(
     (Event.objected(1, "bea", 1, 1, none), true),
     (Event.objected(1, "bea", 1, 1, "Too dear."), false),
