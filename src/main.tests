@@ -2,14 +2,21 @@
 import tasks
 import time
 import server/scenarios { checkpoint, close, power_loss, send_sigterm, start, wait, write_bytes }
+import ./scenes/helpers/client {
+  catch_up, join_slowly, lines_of, lines_to_stall, longest_text, order, receive, reply_to, send,
+}
+import ./scenes/helpers/sale {
+  answer_at_length, chair, code_from, end_sale, go_through, join, new_reading, plan, ready_to_close,
+  ready_with_deputies_listening, record_afterward, start_sale, whole_deed,
+}
 
 with scenarios
 
-const nora_token = "nora-0123456789abcdef"
-const olga_token = "olga-0123456789abcdef"
+pub const nora_token = "nora-0123456789abcdef"
+pub const olga_token = "olga-0123456789abcdef"
 
 // `saved` has the name and the bytes of each file that's already in the relay's folder.
-fn with_server(saved: [(Str, [u8])] = [], silence: Duration? = none, scenario: fn()) {
+pub fn with_server(saved: [(Str, [u8])] = [], silence: Duration? = none, scenario: fn()) {
   paths = saved.map(((name, _)) => "data/{name}")
   flags = "--listen 127.0.0.1:8090 {silence.map(it => "--silence {it}") else ""}"
   scenarios.run(
@@ -19,121 +26,6 @@ fn with_server(saved: [(Str, [u8])] = [], silence: Duration? = none, scenario: f
     scenario,
   )
 }
-
-// Sends a request on the named connection, which stays open, and returns the lines that arrive.
-fn send(connection: Str, request: Str) -> List<Text> {
-  lines_of(write_bytes(connection, "{request}\n", 5s))
-}
-
-fn receive(connection: Str) -> List<Text> { lines_of(write_bytes(connection, "", 200ms)) }
-
-fn lines_of(reply: scenarios.Reply) -> List<Text> { reply.bytes().utf8_lossy().lines().map(brief) }
-
-// Leaves out an entry's number and time, and a refusal's explanation.
-fn brief(line: Str) -> Text {
-  words = line.words().list()
-  match words {
-    ["ERR", word, ..] => "ERR {word}"
-    ["*", _, _, ..] => "* {words[3..].join(" ")}"
-    [_, at, ..] if at.ends_with("Z") => words[2..].join(" ")
-    else => line
-  }
-}
-
-// Takes the chair of Nora's first reading, and returns the lines that follow her sign-in.
-fn chair(connection: Str) -> List<Text> {
-  _ = send(connection, "NOTARY {nora_token}")
-  send(connection, "CHAIR 1")
-}
-
-fn new_reading() {
-  expect send("nora", "NOTARY {nora_token}\nNEW Sale") == ["OK nora", "OK 1"]
-  expect send("nora", "CHAIR 1") == ["OK notary Sale", "* joined notary"]
-}
-
-// Sends a command that has to succeed.
-fn order(connection: Str, command: Str) { expect send(connection, command).has("OK") }
-
-// Sends a command that gives out an invitation code, and returns that.
-fn code_from(command: Str, connection: Str = "nora") -> Text {
-  send(connection, command).filter_map(line => line.strip_prefix("OK "))[0]
-}
-
-// The second refers to the first.
-const usual_clauses: List<Text> = ["The price is 100.", "A tenth of [1] is due now.", "No pets."]
-const usual_deputies: List<Text> = ["dan", "dee"]
-
-// Starts a sale by Acme to Bea, with nobody present but Nora. Acme acts through its director, Di,
-// or two of its deputies. Returns each person's code.
-fn start_sale(
-  clauses: [Text] = usual_clauses,
-  deputies: [Text] = usual_deputies,
-) -> Map<Text, Text> {
-  new_reading()
-  order("nora", "PARTY acme seller director or 2 deputy")
-  order("nora", "PARTY bea buyer self")
-  var codes = Map<Text, Text>()
-  codes["bea"] = code_from("INVITE bea bea self")
-  codes["di"] = code_from("INVITE di acme director")
-  for deputy in deputies { codes[deputy] = code_from("INVITE {deputy} acme deputy") }
-  for at, text in clauses { order("nora", "CLAUSE {at + 1} {text}") }
-  expect send("nora", "START") == ["OK", "* started", "* paused for acme,bea"]
-  codes
-}
-
-// Starts the sale, and takes it to where it could close. Bea and Di are present, and have
-// acknowledged every clause. The `listeners` are present too, and have only heard them.
-fn ready_to_close(
-  clauses: [Text] = usual_clauses,
-  deputies: [Text] = usual_deputies,
-  listeners: [Str] = [],
-) -> Map<Text, Text> {
-  codes = start_sale(clauses, deputies)
-  var present: List<Str> = ["bea", "di"]
-  present.extend(listeners)
-  join(codes, present)
-  go_through(List.filled_by(clauses.size, at => (at + 1, 1)), ["bea", "di"])
-  for person in present { _ = receive(person) }
-  codes
-}
-
-// Each person joins on a connection of their own name. Their notices so far are discarded.
-fn join(codes: Map<Text, Text>, people: [Str]) {
-  for person in people {
-    expect send(person, "JOIN {codes[person]}")[0] == "OK {person} Sale"
-  }
-
-  for person in people { _ = receive(person) }
-  _ = receive("nora")
-}
-
-// Has Nora say enough that the relay stalls on anyone who doesn't read it, as notices or on record.
-fn answer_at_length() {
-  for _ in 0..lines_to_stall { order("nora", "ANSWER {longest_text}") }
-}
-
-// Sends a request, and returns its reply without the notices around it.
-fn reply_to(connection: Str, request: Str) -> List<Text> {
-  send(connection, request).filter(line => not line.starts_with("* "))
-}
-
-// Has Nora read each clause, given as its number and version, and the people acknowledge it.
-fn go_through(clauses: [(Int, Int)], people: [Str]) {
-  for (number, version) in clauses {
-    order("nora", "READ {number}")
-    for person in people { order(person, "ACK {number} {version}") }
-  }
-
-  _ = receive("nora")
-}
-
-const longest_text: Text = "x".repeat(16_000)
-
-// A socket holds 64 KB that its client hasn't read, and the relay may hold back as much again. So
-// before it has sent this many of the longest lines, the relay has to wait for the client.
-const lines_to_stall = (2 * (64 << 10)).ceil_div(longest_text.size) + 1
-
-const whole_deed: List<(Int, Int)> = [(1, 1), (2, 1), (3, 1)]
 
 // ## Signing in
 
@@ -605,16 +497,6 @@ test "after the end, a second connection replaces the first, but that isn't on r
 
 // ## Revoking
 
-// Takes the sale to its end by CLOSE or CANCEL, with Bea and Di connected. Returns the codes.
-fn end_sale(ending: Str) -> Map<Text, Text> {
-  codes = start_sale()
-  join(codes, ["bea", "di"])
-  if ending == "CLOSE" { go_through(whole_deed, ["bea", "di"]) }
-  order("nora", ending)
-  for person in ["bea", "di"] { _ = receive(person) }
-  codes
-}
-
 test "only the notary can revoke a code, after the end, and for someone with a seat" {
   with_server(() => {
     join(start_sale(), ["bea", "di"])
@@ -872,9 +754,6 @@ test "the status shows who is there" {
   })
 }
 
-// Returns the plan's lines.
-fn plan() -> List<Text> { copy reply_to("nora", "PLAN")[1..] }
-
 test "the plan follows a dropout, a return and an amendment" {
   with_server(() => {
     codes = start_sale()
@@ -928,11 +807,6 @@ test "the plan doesn't replace someone who left after acknowledging everything" 
 }
 
 // ## Objections
-
-// A sale of two clauses that could close. Its deputies have heard both, and acknowledged neither.
-fn ready_with_deputies_listening() -> Map<Text, Text> {
-  ready_to_close(usual_clauses[..2], listeners: ["dan", "dee"])
-}
 
 test "an objection takes back an acknowledgment, until that's given again" {
   with_server(() => {
@@ -1321,22 +1195,6 @@ test "an unread text doesn't change while the notary takes the deed, though she 
 // ## Objections that the relay has yet to answer
 
 const stalling_deed: List<Text> = List.filled(lines_to_stall, longest_text)
-
-// Joins on a socket that takes lines only when it's told to. A named connection takes them whenever
-// it sends, so it can't speak while it's behind.
-fn join_slowly(code: Str) -> net.Conn {
-  socket = net.connect("127.0.0.1", scenarios.port)
-  socket.add("JOIN {code}\n")
-  expect catch_up(socket)[0].starts_with("OK ")
-  _ = receive("nora")
-  socket
-}
-
-fn catch_up(socket: net.Conn) -> List<Text> {
-  var taken = List<u8>()
-  while tasks.limit_waits(100ms, () => Net.read(socket, edit taken, 64 << 10)) is :ok(_) {}
-  taken.utf8_lossy().lines().map(brief)
-}
 
 fn first_reply(arrived: scenarios.Reply) -> Text? {
   arrived.bytes().utf8_lossy().lines().first_where(line => not line.starts_with("* "))
@@ -2071,12 +1929,6 @@ test "a saved seat against a namesake stays and can close, but can't be given an
 }
 
 // ## Races and faults
-
-// Reconnects as Nora, since a fault may have ended her connection, and returns the record.
-fn record_afterward() -> List<Text> {
-  _ = chair("afterward")
-  reply_to("afterward", "RECORD")
-}
 
 test "when an amendment, the last acknowledgment and the closing race, no changed deed is closed" {
   with_server(() => {
