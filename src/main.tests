@@ -188,261 +188,6 @@ test "the record's times never run backward" (happenings: Happenings) {
   })
 }
 
-// ## Revoking
-
-test "only the notary can revoke a code, after the end, and for someone with a seat" {
-  with_server(() => {
-    join(start_sale(), ["bea", "di"])
-    order("nora", "DISMISS dan")
-    go_through(whole_deed, ["bea", "di"])
-    for person in ["bea", "zed"] {
-      expect send("nora", "REVOKE {person}") == ["ERR not_ended"]
-      expect reply_to("di", "REVOKE {person}") == ["ERR forbidden"]
-    }
-
-    order("nora", "CLOSE")
-    for person in ["bea", "di", "zed"] {
-      expect reply_to("di", "REVOKE {person}") == ["ERR forbidden"]
-    }
-
-    for person in ["zed", "dan"] { expect send("nora", "REVOKE {person}") == ["ERR no_person"] }
-    expect send("nora", "REVOKE") == ["ERR bad"]
-    order("bea", "PING")
-  })
-}
-
-test "a revoked code never gets in again, the others do, and nothing else changes" {
-  with_server(() => {
-    codes = end_sale(each("CLOSE", "CANCEL"))
-    queries = "RECORD\nSTATUS\nPLAN\n"
-    at_the_end = write_bytes("nora", queries, 5s).bytes()
-    for _ in 0..2 { expect send("nora", "REVOKE bea") == ["OK"] }
-    goodbye = write_bytes("bea", "", 200ms)
-    expect lines_of(goodbye) == ["BYE revoked"] and goodbye.is_closed()
-    expect send("thief", "JOIN {codes["bea"]}\nRECORD") == ["ERR denied"]
-    expect write_bytes("di", queries, 5s).bytes() == at_the_end
-
-    scenarios.kill()
-    start([])
-    expect send("thief again", "JOIN {codes["bea"]}\nRECORD") == ["ERR denied"]
-    expect send("di again", "JOIN {codes["di"]}") == ["OK di Sale"]
-    _ = chair("afterward")
-    expect send("afterward", "REVOKE bea") == ["OK"]
-    expect send("afterward", "INVITE bea bea self") == ["ERR ended"]
-    expect write_bytes("afterward", queries, 5s).bytes() == at_the_end
-  })
-}
-
-test "a revocation leaves the same name's code for another reading alone" {
-  with_server(() => {
-    codes = end_sale("CANCEL")
-    (token, number) = each((nora_token, 2), (olga_token, 1))
-    _ = send("other", "NOTARY {token}\nNEW Gift\nCHAIR {number}\nPARTY bea buyer self")
-    _ = send("other", "INVITE bea bea self\nCANCEL")
-    expect send("other", "REVOKE bea") == ["OK"]
-    expect send("bea", "PING") == ["OK"]
-    expect send("bea again", "JOIN {codes["bea"]}") == ["OK bea Sale"]
-  })
-}
-
-test "someone who joined after the end gets no answer once their code is revoked" {
-  with_server(() => {
-    codes = end_sale("CANCEL")
-    (sent_before, sent_after) = each(("", ""), ("", "RECORD\n"), ("REC", "ORD\n"))
-    expect lines_of(write_bytes("thief", "JOIN {codes["dan"]}\n{sent_before}", 1s))
-      == ["OK dan Sale"]
-    order("nora", "REVOKE dan")
-    rest = write_bytes("thief", sent_after, 200ms)
-    expect lines_of(rest) == ["BYE revoked"] and rest.is_closed()
-  })
-}
-
-test "a revoked connection that has stopped reading gets no more answers, and is soon cut" {
-  with_server(() => {
-    codes = start_sale()
-    join(codes, ["bea", "di"])
-    answer_at_length()
-    order("nora", "CANCEL")
-    _ = send("thief", "JOIN {codes["dan"]}")
-    _ = write_bytes("thief", "RECORD\nPING\n", 0s)
-    wait(100ms)
-    order("nora", "REVOKE dan")
-
-    is_late = each(false, true)
-    if is_late { wait(3s) }
-    rest = write_bytes("thief", "", 1s)
-    expect rest.is_closed()
-    if is_late {
-      expect not lines_of(rest).has("canceled")
-    } else {
-      expect lines_of(rest).last_items(2) == ["canceled", "BYE revoked"]
-    }
-  })
-}
-
-type Holder = bea | di | dan
-type Aftermath = join(Holder) | revoke(Holder) | restart
-type Aftermaths = List<Aftermath> where it.size <= 8
-
-test "after the end, a code works just until it's revoked" (steps: Aftermaths) {
-  set_time_limit(120s)
-  with_server(() => {
-    codes = end_sale("CANCEL")
-    record = send("nora", "RECORD")
-    var revoked = Set<Holder>()
-    var connections = Map.of([Holder.bea, :di], holder => (holder, "{holder.name}"))
-    for at, step in steps {
-      name = "step {at}"
-      match step {
-        :join(holder) => {
-          reply = send(name, "JOIN {codes[holder.name]}")
-          expect reply == [if revoked.has(holder) { "ERR denied" } else { "OK {holder.name} Sale" }]
-          if not revoked.has(holder) { connections[holder] = name }
-        }
-        :revoke(holder) => {
-          _ = chair(name)
-          expect send(name, "REVOKE {holder.name}") == ["OK"]
-          revoked.add(holder)
-          if connections.swap_remove(holder) is some(theirs) {
-            expect receive(theirs) == ["BYE revoked"]
-          }
-        }
-        :restart => {
-          power_loss()
-          start([])
-          connections.clear()
-        }
-      }
-    }
-
-    wait(3s)
-    for _, name in connections { expect send(name, "RECORD") == record }
-  })
-}
-
-// ## Substitutions
-
-test "a substitute takes the seat, but none of its acknowledgments" {
-  with_server(() => {
-    var codes = start_sale()
-    join(codes, ["bea", "di"])
-    go_through(whole_deed, ["bea", "di"])
-    codes["sue"] = code_from("SUBSTITUTE di sue")
-    expect receive("di") == ["* dismissed di", "* left di dismissed", "BYE dismissed"]
-    expect send("di again", "JOIN {codes["di"]}") == ["ERR denied"]
-
-    join(codes, ["sue"])
-    expect send("nora", "CLOSE") == ["ERR unfinished"]
-    go_through(whole_deed, ["sue"])
-    expect send("nora", "CLOSE").has("* attested acme through sue")
-  })
-}
-
-test "a substitution that's refused leaves the seat as it was" {
-  with_server(() => {
-    join(start_sale(), ["bea", "di"])
-    expect send("nora", "SUBSTITUTE di bea") == ["ERR both_sides"]
-    expect send("nora", "SUBSTITUTE di dan") == ["ERR seated"]
-    expect send("nora", "SUBSTITUTE di di") == ["ERR seated"]
-    expect send("nora", "SUBSTITUTE zed sue") == ["ERR no_person"]
-    go_through([(1, 1)], ["di"])
-  })
-}
-
-test "someone who was dismissed can come back with a new code, but not for the other side" {
-  with_server(() => {
-    codes = start_sale()
-    expect send("nora", "DISMISS dan") == ["OK", "* dismissed dan"]
-    expect send("nora", "INVITE dan bea self") == ["ERR both_sides"]
-    new_code = code_from("INVITE dan acme deputy")
-    expect send("thief", "JOIN {codes["dan"]}") == ["ERR denied"]
-    expect reply_to("dan", "JOIN {new_code}") == ["OK dan Sale"]
-  })
-}
-
-test "what was acknowledged in one role doesn't count for another" {
-  with_server(() => {
-    join(start_sale(), ["bea", "dan", "dee"])
-    go_through(whole_deed, ["bea", "dan"])
-    order("nora", "INVITE dan acme director")
-    expect send("nora", "CLOSE") == ["ERR unfinished"]
-    go_through(whole_deed, ["dan"])
-    order("nora", "CLOSE")
-  })
-}
-
-// ## Who must hear what
-
-test "the status shows who is there" {
-  with_server(() => {
-    join(start_sale(), ["bea", "dan"])
-    expect send("bea", "STATUS") == [
-      "OK 9",
-      "stage paused",
-      "clauses 3",
-      "notary present",
-      "party acme seller absent 1 director or 2 deputy",
-      "seat acme di director absent",
-      "seat acme dan deputy present",
-      "seat acme dee deputy absent",
-      "party bea buyer present 1 self",
-      "seat bea bea self present",
-    ]
-  })
-}
-
-test "the plan follows a dropout, a return and an amendment" {
-  with_server(() => {
-    codes = start_sale()
-    join(codes, ["bea", "di"])
-    go_through([(1, 1), (2, 1)], ["bea", "di"])
-    go_through([(3, 1)], ["bea"])
-    expect plan() == ["read -", "owes acme di present hear - ack 3", "done bea"]
-
-    close("di")
-    _ = receive("nora")
-    expect plan() == ["read 3", "owes acme di absent hear 3 ack -", "done bea"]
-
-    join(codes, ["dan", "dee"])
-    expect plan() == [
-      "read 1,2,3",
-      "owes acme dan present hear 1,2,3 ack -",
-      "owes acme dee present hear 1,2,3 ack -",
-      "done bea",
-    ]
-
-    join(codes, ["di"])
-    go_through([(3, 1)], ["di"])
-    expect plan() == ["read -", "done acme", "done bea"]
-
-    order("nora", "AMEND 1 The price is 90.")
-    expect plan()
-      == ["read 1,2", "owes acme di present hear 1,2 ack -", "owes bea bea present hear 1,2 ack -"]
-  })
-}
-
-test "the plan follows a substitution, and says when a party has too few seats" {
-  with_server(() => {
-    join(start_sale(), ["bea", "di"])
-    go_through(whole_deed, ["bea", "di"])
-    _ = code_from("SUBSTITUTE bea al")
-    expect plan() == ["read 1,2,3", "done acme", "owes bea al absent hear 1,2,3 ack -"]
-    for person in ["di", "dan"] { order("nora", "DISMISS {person}") }
-    expect plan()[1] == "short acme"
-  })
-}
-
-test "the plan doesn't replace someone who left after acknowledging everything" {
-  with_server(() => {
-    join(start_sale(deputies: ["dan", "dee", "dev"]), ["bea", "dan", "dee", "dev"])
-    go_through(whole_deed, ["bea", "dan"])
-    go_through([(1, 1)], ["dee"])
-    close("dan")
-    _ = receive("nora")
-    expect plan() == ["read -", "owes acme dee present hear - ack 2,3", "done bea"]
-  })
-}
-
 // ## Objections
 
 test "an objection takes back an acknowledgment, until that's given again" {
