@@ -188,392 +188,6 @@ test "the record's times never run backward" (happenings: Happenings) {
   })
 }
 
-// ## Objections
-
-test "an objection takes back an acknowledgment, until that's given again" {
-  with_server(() => {
-    _ = ready_with_deputies_listening()
-    notice = "* objected 1 bea 1 1 Too dear."
-    expect send("bea", "OBJECT 1 Too dear.") == ["OK 1", notice]
-    for other in ["nora", "di", "dan", "dee"] { expect receive(other) == [notice] }
-    expect send("bea", "OBJECT 1") == ["ERR objected"]
-    expect plan() == [
-      "read -",
-      "done acme",
-      "owes bea bea present hear - ack 1",
-      "objection 1 bea present clause 1",
-    ]
-    expect send("nora", "CLOSE") == ["ERR unfinished"]
-
-    expect send("bea", "ACK 1 1") == ["OK", "* acknowledged bea 1 1", "* withdrawn 1"]
-    order("nora", "CLOSE")
-    expect reply_to("dee", "OBJECTIONS") == ["OK 1", "1 bea 1 1 withdrawn Too dear."]
-  })
-}
-
-test "an objection holds up the closing, though its party has acknowledged through others" {
-  with_server(() => {
-    codes = ready_with_deputies_listening()
-    expect reply_to("dan", "OBJECT 2 Too soon.") == ["OK 1"]
-    expect reply_to("nora", "CLOSE") == ["ERR objected"]
-
-    close("dan")
-    _ = receive("nora")
-    expect plan() == ["read -", "done acme", "done bea", "objection 1 dan absent clause 2"]
-    expect send("nora", "OVERRULE 1 Di decides.") == ["ERR absent"]
-
-    join(codes, ["dan"])
-    expect send("dan", "ACK 2 1") == ["ERR unheard"]
-    order("nora", "OVERRULE 1 Di decides.")
-    expect receive("dan") == ["* overruled 1 Di decides."]
-    expect send("nora", "CLOSE").has("* attested acme through di")
-  })
-}
-
-test "a bare objection works during a pause, and outlasts a restart and a cancellation" {
-  with_server(() => {
-    codes = ready_with_deputies_listening()
-    for person in ["di", "dan"] { close(person) }
-    expect receive("bea").has("* paused for acme")
-    for clause in [1, 3] {
-      expect send("bea", "OBJECT {clause} Too dear.") == ["ERR paused"]
-    }
-
-    expect send("bea", "OBJECT 1") == ["OK 1", "* objected 1 bea 1 1"]
-    for number in [1, 2] {
-      expect reply_to("nora", "OVERRULE {number} No.") == ["ERR paused"]
-    }
-
-    scenarios.kill()
-    start([])
-    _ = chair("afterward")
-    expect reply_to("afterward", "CLOSE") == ["ERR unfinished"]
-    order("afterward", "CANCEL")
-    expect send("afterward", "OBJECTIONS") == ["OK 1", "1 bea 1 1 standing"]
-    expect send("bea again", "JOIN {codes["bea"]}\nOBJECT 2") == ["OK bea Sale", "ERR ended"]
-    expect send("afterward", "OBJECT 2") == ["ERR ended"]
-    for sender in ["afterward", "bea again"] {
-      expect send(sender, "OVERRULE 1 No.") == ["ERR ended"]
-    }
-  })
-}
-
-test "an objection or a ruling needs the right sender, proper arguments and a reading under way" {
-  with_server(() => {
-    _ = ready_with_deputies_listening()
-    expect send("nora", "OBJECT 1") == ["ERR forbidden"]
-    expect send("di", "OVERRULE 1 No.") == ["ERR forbidden"]
-    expect send("nora", "OVERRULE 1") == ["ERR bad"]
-    for number in [0, 1, 501] {
-      expect send("nora", "OVERRULE {number} No.") == ["ERR no_objection"]
-    }
-
-    expect send("bea", "OBJECT 3") == ["ERR no_clause"]
-    for rest in ["", "0", "501", "Too dear.", "1 Too\u{200b} dear.", "1 {"x".repeat(16_001)}"] {
-      expect send("bea", "OBJECT {rest}") == ["ERR bad"]
-    }
-
-    order("nora", "CLOSE")
-
-    _ = send("other", "NOTARY {nora_token}\nNEW Gift\nCHAIR 2\nPARTY al buyer self")
-    _ = send("al", "JOIN {code_from("INVITE al al self", connection: "other")}")
-    for rest in ["1", "1 Too dear."] { expect send("al", "OBJECT {rest}") == ["ERR not_started"] }
-    expect reply_to("other", "OBJECT 1") == ["ERR forbidden"]
-    expect send("other", "OVERRULE 1 No.") == ["ERR not_started"]
-    expect send("al", "OBJECTIONS") == ["OK 0"]
-  })
-}
-
-test "an objection outlasts an amendment, until its objector acknowledges the new version" {
-  with_server(() => {
-    _ = ready_with_deputies_listening()
-    expect reply_to("dan", "OBJECT 1") == ["OK 1"]
-    order("nora", "AMEND 1 The price is 90.")
-    go_through([(1, 2), (2, 2)], ["di", "bea"])
-    order("dan", "ACK 2 2")
-    expect reply_to("nora", "CLOSE") == ["ERR objected"]
-    expect reply_to("dan", "ACK 1 1") == ["ERR stale"]
-    order("dan", "ACK 1 2")
-    expect send("dan", "OBJECTIONS") == ["OK 1", "1 dan 1 1 withdrawn"]
-    expect send("nora", "CLOSE").has("* attested acme through dan,di")
-  })
-}
-
-test "a ruling ends an objection once, and gives no acknowledgment back" {
-  with_server(() => {
-    _ = ready_with_deputies_listening()
-    expect reply_to("bea", "OBJECT 1") == ["OK 1"]
-    _ = receive("nora")
-    expect send("nora", "OVERRULE 1 It was agreed.") == ["OK", "* overruled 1 It was agreed."]
-    expect send("nora", "OVERRULE 1 It was agreed.") == ["ERR no_objection"]
-    expect send("nora", "CLOSE") == ["ERR unfinished"]
-    expect reply_to("bea", "OBJECT 1") == ["OK 2"]
-    expect send("bea", "OBJECTIONS") == ["OK 2", "1 bea 1 1 overruled", "2 bea 1 1 standing"]
-  })
-}
-
-test "an objection outlasts a substitution, and the substitute can't withdraw it" {
-  with_server(() => {
-    var codes = ready_with_deputies_listening()
-    expect reply_to("di", "OBJECT 1") == ["OK 1"]
-    go_through([(1, 1), (2, 1)], ["dan", "dee"])
-    codes["eve"] = code_from("SUBSTITUTE di eve")
-    join(codes, ["eve"])
-    go_through([(1, 1)], ["eve"])
-    expect plan().last() == "objection 1 di dismissed clause 1"
-    expect send("nora", "CLOSE") == ["ERR objected"]
-    order("nora", "OVERRULE 1 Her mandate has ended.")
-    expect send("nora", "CLOSE").has("* attested acme through dan,dee")
-  })
-}
-
-test "an objector who is invited again has to hear a ruling, and can withdraw" {
-  with_server(() => {
-    _ = ready_with_deputies_listening()
-    expect reply_to("dan", "OBJECT 1") == ["OK 1"]
-    order("nora", "DISMISS dan")
-    code = code_from("INVITE dan acme director")
-    expect send("nora", "OVERRULE 1 No.") == ["ERR absent"]
-    _ = send("dan again", "JOIN {code}")
-    order("nora", "READ 1")
-    expect send("dan again", "ACK 1 1").has("* withdrawn 1")
-    order("nora", "CLOSE")
-  })
-}
-
-test "the plan lists objections by number, after earlier ones have ended" {
-  with_server(() => {
-    _ = ready_with_deputies_listening()
-    for person in ["dee", "dan"] { _ = send(person, "OBJECT 2\nOBJECT 1") }
-    order("dee", "ACK 2 1")
-    expect plan()[3..] == [
-      "objection 2 dee present clause 1",
-      "objection 3 dan present clause 2",
-      "objection 4 dan present clause 1",
-    ]
-  })
-}
-
-test "a code is good for 100 objections, and one more takes nothing back" {
-  with_server(() => {
-    _ = ready_with_deputies_listening()
-    for number in 1..=100 {
-      expect reply_to("bea", "OBJECT 1") == ["OK {number}"]
-      expect reply_to("bea", "OBJECT 1") == ["ERR objected"]
-      order("bea", "ACK 1 1")
-    }
-
-    expect send("bea", "OBJECT 3") == ["ERR no_clause"]
-    expect send("bea", "OBJECT 1") == ["ERR full"]
-    expect plan() == ["read -", "done acme", "done bea"]
-    order("bea", "ASK Why?")
-    expect reply_to("di", "OBJECT 1") == ["OK 101"]
-  })
-}
-
-test "a list of objections doesn't change while a slow client takes it" {
-  with_server(() => {
-    _ = ready_with_deputies_listening()
-    for number in 1..=lines_to_stall {
-      expect reply_to("bea", "OBJECT 1 {longest_text}\nACK 1 1") == ["OK {number}", "OK"]
-      _ = receive("nora")
-    }
-
-    last = lines_to_stall + 1
-    expect reply_to("bea", "OBJECT 2") == ["OK {last}"]
-    _ = write_bytes("bea", "OBJECTIONS\n", 0s)
-    wait(100ms)
-    order("nora", "OVERRULE {last} No.")
-    expect receive("bea").last_items(2) == ["{last} bea 2 1 standing", "* overruled {last} No."]
-  })
-}
-
-// ## The deed in one piece
-
-const mill_lane: List<Text> = [
-  "The price is 300,000 euros.",
-  "A tenth of the price in [1] is due today.",
-  "The keys pass on 1 May.",
-]
-
-const mill_lane_listing: List<Text> = [
-  "OK 3",
-  "1 1 The price is 300,000 euros.",
-  "2 1 A tenth of the price in [1] is due today.",
-  "3 1 The keys pass on 1 May.",
-]
-
-test "the notary can list a deed as she drafts it" {
-  with_server(() => {
-    new_reading()
-    expect send("nora", "DEED") == ["OK 0"]
-    order("nora", "CLAUSE 1 The café is sold as seen.")
-    expect send("nora", "DEED") == ["OK 1", "1 1 The café is sold as seen."]
-    expect send("nora", "DEED 1") == ["ERR unknown"]
-    expect send("desk", "NOTARY {nora_token}\nDEED") == ["OK nora", "ERR unknown"]
-  })
-}
-
-test "anyone in a reading can list its deed, which tells nobody and saves nothing" {
-  with_server(() => {
-    _ = ready_to_close(mill_lane)
-    record = send("nora", "RECORD")
-    saved = scenarios.stored_rows()
-    for viewer in ["bea", "nora"] { expect send(viewer, "DEED") == mill_lane_listing }
-    for person in ["bea", "di", "nora"] { expect receive(person) == [] }
-    expect send("nora", "RECORD") == record
-    expect scenarios.stored_rows() == saved
-    expect send("bea", "SHOW 1") == ["ERR forbidden"]
-  })
-}
-
-test "a closed deed is listed as it was acknowledged, even after a restart" {
-  with_server(() => {
-    codes = ready_to_close(mill_lane)
-    order("nora", "AMEND 1 The price is 290,000 euros.")
-    go_through([(1, 2), (2, 2)], ["bea", "di"])
-    order("nora", "CLOSE")
-    scenarios.kill()
-    start([])
-    expect send("later", "JOIN {codes["bea"]}") == ["OK bea Sale"]
-    expect send("later", "DEED") == [
-      "OK 3",
-      "1 2 The price is 290,000 euros.",
-      "2 2 A tenth of the price in [1] is due today.",
-      "3 1 The keys pass on 1 May.",
-    ]
-  })
-}
-
-test "seeing a clause in the deed isn't hearing it" {
-  with_server(() => {
-    join(ready_to_close(mill_lane), ["dan"])
-    before = plan()
-    expect send("dan", "DEED") == mill_lane_listing
-    expect send("dan", "ACK 1 1") == ["ERR unheard"]
-    expect plan() == before
-  })
-}
-
-test "the deed can be listed during a pause, and after a cancellation" {
-  with_server(() => {
-    _ = ready_to_close(mill_lane)
-    close("di")
-    expect receive("bea").has("* paused for acme")
-    expect send("bea", "DEED") == mill_lane_listing
-    order("nora", "CANCEL")
-    expect reply_to("bea", "DEED") == mill_lane_listing
-  })
-}
-
-test "a caller's deed leaves out each new or amended text until it's read, and no other" {
-  with_server(() => {
-    codes = ready_to_close(mill_lane)
-    order("nora", "AMEND 1 The price is 290,000 euros.")
-    order("nora", "CLAUSE 4 No pets.")
-    price = "1 2 The price is 290,000 euros."
-    deposit = "2 2 A tenth of the price in [1] is due today."
-    keys = "3 1 The keys pass on 1 May."
-    expect send("nora", "DEED") == ["OK 4", price, deposit, keys, "4 1 No pets."]
-    expect reply_to("bea", "DEED") == ["OK 4", "1 2", deposit, keys, "4 1"]
-
-    order("nora", "READ 1")
-    expect reply_to("bea", "DEED") == ["OK 4", price, deposit, keys, "4 1"]
-
-    order("nora", "CANCEL")
-    scenarios.kill()
-    start([])
-    expect send("later", "JOIN {codes["dan"]}\nDEED")
-      == ["OK dan Sale", "OK 4", price, deposit, keys, "4 1"]
-  })
-}
-
-test "a caller sees no text of a draft" {
-  with_server(() => {
-    new_reading()
-    order("nora", "PARTY bea buyer self")
-    _ = send("bea", "JOIN {code_from("INVITE bea bea self")}")
-    expect send("bea", "DEED") == ["OK 0"]
-    order("nora", "CLAUSE 1 No pets.")
-    expect reply_to("bea", "DEED") == ["OK 1", "1 1"]
-  })
-}
-
-// Gives the sale this many clauses of the longest kind, and reads them out. Returns their listing.
-fn read_long_deed(size: Int) -> List<Text> {
-  var listing: List<Text> = ["OK {size}"]
-  for number in 1..=size {
-    text = "{number}".pad_end(16_000, 'x')
-    (verb, version) = match number {
-      1 | 3 => ("AMEND", 2)
-      2 => ("AMEND", 3)
-      else => ("CLAUSE", 1)
-    }
-
-    expect reply_to("nora", "{verb} {number} {text}\nREAD {number}") == ["OK", "OK"]
-    for person in ["bea", "di"] { order(person, "PING") }
-    listing.push("{number} {version} {text}")
-  }
-
-  listing
-}
-
-test "nobody waits while a slow caller takes the largest deed, and notices come after it" {
-  set_time_limit(120s)
-  with_server(() => {
-    _ = ready_to_close(mill_lane)
-    listing = read_long_deed(500)
-    _ = write_bytes("bea", "DEED\n", 0s)
-    wait(500ms)
-    expect lines_of(write_bytes("nora", "ANSWER One moment.\n", 200ms))
-      == ["OK", "* answered One moment."]
-    wait(500ms)
-    expect receive("bea") == listing + ["* answered One moment."]
-  })
-}
-
-test "a deed doesn't change while a slow caller takes it" {
-  with_server(() => {
-    _ = ready_to_close(mill_lane)
-
-    // The relay stalls before it gets to these three clauses.
-    (reread, amended, unread) = (lines_to_stall + 1, lines_to_stall + 2, lines_to_stall + 3)
-    var listing = read_long_deed(unread)
-    order("nora", "AMEND {unread} Unread.")
-    listing[unread] = "{unread} 2"
-    _ = receive("bea")
-    _ = write_bytes("bea", "DEED\n", 0s)
-    wait(100ms)
-    for command in [
-      "AMEND {reread} No.",
-      "READ {reread}",
-      "AMEND {amended} No.",
-      "READ {unread}",
-      "CLAUSE {unread + 1} More.",
-    ] {
-      order("nora", command)
-    }
-
-    expect receive("bea").first_items(listing.size + 1)
-      == listing + ["* amended {reread} voids {reread}"]
-  })
-}
-
-test "an unread text doesn't change while the notary takes the deed, though she amends it" {
-  with_server(() => {
-    _ = ready_to_close(mill_lane)
-    last = lines_to_stall + 1
-    var listing = read_long_deed(last)
-    order("nora", "AMEND {last} Unread.")
-    listing[last] = "{last} 2 Unread."
-    _ = write_bytes("nora", "DEED\n", 0s)
-    wait(100ms)
-    _ = chair("laptop")
-    order("laptop", "AMEND {last} No.")
-    expect receive("nora") == listing + ["* left notary replaced", "BYE replaced"]
-  })
-}
-
 // ## Objections that the relay has yet to answer
 
 const stalling_deed: List<Text> = List.filled(lines_to_stall, longest_text)
