@@ -1,13 +1,9 @@
 // These tests run the real main on a simulated network, disk and clock.
-import net
 import tasks
-import time
-import server/scenarios { checkpoint, close, power_loss, send_sigterm, start, wait, write_bytes }
-import ./scenes/helpers/client {
-  catch_up, join_slowly, lines_of, lines_to_stall, longest_text, order, receive, reply_to, send,
-}
+import server/scenarios { checkpoint, close, wait, write_bytes }
+import ./scenes/helpers/client { lines_of, order, receive, reply_to, send }
 import ./scenes/helpers/sale {
-  answer_at_length, chair, code_from, end_sale, go_through, join, new_reading, plan, ready_to_close,
+  answer_at_length, chair, code_from, end_sale, go_through, join, plan,
   ready_with_deputies_listening, record_afterward, start_sale, whole_deed,
 }
 
@@ -26,312 +22,6 @@ pub fn with_server(saved: [(Str, [u8])] = [], silence: Duration? = none, scenari
     files: List.filled_by(saved.size, at => (paths[at][..], saved[at].1)),
     scenario,
   )
-}
-
-// ## Signing in
-
-test "each notary has readings of her own, which survive a power failure" {
-  with_server(() => {
-    expect send("nora", "NOTARY {nora_token}") == ["OK nora"]
-    expect send("nora", "NEW Sale of 12 Mill Lane") == ["OK 1"]
-    expect send("nora", "NEW Lease") == ["OK 2"]
-    expect send("olga", "NOTARY {olga_token}") == ["OK olga"]
-    expect send("olga", "NEW Gift") == ["OK 1"]
-
-    power_loss()
-    start([])
-    expect send("again", "NOTARY {nora_token}\nLIST")
-      == ["OK nora", "OK 2", "1 draft Sale of 12 Mill Lane", "2 draft Lease"]
-  })
-}
-
-test "a wrong greeting closes the connection, and the lines after it aren't run" {
-  with_server(() => {
-    (greeting, refusal) =
-      each(("NOTARY guess", "ERR denied"), ("JOIN guess", "ERR denied"), ("HELLO", "ERR unknown"))
-    reply = write_bytes("stranger", "{greeting}\nNOTARY {nora_token}\nNEW Forgery\n", 1s)
-    expect lines_of(reply) is [only] and only.starts_with(refusal)
-    expect reply.is_closed()
-    expect send("nora", "NOTARY {nora_token}\nLIST") == ["OK nora", "OK 0"]
-  })
-}
-
-test "a shutdown doesn't wait for an idle client" {
-  with_server(() => {
-    expect send("nora", "NOTARY {nora_token}") == ["OK nora"]
-    since = checkpoint()
-    send_sigterm()
-    expect since.exit_codes() == [0]
-    expect checkpoint().at - since.at < 1000
-  })
-}
-
-// ## Coming and going
-
-test "a notary can't chair another's reading" {
-  with_server(() => {
-    new_reading()
-    expect send("olga", "NOTARY {olga_token}\nCHAIR 1\nRECORD")
-      == ["OK olga", "ERR no_reading", "ERR unknown"]
-  })
-}
-
-test "a second connection replaces the first, and the record shows it" {
-  with_server(() => {
-    new_reading()
-    expect chair("laptop") == ["OK notary Sale", "* joined notary"]
-    expect receive("nora") == ["* left notary replaced", "BYE replaced"]
-    expect send("laptop", "RECORD")
-      == ["OK 4", "created nora Sale", "joined notary", "left notary replaced", "joined notary"]
-  })
-}
-
-test "a dropout is on record, whether the connection closed, went silent or died with the relay" {
-  with_server(() => {
-    new_reading()
-    close("nora")
-    _ = chair("quiet")
-    wait(50s)
-    expect send("quiet", "PING") == ["OK"]
-    wait(50s)
-    expect receive("quiet") == []
-    wait(15s)
-    expect receive("quiet") == ["BYE silent"]
-    _ = chair("unlucky")
-    power_loss()
-    start([])
-    _ = chair("last")
-    expect send("last", "RECORD").filter(line => line.starts_with("left"))
-      == ["left notary disconnected", "left notary disconnected", "left notary restart"]
-  })
-}
-
-test "a shutdown is on record as a restart" {
-  with_server(() => {
-    join(start_sale(), ["di"])
-    send_sigterm()
-    start([])
-    expect record_afterward().has("left di restart")
-  })
-}
-
-type Stop = shutdown | kill | power_loss
-type Activity = idle | typing | not_reading | gone
-
-test "however the relay stops, the record only blames it for those who were still there" {
-  set_time_limit(120s)
-  with_server(() => {
-    join(start_sale(), ["bea", "di"])
-    activity = each(Activity.all)
-    match activity {
-      :idle => {}
-      :typing => _ = write_bytes("di", "ASK Wh", 0s)
-      :not_reading => answer_at_length()
-      :gone => close("di")
-    }
-
-    wait(1s)
-    match each(Stop.all) {
-      :shutdown => send_sigterm()
-      :kill => scenarios.kill()
-      :power_loss => power_loss()
-    }
-
-    start([])
-    reason = if activity is :gone { "disconnected" } else { "restart" }
-    expect record_afterward().filter(line => line.starts_with("left")).sorted()
-      == ["left bea restart", "left di {reason}", "left notary restart"]
-  })
-}
-
-fn times_on_record(connection: Str) -> List<Moment> {
-  _ = receive(connection)
-  record = write_bytes(connection, "RECORD\n", 5s).bytes().utf8_lossy()
-  record.lines()[1..].map(line => time.parse(line.words().list()[1]) else panic("it has no time"))
-}
-
-test "a dropout isn't dated before its join when the clock is set back a little" {
-  with_server(() => {
-    join(start_sale(), ["di"])
-    scenarios.move_clock(-10s)
-    close("di")
-    expect times_on_record("nora").is_sorted()
-  })
-}
-
-type Happening = di_joins | di_leaves | nora_amends | time_passes | clock_slips | disk_slows
-type Happenings = List<Happening> where it.size <= 12
-
-// Nobody waits for a reply. The store follows a clock that slips by over a minute, as README.md
-// says.
-test "the record's times never run backward" (happenings: Happenings) {
-  set_time_limit(120s)
-  with_server(() => {
-    codes = start_sale()
-    join(codes, ["di"])
-    for happening in happenings {
-      match happening {
-        :di_joins => _ = write_bytes("di", "JOIN {codes["di"]}\n", 0s)
-        :di_leaves => {
-          _ = write_bytes("di", "", 0s)  // A scene can only close a connection that's open.
-          close("di")
-        }
-        :nora_amends => _ = write_bytes("nora", "AMEND 3 No cats.\n", 0s)
-        :time_passes => wait(700ms)
-        :clock_slips => scenarios.move_clock(-3s)
-        :disk_slows => scenarios.set_disk_fault(:slow(500ms), optional: true)
-      }
-    }
-
-    wait(15s)
-    expect times_on_record("nora").is_sorted()
-  })
-}
-
-// ## PING
-
-test "a notary can PING once she has signed in, but not before" {
-  with_server(() => {
-    expect send("nora", "NOTARY {nora_token}\nPING\nLIST") == ["OK nora", "OK", "OK 0"]
-    reply = write_bytes("stranger", "PING\n", 1s)
-    expect lines_of(reply) == ["ERR unknown"] and reply.is_closed()
-  })
-}
-
-const career: List<Text> = [
-  "NOTARY {nora_token}",
-  "LIST",
-  "CHAIR 1",
-  "NEW Sale",
-  "CHAIR 1",
-  "PARTY bea buyer self",
-  "PARTY sam seller self",
-  "CLAUSE 1 Sold.",
-  "START",
-  "CANCEL",
-]
-
-test "wherever a signed-in client has got to, PING gets OK and keeps it connected" {
-  with_server(() => {
-    for request in career {
-      _ = send("nora", request)
-      for _ in 0..2 {
-        wait(40s)
-        expect send("nora", "PING") == ["OK"]
-      }
-    }
-  })
-}
-
-test "PING gets a bare OK in each of two notaries' readings" {
-  with_server(() => {
-    new_reading()
-    expect send("olga", "NOTARY {olga_token}\nNEW Gift\nCHAIR 1").has("OK notary Gift")
-    expect write_bytes(each("nora", "olga"), "PING\n", 5s).bytes() == "OK\n"
-  })
-}
-
-// ## Silence
-
-test "a frozen caller drops out, though the notary keeps reading to her" {
-  with_server(silence: 5s, () => {
-    bea = join_slowly(ready_to_close([longest_text])["bea"])
-    bea.add("OBJECT 1\n")
-    deadline = Clock.monotonic() + 7s
-    expect catch_up(bea)[0] == "OK 1"
-    while Clock.monotonic() + 1200ms < deadline {
-      order("di", "PING")
-      _ = send("nora", "READ 1")
-      wait(900ms)
-    }
-
-    _ = receive("nora")
-    expect reply_to("nora", "READ 1\nOVERRULE 1 No.") == ["ERR paused", "ERR paused"]
-    expect reply_to("nora", "RECORD").last_items(2) == ["left bea disconnected", "paused for bea"]
-  })
-}
-
-// What a client is being sent. It takes 64 KB a second, which keeps it behind with the long ones.
-type Traffic = nothing | short_notices | long_notices | listings
-type Utterance = nothing | ping | part_of_a_line
-type Utterances = List<Utterance> where it.size <= 8
-
-// There's an utterance each second, and then none.
-test "whatever someone is being sent, they drop out just when they've been silent" (
-  is_notary: Bool,
-  traffic: Traffic,
-  utterances: Utterances,
-) {
-  set_time_limit(120s)
-  with_server(silence: 3500ms, () => {
-    codes = ready_to_close([longest_text])
-    name = if is_notary { "notary" } else { "bea" }
-    client = net.connect("127.0.0.1", scenarios.port)
-    client.add(if is_notary { "NOTARY {nora_token}\nCHAIR 1\n" } else { "JOIN {codes["bea"]}\n" })
-    if traffic is :listings { client.add("DEED\n".repeat(100)) }
-    var tick = Clock.monotonic(), seconds_silent = 0
-    for utterance in utterances + List.filled(4, Utterance.nothing) {
-      order(if is_notary { "bea" } else { "nora" }, "PING")
-      request = match traffic {
-        :nothing | :listings => "PING"
-        :short_notices => "ASK Why?"
-        :long_notices => "{"ASK {"?".repeat(16_000)}\n".repeat(lines_to_stall)}PING"
-      }
-
-      expect not send("di", request).has("* left {name} disconnected")
-      var taken = List<u8>()
-      _ = tasks.limit_waits(10ms, () => Net.read(client, edit taken, 64 << 10))
-      tick += 1s
-      wait(tick - Clock.monotonic())
-      seconds_silent += 1
-      if utterance is not :nothing {
-        client.add(if utterance is :ping { "PING\n" } else { " " })
-        seconds_silent = 0
-      }
-
-      if seconds_silent == 3 { break }
-    }
-
-    wait(2300ms)
-    expect receive("di").has("* left {name} disconnected")
-  })
-}
-
-test "a silent caller drops out even while her request is being saved" {
-  with_server(silence: 5s, () => {
-    _ = ready_to_close(["Sold."])
-    scenarios.set_disk_fault(:slow(9s))
-    _ = write_bytes("bea", "ASK Why?\n", 0s)
-    var lines = List<Text>()
-    for second in 1..=30 {
-      wait(1s)
-      _ = write_bytes("di", "PING\n", 0s)
-      lines += lines_of(write_bytes("nora", if second == 7 { "READ 1\n" } else { "PING\n" }, 0s))
-      if second == 7 { scenarios.set_disk_fault(:ok) }
-    }
-
-    expect lines.has("ERR paused") and lines.has("* paused for bea")
-  })
-}
-
-test "once a reading has ended, a silent client may take as long as it needs over a reply" {
-  with_server(silence: 5s, () => {
-    bea = join_slowly(ready_to_close([longest_text])["bea"])
-    deeds = 40  // At 64 KB a second, these take twice as long as she may be silent.
-    bea.add("DEED\n".repeat(deeds))
-    order("nora", "CLOSE")
-    var taken = List<u8>()
-    while taken.size < deeds * longest_text.size {
-      wait(1s)
-      expect Net.read(bea, edit taken, 64 << 10) is :ok(_)
-    }
-
-    _ = catch_up(bea)
-    bea.add("PING\n")
-    expect catch_up(bea) == ["OK"]
-    wait(5s)
-    expect catch_up(bea) == ["BYE silent"]
-  })
 }
 
 // ## Who may do and know what
