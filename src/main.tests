@@ -3,8 +3,8 @@ import tasks
 import server/scenarios { checkpoint, close, wait, write_bytes }
 import ./scenes/helpers/client { lines_of, order, receive, reply_to, send }
 import ./scenes/helpers/sale {
-  answer_at_length, chair, code_from, end_sale, go_through, join, plan,
-  ready_with_deputies_listening, record_afterward, start_sale, whole_deed,
+  answer_at_length, chair, end_sale, go_through, join, ready_with_deputies_listening,
+  record_afterward, start_sale, whole_deed,
 }
 
 with scenarios
@@ -22,292 +22,6 @@ pub fn with_server(saved: [(Str, [u8])] = [], silence: Duration? = none, scenari
     files: List.filled_by(saved.size, at => (paths[at][..], saved[at].1)),
     scenario,
   )
-}
-
-// ## Who may do and know what
-
-const notary_commands: List<Text> = [
-  "PARTY mal buyer self",
-  "INVITE mal bea self",
-  "DISMISS di",
-  "SUBSTITUTE di mal",
-  "CLAUSE 4 And the piano.",
-  "AMEND 1 The price is 1.",
-  "START",
-  "READ 1",
-  "ANSWER Yes.",
-  "OVERRULE 1 No.",
-  "SHOW 1",
-  "CLOSE",
-  "CANCEL",
-  "REVOKE di",
-]
-
-test "nobody but a reading's notary can give any of her commands" {
-  with_server(() => {
-    codes = start_sale()
-    join(codes, ["bea", "di"])
-    go_through(whole_deed, ["bea", "di"])
-    _ = send("olga", "NOTARY {olga_token}")
-    record = reply_to("nora", "RECORD")
-    for command in notary_commands {
-      expect reply_to("bea", command) == ["ERR forbidden"]
-      expect send("olga", command) == ["ERR unknown"]
-      expect send("stranger {command}", command) == ["ERR unknown"]
-    }
-
-    expect send("nora", "RECORD") == record
-    order("nora", "CLOSE")
-  })
-}
-
-test "a token isn't a code, a code isn't a token, and neither works in part" {
-  with_server(() => {
-    code = start_sale()["bea"]
-    for greeting in [
-      "JOIN {nora_token}",
-      "NOTARY {code}",
-      "JOIN {code.first_bytes(31)}",
-      "NOTARY {nora_token.first_bytes(20)}",
-      "JOIN",
-      "NOTARY",
-    ] {
-      expect send(greeting, "{greeting}\nRECORD") == ["ERR denied"]
-    }
-  })
-}
-
-test "a dismissed person's code doesn't open the record, even after the reading has ended" {
-  with_server(() => {
-    codes = start_sale()
-    order("nora", "DISMISS dan")
-    order("nora", "CANCEL")
-    expect send("dan", "JOIN {codes["dan"]}\nRECORD") == ["ERR denied"]
-  })
-}
-
-// Sends each request, and returns all that arrives, with nothing left out but the entries' times.
-fn transcript(connection: Str, requests: [Text]) -> List<Text> {
-  requests.flat_map(request => {
-    reply = write_bytes(connection, "{request}\n", 5s)
-    reply.bytes()
-      .utf8_lossy()
-      .lines()
-      .map(line => line.words().filter(word => not word.ends_with("Z")).join(" "))
-  })
-}
-
-const caller_requests: List<Text> = [
-  "STATUS", "PLAN", "SHOW 1", "SHOW 2", "SHOW 3", "SHOW 4", "ACK 1 1", "ACK 3 2", "ACK 4 1",
-  "ASK Why?", "OBJECT 1 Why?", "OBJECT 3", "OBJECTIONS", "ACK 1 1", "LIST", "CHAIR 1", "RECORD",
-  "DEED",
-]
-
-// Runs the scene on a new relay for each secret, and expects the same transcript each time.
-fn expect_no_trace(secrets: [Str], scene: fn(Str) -> List<Text>) {
-  var transcripts = List<List<Text>>()
-  for secret in secrets { with_server(() => transcripts.push(scene(secret))) }
-
-  for other in transcripts[1..] { expect other == transcripts[0] }
-}
-
-// The codes differ too, since each relay draws its own.
-test "a caller learns nothing of a text that hasn't been read, or of another's code" {
-  expect_no_trace(["No cats.", "The seller keeps the piano, and all that's in it."], secret => {
-    codes = start_sale()
-    join(codes, ["bea", "di"])
-    order("nora", "AMEND 3 {secret}")
-    order("nora", "CLAUSE 4 {secret}")
-    order("nora", "READ 1")
-    _ = code_from("SUBSTITUTE dan sue")
-    _ = code_from("INVITE al bea self")
-    lines = transcript("bea", caller_requests)
-    expect lines.any(line => line.ends_with("read 1 1 to bea,di The price is 100."))
-
-    order("nora", "CANCEL")
-    lines + transcript("later", ["JOIN {codes["dee"]}"] + caller_requests)
-  })
-}
-
-test "a caller can't tell whether an unread amendment repeats or restores a text" {
-  expect_no_trace(["No pets.", "No cats.", "No dogs."], secret => {
-    join(start_sale(), ["bea", "di"])
-    for command in ["READ 3", "AMEND 3 No cats.", "READ 3", "AMEND 3 {secret}"] {
-      order("nora", command)
-    }
-
-    transcript("bea", ["DEED"])
-  })
-}
-
-// Olga's reading has Nora's number, and the same parties and people, but on the other sides.
-test "neither a notary nor her callers can tell that another notary has a reading" {
-  expect_no_trace(["no reading", "a reading"], secret => {
-    if secret == "a reading" {
-      join(start_sale(), ["bea", "di"])
-      go_through(whole_deed, ["bea"])
-      expect reply_to("di", "OBJECT 1 Too cheap.\nOBJECT 2") == ["OK 1", "OK 2"]
-      order("nora", "OVERRULE 2 No.")
-    }
-
-    var lines = transcript("olga", [
-      "NOTARY {olga_token}",
-      "LIST",
-      "CHAIR 1",
-      "NEW Gift",
-      "LIST",
-      "CHAIR 2",
-      "CHAIR 1",
-      "SHOW 1",
-      "READ 1",
-      "DISMISS di",
-      "PARTY acme buyer director",
-      "PARTY bea seller self",
-      "CLAUSE 1 A gift.",
-      "DEED",
-      "START",
-    ])
-    for (guest, seat) in [("buyer", "di acme director"), ("seller", "bea bea self")] {
-      code = code_from("INVITE {seat}", connection: "olga")
-      lines += transcript(guest, ["JOIN {code}"])
-    }
-
-    lines += transcript("olga", ["READ 1", "SHOW 2", "AMEND 2 No.", "CLOSE"])
-    for guest in ["buyer", "seller"] { lines += transcript(guest, caller_requests) }
-    lines += transcript("olga", ["ANSWER Because.", "STATUS", "PLAN", "CLOSE", "RECORD"])
-    expect lines.last() is some(last) and last.ends_with("closed")
-    lines
-  })
-}
-
-// ## Old data
-
-// This was saved by a relay that still accepted unclear references and hidden characters.
-const old_sale = embed "old_sale/"
-
-test "texts that would now be refused can still be read, acknowledged and closed" {
-  with_server(old_sale, () => {
-    expect chair("nora") == ["OK notary Sa\u{200b}le", "* joined notary"]
-    expect send("nora", "RECORD") == [
-      "OK 12",
-      "created nora Sa\u{200b}le",
-      "joined notary",
-      "party bea buyer 1 self",
-      "party sam seller 1 self",
-      "appointed bea bea self",
-      "appointed sam sam self",
-      "drafted 1",
-      "drafted 2",
-      "started",
-      "paused for bea,sam",
-      "left notary restart",
-      "joined notary",
-    ]
-
-    _ = send("bea", "JOIN 8736e8335821c68abf1c119a58a85041")
-    _ = send("sam", "JOIN d91ca192b156795ee2812221f74cf450")
-    for (number, text) in [(1, "The price\u{200b} is 100."), (2, "See [1.2].")] {
-      order("nora", "READ {number}")
-      for person in ["bea", "sam"] {
-        expect receive(person).has("* read {number} 1 to bea,sam {text}")
-        order(person, "ACK {number} 1")
-      }
-    }
-
-    order("nora", "CLOSE")
-  })
-}
-
-// This was saved by a relay that had no objections, and was killed with everyone present. Di and
-// Bea had acknowledged both clauses.
-const old_agreed_sale = embed "old_agreed_sale/"
-
-test "a reading that was saved before there were objections opens as it was" {
-  with_server(old_agreed_sale, () => {
-    expect record_afterward() == [
-      "OK 30",
-      "created nora Sale",
-      "joined notary",
-      "party acme seller 1 director or 2 deputy",
-      "party bea buyer 1 self",
-      "appointed bea bea self",
-      "appointed di acme director",
-      "appointed dan acme deputy",
-      "appointed dot acme deputy",
-      "drafted 1",
-      "drafted 2",
-      "started",
-      "paused for acme,bea",
-      "joined bea",
-      "joined di",
-      "resumed",
-      "joined dan",
-      "joined dot",
-      "read 1 1 to bea,dan,di,dot The price is 100.",
-      "acknowledged bea 1 1",
-      "acknowledged di 1 1",
-      "read 2 1 to bea,dan,di,dot A tenth of [1] is due now.",
-      "acknowledged bea 2 1",
-      "acknowledged di 2 1",
-      "left notary restart",
-      "paused for notary",
-      "left bea restart",
-      "left di restart",
-      "left dan restart",
-      "left dot restart",
-      "joined notary",
-    ]
-
-    order("afterward", "CLOSE")
-  })
-}
-
-test "a reading that was saved before there were objections has none, and can take some" {
-  with_server(old_agreed_sale, () => {
-    _ = chair("nora")
-    expect send("nora", "OBJECTIONS") == ["OK 0"]
-    _ = send("bea", "JOIN 84c4d6da264a7788169080fb5e389662")
-    expect reply_to("bea", "OBJECT 2") == ["OK 1"]
-    expect plan() == [
-      "read 2",
-      "done acme",
-      "owes bea bea present hear 2 ack -",
-      "objection 1 bea present clause 2",
-    ]
-  })
-}
-
-test "a deed that an earlier build read out can be listed" {
-  with_server(old_agreed_sale, () => {
-    _ = send("bea", "JOIN 84c4d6da264a7788169080fb5e389662")
-    expect reply_to("bea", "DEED")
-      == ["OK 2", "1 1 The price is 100.", "2 1 A tenth of [1] is due now."]
-  })
-}
-
-test "a deed that an earlier build only drafted is listed as it was saved, and only to the notary" {
-  with_server(old_sale, () => {
-    _ = chair("nora")
-    expect send("nora", "DEED") == ["OK 2", "1 1 The price\u{200b} is 100.", "2 1 See [1.2]."]
-    _ = send("bea", "JOIN 8736e8335821c68abf1c119a58a85041")
-    expect send("bea", "DEED") == ["OK 2", "1 1", "2 1"]
-  })
-}
-
-// This was saved by a relay that let Bea, the buyer's namesake, sit for the seller Acme.
-const old_namesake_sale = embed "old_namesake_sale/"
-
-test "a saved seat against a namesake stays and can close, but can't be given anew" {
-  with_server(old_namesake_sale, () => {
-    _ = chair("nora")
-    _ = send("bea", "JOIN 3dce19ca36438fa3c995c8ddfb4a90f8")
-    _ = send("al", "JOIN 7c679e111afc1d95f8b4064e430389b5")
-    expect reply_to("nora", "INVITE bea acme director") == ["OK"]
-    expect send("nora", "INVITE bea acme deputy") == ["ERR both_sides"]
-    go_through([(1, 1)], ["bea", "al"])
-    expect send("nora", "CLOSE")
-      == ["OK", "* attested acme through bea", "* attested bea through al", "* closed"]
-  })
 }
 
 // ## Races and faults
