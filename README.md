@@ -288,7 +288,7 @@ These are the costs of the largest reading:
 - That the plan is enough to close, and has the least to do.
 - That confirmed requests survive crashes and bad disks.
 
-The tests include a plain model (src/commands.tests), simulated races and faults, scenes that are played on two relays which differ in a secret (src/main.tests), and over real sockets, the largest deed (test/largest.py), slow callers and full memory (test/slow-callers.py).
+The tests include a plain model (src/commands.tests), simulated races and faults, scenes that are played on two relays which differ in a secret (src/scenes), and over real sockets, the largest deed (test/largest.py), slow callers and full memory (test/slow-callers.py).
 
 ## How it's built
 
