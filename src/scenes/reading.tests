@@ -2,7 +2,9 @@
 import server/scenarios { close, power_loss, start, wait, write_bytes }
 import /src/main { nora_token, with_server }
 import ./helpers/client { order, receive, reply_to, send }
-import ./helpers/sale { chair, go_through, join, new_reading, start_sale, whole_deed }
+import ./helpers/sale {
+  chair, go_through, join, new_reading, ready_to_close, start_sale, whole_deed,
+}
 
 with scenarios
 
@@ -219,6 +221,31 @@ test "deputies who take over from the director both acknowledge the whole deed" 
     expect send("nora", "CLOSE") == ["ERR unfinished"]
     go_through([(1, 1), (2, 1)], ["dee"])
     expect send("nora", "CLOSE").has("* attested acme through dan,dee")
+  })
+}
+
+test "a paused reading is listed as open, and once it has closed, nobody counts as present" {
+  with_server(() => {
+    _ = ready_to_close(["Sold."], deputies: [])
+    close("di")
+    _ = receive("nora")
+    expect send("nora", "STATUS").has("stage paused")
+    expect send("desk", "NOTARY {nora_token}\nLIST") == ["OK nora", "OK 1", "1 open Sale"]
+
+    order("nora", "CLOSE")
+    expect send("desk", "LIST") == ["OK 1", "1 closed Sale"]
+    for viewer in ["nora", "bea"] {
+      expect reply_to(viewer, "STATUS") == [
+        "OK 7",
+        "stage closed",
+        "clauses 1",
+        "notary absent",
+        "party acme seller absent 1 director or 2 deputy",
+        "seat acme di director absent",
+        "party bea buyer absent 1 self",
+        "seat bea bea self absent",
+      ]
+    }
   })
 }
 

@@ -5,7 +5,7 @@ import /src/main { nora_token, olga_token, with_server }
 import ./helpers/client {
   catch_up, join_slowly, lines_to_stall, longest_text, order, receive, reply_to, send,
 }
-import ./helpers/sale { code_from, join, plan, ready_to_close }
+import ./helpers/sale { code_from, go_through, join, plan, ready_to_close }
 
 with scenarios
 
@@ -194,6 +194,38 @@ test "after an OBJECT or a JOIN that couldn't be saved, the closing waits for it
     expect plan() == ["read -", "done acme", "done bea"]
 
     join(codes, ["bea"])
+    order("nora", "CLOSE")
+  })
+}
+
+test "a substitution ends the wait for a lost objection, and the substitute starts afresh" {
+  with_server(silence: 1h, () => {
+    var codes = ready_to_close(["Sold."], deputies: [])
+    send_in_vain("bea", "OBJECT 1")
+    expect close_waits_for() == "bea"
+
+    codes["al"] = code_from("SUBSTITUTE bea al")
+    join(codes, ["al"])
+    expect send("nora", "CLOSE") == ["ERR unfinished"]
+    go_through([(1, 1)], ["al"])
+    expect send("nora", "CLOSE")
+      == ["OK", "* attested acme through di", "* attested bea through al", "* closed"]
+    expect send("nora", "OBJECTIONS") == ["OK 0"]
+  })
+}
+
+test "a caller who stops sending gets her replies, and an unfinished line is no objection" {
+  with_server(() => {
+    bea = join_slowly(ready_to_close(["Sold."], deputies: [])["bea"])
+    bea.add("PING\nDEED\nOBJECT 1")
+    Net.shutdown(bea)
+    expect catch_up(bea) == ["OK", "OK 1", "1 1 Sold."]
+    var rest = List<u8>()
+    expect Net.read_some(bea, edit rest, 1) is :closed
+
+    expect receive("nora") == ["* left bea disconnected", "* paused for bea"]
+    expect send("nora", "RECORD").has("left bea disconnected")
+    expect send("nora", "OBJECTIONS") == ["OK 0"]
     order("nora", "CLOSE")
   })
 }
