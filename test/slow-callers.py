@@ -1,56 +1,17 @@
 #!/usr/bin/env python3
-"""Has a caller fall far behind, or find the memory full. That takes real sockets and real memory.
-
-The test runner sets PROGRAM.
-"""
+"""Has a caller fall far behind, or find the memory full. That takes real sockets and real memory."""
 import concurrent.futures
 import contextlib
-import os
-import socket
-import subprocess
-import tempfile
 import time
 
-TOKEN, LONGEST_TEXT = "nora-0123456789abcdef", "x" * 16_000
-
-
-class Client:
-    """Takes lines only when it's asked to."""
-
-    def __init__(self, port, greeting):
-        self.socket = socket.create_connection(("127.0.0.1", port), timeout=60)
-        self.lines, self.notices = self.socket.makefile(encoding="utf-8"), []
-        self.welcome = self.send(greeting)
-
-    def post(self, request):
-        self.socket.sendall(f"{request}\n".encode())
-
-    def next_reply(self):
-        while (line := self.lines.readline().rstrip("\n")).startswith("* "):
-            self.notices.append(line.split(" ", 3)[3])
-
-        return line
-
-    def send(self, request):
-        self.post(request)
-        return self.next_reply()
-
-    def ok(self, request):
-        reply = self.send(request)
-        assert reply.startswith("OK"), f"{request[:40]} gave {reply}"
-        return reply[3:]
-
-    def refused(self, request, word):
-        reply = self.send(request)
-        assert reply.startswith(f"ERR {word} "), f"{request[:40]} gave {reply}"
-        return reply
+from helpers.relay import LONGEST_TEXT, Client, Relay
 
 
 class Sale:
     """An open reading, in which Di and Bea are present and have acknowledged every clause."""
 
-    def __init__(self, port, clauses, text):
-        self.port, self.nora = port, Client(port, f"NOTARY {TOKEN}")
+    def __init__(self, relay, clauses, text):
+        self.relay, self.nora = relay, relay.sign_in()
         self.nora.ok(f"CHAIR {self.nora.ok('NEW Sale')}")
         self.nora.ok("PARTY acme seller director or 2 deputy")
         self.nora.ok("PARTY bea buyer self")
@@ -71,23 +32,21 @@ class Sale:
         self.codes[person] = self.nora.ok(f"INVITE {person} {seat}")
 
     def join(self, person):
-        return Client(self.port, f"JOIN {self.codes[person]}")
+        return self.relay.join(self.codes[person])
+
+    def try_to_join(self, person, *requests):
+        """Sends any requests right behind the JOIN. Returns the client, and the JOIN's reply."""
+        client = Client(self.relay.port)
+        return client, client.send("\n".join([f"JOIN {self.codes[person]}", *requests]))
 
     def close_waits_for(self):
         return self.nora.refused("CLOSE", "waiting").split()[-1].split(",")
 
 
 @contextlib.contextmanager
-def new_sale(clauses, text, silence="1h", **settings):
-    with tempfile.TemporaryDirectory(dir=".") as folder, subprocess.Popen(
-        [os.environ["PROGRAM"], "--listen", "127.0.0.1:0", "--silence", silence],
-        env={**os.environ, "NOTARIES": f"nora:{TOKEN}", "DATA": folder, **settings},
-        stdout=subprocess.PIPE,
-    ) as relay:
-        try:
-            yield Sale(int(relay.stdout.readline().split(b":")[-1]), clauses, text)
-        finally:
-            relay.kill()
+def new_sale(clauses, text, **settings):
+    with Relay(**settings) as relay:
+        yield Sale(relay, clauses, text)
 
 
 def stall_in_largest_deed(caller):
@@ -137,10 +96,10 @@ def objection_behind_questions():
 def objection_behind_a_refused_join():
     with new_sale(1, "Sold.") as sale:
         for _ in range(999):
-            assert sale.join("bea").welcome == "OK bea Sale"
+            assert sale.try_to_join("bea")[1] == "OK bea Sale"
 
-        bea = Client(sale.port, f"JOIN {sale.codes['bea']}\nOBJECT 1")
-        assert bea.welcome.startswith("ERR full "), bea.welcome
+        bea, welcome = sale.try_to_join("bea", "OBJECT 1")
+        assert welcome.startswith("ERR full "), welcome
         sale.nora.ok("CLOSE")
 
 
@@ -189,8 +148,8 @@ def fill_memory(sale):
     for name in deputies:
         sale.invite(name, "acme deputy")
 
-    deputy = sale.join(deputies[-1])
-    while size > 0 and deputy.welcome.startswith("OK"):
+    deputy, welcome = sale.try_to_join(deputies[-1])
+    while size > 0 and welcome.startswith("OK"):
         reply = deputy.send(f"ASK {'?' * size}")
         for other in [sale.nora, sale.di, sale.bea]:
             other.ok("PING")
@@ -202,12 +161,12 @@ def fill_memory(sale):
             size //= 4
 
         if reply != "OK":
-            deputy = sale.join(deputies[-1])
+            deputy, welcome = sale.try_to_join(deputies[-1])
 
 
 def objection_when_memory_is_full():
     with new_sale(40, "Sold.", STET_MEMORY="64M") as sale:
-        crowd = Sale(sale.port, 1, LONGEST_TEXT)
+        crowd = Sale(sale.relay, 1, LONGEST_TEXT)
         for number in range(60):
             crowd.invite(f"flooder-{number}", "acme deputy")
 

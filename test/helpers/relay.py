@@ -1,0 +1,94 @@
+"""Starts the built relay, whose path is in PROGRAM, and talks to it over real sockets."""
+import os
+import socket
+import subprocess
+import tempfile
+
+TOKEN, LONGEST_TEXT = "nora-0123456789abcdef", "x" * 16_000
+PATIENCE = 60  # how many seconds a client waits for a line
+
+
+class Relay:
+    """Runs the relay for the length of a `with`, on a free port and with a new folder of data."""
+
+    def __init__(self, silence="1h", **settings):
+        self.silence, self.settings = silence, settings
+
+    def __enter__(self):
+        self.folder = tempfile.TemporaryDirectory(dir=".")
+        self.start()
+        return self
+
+    def __exit__(self, *_):
+        self.kill()
+        self.folder.cleanup()
+
+    def start(self):
+        settings = {"NOTARIES": f"nora:{TOKEN}", "DATA": self.folder.name, **self.settings}
+        self.process = subprocess.Popen(
+            [os.environ["PROGRAM"], "--listen", "127.0.0.1:0", "--silence", self.silence],
+            env={**os.environ, **settings},
+            stdout=subprocess.PIPE,
+        )
+        announcement = self.process.stdout.readline()
+        assert announcement.startswith(b"listening"), "the relay didn't start"
+        self.port = int(announcement.split(b":")[-1])
+
+    def kill(self):
+        self.process.kill()
+        self.process.wait()
+
+    def connect(self, greeting):
+        """Sends a first line that has to be accepted."""
+        client = Client(self.port)
+        client.ok(greeting)
+        return client
+
+    def sign_in(self):
+        return self.connect(f"NOTARY {TOKEN}")
+
+    def join(self, code):
+        return self.connect(f"JOIN {code}")
+
+
+class Client:
+    """Takes lines only while it waits for a reply, so it falls behind unless it's kept busy."""
+
+    def __init__(self, port):
+        self.socket = socket.create_connection(("127.0.0.1", port), timeout=PATIENCE)
+        self.lines = self.socket.makefile("rb", buffering=64 << 10)
+        self.notices = []  # the event of each one that it has passed on the way to a reply
+
+    def hang_up(self):
+        self.lines.close()
+        self.socket.close()
+
+    def post(self, request):
+        self.socket.sendall(f"{request}\n".encode())
+
+    def next_line(self):
+        """This is empty once the connection has ended."""
+        return self.lines.readline().decode().rstrip("\n")
+
+    def next_reply(self):
+        while (line := self.next_line()).startswith("* "):
+            self.notices.append(line.split(" ", 3)[3])
+
+        return line
+
+    def send(self, request):
+        self.post(request)
+        return self.next_reply()
+
+    def ok(self, request):
+        reply = self.send(request)
+        assert reply.startswith("OK"), f"{request[:40]} gave {reply}"
+        return reply[3:]
+
+    def refused(self, request, word):
+        reply = self.send(request)
+        assert reply.startswith(f"ERR {word} "), f"{request[:40]} gave {reply}"
+        return reply
+
+    def listing(self, request):
+        return [self.next_reply() for _ in range(int(self.ok(request)))]
