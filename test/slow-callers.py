@@ -6,6 +6,11 @@ import time
 
 from helpers.relay import LONGEST_TEXT, Client, Relay
 
+SILENCE = 5  # in seconds, for the tests of silence
+DROPPED_BY = SILENCE + 2  # README.md promises the dropout within two more seconds.
+SECONDS_PER_CLAUSE = 0.032  # for a slow caller, who takes 500 KB a second
+CLAUSES_PER_PING = 30  # That's about one PING a second.
+
 
 class Sale:
     """An open reading, in which Di and Bea are present and have acknowledged every clause."""
@@ -104,8 +109,8 @@ def objection_behind_a_refused_join():
 
 
 def frozen_while_being_read_to():
-    with new_sale(1, LONGEST_TEXT, silence="5s") as sale:
-        deadline = time.monotonic() + 7
+    with new_sale(1, LONGEST_TEXT, silence=f"{SILENCE}s") as sale:
+        deadline = time.monotonic() + DROPPED_BY
         sale.bea.ok("OBJECT 1")
         while time.monotonic() < deadline:
             sale.nora.send("READ 1")
@@ -117,29 +122,46 @@ def frozen_while_being_read_to():
         assert sale.nora.notices[-2:] == ["left bea disconnected", "paused for bea"]
 
 
-def taking_the_deed_slowly(pings):
-    """Bea takes 500 KB a second."""
-    with new_sale(500, LONGEST_TEXT, silence="5s") as sale:
-        began = time.monotonic()
-        stall_in_largest_deed(sale.bea)
-        for number in range(2, 501 if pings else 220):
-            time.sleep(max(0, began + number * 0.032 - time.monotonic()))
-            if number % 30 == 0:
-                sale.nora.ok("PING")
-                sale.di.ok("PING")
-                if pings:
-                    sale.bea.post("PING")
+def slow_clause_numbers(sale):
+    """Has Bea ask for the largest deed, and yields each clause's number when it's time for her to
+    take it. Nora and Di PING meanwhile."""
+    began = time.monotonic()
+    stall_in_largest_deed(sale.bea)
+    for number in range(2, 501):
+        time.sleep(max(0, began + number * SECONDS_PER_CLAUSE - time.monotonic()))
+        if number % CLAUSES_PER_PING == 0:
+            sale.nora.ok("PING")
+            sale.di.ok("PING")
 
-            if pings:
-                assert sale.bea.next_reply() == f"{number} 1 {LONGEST_TEXT}"
-            else:
-                with contextlib.suppress(ConnectionResetError):
-                    sale.bea.next_reply()
+        yield number
+
+
+def pinging_while_taking_the_deed():
+    with new_sale(500, LONGEST_TEXT, silence=f"{SILENCE}s") as sale:
+        pings = 0
+        for number in slow_clause_numbers(sale):
+            if number % CLAUSES_PER_PING == 0:
+                sale.bea.post("PING")
+                pings += 1
+
+            assert sale.bea.next_reply() == f"{number} 1 {LONGEST_TEXT}"
 
         sale.nora.ok("PING")
-        assert ("left bea disconnected" in sale.nora.notices) != pings
-        if pings:
-            assert [sale.bea.next_reply() for _ in range(16)] == ["OK"] * 16
+        assert "left bea disconnected" not in sale.nora.notices
+        assert [sale.bea.next_reply() for _ in range(pings)] == ["OK"] * pings
+
+
+def silent_while_taking_the_deed():
+    with new_sale(500, LONGEST_TEXT, silence=f"{SILENCE}s") as sale:
+        for number in slow_clause_numbers(sale):
+            with contextlib.suppress(ConnectionResetError):
+                sale.bea.next_reply()
+
+            if number * SECONDS_PER_CLAUSE >= DROPPED_BY:
+                break
+
+        sale.nora.ok("PING")
+        assert "left bea disconnected" in sale.nora.notices
 
 
 def fill_memory(sale):
@@ -191,8 +213,8 @@ def objection_when_memory_is_full():
 # Each has a relay of its own, and most of their time goes in waiting.
 with concurrent.futures.ThreadPoolExecutor(3) as pool:
     for outcome in [
-        pool.submit(taking_the_deed_slowly, pings=True),
-        pool.submit(taking_the_deed_slowly, pings=False),
+        pool.submit(pinging_while_taking_the_deed),
+        pool.submit(silent_while_taking_the_deed),
         pool.submit(frozen_while_being_read_to),
         pool.submit(objection_behind_the_deed),
         pool.submit(ping_behind_the_deed),
