@@ -3,9 +3,9 @@
 import net
 import tasks
 import server/listener { Connection, EndReason }
+import ./awaited { Awaited }
 import ./backlog { Backlog }
 import ./reading { ConnectionKey }
-import ./unheard { Unheard }
 
 const read_size = 4 << 10
 const room_made = tasks.Notify.new()
@@ -32,7 +32,7 @@ pub fn Inbox.open(connection: Connection, key: ConnectionKey) -> Inbox {
 
 fn Inbox.add(self, bytes: [u8]) {
   Received.add(bytes, Clock.monotonic())
-  Unheard.note_backlog(@key, Received.may_have_objection())
+  Awaited.note_backlog(@key, Received.may_have_objection())
 }
 
 pub fn Inbox.time_silent(self) -> Duration { Clock.monotonic() - Received.last_input_at() }
@@ -104,7 +104,7 @@ pub fn Inbox.next_request(self, edit connection: Connection) -> List<u8>? {
 pub fn Inbox.note_answered(self) {
   was_full = Received.is_full()
   Received.remove_first_line()
-  Unheard.note_backlog(@key, Received.may_have_objection())
+  Awaited.note_backlog(@key, Received.may_have_objection())
   if was_full {
     @fill_now()
     room_made.derive(Int(@key)).wake_all()

@@ -10,6 +10,7 @@ import server/config
 import server/listener
 import server/saved_state
 import ./attendance
+import ./awaited { Awaited }
 import ./commands
 import ./deed_listing
 import ./dropouts { Dropouts }
@@ -20,7 +21,6 @@ import ./replacements { Replacements }
 import ./reports
 import ./state { database }
 import ./talk
-import ./unheard { Unheard }
 
 // **Only the notary and those she has invited get in.** These are the only ways to the functions
 // that decide it, each of which has claims about what it passes on.
@@ -89,7 +89,7 @@ fn main() {
   notaries = config.tokens_from_env("NOTARIES")
   with saved_state.Store = database.open(),
       Dropouts = dropouts.new(),
-      Unheard = unheard.new(),
+      Awaited = awaited.new(),
       Replacements = replacements.new() {
     dropouts.note_restart()
     database.upkeep().run(() => run_listener(options, notaries))

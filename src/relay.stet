@@ -5,6 +5,7 @@ import tasks
 import server/listener { Connection }
 import server/saved_state
 import ./attendance { Pass, Session }
+import ./awaited { Awaited }
 import ./backlog { Backlog }
 import ./commands
 import ./deed { ClauseNumber, Version }
@@ -19,7 +20,6 @@ import ./refusal { Refusal, Waiting }
 import ./replacements { Replacements }
 import ./reports
 import ./state { database, ReadingId, State }
-import ./unheard { Unheard }
 import ./wire
 
 // How long a connection has to take its last lines, once it's replaced or its code is revoked.
@@ -60,7 +60,7 @@ pub fn attend(edit connection: Connection, pass: Pass) {
 
   // After this refusal the notary goes on outside any reading, so it comes before any read ahead.
   if not database.state().readings.has(session.reading) { fail Refusal.no_reading }
-  _tracked_for_closing = unheard.track(session, pass, connection.socket)
+  _tracked_for_closing = awaited.track(session, pass, connection.socket)
   with Received = Backlog(Clock.monotonic()) {
     inbox = Inbox.open(connection, key)
     entries_before = enter(session, pass, inbox)
@@ -88,12 +88,12 @@ fn enter(session: Session, pass: Pass, inbox: Inbox) -> Int {
   entries_before = inbox.fill_during(
     () => dropouts.change(id, (state, now) => attendance.arrive(edit state, pass, key, now))
   ) catch Refusal(refusal) {
-    Unheard.disregard(key)
+    Awaited.disregard(key)
     fail refusal
   }
 
-  if Replacements.note_arrival(session, entries_before) is some(older) { Unheard.disregard(older) }
-  Unheard.note_arrival(key)
+  if Replacements.note_arrival(session, entries_before) is some(older) { Awaited.disregard(older) }
+  Awaited.note_arrival(key)
   entries_before
 }
 
@@ -248,7 +248,7 @@ fn respond(edit connection: Connection, session: Session, relayed: Relayed, line
 
   // **No `CLOSE` is carried out without asking who its reading has to wait for.**
   claim before commands.run(_, _, command, _, _) {
-    if command is :notary(:close) { unheard.codes(session.reading) returned _ }
+    if command is :notary(:close) { awaited.codes_after_yielding(session.reading) returned _ }
   }
 
   // **`DEED` changes nothing.** Nor is it a hearing, which is saved, and noted in `relayed`.
@@ -265,10 +265,15 @@ fn respond(edit connection: Connection, session: Session, relayed: Relayed, line
       spare_code = invitations.new_code()
       is_early =
         command is :caller(:acknowledge(number, version)) and relayed.clauses.get(number) != version
-      awaited = if command is :notary(:close) { unheard.codes(session.reading) } else { [] }
+      codes = if command is :notary(:close) {
+        awaited.codes_after_yielding(session.reading)
+      } else {
+        []
+      }
+
       reply = dropouts.change(session.reading, (state, now) => {
         claim if succeeds {
-          every code in awaited { state.holder_of(code) is none }
+          every code in codes { state.holder_of(code) is none }
         }
 
         outcome = commands.run(edit state, session, command, spare_code, now)
@@ -276,7 +281,7 @@ fn respond(edit connection: Connection, session: Session, relayed: Relayed, line
         // A change sees a `READ` that's still being saved, and so hasn't been sent to anyone. This
         // comes last, since any other refusal says more.
         if is_early { fail Refusal.unheard }
-        commands.check_nobody_is_awaited(state, awaited)
+        commands.check_nobody_is_awaited(state, codes)
         outcome
       }) catch Waiting(waiting) {
         return wire.send_waiting(edit connection, waiting)

@@ -10,7 +10,7 @@ import ./state { ReadingId }
 // A panic in a shared port would end the relay.
 must only panic explicitly
 
-pub shared port Unheard = Callers { open, note_arrival, note_backlog, disregard, close, of_reading }
+pub shared port Awaited = Callers { open, note_arrival, note_backlog, disregard, close, of_reading }
 
 type Caller {
   reading: ReadingId,
@@ -66,16 +66,18 @@ pub unique type Tracked { key: ConnectionKey, socket: net.ConnId } cleanup note_
 
 pub fn track(session: Session, pass: Pass, socket: net.ConnId) -> Tracked {
   tracked = Tracked { key: session.key, socket }
-  if pass is :code(code) { Unheard.open(session.key, session.reading, code) }
+  if pass is :code(code) { Awaited.open(session.key, session.reading, code) }
   tracked
 }
 
 // A panic or a limit closes the socket first, and then there's no telling what was in it.
 fn note_end(key: ConnectionKey, socket: net.ConnId) {
-  Unheard.close(key, has_lost_input: not Net.is_open(socket))
+  Awaited.close(key, has_lost_input: not Net.is_open(socket))
 }
 
-pub fn codes(id: ReadingId) -> List<CodeHash> {
-  _ = tasks.sleep(0s)  // The other connections first take in what has reached their sockets.
-  Unheard.of_reading(id)
+// Lets the other connections take in what has reached their sockets, and then lists the codes that
+// the reading has to wait for.
+pub fn codes_after_yielding(id: ReadingId) -> List<CodeHash> {
+  _ = tasks.sleep(0s)
+  Awaited.of_reading(id)
 }
