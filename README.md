@@ -293,7 +293,7 @@ The tests include a plain model (src/commands.tests), simulated races and faults
 ## How it's built
 
 - **talk** greets a connection, and **relay** serves it during a reading. **protocol** parses its lines, and **wire**, **reports** and **deed_listing** format the replies.
-- **inbox** takes in a connection's requests as they arrive, and keeps them in a **backlog**. **awaited** knows who the closing has to wait for.
+- **intake** takes in a connection's requests as they arrive, and keeps them in a **backlog**. **awaited** knows who the closing has to wait for.
 - **commands** and **attendance** carry out changes, **dropouts** sees that ended connections are saved, and **replacements** knows each person's newest.
 - **reading** has the rules, over **deed**, **party**, **objection** and **attendance_rule**. **rereading** makes the plan.
 - **state** has the saved tables, and **record** the entries.

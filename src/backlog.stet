@@ -8,30 +8,42 @@ must only panic explicitly
 // The relay reads no further ahead than this. README.md gives the limit.
 const full_size = 64 << 10
 
+// A connection's tasks share its backlog through this, and each connection provides its own. One
+// for the whole relay couldn't grow when memory is short, and then any request would end its
+// connection.
+pub shared port SharedBacklog = Backlog {
+  add,
+  remove_first_line,
+  first_line,
+  is_full,
+  may_have_objection,
+  last_input_at,
+}
+
 pub type Backlog {
   bytes: List<u8> = [],  // whole lines, and then perhaps the start of another
   // Where the last whole `OBJECT` ends, or 0. A search for one after each reply would be too slow.
   objections_end: Size = 0,
-  grew_at: MonotonicTime,
+  last_input_at: MonotonicTime,
 }
 
 pub type FirstLine = whole(List<u8>) | unfinished | too_long
 
-pub fn Backlog.new(now: MonotonicTime) -> Backlog { Backlog { grew_at: now } }
+pub fn Backlog.new(now: MonotonicTime) -> Backlog { Backlog { last_input_at: now } }
 
 pub fn Backlog.add(edit self, bytes: [u8], now: MonotonicTime) {
   var at = if @bytes.find_last('\n') is some(end) { end + 1 } else { 0 }
 
   // `extend` would double a full backlog's memory, and keep that as long as the connection lasts.
   @bytes = concat([@bytes, bytes])
-  @grew_at = now
+  @last_input_at = now
   while @bytes[at..].cut('\n') is (line, some(rest)) {
     at = @bytes.size - rest.size
     if protocol.is_objection(line) { @objections_end = at }
   }
 }
 
-pub fn Backlog.last_input_at(self) -> MonotonicTime { @grew_at }
+pub fn Backlog.last_input_at(self) -> MonotonicTime { @last_input_at }
 
 pub fn Backlog.is_full(self) -> Bool { @bytes.size >= full_size }
 

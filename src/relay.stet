@@ -6,12 +6,12 @@ import server/listener { Connection }
 import server/saved_state
 import ./attendance { Pass, Session }
 import ./awaited { Awaited }
-import ./backlog { Backlog }
+import ./backlog { Backlog, SharedBacklog }
 import ./commands
 import ./deed { ClauseNumber, Version }
 import ./deed_listing
 import ./dropouts
-import ./inbox { Inbox, Received }
+import ./intake { Intake }
 import ./invitations
 import ./protocol
 import ./reading { ConnectionKey }
@@ -61,31 +61,31 @@ pub fn attend(edit connection: Connection, pass: Pass) {
   // After this refusal the notary goes on outside any reading, so it comes before any read ahead.
   if not database.state().readings.has(session.reading) { fail Refusal.no_reading }
   _tracked_for_closing = awaited.track(session, pass, connection.socket)
-  with Received = Backlog(Clock.monotonic()) {
-    inbox = Inbox.open(connection, key)
-    entries_before = enter(session, pass, inbox)
+  with SharedBacklog = Backlog(Clock.monotonic()) {
+    intake = Intake.open(connection, key)
+    entries_before = enter(session, pass, intake)
 
     // A client that has stopped reading would never get to its goodbye, and would keep its slot.
     silence = connection.idle_timeout
     tasks.cancel_when(
-      () => serve(edit connection, session, inbox, entries_before),
+      () => serve(edit connection, session, intake, entries_before),
       () => {
         _ = tasks.race(
           () => wait_until_put_out(session),
-          () => wait_for_silence(session, inbox, silence),
+          () => wait_for_silence(session, intake, silence),
         )
       },
     ) catch e {
-      inbox.fill_now()  // There may be an objection behind whatever ended the connection.
+      intake.fill_now()  // There may be an objection behind whatever ended the connection.
       fail e
     }
   }
 }
 
 // Returns how many entries came before the arrival's own.
-fn enter(session: Session, pass: Pass, inbox: Inbox) -> Int {
+fn enter(session: Session, pass: Pass, intake: Intake) -> Int {
   Session { reading: id, key, .. } = session
-  entries_before = inbox.fill_during(
+  entries_before = intake.fill_during(
     () => dropouts.change(id, (state, now) => attendance.arrive(edit state, pass, key, now))
   ) catch Refusal(refusal) {
     Awaited.disregard(key)
@@ -106,12 +106,12 @@ fn wait_until_put_out(session: Session) {
 }
 
 // After the end, silence only counts while a connection is idle, which `wait_for_more` sees to.
-fn wait_for_silence(session: Session, inbox: Inbox, silence: Duration) {
-  while tasks.sleep(silence - inbox.time_silent()) is :woke {
+fn wait_for_silence(session: Session, intake: Intake, silence: Duration) {
+  while tasks.sleep(silence - intake.time_silent()) is :woke {
     // This sleep is separate so that a relay that was held up reads its input before it judges.
     _ = tasks.sleep(time_to_leave_in_silence)
     if database.state().has_ended(session.reading) { _ = tasks.sleep(forever) }
-    if inbox.time_silent() >= silence + time_to_leave_in_silence {
+    if intake.time_silent() >= silence + time_to_leave_in_silence {
       // The connection can't end during a save, and the dropout mustn't wait for that.
       return dropouts.note_end(session)
     }
@@ -139,7 +139,7 @@ fn unrecorded_goodbye(session: Session) -> Goodbye? {
   if Replacements.is_replaced(session) { :left(:replaced) } else { none }
 }
 
-fn serve(edit connection: Connection, session: Session, inbox: Inbox, entries_before: Int) {
+fn serve(edit connection: Connection, session: Session, intake: Intake, entries_before: Int) {
   // Whatever it's asked, it looks at no other reading's entries or revocations.
   claim before State.entry(_, read, _) { read == session.reading }
   claim before State.entries_about(_, read, _) { read == session.reading }
@@ -147,12 +147,12 @@ fn serve(edit connection: Connection, session: Session, inbox: Inbox, entries_be
   claim before State.is_revoked(_, read, _) { read == session.reading }
 
   title = database.state().reading(session.reading).title
-  inbox.fill_during(() => connection.send("OK {session.attendee.label()} {title}\n"))
+  intake.fill_during(() => connection.send("OK {session.attendee.label()} {title}\n"))
   var relayed = Relayed { entries: entries_before }
   loop {
-    ending = inbox.fill_during(() => catch_up(edit connection, session, inbox, edit relayed))
+    ending = intake.fill_during(() => catch_up(edit connection, session, intake, edit relayed))
     if ending is some(goodbye) { return connection.send(goodbye.line()) }
-    wait_for_more(edit connection, session, inbox, relayed)
+    wait_for_more(edit connection, session, intake, relayed)
     relayed.has_just_replied = false
   }
 }
@@ -161,20 +161,20 @@ fn serve(edit connection: Connection, session: Session, inbox: Inbox, entries_be
 fn catch_up(
   edit connection: Connection,
   session: Session,
-  inbox: Inbox,
+  intake: Intake,
   edit relayed: Relayed,
 ) -> Goodbye? {
   loop {
     // This comes before each request, so that a connection that has been put out learns no more.
     if relay_news(edit connection, session, edit relayed) is some(goodbye) { return goodbye }
-    request = inbox.next_request(edit connection) else break
+    request = intake.next_request(edit connection) else break
     respond(edit connection, session, relayed, request) catch Refusal(refusal) {
       wire.send_refusal(edit connection, refusal)
     }
 
     // An objection isn't answered while `send` holds its reply back.
     if protocol.is_objection(request) { connection.flush() }
-    inbox.note_answered()
+    intake.note_answered()
     relayed.has_just_replied = true
     if not tasks.yield_now() { fail listener.EndReason.aborted }
   }
@@ -184,15 +184,15 @@ fn catch_up(
 }
 
 // Waits for input or news, which is the next entry, or once the record is complete, a goodbye.
-fn wait_for_more(edit connection: Connection, session: Session, inbox: Inbox, relayed: Relayed) {
+fn wait_for_more(edit connection: Connection, session: Session, intake: Intake, relayed: Relayed) {
   (id, next) = (session.reading, relayed.entries + 1)
   news = database.watch(state => state.entry(id, next) is not none)
   has_ended = database.state().has_ended(id)
   signal = if has_ended { replacements.signal(session) } else { news.key }
 
   // After the end, the time that a client spends on taking a reply isn't silence.
-  time_silent = if has_ended and relayed.has_just_replied { 0s } else { inbox.time_silent() }
-  inbox.wait_for_input_or(
+  time_silent = if has_ended and relayed.has_just_replied { 0s } else { intake.time_silent() }
+  intake.wait_for_input_or(
     edit connection,
     signal,
     connection.idle_timeout - time_silent,

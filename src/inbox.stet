@@ -1,112 +1,0 @@
-// Takes in a connection's requests as they arrive, however long their replies have to wait. So an
-// objection holds up the closing at once, and a `PING` breaks a silence.
-import net
-import tasks
-import server/listener { Connection, EndReason }
-import ./awaited { Awaited }
-import ./backlog { Backlog }
-import ./reading { ConnectionKey }
-
-const read_size = 4 << 10
-const room_made = tasks.Notify.new()
-
-// Each connection provides its own. One for the whole relay couldn't grow when memory is short, and
-// then any request would end its connection.
-pub shared port Received = Backlog {
-  add,
-  remove_first_line,
-  first_line,
-  is_full,
-  may_have_objection,
-  last_input_at,
-}
-
-// Once a connection has an inbox, all of its input has to go through that.
-pub type Inbox { key: ConnectionKey, socket: net.ConnId }
-
-pub fn Inbox.open(connection: Connection, key: ConnectionKey) -> Inbox {
-  inbox = Inbox { key, socket: connection.socket }
-  inbox.add(connection.buffered())
-  inbox
-}
-
-fn Inbox.add(self, bytes: [u8]) {
-  Received.add(bytes, Clock.monotonic())
-  Awaited.note_backlog(@key, Received.may_have_objection())
-}
-
-pub fn Inbox.time_silent(self) -> Duration { Clock.monotonic() - Received.last_input_at() }
-
-// Runs `work`, which mustn't read from the connection, and takes in what arrives meanwhile.
-pub fn Inbox.fill_during<T: Owned, E>(self, work: fn() -> T fails E) -> T fails E {
-  tasks.cancel_when(work, () => {
-    while room_made.derive(Int(@key)).wait_until(forever, () => not Received.is_full()) {
-      var bytes = List<u8>()
-      if Net.read(@socket, edit bytes, read_size) is not :ok(_) { break }
-      @add(bytes)
-      @fill_now()
-    }
-
-    // A client that has finished sending is still owed its replies.
-    _ = tasks.sleep(forever)
-  })
-}
-
-// Takes in all that has arrived and fits. This doesn't wait, so no `CLOSE` can come between its
-// reads.
-pub fn Inbox.fill_now(self) {
-  while not Received.is_full() {
-    var bytes = List<u8>()
-    _ = Net.read_some(@socket, edit bytes, read_size)
-    if bytes.is_empty() { return }
-    @add(bytes)
-  }
-}
-
-// Waits until there's input to look at, or `has_news` is true.
-pub fn Inbox.wait_for_input_or(
-  self,
-  edit connection: Connection,
-  signal: tasks.Notify,
-  timeout: Duration,
-  has_news: concurrent nonblocking fn() -> Bool,
-) {
-  if Received.first_line() is not :unfinished { return }
-  connection.skip(connection.buffered_size())
-  connection.mark_idle()
-  match connection.wait_for_input_or(signal, timeout, has_news) {
-    :input => {
-      @add(connection.buffered())
-      @fill_now()
-    }
-    :condition_met => {}
-    :timed_out => fail EndReason.idle
-  }
-}
-
-// The oldest request, which stays in the inbox until `note_answered`.
-pub fn Inbox.next_request(self, edit connection: Connection) -> List<u8>? {
-  match Received.first_line() {
-    :whole(line) => {
-      // `send` joins replies while the connection has unread input. So it keeps its copy of a line
-      // until now, and throughout a flood.
-      if not Received.is_full() { connection.skip(connection.buffered().find_or_end('\n') + 1) }
-      line
-    }
-    :unfinished => none
-    :too_long => {
-      connection.mark_idle()
-      fail EndReason.too_long
-    }
-  }
-}
-
-pub fn Inbox.note_answered(self) {
-  was_full = Received.is_full()
-  Received.remove_first_line()
-  Awaited.note_backlog(@key, Received.may_have_objection())
-  if was_full {
-    @fill_now()
-    room_made.derive(Int(@key)).wake_all()
-  }
-}
