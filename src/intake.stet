@@ -61,8 +61,8 @@ pub fn Intake.wait_for_input_or(
   has_news: concurrent nonblocking fn() -> Bool,
 ) {
   if SharedBacklog.first_line() is not :unfinished { return }
-  connection.skip(connection.buffered_size())
-  connection.mark_idle()
+  connection.skip(connection.buffered_size())  // It has all been copied to the backlog.
+  connection.mark_idle()  // Every request has its reply, so a shutdown needn't wait.
   match connection.wait_for_input_or(signal, timeout, has_news) {
     :input => {
       @add(connection.buffered())
@@ -77,20 +77,27 @@ pub fn Intake.wait_for_input_or(
 pub fn Intake.next_request(self, edit connection: Connection) -> List<u8>? {
   match SharedBacklog.first_line() {
     :whole(line) => {
-      // `send` joins replies while the connection has unread input. So it keeps its copy of a line
-      // until now, and throughout a flood.
-      if not SharedBacklog.is_full() {
-        connection.skip(connection.buffered().find_or_end('\n') + 1)
-      }
-
+      count_off_request(edit connection)
       line
     }
     :unfinished => none
     :too_long => {
+      // The listener takes a connection to be partway through a reply until it's marked idle. It
+      // would then reset this one, and the client wouldn't get `BYE too_long`.
       connection.mark_idle()
       fail EndReason.too_long
     }
   }
+}
+
+// Requests that arrive together get their replies in one write, since `Connection.send` holds a
+// reply back as long as the connection's own buffer has input. So what the connection has read is
+// left there when it's copied to the backlog. It's never parsed, and only stands for the requests
+// still to come. This drops a line of it for each request, so that the last reply goes out at once.
+fn count_off_request(edit connection: Connection) {
+  // Many more requests are coming, so replies should go on being held back.
+  if SharedBacklog.is_full() { return }
+  connection.skip(connection.buffered().find_or_end('\n') + 1)
 }
 
 pub fn Intake.note_answered(self) {

@@ -59,6 +59,14 @@ test "a first line may have 1,024 bytes" {
   })
 }
 
+test "a line that's too long gets its goodbye, even right behind another request" {
+  with_server(() => {
+    new_reading()
+    reply = write_bytes("nora", "PING\n{"x".repeat(16_101)}\n", 1s)
+    expect lines_of(reply) == ["OK", "BYE too_long"] and reply.is_closed()
+  })
+}
+
 test "the quota of objections outlasts a new connection, and a new code has its own" {
   with_server(silence: 1h, () => {
     codes = ready_to_close(["Sold."], deputies: [])
