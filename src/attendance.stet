@@ -82,7 +82,7 @@ pub fn depart(edit state: State, departure: Departure) {
   state.update(id, departure.at, (reading, events) => {
     if reading.leave(attendee) { events.push(:left(attendee, departure.reason)) }
   }) catch refusal {
-    panic("a departure was refused: {refusal.name}")
+    panic("a departure was refused: {refusal.word}")
   }
 }
 

@@ -9,7 +9,7 @@ import ./objection { Objection, ObjectionNumber }
 import ./protocol { CallerCommand, Command, NotaryCommand }
 import ./reading { Reading, seat_of }
 import ./record { Event }
-import ./refusal { Refusal, Waiting }
+import ./refusal { Refusal }
 import ./state { Invitation, ReadingId, State }
 import ./words { Name, Prose }
 
@@ -253,7 +253,7 @@ pub fn check_nobody_is_awaited(state: State, awaited: [CodeHash]) {
     callers.push_unique(invitation.person)
   }
 
-  if not callers.is_empty() { fail Waiting { callers: callers.sorted() } }
+  if not callers.is_empty() { fail Refusal.waiting(callers.sorted()) }
 }
 
 // Says through whom each party has acknowledged the deed.

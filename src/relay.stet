@@ -16,7 +16,7 @@ import ./invitations
 import ./protocol
 import ./reading { ConnectionKey }
 import ./record { LeaveReason }
-import ./refusal { Refusal, Waiting }
+import ./refusal { Refusal }
 import ./replacements { Replacements }
 import ./reports
 import ./state { database, ReadingId, State }
@@ -283,9 +283,7 @@ fn respond(edit connection: Connection, session: Session, relayed: Relayed, line
         if is_early { fail Refusal.unheard }
         commands.check_nobody_is_awaited(state, codes)
         outcome
-      }) catch Waiting(waiting) {
-        return wire.send_waiting(edit connection, waiting)
-      }
+      })
 
       connection.send("{reply}\n")
     }

@@ -1,7 +1,7 @@
 // The forms that lines take on a connection.
 import server/listener { Connection }
 import ./deed { ClauseNumber }
-import ./refusal { Refusal, Waiting }
+import ./refusal { Refusal }
 import ./words { Prose }
 
 pub const max_line_size = words.max_prose_size + 100
@@ -16,11 +16,8 @@ pub fn send_lines(edit connection: Connection, lines: [Text]) {
 }
 
 pub fn send_refusal(edit connection: Connection, refusal: Refusal) {
-  connection.send("ERR {refusal.name} {refusal.explanation}\n")
-}
-
-pub fn send_waiting(edit connection: Connection, waiting: Waiting) {
-  connection.send("ERR waiting there may be an objection from {word_list(waiting.callers)}\n")
+  names = if refusal is :waiting(callers) { " {word_list(callers)}" } else { "" }
+  connection.send("ERR {refusal.word} {refusal.explanation}{names}\n")
 }
 
 pub fn with_reason(line: Str, reason: Prose?) -> Text {

@@ -26,8 +26,9 @@ fn reply_to_close() -> Text {
 // Has Nora send a CLOSE that has to get `ERR waiting`, and returns the callers that it names.
 fn close_waits_for() -> Text {
   reply = reply_to_close()
-  expect reply.starts_with("ERR waiting ")
-  reply.cut_last(' ').1 else ""
+  (start, callers) = reply.cut_last(' ')
+  expect start == "ERR waiting there may be an objection from"
+  callers else ""
 }
 
 // test/slow-callers.py has these two at their full size.
