@@ -11,32 +11,19 @@ import ./commands
 import ./deed { ClauseNumber, Version }
 import ./deed_listing
 import ./dropouts
+import ./goodbyes { Goodbye }
 import ./intake { Intake }
 import ./invitations
 import ./protocol
 import ./reading { ConnectionKey }
-import ./record { LeaveReason }
 import ./refusal { Refusal }
 import ./replacements { Replacements }
 import ./reports
 import ./state { database, ReadingId, State }
 import ./wire
 
-// How long a connection has to take its last lines, once it's replaced or its code is revoked.
-const time_to_leave = 2s
-
 // A silent one has less, since it counts as present meanwhile.
 const time_to_leave_in_silence = 500ms
-
-// Why a connection is put out. A revocation is never on record, so it isn't a LeaveReason.
-type Goodbye = left(LeaveReason) | revoked
-
-fn Goodbye.line(self) -> Text {
-  match self {
-    :left(reason) => "BYE {reason.name}\n"
-    :revoked => "BYE revoked\n"
-  }
-}
 
 // How far into the record a connection has got, the last version of each clause that it was sent,
 // and whether it has had a reply since it was last idle.
@@ -71,7 +58,7 @@ pub fn attend(edit connection: Connection, pass: Pass) {
       () => serve(edit connection, session, intake, entries_before),
       () => {
         _ = tasks.race(
-          () => wait_until_put_out(session),
+          () => goodbyes.wait_until_overdue(session),
           () => wait_for_silence(session, intake, silence),
         )
       },
@@ -92,17 +79,13 @@ fn enter(session: Session, pass: Pass, intake: Intake) -> Int {
     fail refusal
   }
 
-  if Replacements.note_arrival(session, entries_before) is some(older) { Awaited.disregard(older) }
+  if Replacements.note_arrival(session, entries_before) is some(older) {
+    Awaited.disregard(older)
+    goodbyes.signal(session).wake_all()
+  }
+
   Awaited.note_arrival(key)
   entries_before
-}
-
-fn wait_until_put_out(session: Session) {
-  _ = tasks.race(
-    () => replacements.signal(session).wait_until(forever, () => Replacements.is_replaced(session)),
-    () => wait_for_revocation(session),
-  )
-  _ = tasks.sleep(time_to_leave)
 }
 
 // After the end, silence only counts while a connection is idle, which `wait_for_more` sees to.
@@ -116,27 +99,6 @@ fn wait_for_silence(session: Session, intake: Intake, silence: Duration) {
       return dropouts.note_end(session)
     }
   }
-}
-
-// This goes by the store, since the notary's connection may end while her REVOKE is being saved.
-fn wait_for_revocation(session: Session) {
-  Session { reading: id, attendee, .. } = session
-  while not database.state().is_revoked(id, attendee) {
-    news = database.watch(state => state.is_revoked(id, attendee)) catch e {
-      panic("the tables are in memory, but can't be watched: {e}")
-    }
-
-    if not news.key.wait_until(forever, () => news.is_due()) { return }
-  }
-
-  // This is all that `wait_for_more` waits on after the end.
-  replacements.signal(session).wake_all()
-}
-
-// After a reading's end, there's no entry for either of these.
-fn unrecorded_goodbye(session: Session) -> Goodbye? {
-  if database.state().is_revoked(session.reading, session.attendee) { return :revoked }
-  if Replacements.is_replaced(session) { :left(:replaced) } else { none }
 }
 
 fn serve(edit connection: Connection, session: Session, intake: Intake, entries_before: Int) {
@@ -188,7 +150,7 @@ fn wait_for_more(edit connection: Connection, session: Session, intake: Intake, 
   (id, next) = (session.reading, relayed.entries + 1)
   news = database.watch(state => state.entry(id, next) is not none)
   has_ended = database.state().has_ended(id)
-  signal = if has_ended { replacements.signal(session) } else { news.key }
+  signal = if has_ended { goodbyes.signal(session) } else { news.key }
 
   // After the end, the time that a client spends on taking a reply isn't silence.
   time_silent = if has_ended and relayed.has_just_replied { 0s } else { intake.time_silent() }
@@ -196,7 +158,7 @@ fn wait_for_more(edit connection: Connection, session: Session, intake: Intake, 
     edit connection,
     signal,
     connection.idle_timeout - time_silent,
-    () => news.is_due() or unrecorded_goodbye(session) is not none,
+    () => news.is_due() or goodbyes.unrecorded(session) is not none,
   )
 }
 
@@ -221,7 +183,7 @@ fn relay_news(edit connection: Connection, session: Session, edit relayed: Relay
     }
   }
 
-  unrecorded_goodbye(session)
+  goodbyes.unrecorded(session)
 }
 
 fn respond(edit connection: Connection, session: Session, relayed: Relayed, line: [u8]) {

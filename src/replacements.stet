@@ -1,11 +1,8 @@
 // Tracks each attendee's newest connection, so that nobody can hold more than one. The store can't
 // do that, since it saves nothing about a reading that has ended.
-import tasks
 import ./attendance { Session }
 import ./reading { Attendee, ConnectionKey }
 import ./state { ReadingId }
-
-const arrival_noted = tasks.Notify.new()
 
 pub shared port Replacements = Newest { note_arrival, is_replaced }
 
@@ -15,11 +12,6 @@ pub type Newest { arrivals: Map<(ReadingId, Attendee), Arrival> = Map() }
 
 pub fn new() -> Newest { Newest {} }
 
-// This is woken when the session may have been replaced, or its code revoked.
-pub fn signal(session: Session) -> tasks.Notify {
-  arrival_noted.derive_from_text("{session.reading} {session.attendee.label()}")
-}
-
 // Two arrivals may be noted in another order than they were saved in, and then the record decides.
 // Returns the connection that gives way, if any does.
 pub fn Newest.note_arrival(edit self, session: Session, entries_before: Int) -> ConnectionKey? {
@@ -27,7 +19,6 @@ pub fn Newest.note_arrival(edit self, session: Session, entries_before: Int) -> 
   noted = @arrivals.get(who)
   if noted is some(other) and other.entries_before > entries_before { return session.key }
   @arrivals[who] = Arrival { key: session.key, entries_before }
-  signal(session).wake_all()
   noted?.key
 }
 
