@@ -24,8 +24,6 @@ fn Intake.add(self, bytes: [u8]) {
   Awaited.note_backlog(@key, SharedBacklog.may_have_objection())
 }
 
-pub fn Intake.time_silent(self) -> Duration { Clock.monotonic() - SharedBacklog.last_input_at() }
-
 // Runs `work`, which mustn't read from the connection, and takes in what arrives meanwhile.
 pub fn Intake.fill_during<T: Owned, E>(self, work: fn() -> T fails E) -> T fails E {
   tasks.cancel_when(work, () => {
@@ -52,7 +50,7 @@ pub fn Intake.fill_now(self) {
   }
 }
 
-// Waits until there's input to look at, or `has_news` is true.
+// Waits until there's input to look at, or `has_news` is true. Fails with `:idle` after `timeout`.
 pub fn Intake.wait_for_input_or(
   self,
   edit connection: Connection,

@@ -19,19 +19,16 @@ import ./reading { ConnectionKey }
 import ./refusal { Refusal }
 import ./replacements { Replacements }
 import ./reports
+import ./silence
 import ./state { database, ReadingId, State }
 import ./wire
 
-// A silent one has less, since it counts as present meanwhile.
-const time_to_leave_in_silence = 500ms
+// How far into the record a connection has got, and the last version of each clause that it was
+// sent.
+type Relayed { entries: Int, clauses: Map<ClauseNumber, Version> = Map() }
 
-// How far into the record a connection has got, the last version of each clause that it was sent,
-// and whether it has had a reply since it was last idle.
-type Relayed {
-  entries: Int,
-  clauses: Map<ClauseNumber, Version> = Map(),
-  has_just_replied: Bool = false,
-}
+// How a round of notices and replies ended.
+type Round = caught_up(has_replied: Bool) | put_out(Goodbye)
 
 pub fn attend(edit connection: Connection, pass: Pass) {
   claim before attendance.arrive(_, shown, _, _) { shown == pass }
@@ -52,16 +49,10 @@ pub fn attend(edit connection: Connection, pass: Pass) {
     intake = Intake.open(connection, key)
     entries_before = enter(session, pass, intake)
 
-    // A client that has stopped reading would never get to its goodbye, and would keep its slot.
-    silence = connection.idle_timeout
+    silence_limit = connection.idle_timeout
     tasks.cancel_when(
       () => serve(edit connection, session, intake, entries_before),
-      () => {
-        _ = tasks.race(
-          () => goodbyes.wait_until_overdue(session),
-          () => wait_for_silence(session, intake, silence),
-        )
-      },
+      () => drop_when_overdue(session, silence_limit),
     ) catch e {
       intake.fill_now()  // There may be an objection behind whatever ended the connection.
       fail e
@@ -88,17 +79,16 @@ fn enter(session: Session, pass: Pass, intake: Intake) -> Int {
   entries_before
 }
 
-// After the end, silence only counts while a connection is idle, which `wait_for_more` sees to.
-fn wait_for_silence(session: Session, intake: Intake, silence: Duration) {
-  while tasks.sleep(silence - intake.time_silent()) is :woke {
-    // This sleep is separate so that a relay that was held up reads its input before it judges.
-    _ = tasks.sleep(time_to_leave_in_silence)
-    if database.state().has_ended(session.reading) { _ = tasks.sleep(forever) }
-    if intake.time_silent() >= silence + time_to_leave_in_silence {
-      // The connection can't end during a save, and the dropout mustn't wait for that.
-      return dropouts.note_end(session)
-    }
-  }
+// A client that has stopped reading would never get to its goodbye, and would keep its slot. So its
+// connection is cut when this returns.
+fn drop_when_overdue(session: Session, silence_limit: Duration) {
+  _ = tasks.race(
+    () => goodbyes.wait_until_overdue(session),
+    // The connection can't end during a save, and the dropout mustn't wait for that.
+    () => if silence.wait_until_overdue(session.reading, silence_limit) {
+      dropouts.note_end(session)
+    },
+  )
 }
 
 fn serve(edit connection: Connection, session: Session, intake: Intake, entries_before: Int) {
@@ -112,23 +102,30 @@ fn serve(edit connection: Connection, session: Session, intake: Intake, entries_
   intake.fill_during(() => connection.send("OK {session.attendee.label()} {title}\n"))
   var relayed = Relayed { entries: entries_before }
   loop {
-    ending = intake.fill_during(() => catch_up(edit connection, session, intake, edit relayed))
-    if ending is some(goodbye) { return connection.send(goodbye.line()) }
-    wait_for_more(edit connection, session, intake, relayed)
-    relayed.has_just_replied = false
+    match intake.fill_during(() => catch_up(edit connection, session, intake, edit relayed)) {
+      :put_out(goodbye) => return connection.send(goodbye.line())
+      :caught_up(has_replied) => {
+        timeout = silence.time_left(session.reading, connection.idle_timeout, has_replied)
+        wait_for_more(edit connection, session, intake, relayed, timeout)
+      }
+    }
   }
 }
 
-// Sends every notice and reply that's due. If this session has ended, it stops and returns why.
+// Sends every notice and reply that's due, unless the session ends first.
 fn catch_up(
   edit connection: Connection,
   session: Session,
   intake: Intake,
   edit relayed: Relayed,
-) -> Goodbye? {
+) -> Round {
+  var has_replied = false
   loop {
     // This comes before each request, so that a connection that has been put out learns no more.
-    if relay_news(edit connection, session, edit relayed) is some(goodbye) { return goodbye }
+    if relay_news(edit connection, session, edit relayed) is some(goodbye) {
+      return :put_out(goodbye)
+    }
+
     request = intake.next_request(edit connection) else break
     respond(edit connection, session, relayed, request) catch Refusal(refusal) {
       wire.send_refusal(edit connection, refusal)
@@ -137,27 +134,29 @@ fn catch_up(
     // An objection isn't answered while `send` holds its reply back.
     if protocol.is_objection(request) { connection.flush() }
     intake.note_answered()
-    relayed.has_just_replied = true
+    has_replied = true
     if not tasks.yield_now() { fail listener.EndReason.aborted }
   }
 
   connection.flush()
-  none
+  :caught_up(has_replied)
 }
 
 // Waits for input or news, which is the next entry, or once the record is complete, a goodbye.
-fn wait_for_more(edit connection: Connection, session: Session, intake: Intake, relayed: Relayed) {
+fn wait_for_more(
+  edit connection: Connection,
+  session: Session,
+  intake: Intake,
+  relayed: Relayed,
+  timeout: Duration,
+) {
   (id, next) = (session.reading, relayed.entries + 1)
   news = database.watch(state => state.entry(id, next) is not none)
-  has_ended = database.state().has_ended(id)
-  signal = if has_ended { goodbyes.signal(session) } else { news.key }
-
-  // After the end, the time that a client spends on taking a reply isn't silence.
-  time_silent = if has_ended and relayed.has_just_replied { 0s } else { intake.time_silent() }
+  signal = if database.state().has_ended(id) { goodbyes.signal(session) } else { news.key }
   intake.wait_for_input_or(
     edit connection,
     signal,
-    connection.idle_timeout - time_silent,
+    timeout,
     () => news.is_due() or goodbyes.unrecorded(session) is not none,
   )
 }
