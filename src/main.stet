@@ -14,6 +14,7 @@ import ./awaited { Awaited }
 import ./commands
 import ./deed_listing
 import ./dropouts { Dropouts }
+import ./listings
 import ./privacy
 import ./reading
 import ./relay
@@ -47,17 +48,17 @@ claim never uses state.State.text except [
 ]
 
 claim never uses state.State.entry except [relay.serve, dropouts.time_for_record]
-claim never uses state.State.entries_about except [relay.send_objections]
+claim never uses state.State.entries_about except [listings.send_objections]
 claim never uses state.State.entry_with_text except [deed_listing.outline]
-claim never uses deed_listing.outline except [relay.send_deed]
+claim never uses deed_listing.outline except [listings.send_deed]
 
 // An entry's time is only used to date a dropout, by a function that returns nothing.
 claim never uses dropouts.time_for_record except [dropouts.apply]
 
 // Nothing else counts a record's entries.
 claim never uses state.State.record_size except [
-  relay.send_record,
-  relay.send_objections,
+  listings.send_record,
+  listings.send_objections,
   attendance.arrive,
   state.State.record,
   dropouts.time_for_record,

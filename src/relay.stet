@@ -8,24 +8,20 @@ import ./attendance { Pass, Session }
 import ./awaited { Awaited }
 import ./backlog { Backlog, SharedBacklog }
 import ./commands
-import ./deed { ClauseNumber, Version }
-import ./deed_listing
 import ./dropouts
 import ./goodbyes { Goodbye }
 import ./intake { Intake }
 import ./invitations
+import ./listings
+import ./notices { Relayed }
 import ./protocol
 import ./reading { ConnectionKey }
 import ./refusal { Refusal }
 import ./replacements { Replacements }
 import ./reports
 import ./silence
-import ./state { database, ReadingId, State }
+import ./state { database, State }
 import ./wire
-
-// How far into the record a connection has got, and the last version of each clause that it was
-// sent.
-type Relayed { entries: Int, clauses: Map<ClauseNumber, Version> = Map() }
 
 // How a round of notices and replies ended.
 type Round = caught_up(has_replied: Bool) | put_out(Goodbye)
@@ -34,7 +30,7 @@ pub fn attend(edit connection: Connection, pass: Pass) {
   claim before attendance.arrive(_, shown, _, _) { shown == pass }
   claim before serve(_, session, _, _) { is_session_of(pass, session) }
   claim before respond(_, session, _, _) { is_session_of(pass, session) }
-  claim before relay_news(_, session, _) { is_session_of(pass, session) }
+  claim before notices.send_new(_, session, _) { is_session_of(pass, session) }
 
   key = ConnectionKey(Random.below(Int.max_value()))
 
@@ -100,7 +96,7 @@ fn serve(edit connection: Connection, session: Session, intake: Intake, entries_
 
   title = database.state().reading(session.reading).title
   intake.fill_during(() => connection.send("OK {session.attendee.label()} {title}\n"))
-  var relayed = Relayed { entries: entries_before }
+  var relayed = Relayed(entries_before)
   loop {
     match intake.fill_during(() => catch_up(edit connection, session, intake, edit relayed)) {
       :put_out(goodbye) => return connection.send(goodbye.line())
@@ -122,7 +118,7 @@ fn catch_up(
   var has_replied = false
   loop {
     // This comes before each request, so that a connection that has been put out learns no more.
-    if relay_news(edit connection, session, edit relayed) is some(goodbye) {
+    if notices.send_new(edit connection, session, edit relayed) is some(goodbye) {
       return :put_out(goodbye)
     }
 
@@ -165,26 +161,6 @@ spec fn is_session_of(pass: Pass, session: Session) -> Bool {
   any attendance.session_for(_, shown, _) returned found { shown == pass and found == session }
 }
 
-// Sends the entries that are new to it. If this session has ended, it stops there and returns why.
-fn relay_news(edit connection: Connection, session: Session, edit relayed: Relayed) -> Goodbye? {
-  claim before State.entry(_, id, _) { id == session.reading }
-
-  while database.state().entry(session.reading, relayed.entries + 1) is some(entry) {
-    relayed.entries += 1
-    connection.send("* {entry.line(relayed.entries)}\n")
-    match entry.event {
-      :left(attendee, reason) if attendee == session.attendee => return :left(reason)
-      :read_out(number, version, _, _) => {
-        connection.flush()  // `send` holds lines back while requests are waiting.
-        relayed.clauses[number] = version
-      }
-      else => {}
-    }
-  }
-
-  goodbyes.unrecorded(session)
-}
-
 fn respond(edit connection: Connection, session: Session, relayed: Relayed, line: [u8]) {
   claim before commands.run(_, sender, command, _, _) {
     sender == session and any protocol.parse_request(parsed) returned :command(sent) {
@@ -200,9 +176,9 @@ fn respond(edit connection: Connection, session: Session, relayed: Relayed, line
 
   // It's told only of its own reading.
   claim before reports.answer(_, viewer, _) { viewer == session }
-  claim before send_record(_, id) { id == session.reading }
-  claim before send_objections(_, id) { id == session.reading }
-  claim before send_deed(_, viewer) { viewer == session }
+  claim before listings.send_record(_, id) { id == session.reading }
+  claim before listings.send_objections(_, id) { id == session.reading }
+  claim before listings.send_deed(_, viewer) { viewer == session }
   claim before Connection.send(_, reply) {
     if protocol.parse_request returned :ping { reply == "OK\n" }
   }
@@ -217,15 +193,15 @@ fn respond(edit connection: Connection, session: Session, relayed: Relayed, line
 
   match protocol.parse_request(line) {
     :ping => connection.send("OK\n")
-    :record => send_record(edit connection, session.reading)
-    :objections => send_objections(edit connection, session.reading)
-    :deed => send_deed(edit connection, session)
+    :record => listings.send_record(edit connection, session.reading)
+    :objections => listings.send_objections(edit connection, session.reading)
+    :deed => listings.send_deed(edit connection, session)
     :query(query) =>
       wire.send_lines(edit connection, reports.answer(database.state(), session, query))
     :command(command) => {
       spare_code = invitations.new_code()
-      is_early =
-        command is :caller(:acknowledge(number, version)) and relayed.clauses.get(number) != version
+      is_early = command is :caller(:acknowledge(number, version))
+        and not relayed.has_clause(number, version)
       codes = if command is :notary(:close) {
         awaited.codes_after_yielding(session.reading)
       } else {
@@ -252,47 +228,5 @@ fn respond(edit connection: Connection, session: Session, relayed: Relayed, line
       dropouts.change(session.reading, (state, _) => commands.revoke(edit state, session, person))
       connection.send("OK\n")
     }
-  }
-}
-
-// A record can be large, so it's read an entry at a time, as the client takes it.
-fn send_record(edit connection: Connection, id: ReadingId) {
-  claim before State.entry(_, read, _) { read == id }
-  claim before State.record_size(_, read) { read == id }
-
-  size = database.state().record_size(id)
-  connection.send("OK {size}\n")
-  for number in 1..=size {
-    entry = database.state().entry(id, number) else panic("a record has no gaps")
-    connection.send("{entry.line(number)}\n")
-  }
-}
-
-// This can be large too. Entries that are added while the client takes it don't change it.
-fn send_objections(edit connection: Connection, id: ReadingId) {
-  claim before State.reading(_, read) { read == id }
-  claim before State.record_size(_, read) { read == id }
-
-  (count, last_entry) = {
-    saved = database.state()
-    (saved.reading(id).objections_made, saved.record_size(id))
-  }
-
-  connection.send("OK {count}\n")
-  for number in 1..=count {
-    line = reports.objection_line(database.state(), id, number, last_entry)
-    connection.send("{line}\n")
-  }
-}
-
-fn send_deed(edit connection: Connection, session: Session) {
-  claim before deed_listing.outline(_, viewer) { viewer == session }
-  claim before deed_listing.line(_, id, _) { id == session.reading }
-
-  items = deed_listing.outline(database.state(), session)
-  connection.send("OK {items.size}\n")
-  for item in items {
-    line = deed_listing.line(database.state(), session.reading, item)
-    connection.send("{line}\n")
   }
 }
