@@ -20,6 +20,7 @@ import ./reading
 import ./relay
 import ./replacements { Replacements }
 import ./reports
+import ./requests
 import ./state { database }
 import ./talk
 
@@ -28,9 +29,9 @@ import ./talk
 claim never uses relay.attend except [talk.handle_connection]
 claim never uses relay.serve except [relay.attend]
 claim never uses attendance.arrive except [relay.attend]
-claim never uses commands.run except [relay.respond]
-claim never uses commands.revoke except [relay.respond]
-claim never uses relay.respond except [relay.attend]
+claim never uses commands.run except [requests.respond]
+claim never uses commands.revoke except [requests.respond]
+claim never uses requests.respond except [relay.attend]
 claim never uses state.State.add_reading except [talk.handle_connection]
 claim never uses state.State.add_invitation except [commands.run]
 claim never uses state.State.revoke_invitation except [commands.run, commands.revoke]

@@ -1,24 +1,19 @@
-// Serves a connection while it attends a reading. It answers requests, and between them it passes
-// on each new entry in the record. The record does the job of an outbox, so a slow client delays
-// nobody else, and nothing is relayed before it's on disk.
+// Serves a connection from when it enters a reading until it ends. It takes turns at sending the
+// notices that are due and answering a request, and waits when there's neither.
 import tasks
 import server/listener { Connection }
-import server/saved_state
 import ./attendance { Pass, Session }
 import ./awaited { Awaited }
 import ./backlog { Backlog, SharedBacklog }
-import ./commands
 import ./dropouts
 import ./goodbyes { Goodbye }
 import ./intake { Intake }
-import ./invitations
-import ./listings
 import ./notices { Relayed }
 import ./protocol
 import ./reading { ConnectionKey }
 import ./refusal { Refusal }
 import ./replacements { Replacements }
-import ./reports
+import ./requests
 import ./silence
 import ./state { database, State }
 import ./wire
@@ -29,7 +24,7 @@ type Round = caught_up(has_replied: Bool) | put_out(Goodbye)
 pub fn attend(edit connection: Connection, pass: Pass) {
   claim before attendance.arrive(_, shown, _, _) { shown == pass }
   claim before serve(_, session, _, _) { is_session_of(pass, session) }
-  claim before respond(_, session, _, _) { is_session_of(pass, session) }
+  claim before requests.respond(_, session, _, _) { is_session_of(pass, session) }
   claim before notices.send_new(_, session, _) { is_session_of(pass, session) }
 
   key = ConnectionKey(Random.below(Int.max_value()))
@@ -123,7 +118,7 @@ fn catch_up(
     }
 
     request = intake.next_request(edit connection) else break
-    respond(edit connection, session, relayed, request) catch Refusal(refusal) {
+    requests.respond(edit connection, session, relayed, request) catch Refusal(refusal) {
       wire.send_refusal(edit connection, refusal)
     }
 
@@ -159,74 +154,4 @@ fn wait_for_more(
 
 spec fn is_session_of(pass: Pass, session: Session) -> Bool {
   any attendance.session_for(_, shown, _) returned found { shown == pass and found == session }
-}
-
-fn respond(edit connection: Connection, session: Session, relayed: Relayed, line: [u8]) {
-  claim before commands.run(_, sender, command, _, _) {
-    sender == session and any protocol.parse_request(parsed) returned :command(sent) {
-      parsed == line and sent == command
-    }
-  }
-
-  claim before commands.revoke(_, sender, person) {
-    sender == session and any protocol.parse_request(parsed) returned :revoke(named) {
-      parsed == line and named == person
-    }
-  }
-
-  // It's told only of its own reading.
-  claim before reports.answer(_, viewer, _) { viewer == session }
-  claim before listings.send_record(_, id) { id == session.reading }
-  claim before listings.send_objections(_, id) { id == session.reading }
-  claim before listings.send_deed(_, viewer) { viewer == session }
-  claim before Connection.send(_, reply) {
-    if protocol.parse_request returned :ping { reply == "OK\n" }
-  }
-
-  // **No `CLOSE` is carried out without asking who its reading has to wait for.**
-  claim before commands.run(_, _, command, _, _) {
-    if command is :notary(:close) { awaited.codes_after_yielding(session.reading) returned _ }
-  }
-
-  // **`DEED` changes nothing.** Nor is it a hearing, which is saved, and noted in `relayed`.
-  claim if protocol.parse_request returned :deed { saved_state.Database.change never called }
-
-  match protocol.parse_request(line) {
-    :ping => connection.send("OK\n")
-    :record => listings.send_record(edit connection, session.reading)
-    :objections => listings.send_objections(edit connection, session.reading)
-    :deed => listings.send_deed(edit connection, session)
-    :query(query) =>
-      wire.send_lines(edit connection, reports.answer(database.state(), session, query))
-    :command(command) => {
-      spare_code = invitations.new_code()
-      is_early = command is :caller(:acknowledge(number, version))
-        and not relayed.has_clause(number, version)
-      codes = if command is :notary(:close) {
-        awaited.codes_after_yielding(session.reading)
-      } else {
-        []
-      }
-
-      reply = dropouts.change(session.reading, (state, now) => {
-        claim if succeeds {
-          every code in codes { state.holder_of(code) is none }
-        }
-
-        outcome = commands.run(edit state, session, command, spare_code, now)
-
-        // A change sees a `READ` that's still being saved, and so hasn't been sent to anyone. This
-        // comes last, since any other refusal says more.
-        if is_early { fail Refusal.unheard }
-        commands.check_nobody_is_awaited(state, codes)
-        outcome
-      })
-
-      connection.send("{reply}\n")
-    }
-    :revoke(person) => {
-      dropouts.change(session.reading, (state, _) => commands.revoke(edit state, session, person))
-      connection.send("OK\n")
-    }
-  }
 }
