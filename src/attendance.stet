@@ -48,7 +48,7 @@ pub fn arrive(edit state: State, pass: Pass, key: ConnectionKey, now: Moment) ->
 
   // Once a reading has ended, one only comes to see its record.
   if state.reading(id).has_ended() { return state.record_size(id) }
-  if pass is :code(hash) { state.count_join(hash) }
+  if attendee is :person(person) { state.use_quota(id, person, :joins) }
 
   // An earlier connection gives way, since it may be a dead one that hasn't timed out yet.
   state.update(id, now, (reading, events) => {

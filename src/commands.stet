@@ -103,7 +103,7 @@ fn run_for_caller(
         events.push(:asked(person, question))
       })
 
-      state.count_question(id, person)
+      state.use_quota(id, person, :questions)
       "OK"
     }
     :object(clause, reason) => {
@@ -112,7 +112,7 @@ fn run_for_caller(
         reading.objections_made
       })
 
-      state.count_objection(id, person)
+      state.use_quota(id, person, :objections)
       "OK {number}"
     }
   }

@@ -15,10 +15,12 @@ import ./words { Name, NewTitle, Prose }
 
 const max_readings_per_notary = 10_000
 
-// These keep one caller from filling the store through the record.
-const max_joins_per_code = 1_000
-const max_questions_per_code = 1_000
-const max_objections_per_code = 100
+// What one code is good for. These keep one caller from filling the store through the record.
+pub table Quota | limit: Int {
+  joins         | 1_000
+  questions     | 1_000
+  objections    | 100
+}
 
 // A notary's name and a number. Each numbers her readings from 1, so she can't name another's.
 pub type ReadingId = (Text, Int)
@@ -271,16 +273,18 @@ pub fn State.add_invitation(edit self, code: CodeHash, take invitation: Invitati
   true
 }
 
-fn State.code_of(self, id: ReadingId, person: Name) -> CodeHash {
-  (code, _) = @invitations.find(it => it.holder, (id.0, id.1, person))
-    else panic("everyone who has a seat has a code")
-  code
+fn State.find_invitation(self, id: ReadingId, person: Name) -> (CodeHash, Invitation)? {
+  @invitations.find(it => it.holder, (id.0, id.1, person))
+}
+
+fn State.invitation_of(self, id: ReadingId, person: Name) -> (CodeHash, Invitation) {
+  @find_invitation(id, person) else panic("everyone who has a seat has a code")
 }
 
 // A revocation is all that leaves someone with a seat and no code.
 pub fn State.is_revoked(self, id: ReadingId, attendee: Attendee) -> Bool {
   attendee is :person(person)
-    and @invitations.find(it => it.holder, (id.0, id.1, person)) is none
+    and @find_invitation(id, person) is none
     and @readings.read(id, it => it.has_seat(person)) == true
 }
 
@@ -294,36 +298,24 @@ pub fn State.revoke_invitation(edit self, id: ReadingId, person: Name) {
     }
   }
 
-  @invitations.remove(@code_of(id, person))
+  (code, _) = @invitation_of(id, person)
+  @invitations.remove(code)
 }
 
-pub fn State.count_join(edit self, code: CodeHash) {
+// Counts one more use against the person's code, unless that quota is used up.
+pub fn State.use_quota(edit self, id: ReadingId, person: Name, quota: Quota) {
   claim if succeeds { @follows(old self) }
   claim every each: CodeHash { @holder_of(each) == (old self).holder_of(each) }
 
-  var invitation = @invitation(code)
-  if invitation.joins >= max_joins_per_code { fail Refusal.full }
-  invitation.joins += 1
-  @invitations.put(code, invitation)
-}
+  var (code, invitation) = @invitation_of(id, person)
+  edit used = match quota {
+    :joins => invitation.joins
+    :questions => invitation.questions
+    :objections => invitation.objections
+  }
 
-pub fn State.count_question(edit self, id: ReadingId, person: Name) {
-  claim every each: CodeHash { @holder_of(each) == (old self).holder_of(each) }
-
-  code = @code_of(id, person)
-  var invitation = @invitation(code)
-  if invitation.questions >= max_questions_per_code { fail Refusal.full }
-  invitation.questions += 1
-  @invitations.put(code, invitation)
-}
-
-pub fn State.count_objection(edit self, id: ReadingId, person: Name) {
-  claim every each: CodeHash { @holder_of(each) == (old self).holder_of(each) }
-
-  code = @code_of(id, person)
-  var invitation = @invitation(code)
-  if invitation.objections >= max_objections_per_code { fail Refusal.full }
-  invitation.objections += 1
+  if used >= quota.limit { fail Refusal.full }
+  used += 1
   @invitations.put(code, invitation)
 }
 

@@ -54,12 +54,12 @@ test "a code has separate quotas of objections, questions and joins" {
   var state = state_with_sale()
   code = invitations.hash("code")
   expect state.add_invitation(code, Invitation { reading: sale, person: "bea" })
-  for _ in 0..100 { state.count_objection(sale, "bea") }
-  expect state.count_objection(sale, "bea") fails :full
-  for _ in 0..1_000 { state.count_question(sale, "bea") }
-  expect state.count_question(sale, "bea") fails :full
-  for _ in 0..1_000 { state.count_join(code) }
-  expect state.count_join(code) fails :full
+  for _ in 0..100 { state.use_quota(sale, "bea", :objections) }
+  expect state.use_quota(sale, "bea", :objections) fails :full
+  for _ in 0..1_000 { state.use_quota(sale, "bea", :questions) }
+  expect state.use_quota(sale, "bea", :questions) fails :full
+  for _ in 0..1_000 { state.use_quota(sale, "bea", :joins) }
+  expect state.use_quota(sale, "bea", :joins) fails :full
 }
 
 test "a reading is saved only with an entry that says what happened" {
