@@ -2,6 +2,8 @@
 // code that they judge, so keep them apart from it, however alike the two look.
 part of reading
 
+// ## Attendance
+
 // Some alternative of the party's rule has enough different people present in each of its roles.
 spec fn has_enough_present(reading: Reading, party: Party) -> Bool {
   any alternative in party.rule {
@@ -19,15 +21,6 @@ pub spec fn is_in_session(reading: Reading) -> Bool {
     and every _, party in reading.parties { has_enough_present(reading, party) }
 }
 
-pub spec fn has_heard(
-  reading: Reading,
-  person: Name,
-  number: ClauseNumber,
-  version: Version,
-) -> Bool {
-  reading.present.get(:person(person)) is some(presence) and presence.heard.get(number) == version
-}
-
 spec fn is_invited(reading: Reading, attendee: Attendee) -> Bool {
   match attendee {
     :notary => true
@@ -42,6 +35,17 @@ spec fn has_same_presence_except(before: Reading, after: Reading, attendee: Atte
   }
 }
 
+// ## Hearing
+
+pub spec fn has_heard(
+  reading: Reading,
+  person: Name,
+  number: ClauseNumber,
+  version: Version,
+) -> Bool {
+  reading.present.get(:person(person)) is some(presence) and presence.heard.get(number) == version
+}
+
 spec fn hears_nothing_new(before: Reading, after: Reading) -> Bool {
   every attendee, presence in after.present {
     every number, version in presence.heard {
@@ -50,49 +54,10 @@ spec fn hears_nothing_new(before: Reading, after: Reading) -> Bool {
   }
 }
 
-spec fn acknowledges_only_what_was_heard(before: Reading, after: Reading) -> Bool {
-  every name, party in after.parties {
-    every person, seat in party.seats {
-      every number, version in seat.acknowledged {
-        (before.parties.get(name) is some(same_party)
-            and same_party.seats.get(person) is some(same_seat)
-            and same_seat.acknowledged.get(number) == version)
-          or (is_in_session(before) and has_heard(before, person, number, version))
-      }
-    }
-  }
-}
+// ## Seats
 
 pub spec fn seat_of(reading: Reading, party: Name, person: Name) -> Seat? {
   reading.parties.get(party)?.seats.get(person)
-}
-
-spec fn opposes_namesake(reading: Reading, person: Name) -> Bool {
-  reading.sides.get(person) is some(side)
-    and reading.parties.get(person) is some(namesake)
-    and namesake.side != side
-}
-
-// Whoever stands or has stood against their namesake already did, and has no new seat or role.
-spec fn sets_nobody_against_a_namesake(before: Reading, after: Reading) -> Bool {
-  every person: Name {
-    if opposes_namesake(after, person) {
-      opposes_namesake(before, person) and every party: Name {
-        seat_of(after, party, person) is not some(seat)
-          or seat_of(before, party, person)?.role == seat.role
-      }
-    }
-  }
-}
-
-// The version of a clause that a person last acknowledged for a party.
-pub spec fn acknowledgment(
-  reading: Reading,
-  party: Name,
-  person: Name,
-  number: ClauseNumber,
-) -> Version? {
-  seat_of(reading, party, person)?.acknowledged.get(number)
 }
 
 // Everyone has the seats that they had, with the same roles and acknowledgments.
@@ -129,9 +94,65 @@ pub spec fn has_same_seats_but_for_clause(
   }
 }
 
+// ## Namesakes
+
+spec fn opposes_namesake(reading: Reading, person: Name) -> Bool {
+  reading.sides.get(person) is some(side)
+    and reading.parties.get(person) is some(namesake)
+    and namesake.side != side
+}
+
+// Whoever stands or has stood against their namesake already did, and has no new seat or role.
+spec fn sets_nobody_against_a_namesake(before: Reading, after: Reading) -> Bool {
+  every person: Name {
+    if opposes_namesake(after, person) {
+      opposes_namesake(before, person) and every party: Name {
+        seat_of(after, party, person) is not some(seat)
+          or seat_of(before, party, person)?.role == seat.role
+      }
+    }
+  }
+}
+
+// ## Acknowledgments
+
+// The version of a clause that a person last acknowledged for a party.
+pub spec fn acknowledgment(
+  reading: Reading,
+  party: Name,
+  person: Name,
+  number: ClauseNumber,
+) -> Version? {
+  seat_of(reading, party, person)?.acknowledged.get(number)
+}
+
 pub spec fn has_no_acknowledgment(reading: Reading, person: Name, number: ClauseNumber) -> Bool {
   every party: Name { acknowledgment(reading, party, person, number) is none }
 }
+
+spec fn acknowledges_only_what_was_heard(before: Reading, after: Reading) -> Bool {
+  every name, party in after.parties {
+    every person, seat in party.seats {
+      every number, version in seat.acknowledged {
+        (before.parties.get(name) is some(same_party)
+            and same_party.seats.get(person) is some(same_seat)
+            and same_seat.acknowledged.get(number) == version)
+          or (is_in_session(before) and has_heard(before, person, number, version))
+      }
+    }
+  }
+}
+
+// The seat has an acknowledgment of the clause's current text.
+spec fn stands(deed: Deed, seat: Seat, number: ClauseNumber) -> Bool {
+  deed.clauses.get(number) is some(clause) and seat.acknowledged.get(number) == clause.version
+}
+
+pub spec fn stands_for_every_clause(deed: Deed, seat: Seat) -> Bool {
+  every number, _ in deed.clauses { stands(deed, seat, number) }
+}
+
+// ## Objections
 
 // The number of a person's standing objection to a clause.
 pub spec fn objection_of(reading: Reading, person: Name, clause: ClauseNumber) -> ObjectionNumber? {
@@ -168,14 +189,19 @@ pub spec fn can_be_overruled(reading: Reading, number: ObjectionNumber) -> Bool 
     }
 }
 
-// The seat has an acknowledgment of the clause's current text.
-spec fn stands(deed: Deed, seat: Seat, number: ClauseNumber) -> Bool {
-  deed.clauses.get(number) is some(clause) and seat.acknowledged.get(number) == clause.version
+// ## Starting
+
+spec fn has_party_on_side(reading: Reading, side: Side) -> Bool {
+  any _, party in reading.parties { party.side == side }
 }
 
-pub spec fn stands_for_every_clause(deed: Deed, seat: Seat) -> Bool {
-  every number, _ in deed.clauses { stands(deed, seat, number) }
+spec fn is_self_contained(deed: Deed) -> Bool {
+  every _, clause in deed.clauses {
+    every target in clause.refers_to { deed.clauses.has(target) }
+  }
 }
+
+// ## Closing
 
 // For each party, some alternative of its rule has enough different people in each of its roles who
 // have each acknowledged the current text of every clause.
@@ -203,15 +229,7 @@ pub spec fn are_acknowledgers(reading: Reading, name: Name, people: [Text]) -> B
     }
 }
 
-spec fn is_self_contained(deed: Deed) -> Bool {
-  every _, clause in deed.clauses {
-    every target in clause.refers_to { deed.clauses.has(target) }
-  }
-}
-
-spec fn has_party_on_side(reading: Reading, side: Side) -> Bool {
-  any _, party in reading.parties { party.side == side }
-}
+// ## What can't be undone
 
 spec fn keeps_parties_and_clauses(before: Reading, after: Reading) -> Bool {
   (every number, _ in before.deed.clauses { after.deed.clauses.has(number) })

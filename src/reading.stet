@@ -60,8 +60,6 @@ pub type Reading {
     }
   }
 
-  claim every method { keeps_parties_and_clauses(old self, self) }
-
   // Only these two methods touch a version or a reference.
   claim every method except [add_clause, amend] { identical(@deed, old @deed) }
 
@@ -73,9 +71,20 @@ pub type Reading {
     }
   }
 
+  // **What can't be undone.** This says that no version goes back, and all that the next three
+  // claims say. The proofs of the saved tables carry it from change to change. It's opaque, so the
+  // three spell out the parts that other proofs use, which would otherwise take long searches.
   claim every method { may_become(old self, self) }
 
-  // A reading that has ended stays as it ended.
+  // Part of `may_become`: no party, rule or clause is dropped.
+  claim every method { keeps_parties_and_clauses(old self, self) }
+
+  // Part of `may_become`: nobody changes sides, even after losing their seats.
+  claim every method {
+    every person, side in (old self).sides { @sides.get(person) == side }
+  }
+
+  // Part of `may_become`: a reading that has ended stays as it ended.
   claim every method {
     if (old self).stage is :closed | :canceled { identical(self, old self) }
   }
@@ -83,11 +92,6 @@ pub type Reading {
   // **Nobody stands for both sides.** A person has one side, and sits only for parties on it.
   claim every _, party in @parties {
     every person, _ in party.seats { @sides.get(person) == party.side }
-  }
-
-  // Nor does anyone change sides, even after losing their seats.
-  claim every method {
-    every person, side in (old self).sides { @sides.get(person) == side }
   }
 
   // **Nobody is newly seated against a party of their own name,** whichever of the two comes last.
