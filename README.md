@@ -1,8 +1,10 @@
 # Everyone Present for the Reading
 
-A relay for remote readings of deeds. A notary lists the parties and who may act for each, and invites those people by code. The relay carries her clauses and their questions, and pauses whenever a party isn't represented. It tracks who has acknowledged or objected to which version of each clause, works out who must hear what again, and keeps an attendance record.
+This is a relay through which a notary reads a deed to its buyers and sellers when they can't be in one room. It makes sure that every party is represented while the deed is read, and that the reading only closes once they have all acknowledged its final text.
 
-It speaks lines of UTF-8 over TCP, so `nc` will do for a client. It doesn't encrypt them: on a real network, put a TLS tunnel in front. NOTES.md has its rules.
+The notary lists the parties and who may act for each, such as one director or two deputies together, and invites those people by code. The relay carries her clauses and their questions, and pauses whenever she is away or a party isn't represented. It tracks who has acknowledged or objected to which version of each clause, works out who must hear what again, and keeps an attendance record.
+
+It speaks lines of UTF-8 over TCP, so `nc` will do for a client. **It doesn't encrypt them,** so on a real network, put a TLS tunnel in front. SPEC.md is the owner's brief, and NOTES.md has the rules that must always hold and the finer points.
 
 ## Running it
 
@@ -13,60 +15,95 @@ It speaks lines of UTF-8 over TCP, so `nc` will do for a client. It doesn't encr
 
 A client that sends nothing for `--silence` (60s by default) has dropped out, so a client program should send `PING` more often than that, even while it waits for a reply. Until a reading ends, the dropout comes within two more seconds, whatever the client is being sent, and a `PING` counts as it arrives. But **a client that takes its lines too slowly can be dropped, even if it sends `PING`.**
 
-Connect with `nc 127.0.0.1 7400`, and send these lines. Each `INVITE` replies with a code.
+## Holding a reading
 
-    NOTARY change-me-0123456789
-    NEW Sale of 12 Mill Lane
-    CHAIR 1
-    PARTY acme seller director or 2 deputy
-    PARTY bea buyer self
-    INVITE di acme director
-    INVITE bea bea self
-    CLAUSE 1 The price is 300,000 euros.
-    CLAUSE 2 A tenth of the price in [1] is due today.
-    START
+In this example, Acme sells a house to Bea. Nora is the notary, and Di is Acme's director. It has six steps:
 
-From two more terminals, connect and send `JOIN` with each code. Send `READ 1` and `READ 2` as the notary, and `ACK 1 1` and `ACK 2 1` as each caller. `CLOSE` would now work. But send `AMEND 1 The price is 290,000 euros.`, and `PLAN` says:
+1. Nora signs in, creates a reading and takes its chair.
+2. She lists the parties, invites their people, drafts the clauses and starts the reading.
+3. Di and Bea join with their codes. Nora reads each clause, and they acknowledge it by its number and version.
+4. Bea objects to the price, so the reading can't close.
+5. Nora amends the price. That voids the acknowledgments of clause 1, and of clause 2, which refers to it. `PLAN` says who has to hear what again. Bea's new acknowledgment also withdraws her objection.
+6. Nora closes the reading, and Bea fetches the text that she agreed to.
 
-    OK 3
-    read 1,2
-    owes acme di present hear 1,2 ack -
-    owes bea bea present hear 1,2 ack -
+To follow it, start the relay as above with no data yet, and run `nc 127.0.0.1 7400` in three terminals, one for each person. Type what follows a name in that person's terminal. The reply is shown below it, and a blank line comes between steps. Your codes will differ, so use the ones that `INVITE` gives you. You'll also see notices, which begin with `*` and are left out here.
 
-Read both again, and send `ACK 1 2` and `ACK 2 2` as each caller. Now Bea changes her mind. This leaves out the notices that everyone is sent:
+```transcript
+nora> NOTARY change-me-0123456789
+      OK nora
+nora> NEW Sale of 12 Mill Lane
+      OK 1
+nora> CHAIR 1
+      OK notary Sale of 12 Mill Lane
 
-    bea     OBJECT 1 Too dear.
-            OK 1
-    notary  PLAN
-            OK 4
-            read -
-            done acme
-            owes bea bea present hear - ack 1
-            objection 1 bea present clause 1
-    notary  OVERRULE 1 It was agreed.
-            OK
-    notary  CLOSE
-            ERR unfinished a party has yet to acknowledge the whole deed
+nora> PARTY acme seller director or 2 deputy
+      OK
+nora> PARTY bea buyer self
+      OK
+nora> INVITE di acme director
+      OK 5d1c0e7a9b3f48d2a6c4e8f01b7d9a35
+nora> INVITE bea bea self
+      OK b8a24f6e0c9d4173e5b2a7c96f03d841
+nora> CLAUSE 1 The price is 300,000 euros.
+      OK
+nora> CLAUSE 2 A tenth of the price in [1] is due today.
+      OK
+nora> START
+      OK
 
-The ruling ended her objection, but only she can give her acknowledgment again. She objects once more, and then comes round, which withdraws it:
+di>   JOIN 5d1c0e7a9b3f48d2a6c4e8f01b7d9a35
+      OK di Sale of 12 Mill Lane
+bea>  JOIN b8a24f6e0c9d4173e5b2a7c96f03d841
+      OK bea Sale of 12 Mill Lane
+nora> READ 1
+      OK
+nora> READ 2
+      OK
+di>   ACK 1 1
+      OK
+di>   ACK 2 1
+      OK
+bea>  ACK 2 1
+      OK
 
-    bea     OBJECT 1
-            OK 2
-    bea     ACK 1 2
-            OK
-    notary  CLOSE
-            OK
-    notary  OBJECTIONS
-            OK 2
-            1 bea 1 2 overruled Too dear.
-            2 bea 1 2 withdrawn
+bea>  OBJECT 1 Too dear.
+      OK 1
+nora> CLOSE
+      ERR unfinished a party has yet to acknowledge the whole deed
 
-Last, she fetches the text that she agreed to:
+nora> AMEND 1 The price is 290,000 euros.
+      OK
+nora> PLAN
+      OK 4
+      read 1,2
+      owes acme di present hear 1,2 ack -
+      owes bea bea present hear 1,2 ack -
+      objection 1 bea present clause 1
+nora> READ 1
+      OK
+nora> READ 2
+      OK
+di>   ACK 1 2
+      OK
+di>   ACK 2 2
+      OK
+bea>  ACK 1 2
+      OK
+bea>  ACK 2 2
+      OK
 
-    bea     DEED
-            OK 2
-            1 2 The price is 290,000 euros.
-            2 2 A tenth of the price in [1] is due today.
+nora> CLOSE
+      OK
+nora> OBJECTIONS
+      OK 1
+      1 bea 1 1 withdrawn Too dear.
+bea>  DEED
+      OK 2
+      1 2 The price is 290,000 euros.
+      2 2 A tenth of the price in [1] is due today.
+```
+
+Any of them can now send `RECORD` for the attendance record, which ends by saying through whom each party acknowledged the deed.
 
 ## The protocol
 
