@@ -222,7 +222,7 @@ A text that an earlier build saved may have those characters, or an unclear refe
 | What | At most |
 |-|-|
 | A reading | 500 clauses with 100 references each, 50 parties, 100 seats at once, and 1,000 people in all, counting those who were dismissed |
-| A rule | 8 alternatives of 8 roles each, and 100 people in a role |
+| A rule | 8 alternatives of 8 roles each, and a count of 100 for a role |
 | A text | 16,000 bytes |
 | A title | 200 bytes |
 | A name | 32 bytes |
@@ -246,92 +246,64 @@ These are the costs of the largest reading:
 | Sending the 8 MB of `DEED` | 30 ms |
 | The relay's memory | up to 500 MB |
 
-## What's proved
+## What's proved, and what's only tested
 
-**Of one reading** (src/reading.stet, in the terms of src/promises.stet):
+What's proved holds for every input, and `stet prove` checks it. What's only tested has held in the cases that were tried.
 
-- A clause can be read exactly when the reading is open, the notary is present, and every party's rule is met by people who are present.
-- An acknowledgment is only added while that's so, and for a version that was read to that person since they last joined. It counts for nobody else, and for no other clause. The reading accepts every such acknowledgment of a current version.
-- Acknowledgments outlast a dropout, a join, a new clause, a ruling, and anyone else's appointment, dismissal or objection. A new seat or a new role starts with none. One person's coming or going doesn't change what the others have heard.
-- Once it's accepted, an objection takes back its objector's acknowledgment of that clause, in all their seats. It changes no other acknowledgment, no version, nobody's presence and nothing that was heard. A ruling gives no acknowledgment back.
-- An objection ends only by its objector's acknowledgment of that clause, or by a ruling on its number. A ruling is accepted exactly when the reading is open and not paused, that objection stands, and its objector is present or has no seat.
-- An open reading can close exactly when no objection stands and each party has a sufficient set of representatives who have each acknowledged the current version of every clause. No party, rule or clause can be dropped to get there.
-- An amendment voids the acknowledgments of its clause and of every clause with a chain of references to it, and no others. In an open reading, no reference is to a clause that doesn't exist.
-- Nobody has seats on both sides, or ever changes sides. That goes by name, so it's for the notary to see that one person doesn't have two.
-- Nobody gets a new seat or role against a party of their own name, and no party is added against a namesake who stands, or has stood, for the other side. Such a seat that an earlier build saved stays.
-- Everyone who is present, but for the notary, has a seat.
+### The promises of SPEC.md
 
-**Of what's saved,** for every change that the relay can make (src/state_promises.stet and src/account.stet):
+**The deed is only read while every party is represented.** It's proved that a clause can be read exactly when the reading is open, the notary is present, and every party's rule is met by people who are present. During a pause, no clause is read out, and no question, answer, acknowledgment, objection with a reason, withdrawal or ruling goes on record. Noticing dropouts and silence is only tested, and so is who counts as present.
 
-- In a closed reading, each party has a sufficient set of representatives for whom the record shows, for every clause, that its current text was read to them and that they acknowledged that version.
-- For everyone who is attested, and every clause, the record has an acknowledgment of the current version that comes after any objection of theirs to that clause.
-- In a closed reading, every objection on record has an `overruled` entry, or a `withdrawn` entry and its objector's acknowledgment of that clause.
-- A clause's references are just those in its saved text, its text changes only with its version, and a `read` entry has the text and version that were current.
-- The record's `read`, `acknowledged`, `objected`, `withdrawn`, `overruled`, `attested` and `closed` entries agree with the reading. Each new hearing, each acknowledgment, each objection, its end and the closing has its entry. A reading never changes without an entry.
-- During a pause, no clause is read out, and no question, answer, acknowledgment, objection with a reason, withdrawal or ruling goes on record.
-- No entry is altered or removed, and a new one comes after all the older ones. A reading that has ended never changes, and nor do its texts or its record.
+**The reading can't close until every party has acknowledged the current text of every clause.** It's proved that in a closed reading, each party has a sufficient set of representatives for whom the record shows, for every clause, that its current text was read to them and that they acknowledged that version. No party, rule or clause can be dropped to get there.
 
-**Of `DEED`** (src/deed_listing.stet and src/relay.stet):
+**Acknowledgments are tracked against each version of each clause.** It's proved that one is only added while the reading is open and not paused, and for a version that was read to that person since they last joined. It counts for nobody else, and for no other clause. It outlasts a dropout, but a new seat or a new role starts with none.
 
-- It saves nothing, so it changes no reading, record or quota, and nothing that anyone has heard.
-- The listing that it prepares has one line for each clause, with the version and any text that were current when it began, whatever has been saved since. That the client is sent just those lines is only tested.
-- A line has no text exactly when it's for a caller, and the clause hasn't been read out since it was added or last amended. A caller's texts all come from `read` entries in the record.
-- In a closed reading, every line has the version and the text that the parties acknowledged.
+**An amendment voids the acknowledgments of its clause and of those that refer to it.** It's proved that it voids them along every chain of references, and voids no others. A clause's references are just the numbers in square brackets in its saved text, and its text changes only with its version.
 
-**Of `ERR waiting`** (src/relay.stet and src/commands.stet):
+**Nobody stands for both sides.** It's proved that nobody has seats on both sides, ever changes sides, or is newly seated against a party of their own name. That goes by name, so **it's for the notary to see that one person doesn't have two.**
 
-- No `CLOSE` is carried out without looking up who its reading has to wait for, and it's refused while any code on its list is still valid. That the list has the right codes is only tested.
+**Callers join with invitation codes.** It's proved that whoever sends a code is admitted only as the person that it was made for, and only to its reading. Only the notary hands out a code, and a dismissal or a substitution revokes the leaver's. That a wrong or partial code is refused is only tested.
 
-**Of who may do what** (src/main.stet lists the ways in, and src/mandate.stet what each command may save):
+**The relay produces an attendance record.** It's proved that each new hearing, each acknowledgment, each objection, its end and the closing has an entry that agrees with the reading, and that a reading never changes without an entry. No entry is altered or removed, and once a reading has ended, it never changes, and nor do its texts or its record. It's only tested that confirmed requests survive crashes and bad disks, and that entries have the right order, times, pauses and reasons for a dropout.
 
-- A connection creates, lists or chairs readings only under the name that its token was verified for. Whoever sends a code is admitted only as the person that it was made for, and only to its reading.
-- A command changes only its sender's reading, and puts on record only what it asks for, along with any pause that follows. So a caller can only acknowledge, ask or object, in their own name, only the notary can overrule, and an acknowledgment takes that person's own `ACK` of that clause and version.
-- Only the notary hands out a code, and only she is sent it. A dismissal or a substitution revokes the leaver's. A connection that has been replaced or put out can't change the reading, though telling a person's old connection from their new one is only tested.
-- `REVOKE` is accepted exactly when the notary sends it, after the end, for someone with a seat. That person's code then admits nobody, and every other code admits whom it did. No reading, text or record changes, and no code is added to a reading that has ended.
+**The relay works out the rereading that's needed.** This is only tested. The tests check that the plan is enough to close and has the least to do, and that a substitute gets the leaver's seats.
 
-**Of who may know what** (src/privacy.stet, src/main.stet and src/relay.stet):
+### The other rules
 
-- The reply to `STATUS`, `PLAN` or `SHOW`, refusals included, doesn't depend on any code or on any other reading. For a caller, it doesn't depend on any clause's text, beyond the references in it.
-- The reply to `ACK`, `ASK` or `OBJECT` doesn't depend on those texts, or on another reading. That it tells nothing of anyone else's code or quota is only tested.
-- `RECORD`, `OBJECTIONS`, `DEED` and the notices come from the connection's own reading, and `LIST` has only the notary's own. No command puts its new code on record, and only `READ` puts a clause's text there.
-- No request in one reading looks at an entry in another's record, or even at an entry's time. `PING` gets a bare `OK`.
+**Objections.** It's proved that a reading never closes while an objection stands, and that nobody is attested on an acknowledgment that they took back and didn't give again. An objection takes back its objector's acknowledgment of that clause, and no other. It ends only by their acknowledgment of that clause or by a ruling, which gives nothing back, and which an objector who has a seat must be present for. The quota, and how `PLAN` and `OBJECTIONS` list objections, are only tested.
 
-**Where the proofs stop:**
+**`ERR waiting`.** It's proved that every `CLOSE` looks up who its reading has to wait for, and is refused while any code on that list is still valid. That the list has the right callers, and that the reply names them, is only tested.
 
-- They start from a parsed request and a verified token, and end at what's saved and the reply that's prepared. Sending replies and notices is only tested. They trust the store, and say nothing of timing or panics.
+**`DEED`.** It's proved that it saves nothing, and that it prepares one line for each clause, with the version and any text that were current when it began. A caller's line has a text exactly when the clause has been read out since it was added or last amended. In a closed reading, every line has the version and the text that the parties acknowledged. That it's answered at every stage, and holds nobody up while a slow client takes it, is only tested.
+
+**Who may do what.** It's proved that a connection creates, lists or chairs readings only under the name that its token was verified for. A command changes only its sender's reading, and puts on record only what it asks for, along with any pause that follows. So a caller can only acknowledge, ask or object, in their own name. A connection that has been replaced or put out can't change the reading. `REVOKE` ends that person's code and no other, changes no reading, text or record, and is final. It's only tested that tokens are checked rightly, that each person keeps only their newest connection, and that a dismissed, replaced or revoked one is put out and sent no later entry.
+
+**Who may know what.** It's proved that a new code is sent only to the notary, and never goes on record, and that only `READ` puts a clause's text there. The replies to `STATUS`, `PLAN`, `SHOW`, `ACK`, `ASK` and `OBJECT` don't depend on any other reading, or for a caller, on any clause's text beyond the references in it. The first three don't depend on any code either. `RECORD`, `OBJECTIONS`, `DEED` and the notices come from the connection's own reading, and `LIST` has only the notary's own. It's only tested that a caller's replies tell nothing of anyone else's code or quota, and that a notary's commands tell her nothing of another's readings.
+
+**New texts.** Each is checked for hidden characters as it arrives, and a clause or an amendment for unclear references too. It's only tested that those checks find just what's described above, and that old texts which fail them still work.
+
+### Where the proofs stop
+
+- They start from a parsed request and a verified token, and end at what's saved and the reply that's prepared. So parsing, including attendance rules, is only tested, and so are the wording of replies and entries, the order of refusals, and that every line and notice is sent, unchanged and in order.
+- They mostly say what can't happen. That a valid request is carried out is only tested.
+- They trust the store, and say nothing of timing or panics.
 - **The relay only knows of what reaches it.** An objection doesn't hold up the closing if it's still in the network, arrives after its connection has ended, or comes on a connection that gets no slot (`BYE full`).
-- "Present" and "heard" also mean what's saved. That the relay has sent a text before it accepts an `ACK` of it is only tested, and nothing shows that the text reached a screen.
-- What's proved of texts and entries holds for data that starts empty. It isn't checked of data that an earlier build saved.
+- "Present" and "heard" mean what's saved. That the relay has sent a text before it accepts an `ACK` of it is only tested, and **nothing shows that the text reached a screen.**
+- What's proved of texts and entries holds for data that starts empty. It isn't checked of data that an earlier build saved, and a seat against a namesake that such a build saved stays. But whatever the data, each change is checked before it's saved: it may not alter or remove an entry, add one after the end, or record what has to wait during a pause.
 - Who may change a reading or look at its record is proved of the functions that src/state.stet has today. One that's added there would still be held to the rules on what's saved, but would need its own claim about who may call it.
 
-**Also checked on every change,** which isn't saved otherwise: no entry in a record is altered or removed, none is added after the end, and nothing that has to wait during a pause goes on record in one.
-
-**Checked of every new text,** since its type requires that: it has none of the hidden characters above, and a clause or an amendment has no unclear reference.
-
-**Only tested:**
-
-- That those two checks find just what's described above, and that old texts which fail them still work.
-- That a connection is put out when its code is revoked, and the order of `REVOKE`'s refusals.
-- The order of the refusals of `OBJECT`, `OVERRULE` and `CLOSE`, the quota of objections, and that `PLAN` and `OBJECTIONS` list objections rightly.
-- That `CLOSE` waits for just the callers described above, and names them.
-- That `DEED` and `RECORD` send every line, unchanged and in order, and that everyone present is sent each notice.
-- That `DEED` is answered at every stage, and holds nobody up while a slow client takes it.
-- Parsing, including attendance rules, and the wording of replies and entries.
-- That a valid request is carried out, and that a substitute gets the leaver's seats.
-- Checking a token, and that a wrong or partial token or code is refused.
-- Noticing dropouts and silence, and so who counts as present. That a dismissed or replaced connection is sent no later entry, and that each person keeps only their newest connection.
-- The order of one request's entries, the order of entries' times, a dropout's reason, and the `paused` and `resumed` entries.
-- That the replies to a notary's own commands tell her nothing of another notary's readings.
-- That the plan is enough to close, and has the least to do.
-- That confirmed requests survive crashes and bad disks.
-
-The tests include a plain model (src/commands.tests), simulated races and faults, scenes that are played on two relays which differ in a secret (src/scenes), and over real sockets, the largest deed (test/largest.py), slow callers and full memory (test/slow-callers.py).
+`stet prove --list-claims` lists every claim, including finer ones than these.
 
 ## How it's built
 
-- **talk** greets a connection, and **relay** serves it during a reading. **protocol** parses its lines, and **wire**, **reports** and **deed_listing** format the replies.
-- **intake** takes in a connection's requests as they arrive, and keeps them in a **backlog**. **awaited** knows who the closing has to wait for.
-- **commands** and **attendance** carry out changes, **dropouts** sees that ended connections are saved, and **replacements** knows each person's newest.
+The modules are in src:
+
+- **talk** greets a connection, and **relay** serves it during a reading, with **notices** for new entries and **requests** for replies. **protocol** parses its lines. **wire**, **reports** and **deed_listing** format the replies, and **listings** sends the long ones.
+- **intake** moves a connection's requests into its **backlog** as they arrive. **awaited** knows who the closing has to wait for.
+- **goodbyes** and **silence** tell when a connection has to go. **replacements** knows each person's newest, and **dropouts** sees that ended ones are saved.
+- **commands** and **attendance** carry out changes.
 - **reading** has the rules, over **deed**, **party**, **objection** and **attendance_rule**. **rereading** makes the plan.
 - **state** has the saved tables, and **record** the entries.
-- **promises**, **state_promises**, **account**, **mandate** and **privacy** are only for proofs, and never run.
+- **promises**, **state_promises**, **account**, **mandate** and **privacy** are only for proofs, and never run. **main** has the claims that list the ways in.
+
+`stet test --scripts` runs the tests. src/commands.tests compares the commands with a plain model. The scenes in src/scenes run the whole relay on a simulated network, disk and clock, with races, faults, and pairs of relays that differ in a secret. The scripts in test use real sockets, for the largest deed, slow callers, full memory and the example above. slow/hundred-callers.sh is run by hand.
