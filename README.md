@@ -236,7 +236,7 @@ A line that's over its limit ends its connection with `BYE too_long`. The relay 
 
 Readings are never removed, and all of them have to fit in memory. **Notaries share that memory,** and one code can add 16 MB of questions and 1.6 MB of reasons, so one notary's callers can fill it for everyone.
 
-These are the costs of the largest reading:
+These are the costs of the largest reading on one machine. Another took two to three times as long over an acknowledgment.
 
 | What | About |
 |-|-|
